@@ -1,0 +1,100 @@
+// Reads a bay plan file. README.md describes the format.
+
+pub type Number = Int where it >= 0
+pub type Revision = Number
+pub type Kilograms = Number
+pub type Millimeters = Number
+
+// Every vessel has a bay 12, so a bay is known by its voyage too.
+pub data Bay { voyage: Text, number: Number }
+pub data Limits { weight: Kilograms, height: Millimeters }
+pub data Container { stack: Number, weight: Kilograms, height: Millimeters }
+pub data Plan { bay: Bay, revision: Revision, limits: Limits, containers: List<Container> }
+
+pub type Problem =
+  | no_marker
+  // A tool that overwrites a file in place leaves the old marker there until it's done.
+  | marker_of_other_revision
+  | invalid(line_number: Int, expected: LineKind)
+
+pub table LineKind | form: Str {
+  voyage           | "voyage NAME"
+  bay              | "bay NUMBER"
+  revision         | "revision NUMBER"
+  limits           | "limits WEIGHTkg HEIGHTmm"
+  container        | "container ID stack NUMBER WEIGHTkg HEIGHTmm"
+}
+
+pub fn parse(contents: [u8]) -> Plan fails Problem {
+  (body, some(last_line)) = contents.trim_end().cut_last('\n') else fail Problem.no_marker
+  marked_revision = parse_marker(last_line) else fail Problem.no_marker
+
+  var lines = Lines { rest: body.strip_prefix(byte_order_mark) else body }
+  voyage = parse_voyage(lines.next_words()) else fail lines.invalid(:voyage)
+  number = parse_labeled("bay", lines.next_words()) else fail lines.invalid(:bay)
+  revision = parse_labeled("revision", lines.next_words()) else fail lines.invalid(:revision)
+  if revision != marked_revision { fail Problem.marker_of_other_revision }
+
+  limits = parse_limits(lines.next_words()) else fail lines.invalid(:limits)
+  Plan { bay: Bay { voyage, number }, revision, limits, containers: parse_containers(lines) }
+}
+
+const byte_order_mark: [u8; 3] = [0xef, 0xbb, 0xbf]
+
+// The lines above the marker that haven't been read yet.
+type Lines { rest: [u8]?, line_number: Int = 0 }
+
+// Returns the words of the next line that isn't blank or a comment, or no words at the marker.
+fn Lines.next_words(edit self) -> List<[u8]> {
+  loop {
+    @line_number += 1
+    (line, rest) = (@rest else return []).cut('\n')
+    @rest = rest
+    words = line.words().list()
+    if words.first() is some(word) and not word.starts_with("#") { return words }
+  }
+}
+
+fn Lines.invalid(self, expected: LineKind) -> Problem { :invalid(@line_number, expected) }
+
+fn parse_containers(take lines: Lines) -> List<Container> {
+  var containers = List<Container>()
+  loop {
+    words = lines.next_words()
+    if words.is_empty() { return containers }
+    containers.push(parse_container(words) else fail lines.invalid(:container))
+  }
+}
+
+fn parse_marker(line: [u8]) -> Revision? { parse_number(try line.strip_prefix("end ")) }
+
+// The name is printed, so it can't have control characters. Its case is ignored, or a planner who
+// typed it differently would start the bay's revisions afresh.
+fn parse_voyage(words: [[u8]]) -> Text? {
+  ["voyage", name] = words else return none
+  if not name.all(byte => byte is '!'..='~') { return none }
+  (try name.utf8()).upper_ascii()
+}
+
+fn parse_labeled(label: Str, words: [[u8]]) -> Number? {
+  [first, digits] = words else return none
+  if first == label.bytes { parse_number(digits) } else { none }
+}
+
+fn parse_limits(words: [[u8]]) -> Limits? {
+  ["limits", weight, height] = words else return none
+  Limits { weight: try parse_amount(weight, "kg"), height: try parse_amount(height, "mm") }
+}
+
+fn parse_container(words: [[u8]]) -> Container? {
+  ["container", _, "stack", stack, weight, height] = words else return none
+  Container {
+    stack: try parse_number(stack),
+    weight: try parse_amount(weight, "kg"),
+    height: try parse_amount(height, "mm"),
+  }
+}
+
+fn parse_amount(word: [u8], unit: Str) -> Number? { parse_number(try word.strip_suffix(unit)) }
+
+fn parse_number(digits: [u8]) -> Number? { Number.of(try digits.parse_digits(10)) }
