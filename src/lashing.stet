@@ -12,7 +12,53 @@ pub data Report {
   exceeding: List<Stack>,
 }
 
+spec fn declared_weight(containers: [Container], stack: Int) -> Int {
+  containers.sum(container => if container.stack == stack { container.weight } else { 0 })
+}
+
+spec fn declared_height(containers: [Container], stack: Int) -> Int {
+  containers.sum(container => if container.stack == stack { container.height } else { 0 })
+}
+
+spec fn is_over_limits(plan: Plan, stack: Int) -> Bool {
+  declared_weight(plan.containers, stack) > plan.limits.weight
+    or declared_height(plan.containers, stack) > plan.limits.height
+}
+
+proof fn stacks_outweigh_their_containers(containers: [Container]) {
+  claim every container in containers {
+    container.weight <= declared_weight(containers, container.stack)
+  }
+
+  claim every stack: Int { declared_weight(containers, stack) >= 0 }
+
+  if containers.size > 0 {
+    stacks_outweigh_their_containers(containers[..containers.size - 1])
+  }
+}
+
 pub fn check(plan: Plan) -> Report {
+  claim never panics
+  claim result.bay == plan.bay and result.revision == plan.revision and result.limits == plan.limits
+  claim every stack in result.exceeding {
+    stack.weight == declared_weight(plan.containers, stack.number)
+      and stack.height == declared_height(plan.containers, stack.number)
+  }
+
+  // There's no false alarm, and no stack is missed.
+  claim every stack in result.exceeding { is_over_limits(plan, stack.number) }
+  claim every number: Int {
+    if is_over_limits(plan, number) {
+      any stack in result.exceeding { stack.number == number }
+    }
+  }
+
+  // A bay is never called OK while it holds a container that's too heavy all by itself.
+  claim if result.exceeding.is_empty() {
+    every container in plan.containers { container.weight <= plan.limits.weight }
+  }
+
+  proof stacks_outweigh_their_containers(plan.containers)
   stacks = add_up(plan.containers)
   Report {
     bay: plan.bay,
@@ -25,9 +71,28 @@ pub fn check(plan: Plan) -> Report {
   }
 }
 
+spec fn holds_totals(stacks: Map<Int, Stack>, containers: [Container]) -> Bool {
+  every number: Int {
+    weight = declared_weight(containers, number)
+    height = declared_height(containers, number)
+    match stacks.get(number) {
+      some(stack) => stack.number == number and stack.weight == weight and stack.height == height
+      none => weight == 0 and height == 0
+    }
+  }
+}
+
 fn add_up(containers: [Container]) -> Map<Int, Stack> {
+  claim never panics
+  claim holds_totals(result, containers)
+
   var stacks = Map<Int, Stack>()
-  for container in containers {
+  for at, container in containers {
+    invariant holds_totals(stacks, containers[..at])
+    invariant every _, stack in stacks {
+      0 <= stack.weight <= at * Int.max_value() and 0 <= stack.height <= at * Int.max_value()
+    }
+
     edit stack = stacks.get_or_insert(container.stack, Stack { number: container.stack })
     stack.weight += container.weight
     stack.height += container.height

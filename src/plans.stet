@@ -25,7 +25,16 @@ pub table LineKind | form: Str {
   container        | "container ID stack NUMBER WEIGHTkg HEIGHTmm"
 }
 
+pub spec fn ends_with_marker(contents: [u8], revision: Int) -> Bool {
+  contents.trim_end().cut_last('\n').1 is some(line)
+    and line.starts_with("end ")
+    and line[4..].parse_digits(10) is some(marked)
+    and marked == revision
+}
+
 pub fn parse(contents: [u8]) -> Plan fails Problem {
+  claim if succeeds { ends_with_marker(contents, result.revision) }
+
   (body, some(last_line)) = contents.trim_end().cut_last('\n') else fail Problem.no_marker
   marked_revision = parse_marker(last_line) else fail Problem.no_marker
 
