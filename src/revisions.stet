@@ -1,0 +1,25 @@
+// The newest revision of each bay. Nothing older may be reported.
+import ./plans { Bay, Revision }
+
+pub type Revisions { pub readonly newest: Map<Bay, Revision> }
+  claim every method { keeps_up_with(self, old self) }
+
+pub fn Revisions.new() -> Revisions { Revisions { newest: Map() } }
+
+// No bay is forgotten, and none goes back.
+pub spec fn keeps_up_with(now: Revisions, before: Revisions) -> Bool {
+  every bay, revision in before.newest { now.has_reached(bay, revision) }
+}
+
+pub fn Revisions.has_reached(self, bay: Bay, revision: Revision) -> Bool {
+  @newest.get(bay) is some(newest) and newest >= revision
+}
+
+pub fn Revisions.advance(edit self, bay: Bay, revision: Revision) {
+  claim @newest.get(bay) == max(revision, (old @newest).get(bay) else 0)
+  claim every other: Bay {
+    other == bay or @newest.get(other) == (old @newest).get(other)
+  }
+
+  if not @has_reached(bay, revision) { @newest[bay] = revision }
+}
