@@ -1,21 +1,39 @@
-// Finds and reads the plan files in a planner's folder.
+// Watches a planner's folder, and reads the plan files that change in it.
+import file_watch
 import io
 import logging
+import system
+import tasks
+import unix
 import ./checker { PlanFile }
 import ./plans { Plan }
 
-pub type PlanFolder { top: Path }
+// A save is a burst of changes. Waiting this long lets one read cover them all.
+const settling_time = 50ms
 
-pub fn PlanFolder.open(top: Path) -> PlanFolder { PlanFolder { top } }
+// Files go by their names below `top`, such as aft/12.bay.
+pub unique type PlanFolder {
+  top: Path,
+  watch: file_watch.TreeWatch,
+  to_read: Set<Text> = Set(),
+  seen: Map<Text, SeenFile> = Map(),
+}
 
-// Returns the finished plans, and logs each plan file that it leaves out.
-pub fn PlanFolder.read_plans(self) -> List<PlanFile> {
-  var files = List<PlanFile>()
-  for name in @list_plan_names() {
-    if @read_plan(name) is some(plan) { files.push(PlanFile { path: @path_of(name), plan }) }
-  }
+type SeenFile {
+  // A partial file leaves this alone, so saving the same plan again doesn't count as a change.
+  finished_contents: List<u8>? = none,
+  // What's wrong with the file now. It's logged once, and not at each write.
+  trouble: Trouble? = none,
+}
 
-  files
+type Trouble = unreadable(system.FsError) | refused(plans.Problem)
+
+// Every plan file counts as changed at first.
+pub fn PlanFolder.open(top: Path) -> PlanFolder {
+  // The watch begins before the listing, so that no change can fall between the two.
+  var folder = PlanFolder { top, watch: file_watch.watch_tree_filtered(top, [], is_ignored) }
+  folder.note_all_files()
+  folder
 }
 
 // Tools keep their drafts and backups under hidden names, or add to the extension.
@@ -24,44 +42,103 @@ fn is_ignored(path: [u8], is_folder: Bool) -> Bool {
     or not (is_folder or path.lower_ascii().ends_with(".bay"))
 }
 
-fn PlanFolder.path_of(self, name: Str) -> Text { "{@top.display().trim_suffix("/")}/{name}" }
+// Returns false if the task was canceled.
+pub fn PlanFolder.wait_for_changes(edit self) -> Bool {
+  for change in @watch.next_skipping(is_ignored) else [] { @note_change(change) }
+  tasks.sleep(settling_time) is :woke
+}
 
-fn PlanFolder.list_plan_names(self) -> List<Text> {
+fn PlanFolder.note_change(edit self, change: unix.Change) {
+  name = system.decode_file_name(change.name)
+  match change.kind {
+    :events_lost => {
+      logging.warn("the watch lost events", [("folder", "{@top.display()}")])
+      @note_all_files()
+    }
+    :watch_ended => fail io.error(@top, :missing)
+    :unreadable => @log_unreadable_folder(name, :denied)
+    // Only the file itself can say whether it's finished, so every change leads to a read. The
+    // files in a folder that arrives are reported one by one, but not those in one that leaves.
+    :created | :written | :closed_after_write | :metadata_changed
+      | :moved_here => if not change.is_folder { @to_read.add(name) }
+    :removed | :moved_away => if change.is_folder {
+      @to_read.extend(@seen.keys().filter(file => file.starts_with("{name}/")))
+    } else {
+      @to_read.add(name)
+    }
+  }
+}
+
+fn PlanFolder.note_all_files(edit self) {
   entries = io.walk(
     @top,
     enter: name => not is_ignored(name, true),
-    on_failure: (name, e) => logging.error("can't read a folder", [
-      ("folder", "{@path_of(name)}"),
-      ("reason", "{e.reason}"),
-    ]),
+    on_failure: (name, e) => @log_unreadable_folder(name, e.reason),
   )
-  entries
-    .filter(entry => entry.stat.kind != :folder and not is_ignored(entry.name, false))
-    .map(entry => entry.name)
+  for entry in entries {
+    if entry.stat.kind != :folder and not is_ignored(entry.name, false) { @to_read.add(entry.name) }
+  }
+
+  // Some of these may be gone.
+  @to_read.extend(@seen.keys())
 }
 
-fn PlanFolder.read_plan(self, name: Str) -> Plan? {
-  path = @path_of(name)
+// Returns the finished plans that have changed, and logs the files that it has to skip.
+pub fn PlanFolder.read_changed_plans(edit self) -> List<PlanFile> {
+  var files = List<PlanFile>()
+  for name in replace(edit @to_read, Set()) {
+    if @read_if_changed(name) is some(plan) { files.push(PlanFile { path: @path_of(name), plan }) }
+  }
 
+  files
+}
+
+fn PlanFolder.read_if_changed(edit self, name: Str) -> Plan? {
   // A Folder follows no link, which matters because a change to a link's target isn't reported.
   contents = io.Folder.open_to_read(@top).read(name) catch e {
-    logging.error("can't read a plan", [("file", "{path}"), ("reason", "{e.reason}")])
+    match e.reason {
+      :missing => @seen.swap_remove(name)
+      :canceled => fail e
+      else => @note_trouble(name, :unreadable(e.reason))
+    }
+
     return none
   }
 
-  plans.parse(contents) catch problem {
-    log_problem(path, problem)
-    none
+  plan = plans.parse(contents) catch problem {
+    @note_trouble(name, :refused(problem))
+    return none
   }
+
+  edit file = @seen.get_or_insert(name, SeenFile {})
+  file.trouble = none
+  if file.finished_contents == contents { return none }
+  file.finished_contents = contents
+  plan
 }
 
-fn log_problem(path: Str, problem: plans.Problem) {
-  match problem {
-    :no_marker => logging.warn("skipped a partial file: no closing marker", [("file", "{path}")])
-    :marker_of_other_revision =>
-      logging.warn("skipped a partial file: its marker is another revision's", [("file", "{path}")])
-    :invalid(line_number, expected) => logging.error("can't check an invalid plan", [
-      ("file", "{path}"),
+fn PlanFolder.note_trouble(edit self, name: Str, trouble: Trouble) {
+  edit file = @seen.get_or_insert(name, SeenFile {})
+  if file.trouble == trouble { return }
+  file.trouble = trouble
+  log_trouble(@path_of(name), trouble)
+}
+
+fn PlanFolder.path_of(self, name: Str) -> Text { "{@top.display().trim_suffix("/")}/{name}" }
+
+fn PlanFolder.log_unreadable_folder(self, name: Str, reason: system.FsError) {
+  logging.error("can't read a folder", [("folder", "{@path_of(name)}"), ("reason", "{reason}")])
+}
+
+fn log_trouble(path: Str, trouble: Trouble) {
+  file: (LogLine, LogLine) = ("file", "{path}")
+  match trouble {
+    :unreadable(reason) => logging.error("can't read a plan", [file, ("reason", "{reason}")])
+    :refused(:no_marker) => logging.warn("skipped a partial file: no closing marker", [file])
+    :refused(:marker_of_other_revision) =>
+      logging.warn("skipped a partial file: its marker is another revision's", [file])
+    :refused(:invalid(line_number, expected)) => logging.error("can't check an invalid plan", [
+      file,
       ("line", "{line_number}"),
       ("expected", "{expected.form}"),
     ])

@@ -1,22 +1,47 @@
 // lashwatch FOLDER...
 import cli
 import io
+import logging
+import queue
+import tasks
 import ./checker { Checker, PlanFile }
 import ./folders { PlanFolder }
 import ./revisions { Revisions }
 
-// Checks the bay plans in each FOLDER, and prints the stacks that exceed their lashing limits.
+// Watches the bay plans in each FOLDER, and prints the stacks that exceed their lashing limits.
 data Options { folders: Folders }
 
 type Folders = List<cli.File> where it.size > 0
 
 Options is cli.Cli { folders as "FOLDER" }
 
+// Each folder has a task that reads it, and one task checks and prints for them all.
 fn run(options: Options) {
+  queue.Queue<List<PlanFile>>.new(options.folders.size).with_handle(changed => {
+    _ = tasks.all(
+      () => watch_folders(options.folders, files => queue.put(changed, files)),
+      () => {
+        var bays = Checker.new(Revisions.new())
+        while queue.pop(changed) is :ok(files) { bays.recheck(files) }
+      },
+    )
+  })
+}
+
+// `send` returns false once the program is stopping.
+fn watch_folders(tops: [cli.File], send: concurrent fn(take List<PlanFile>) -> Bool) {
+  var watched = tops.map(top => PlanFolder.open(top.path()))
+
+  // The first plans are sent together, so that an old copy in one folder isn't reported ahead of
+  // the current plan in another.
   var files = List<PlanFile>()
-  for top in options.folders { files.append(PlanFolder.open(top.path()).read_plans()) }
-  var bays = Checker.new(Revisions.new())
-  bays.recheck(files)
+  for edit folder in watched { files.append(folder.read_changed_plans()) }
+  if not send(files) { return }
+
+  logging.info("watching for changes")
+  tasks.each(edit watched, (_, edit folder) => {
+    while folder.wait_for_changes() and send(folder.read_changed_plans()) {}
+  })
 }
 
 fn main() -> u8 {

@@ -1,5 +1,9 @@
 // These tests run the real main on a simulated machine.
-import server/scenarios { CommandResult, run_command, write_file }
+import io
+import tasks
+import server/scenarios {
+  CommandResult, HostProcess, main_host, run_command, start_command, wait, write_file,
+}
 
 fn plan(bay: Int, revision: Int, weight: Int = 1000) -> Text {
   """
@@ -32,16 +36,40 @@ fn with_folders(scene: fn()) {
   )
 }
 
+fn start_watcher() -> HostProcess {
+  watcher = start_command("ann bob")
+  wait(1s)
+  watcher
+}
+
+// Writes a file, and gives the watcher time to notice.
+fn save(path: Str, contents: Str) {
+  write_file(path, contents)
+  wait(1s)
+}
+
+fn act(action: fn() fails io.Error) {
+  main_host().run_function(() => action() catch e { panic("{e}") })
+  wait(1s)
+}
+
+fn log_of(watcher: HostProcess) -> List<Text> {
+  watcher.stderr()
+    .lines()
+    .filter(line => line != "info: watching for changes")
+    .map(line => copy line)
+}
+
 test "the plans in every folder are reported at the start" with scenarios {
   with_folders(() => {
     write_file("ann/1.bay", plan(1, 1))
     write_file("bob/1.bay", plan(1, 2, 30001))
     write_file("bob/aft/2.BAY", plan(2, 1))
     for name in [".3.bay", "3.bay~", ".trash/3.bay"] { write_file("ann/{name}", plan(3, 1)) }
-    expect run_command("ann bob") == CommandResult {
-      stdout: overweight(1, 2, 30001) + ok(2, 1),
-      stderr: "warn: refused a stale revision file=\"ann/1.bay\" bay=1 revision=1 newest=2\n",
-    }
+    watcher = start_watcher()
+    expect watcher.stdout() == overweight(1, 2, 30001) + ok(2, 1)
+    expect log_of(watcher)
+      == [`warn: refused a stale revision file="ann/1.bay" bay=1 revision=1 newest=2`]
   })
 }
 
@@ -51,13 +79,84 @@ test "partial and invalid files are logged, and don't hold up the others" with s
     write_file("ann/2.bay", plan(1, 9).replace("end 9", "end 8"))
     write_file("ann/3.bay", plan(1, 9, -1))
     write_file("ann/4.bay", plan(1, 1))
-    result = run_command("ann")
-    expect result.stdout == ok(1, 1)
-    expect result.stderr.lines() == [
+    watcher = start_watcher()
+    expect watcher.stdout() == ok(1, 1)
+    expect log_of(watcher) == [
       `warn: skipped a partial file: no closing marker file="ann/1.bay"`,
       `warn: skipped a partial file: its marker is another revision's file="ann/2.bay"`,
       `error: can't check an invalid plan file="ann/3.bay" line=5 expected="container ID stack NUMBER WEIGHTkg HEIGHTmm"`,
     ]
+  })
+}
+
+test "only the bay that changed is checked again" with scenarios {
+  with_folders(() => {
+    for bay in [1, 2] { write_file("ann/{bay}.bay", plan(bay, 1)) }
+    watcher = start_watcher()
+    save("ann/2.bay", plan(2, 2, 30001))
+    save("bob/3.bay", plan(3, 1))
+    save("bob/.4.bay", plan(4, 1))
+    expect watcher.stdout() == ok(1, 1) + ok(2, 1) + overweight(2, 2, 30001) + ok(3, 1)
+    expect log_of(watcher) == []
+  })
+}
+
+test "a file that's being written is logged once, and checked when its marker comes"
+    with scenarios {
+  with_folders(() => {
+    watcher = start_watcher()
+    for size in [0, 10, 40, 70] { save("ann/1.bay", plan(1, 1).first_bytes(size)) }
+    expect watcher.stdout() == ""
+    save("ann/1.bay", plan(1, 1))
+    expect watcher.stdout() == ok(1, 1)
+    expect log_of(watcher) == [`warn: skipped a partial file: no closing marker file="ann/1.bay"`]
+  })
+}
+
+test "saving a file unchanged checks nothing, even if another file disagrees" with scenarios {
+  with_folders(() => {
+    watcher = start_watcher()
+    save("ann/1.bay", plan(1, 1))
+    save("bob/1.bay", plan(1, 1, 30001))
+    for contents in [plan(1, 1), "", plan(1, 1)] { save("ann/1.bay", contents) }
+    expect watcher.stdout() == ok(1, 1) + overweight(1, 1, 30001)
+  })
+}
+
+test "moving a plan checks nothing, and removing it doesn't let an older one in" with scenarios {
+  with_folders(() => {
+    watcher = start_watcher()
+    save("ann/fore/1.bay", plan(1, 2))
+    act(() => io.rename("ann/fore", "bob/aft"))
+    act(() => io.remove_tree("bob/aft"))
+    save("ann/1.bay", plan(1, 1))
+    expect watcher.stdout() == ok(1, 2)
+    expect log_of(watcher) == [
+      `info: this plan is already reported file="bob/aft/1.bay" bay=1 revision=2`,
+      `warn: refused a stale revision file="ann/1.bay" bay=1 revision=1 newest=2`,
+    ]
+  })
+}
+
+test "planners who save at the same time never take a bay back" (saves: List<(Bool, u8, u8)>)
+    with scenarios {
+  with_folders(() => {
+    watcher = start_watcher()
+    _ = tasks.map_index(
+      2,
+      planner => for (is_anns, revision, delay) in saves {
+        if is_anns != (planner == 0) { continue }
+        _ = tasks.sleep(1ms * delay)
+        write_file("{["ann", "bob"][planner]}/{revision}.bay", plan(1, revision))
+      },
+    )
+    wait(1s)
+
+    shown = watcher.stdout()
+      .lines()
+      .map(line => line.cut(':').0.cut_last(' ').1?.to_int() else panic("no revision"))
+    expect (every i in 1..shown.size { shown[i - 1] < shown[i] })
+    expect shown.last() == saves.map(save => Int(save.1)).max()
   })
 }
 
@@ -66,5 +165,19 @@ test "it won't start without its folders" with scenarios {
     expect run_command("").exit_code == 2
     expect run_command("ann cy")
       == CommandResult { exit_code: 1, stderr: "lashwatch: \"cy\": no such file or folder\n" }
+  })
+}
+
+test "it stops, and says so, if a folder or its output goes away" with scenarios {
+  with_folders(() => {
+    unread = start_watcher()
+    unread.close_output()
+    save("ann/1.bay", plan(1, 1))
+    expect unread.exit_code() == 1
+
+    watcher = start_watcher()
+    act(() => io.rename("bob", "robert"))
+    expect watcher.exit_code() == 1
+    expect log_of(watcher) == [`lashwatch: "bob": no such file or folder`]
   })
 }
