@@ -11,6 +11,9 @@ import ./plans { Plan }
 // A save is a burst of changes. Waiting this long lets one read cover them all.
 const settling_time = 50ms
 
+// No change is reported when a failing disk recovers, so a file that can't be read is tried again.
+const retry_interval = 5s
+
 // Files go by their names below `top`, such as aft/12.bay.
 pub unique type PlanFolder {
   top: Path,
@@ -37,14 +40,25 @@ pub fn PlanFolder.open(top: Path) -> PlanFolder {
 }
 
 // Tools keep their drafts and backups under hidden names, or add to the extension.
+fn is_hidden(path: [u8]) -> Bool { path.split('/').any(name => name.starts_with(".")) }
+fn is_plan(path: [u8]) -> Bool { path.lower_ascii().ends_with(".bay") }
+
 fn is_ignored(path: [u8], is_folder: Bool) -> Bool {
-  path.split('/').any(name => name.starts_with("."))
-    or not (is_folder or path.lower_ascii().ends_with(".bay"))
+  is_hidden(path) or not (is_folder or is_plan(path))
 }
 
-// Returns false if the task was canceled.
+// Waits until there may be something to read. Returns false if the task was canceled.
 pub fn PlanFolder.wait_for_changes(edit self) -> Bool {
-  for change in @watch.next_skipping(is_ignored) else [] { @note_change(change) }
+  unreadable = @seen.filter_map((name, file) => if file.trouble is some(:unreadable(_)) {
+    copy name
+  } else {
+    none
+  })
+
+  patience = if unreadable.is_empty() { forever } else { retry_interval }
+  changes = tasks.limit_waits(patience, () => @watch.next_skipping(is_ignored))
+  for change in changes else [] { @note_change(change) }
+  @to_read.extend(unreadable)
   tasks.sleep(settling_time) is :woke
 }
 
@@ -69,24 +83,37 @@ fn PlanFolder.note_change(edit self, change: unix.Change) {
   }
 }
 
+// This doesn't use `io.walk`, where one entry that can't be looked up hides all those beside it.
 fn PlanFolder.note_all_files(edit self) {
-  entries = io.walk(
-    @top,
-    enter: name => not is_ignored(name, true),
-    on_failure: (name, e) => @log_unreadable_folder(name, e.reason),
-  )
-  for entry in entries {
-    if entry.stat.kind != :folder and not is_ignored(entry.name, false) { @to_read.add(entry.name) }
+  top = io.Folder.open_to_read(@top)
+  var names = top.list_names()
+  while names.pop() is some(name) {
+    if is_hidden(name) { continue }
+    inside = list_if_folder(top, name) catch e {
+      // A plan's failure is logged when it's read.
+      if not is_plan(name) { @log_unreadable_folder(name, e.reason) }
+      none
+    }
+
+    if inside is some(entries) {
+      names.append(entries.map(entry => "{name}/{entry}"))
+    } else if is_plan(name) {
+      @to_read.add(name)
+    }
   }
 
   // Some of these may be gone.
   @to_read.extend(@seen.keys())
 }
 
+fn list_if_folder(top: io.Folder, name: Str) -> List<Text>? {
+  if top.stat(name)?.kind == :folder { top.list_names(name) } else { none }
+}
+
 // Returns the finished plans that have changed, and logs the files that it has to skip.
 pub fn PlanFolder.read_changed_plans(edit self) -> List<PlanFile> {
   var files = List<PlanFile>()
-  for name in replace(edit @to_read, Set()) {
+  for name in replace(edit @to_read, Set()).keys().sorted() {
     if @read_if_changed(name) is some(plan) { files.push(PlanFile { path: @path_of(name), plan }) }
   }
 

@@ -138,6 +138,20 @@ test "moving a plan checks nothing, and removing it doesn't let an older one in"
   })
 }
 
+test "a plan that can't be read is logged once, and tried until it can be" with scenarios {
+  with_folders(() => {
+    write_file("ann/1.bay", plan(1, 1))
+    main_host().edit_disk(disk => disk.denied.push("ann/1.bay"))
+    watcher = start_watcher()
+    wait(1m)
+    expect watcher.stdout() == ""
+    main_host().edit_disk(disk => disk.denied.clear())
+    wait(6s)
+    expect watcher.stdout() == ok(1, 1)
+    expect log_of(watcher) == [`error: can't read a plan file="ann/1.bay" reason=access is denied`]
+  })
+}
+
 test "planners who save at the same time never take a bay back" (saves: List<(Bool, u8, u8)>)
     with scenarios {
   with_folders(() => {
