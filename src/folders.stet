@@ -133,15 +133,22 @@ fn PlanFolder.read_if_changed(edit self, name: Str) -> Plan? {
   }
 
   plan = plans.parse(contents) catch problem {
+    // Each attempt to mend an invalid plan gets an answer, even if that's the same answer.
+    if problem is :invalid(_, _) and not @note_finished(name, contents) { return none }
     @note_trouble(name, :refused(problem))
     return none
   }
 
+  if @note_finished(name, contents) { plan } else { none }
+}
+
+// Returns whether the file has changed since it was last finished.
+fn PlanFolder.note_finished(edit self, name: Str, take contents: List<u8>) -> Bool {
   edit file = @seen.get_or_insert(name, SeenFile {})
   file.trouble = none
-  if file.finished_contents == contents { return none }
+  if file.finished_contents == contents { return false }
   file.finished_contents = contents
-  plan
+  true
 }
 
 fn PlanFolder.note_trouble(edit self, name: Str, trouble: Trouble) {

@@ -138,6 +138,15 @@ test "moving a plan checks nothing, and removing it doesn't let an older one in"
   })
 }
 
+test "each new version of an invalid plan is logged" with scenarios {
+  with_folders(() => {
+    watcher = start_watcher()
+    for weight in [-1, -1, -2, 1000] { save("ann/1.bay", plan(1, 1, weight)) }
+    expect log_of(watcher).count(line => line.contains("invalid plan")) == 2
+    expect watcher.stdout() == ok(1, 1)
+  })
+}
+
 test "a plan that can't be read is logged once, and tried until it can be" with scenarios {
   with_folders(() => {
     write_file("ann/1.bay", plan(1, 1))
