@@ -7,14 +7,21 @@ import ./revisions { Revisions }
 
 pub data PlanFile { path: Text, plan: Plan }
 
-pub type Checker { revisions: Revisions, last_checked: Map<Bay, Plan> = Map() }
+pub type Checker { saved_at: Path, revisions: Revisions, last_checked: Map<Bay, Plan> = Map() }
 
-pub fn Checker.new(take known: Revisions) -> Checker { Checker { revisions: known } }
+// Carries on from the revisions that earlier runs saved in this file.
+pub fn Checker.load(saved_at: Path) -> Checker {
+  Checker { saved_at, revisions: revisions.load(saved_at) }
+}
 
 // Takes all the files that changed together, so that an outdated copy of a bay is refused even if
 // it was read before the current one.
 pub fn Checker.recheck(edit self, files: [PlanFile]) {
+  if files.is_empty() { return }
   for file in files { @revisions.advance(file.plan.bay, file.plan.revision) }
+
+  // This comes first, or a crash could make the next run forget a revision that was printed.
+  @revisions.save(@saved_at)
   for file in files.sorted_by(file => (file.plan.bay.voyage[..], file.plan.bay.number)) {
     @recheck_file(file)
   }

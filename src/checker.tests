@@ -1,7 +1,9 @@
-import system { FakeLog, FakeStdout }
+import system { FakeDisk, FakeLog, FakeStdout }
 import ./plans { Limits }
 
-with Log = FakeLog.new(), Stdout = FakeStdout.new()
+with Log = FakeLog.new(),
+  Stdout = FakeStdout.new(),
+  Fs, Disk, FileInfo, FileControl = FakeDisk.new()
 
 fn file(bay: u8, revision: u8, voyage: Str = "V", max_weight: u8 = 1) -> PlanFile {
   plan = Plan {
@@ -14,7 +16,7 @@ fn file(bay: u8, revision: u8, voyage: Str = "V", max_weight: u8 = 1) -> PlanFil
   PlanFile { path: "f", plan }
 }
 
-fn new_checker() -> Checker { Checker.new(Revisions.new()) }
+fn new_checker() -> Checker { Checker.load("revisions.json") }
 
 fn titles() -> List<Text> {
   Stdout.out.utf8_lossy().lines().map(line => copy line.cut(':').0)

@@ -1,27 +1,38 @@
-// lashwatch FOLDER...
+// lashwatch --state STATE FOLDER...
 import cli
+import error
 import io
 import logging
 import queue
 import tasks
 import ./checker { Checker, PlanFile }
 import ./folders { PlanFolder }
-import ./revisions { Revisions }
 
 // Watches the bay plans in each FOLDER, and prints the stacks that exceed their lashing limits.
-data Options { folders: Folders }
+data Options {
+  state: cli.File,  // the folder in which to remember each bay's newest revision
+  folders: Folders,
+}
 
 type Folders = List<cli.File> where it.size > 0
 
-Options is cli.Cli { folders as "FOLDER" }
+Options is cli.Cli { state as "--state STATE", folders as "FOLDER" }
 
-// Each folder has a task that reads it, and one task checks and prints for them all.
 fn run(options: Options) {
+  state = options.state.path()
+  io.make_folders(state)
+
+  // Two watchers would overwrite each other's revisions.
+  _lock = io.lock("{state}/lock", 0s) catch io.Error { reason: :busy, .. } {
+    fail error.other("another watcher is using {state.display()}")
+  }
+
+  // Each folder has a task that reads it, and one task checks and prints for them all.
   queue.Queue<List<PlanFile>>.new(options.folders.size).with_handle(changed => {
     _ = tasks.all(
       () => watch_folders(options.folders, files => queue.put(changed, files)),
       () => {
-        var bays = Checker.new(Revisions.new())
+        var bays = Checker.load("{state}/revisions.json")
         while queue.pop(changed) is :ok(files) { bays.recheck(files) }
       },
     )

@@ -2,7 +2,8 @@
 import io
 import tasks
 import server/scenarios {
-  CommandResult, HostProcess, main_host, run_command, start_command, wait, write_file,
+  CommandResult, HostProcess, main_host, power_loss, run_command, set_disk_fault, start_command,
+  wait, write_file,
 }
 
 fn plan(bay: Int, revision: Int, weight: Int = 1000) -> Text {
@@ -37,7 +38,7 @@ fn with_folders(scene: fn()) {
 }
 
 fn start_watcher() -> HostProcess {
-  watcher = start_command("ann bob")
+  watcher = start_command("--state state ann bob")
   wait(1s)
   watcher
 }
@@ -185,8 +186,8 @@ test "planners who save at the same time never take a bay back" (saves: List<(Bo
 
 test "it won't start without its folders" with scenarios {
   with_folders(() => {
-    expect run_command("").exit_code == 2
-    expect run_command("ann cy")
+    expect run_command(each("ann", "--state state")).exit_code == 2
+    expect run_command("--state state ann cy")
       == CommandResult { exit_code: 1, stderr: "lashwatch: \"cy\": no such file or folder\n" }
   })
 }
@@ -202,5 +203,56 @@ test "it stops, and says so, if a folder or its output goes away" with scenarios
     act(() => io.rename("bob", "robert"))
     expect watcher.exit_code() == 1
     expect log_of(watcher) == [`lashwatch: "bob": no such file or folder`]
+  })
+}
+
+test "a restart reports every bay again, but never an earlier revision" with scenarios {
+  with_folders(() => {
+    for bay in [1, 2] { write_file("ann/{bay}.bay", plan(bay, 5)) }
+    start_watcher().signal(each(:term, :kill))
+    save("ann/1.bay", plan(1, 4))
+    save("bob/1.bay", plan(1, 1).replace("voyage V", "voyage W"))
+    watcher = start_watcher()
+    expect watcher.stdout() == ok(2, 5) + ok(1, 1).replace("V", "W")
+    expect log_of(watcher)
+      == [`warn: refused a stale revision file="ann/1.bay" bay=1 revision=4 newest=5`]
+  })
+}
+
+test "whatever fails, a printed revision is never forgotten, and no plan is lost" with scenarios {
+  with_folders(() => {
+    write_file("ann/1.bay", plan(1, 5))
+    first = simulate(() => start_watcher())
+    power_loss()
+
+    write_file("ann/1.bay", plan(1, 4))
+    second = start_watcher()
+    if first.stdout() != "" { expect second.stdout() == "" }
+    save("ann/1.bay", plan(1, 5))
+    expect second.stdout().ends_with(ok(1, 5))
+  })
+}
+
+test "a revision that can't be saved isn't printed" with scenarios {
+  with_folders(() => {
+    write_file("ann/1.bay", plan(1, 1))
+    watcher = start_watcher()
+    set_disk_fault(:full)
+    save("ann/1.bay", plan(1, 2))
+    expect watcher.exit_code() == 1 and watcher.stdout() == ok(1, 1)
+    expect log_of(watcher) == [`lashwatch: "state/revisions.json": the disk is full`]
+  })
+}
+
+test "it won't start on damaged state, or beside another watcher" with scenarios {
+  with_folders(() => {
+    write_file("ann/1.bay", plan(1, 1))
+    _ = start_watcher()
+    expect run_command("--state state ann")
+      == CommandResult { exit_code: 1, stderr: "lashwatch: another watcher is using state\n" }
+
+    write_file("other/revisions.json", each("", "\{}", "\{\"newest\":["))
+    result = run_command("--state other ann")
+    expect result.exit_code == 1 and result.stdout == "" and result.stderr.contains("is damaged")
   })
 }

@@ -1,8 +1,12 @@
 // The newest revision of each bay. Nothing older may be reported.
+import io
+import json { Json }
 import ./plans { Bay, Revision }
 
 pub type Revisions { pub readonly newest: Map<Bay, Revision> }
   claim every method { keeps_up_with(self, old self) }
+
+Revisions is Json { is_saved = true }
 
 pub fn Revisions.new() -> Revisions { Revisions { newest: Map() } }
 
@@ -23,3 +27,18 @@ pub fn Revisions.advance(edit self, bay: Bay, revision: Revision) {
 
   if not @has_reached(bay, revision) { @newest[bay] = revision }
 }
+
+pub data Damaged { path: Text, cause: json.Error }
+
+Damaged is Shown {
+  fn text(self) -> LogLine { "{@path} is damaged: {@cause}" }
+}
+
+// Only a missing file means that nothing has been reported. Starting afresh after any other failure
+// would let stale revisions through.
+pub fn load(path: Path) -> Revisions {
+  saved = io.read(path) catch io.Error { reason: :missing, .. } { return Revisions.new() }
+  json.decode_saved<Revisions>(saved) catch cause { fail Damaged { path: path.display(), cause } }
+}
+
+pub fn Revisions.save(self, path: Path) { io.save(path, json.encode(self)) }

@@ -28,7 +28,7 @@ reported() {
 mkdir ann bob
 plan 1 1 > ann/1.bay
 touch out log
-"$PROGRAM" ann bob > out 2> log &
+"$PROGRAM" --state state ann bob > out 2> log &
 watcher=$!
 trap 'kill -KILL $watcher 2> /dev/null || true' EXIT
 reported 1 1
