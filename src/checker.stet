@@ -2,12 +2,28 @@
 import io
 import logging
 import ./lashing { Report }
-import ./plans { Bay, Plan }
-import ./revisions { Revisions }
+import ./plans { Bay, Plan, Revision }
+import ./revisions { Revisions, keeps_up_with }
 
 pub data PlanFile { path: Text, plan: Plan }
 
-pub type Checker { saved_at: Path, revisions: Revisions, last_checked: Map<Bay, Plan> = Map() }
+pub type Checker {
+  saved_at: Path,
+  revisions: Revisions,
+  last_checked: Map<Bay, Plan> = Map(),
+  printed: ProofOnly<List<Printed>> = proof_only([]),
+}
+  // Once a revision of a bay has been printed, no earlier one is.
+  claim every later in 0..@printed.size {
+    every earlier in 0..later {
+      @printed[earlier].bay != @printed[later].bay
+        or @printed[earlier].revision <= @printed[later].revision
+    }
+  }
+  claim every shown in @printed { @revisions.has_reached(shown.bay, shown.revision) }
+  claim every method { keeps_up_with(@revisions, old @revisions) }
+
+data Printed { bay: Bay, revision: Revision }
 
 // Carries on from the revisions that earlier runs saved in this file.
 pub fn Checker.load(saved_at: Path) -> Checker {
@@ -17,6 +33,10 @@ pub fn Checker.load(saved_at: Path) -> Checker {
 // Takes all the files that changed together, so that an outdated copy of a bay is refused even if
 // it was read before the current one.
 pub fn Checker.recheck(edit self, files: [PlanFile]) {
+  claim before Checker.print(_, report) {
+    last Revisions.save(saved, _) returned _ and saved.has_reached(report.bay, report.revision)
+  }
+
   if files.is_empty() { return }
   for file in files { @revisions.advance(file.plan.bay, file.plan.revision) }
 
@@ -28,6 +48,21 @@ pub fn Checker.recheck(edit self, files: [PlanFile]) {
 }
 
 fn Checker.recheck_file(edit self, file: PlanFile) {
+  // A plan is checked and printed exactly if it's the bay's newest, and wasn't the last one
+  // checked.
+  spec is_due = (old @revisions).newest.get(file.plan.bay) == file.plan.revision
+    and (old @last_checked).get(file.plan.bay) != file.plan
+  claim before lashing.check(checked) { is_due and checked == file.plan }
+  claim if succeeds and is_due {
+    Checker.print called and @last_checked.get(file.plan.bay) == file.plan
+  }
+
+  claim before Checker.print(_, report) {
+    last lashing.check returned checked and report == checked
+  }
+
+  proved require @revisions.has_reached(file.plan.bay, file.plan.revision)
+
   plan = file.plan
   newest = @revisions.newest.get(plan.bay) else panic("its revision has just been noted")
   if plan.revision < newest {
@@ -42,11 +77,16 @@ fn Checker.recheck_file(edit self, file: PlanFile) {
     logging.warn("the plan changed without a new revision", file.log_fields())
   }
 
-  print_report(lashing.check(plan))
+  @print(lashing.check(plan))
   @last_checked[plan.bay] = plan
 }
 
-fn print_report(report: Report) { io.write_stdout(report.text()) }
+fn Checker.print(edit self, report: Report) {
+  proved require @revisions.newest.get(report.bay) == report.revision
+
+  @printed = proof_only(@printed + [Printed { bay: report.bay, revision: report.revision }])
+  io.write_stdout(report.text())
+}
 
 fn PlanFile.log_fields(self) -> List<(LogLine, LogLine)> {
   [("file", "{@path}"), ("bay", "{@plan.bay.number}"), ("revision", "{@plan.revision}")]

@@ -8,6 +8,9 @@ import tasks
 import ./checker { Checker, PlanFile }
 import ./folders { PlanFolder }
 
+// Every result goes through the function that the checker's claims are about.
+claim never uses Stdout except [Checker.print, cli.read, cli.report]
+
 // Watches the bay plans in each FOLDER, and prints the stacks that exceed their lashing limits.
 data Options {
   state: cli.File,  // the folder in which to remember each bay's newest revision
