@@ -1,0 +1,83 @@
+#!/usr/bin/env python3
+"""Runs the built program, $PROGRAM, on far more than a vessel holds, and beside busy planners."""
+import os
+import random
+import re
+import subprocess
+import threading
+import time
+
+HEAVIEST = 2**63 - 1
+
+
+def plan(bay, revision, containers):
+    lines = ["voyage V", f"bay {bay}", f"revision {revision}", "limits 1kg 5000mm"]
+    lines += [f"container A stack {stack} {weight}kg 0mm" for stack, weight in containers]
+    return "\n".join(lines + [f"end {revision}\n"])
+
+
+def write(path, text):
+    with open(path, "w") as file:
+        file.write(text)
+
+
+def output_once_it_has(text):
+    deadline = time.monotonic() + 60
+    while time.monotonic() < deadline and watcher.poll() is None:
+        with open("out") as file:
+            output = file.read()
+        if text in output:
+            return output
+        time.sleep(0.05)
+    raise SystemExit(f"never saw {text!r}")
+
+
+def edit_bay_zero(folder, revisions):
+    """Writes each revision in pieces, by truncating the file or by overwriting it in place."""
+    rng = random.Random(folder)
+    write(f"{folder}/0.bay", "")
+    for revision in revisions:
+        text = plan(0, revision, [(1, revision)] * 100).encode()
+        with open(f"{folder}/0.bay", rng.choice(["wb", "r+b"]), buffering=0) as file:
+            for at in range(0, len(text), 1000):
+                file.write(text[at : at + 1000])
+                time.sleep(rng.random() / 200)
+        time.sleep(rng.random() / 30)
+
+
+os.mkdir("ann")
+os.mkdir("bob")
+for bay in range(1, 5001):
+    write(f"ann/{bay}.bay", plan(bay, 1, [(1, 1)]))
+
+watcher = subprocess.Popen(
+    [os.environ["PROGRAM"], "--state", "state", "ann", "bob"],
+    stdout=open("out", "w"),
+    stderr=open("log", "w"),
+)
+try:
+    output_once_it_has("bay 5000 revision 1: OK")
+
+    write("ann/1.bay", plan(1, 2, [(7, HEAVIEST)] * 1_000_000))
+    output_once_it_has(f"stack 7: weight {HEAVIEST * 1_000_000} kg")
+    write("ann/2.bay", plan(2, 2, [(stack, 2) for stack in range(200_000)]))
+    output_once_it_has("stack 199999: weight 2 kg")
+
+    planners = [
+        threading.Thread(target=edit_bay_zero, args=("ann", range(100, 300, 2))),
+        threading.Thread(target=edit_bay_zero, args=("bob", range(101, 300, 2))),
+    ]
+    for planner in planners:
+        planner.start()
+    for planner in planners:
+        planner.join()
+    output = output_once_it_has("stack 1: weight 29900 kg")
+
+    results = re.findall(r"bay 0 revision (\d+):.*\n  stack 1: weight (\d+) kg", output)
+    revisions = [int(revision) for revision, _ in results]
+    assert revisions == sorted(set(revisions)), revisions
+    assert all(int(weight) == 100 * int(revision) for revision, weight in results), results
+    assert output.count("V bay ") == 5000 + 2 + len(results)
+finally:
+    watcher.kill()
+    watcher.wait()
