@@ -14,3 +14,16 @@
 4. Once I've seen revision n of a bay, I never see an earlier one, even after a restart.
 5. While the watcher runs, a bay whose file didn't change isn't checked again.
 6. No finished plan is passed over in silence: I get its result, or the log says why not.
+
+## Other rules
+- A stack that's exactly at a limit is within it.
+- Every container line counts, even if its ID is repeated.
+- A plan with one invalid line gives no result at all, and its revision doesn't count.
+- A voyage's case and a number's leading zeros are ignored. So are CR LF line ends, a byte-order mark, and blank space after the marker.
+- The case of `.bay` is ignored. Files and folders whose names begin with a dot are left out.
+- Links below a FOLDER aren't followed, since changes to their targets wouldn't be noticed. A link named like a plan is logged as unreadable.
+- A file that can't be read is logged once, and tried again every 5 seconds.
+- A partial file is logged once, and not at each write.
+- Touching, moving or copying a plan, or saving it unchanged, prints nothing. Nor does removing one, and its bay's newest revision is still remembered.
+- If several revisions of a bay arrive together, or within about 50 ms, only the newest may be printed.
+- A revision is saved just before it's printed. After a crash between the two, earlier ones are refused though it was never shown.
