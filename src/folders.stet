@@ -124,7 +124,7 @@ fn PlanFolder.read_if_changed(edit self, name: Str) -> Plan? {
   // A Folder follows no link, which matters because a change to a link's target isn't reported.
   contents = io.Folder.open_to_read(@top).read(name) catch e {
     match e.reason {
-      :missing => @seen.swap_remove(name)
+      :missing | :not_folder | :is_folder => @seen.swap_remove(name)
       :canceled => fail e
       else => @note_trouble(name, :unreadable(e.reason))
     }

@@ -139,6 +139,20 @@ test "moving a plan checks nothing, and removing it doesn't let an older one in"
   })
 }
 
+test "a folder that takes a plan's name isn't an unreadable plan" with scenarios {
+  with_folders(() => {
+    write_file("ann/1.bay", plan(1, 1))
+    watcher = start_watcher()
+    act(() => {
+      io.remove("ann/1.bay")
+      io.make_folders("ann/1.bay")
+    })
+
+    save("ann/1.bay/new.bay", plan(1, 2))
+    expect watcher.stdout() == ok(1, 1) + ok(1, 2) and log_of(watcher) == []
+  })
+}
+
 test "each new version of an invalid plan is logged" with scenarios {
   with_folders(() => {
     watcher = start_watcher()
