@@ -41,7 +41,7 @@ The newest revision of each bay is kept in revisions.json in the state folder. I
 - A plan that has been read is checked and printed if it has its bay's newest revision and differs from the plan last checked for that bay, and otherwise it isn't. A failure to save or print ends the run instead.
 
 ## What's only tested
-- Reading the numbers from a file, and the wording of a report.
+- That a valid file is accepted and its numbers are read rightly, and the text that a report is printed as.
 - Noticing which files changed and passing on just those, also after the watch loses events.
 - That a restart picks up the saved revisions, even after a crash or a power failure.
 - That skipped and refused files are logged.

@@ -37,6 +37,10 @@ pub fn Checker.recheck(edit self, files: [PlanFile]) {
     last Revisions.save(saved, _) returned _ and saved.has_reached(report.bay, report.revision)
   }
 
+  claim if succeeds {
+    every file in files { Checker.recheck_file(_, file) returned _ }
+  }
+
   if files.is_empty() { return }
   for file in files { @revisions.advance(file.plan.bay, file.plan.revision) }
 

@@ -41,4 +41,12 @@ pub fn load(path: Path) -> Revisions {
   json.decode_saved<Revisions>(saved) catch cause { fail Damaged { path: path.display(), cause } }
 }
 
-pub fn Revisions.save(self, path: Path) { io.save(path, json.encode(self)) }
+pub fn Revisions.save(self, path: Path) {
+  claim if succeeds {
+    any io.save(to, bytes, durable) returned _ {
+      to == path and durable and json.spells(bytes, self)
+    }
+  }
+
+  io.save(path, json.encode(self))
+}
