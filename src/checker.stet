@@ -21,12 +21,20 @@ pub type Checker {
     }
   }
   claim every shown in @printed { @revisions.has_reached(shown.bay, shown.revision) }
-  claim every method { keeps_up_with(@revisions, old @revisions) }
+  claim every method {
+    keeps_up_with(@revisions, old @revisions) and @saved_at == old @saved_at
+  }
 
 data Printed { bay: Bay, revision: Revision }
 
 // Carries on from the revisions that earlier runs saved in this file.
 pub fn Checker.load(saved_at: Path) -> Checker {
+  claim if succeeds {
+    result.saved_at == saved_at and any revisions.load(from) returned loaded {
+      from == saved_at and identical(result.revisions, loaded)
+    }
+  }
+
   Checker { saved_at, revisions: revisions.load(saved_at) }
 }
 
@@ -35,6 +43,11 @@ pub fn Checker.load(saved_at: Path) -> Checker {
 pub fn Checker.recheck(edit self, files: [PlanFile]) {
   claim before Checker.print(_, report) {
     last Revisions.save(saved, _) returned _ and saved.has_reached(report.bay, report.revision)
+  }
+
+  // A save goes where the next run will look, and forgets nothing that was loaded or saved before.
+  claim before Revisions.save(saved, path) {
+    path == old @saved_at and keeps_up_with(saved, old @revisions)
   }
 
   claim if succeeds {

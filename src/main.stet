@@ -7,9 +7,16 @@ import queue
 import tasks
 import ./checker { Checker, PlanFile }
 import ./folders { PlanFolder }
+import ./revisions { Revisions }
 
 // Every result goes through the function that the checker's claims are about.
 claim never uses Stdout except [Checker.print, cli.read, cli.report]
+
+// A run has one checker, and nothing else writes over what it has saved.
+claim before Checker.load(_) { not Checker.load called }
+claim never uses Checker.print except [Checker.recheck]
+claim never uses Revisions.save except [Checker.recheck]
+claim never uses files except [files.read, io.make_folders, io.lock, Revisions.save]
 
 // Watches the bay plans in each FOLDER, and prints the stacks that exceed their lashing limits.
 data Options {

@@ -270,3 +270,16 @@ test "it won't start on damaged state, or beside another watcher" with scenarios
     expect result.exit_code == 1 and result.stdout == "" and result.stderr.contains("is damaged")
   })
 }
+
+test "it won't start on state that it can't read" with scenarios {
+  with_folders(() => {
+    write_file("ann/1.bay", plan(1, 5))
+    start_watcher().signal(:kill)
+    save("ann/1.bay", plan(1, 4))
+    main_host().edit_disk(disk => disk.denied.push("state/revisions.json"))
+    expect run_command("--state state ann") == CommandResult {
+      exit_code: 1,
+      stderr: "lashwatch: \"state/revisions.json\": access is denied\n",
+    }
+  })
+}

@@ -37,6 +37,19 @@ Damaged is Shown {
 // Only a missing file means that nothing has been reported. Starting afresh after any other failure
 // would let stale revisions through.
 pub fn load(path: Path) -> Revisions {
+  claim if succeeds {
+    io.read(path) failed io.Error { reason: :missing, .. } or any io.read(from, _) returned saved {
+      from == path and json.means_as_saved(json.unmarked(saved), result)
+    }
+  }
+
+  // Whatever `save` wrote is read back.
+  claim every io.read(_, _) returned saved {
+    every written: Revisions {
+      if json.spells(saved, written) { succeeds and result.newest == written.newest }
+    }
+  }
+
   saved = io.read(path) catch io.Error { reason: :missing, .. } { return Revisions.new() }
   json.decode_saved<Revisions>(saved) catch cause { fail Damaged { path: path.display(), cause } }
 }
