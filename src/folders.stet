@@ -88,26 +88,36 @@ fn PlanFolder.note_all_files(edit self) {
   top = io.Folder.open_to_read(@top)
   var names = top.list_names()
   while names.pop() is some(name) {
-    if is_hidden(name) { continue }
-    inside = list_if_folder(top, name) catch e {
-      // A plan's failure is logged when it's read.
-      if not is_plan(name) { @log_unreadable_folder(name, e.reason) }
-      none
-    }
-
-    if inside is some(entries) {
-      names.append(entries.map(entry => "{name}/{entry}"))
-    } else if is_plan(name) {
-      @to_read.add(name)
-    }
+    if not is_hidden(name) { names.append(@note_entry(top, name)) }
   }
 
   // Some of these may be gone.
   @to_read.extend(@seen.keys())
 }
 
-fn list_if_folder(top: io.Folder, name: Str) -> List<Text>? {
-  if top.stat(name)?.kind == :folder { top.list_names(name) } else { none }
+// Returns the names inside it, if it's a folder. A folder may be named like a plan.
+fn PlanFolder.note_entry(edit self, top: io.Folder, name: Str) -> List<Text> {
+  stat = top.stat(name) catch e {
+    if is_plan(name) {
+      @note_trouble(name, :unreadable(e.reason))
+    } else {
+      @log_unreadable_folder(name, e.reason)
+    }
+
+    none
+  }
+
+  if stat?.kind != :folder {
+    if is_plan(name) { @to_read.add(name) }
+    return []
+  }
+
+  entries = top.list_names(name) catch e {
+    @log_unreadable_folder(name, e.reason)
+    return []
+  }
+
+  entries.map(entry => "{name}/{entry}")
 }
 
 // Returns the finished plans that have changed, and logs the files that it has to skip.
