@@ -24,7 +24,7 @@ It reports each bay once at the start, and then each bay that changes, until you
 
 A bay with no such stack gets one line that says OK. **Keep standard error in view too:** partial files, stale revisions and plans that are invalid or unreadable are logged there.
 
-It exits with 2 for a wrong command line. It exits with 1 if a FOLDER is missing or goes away, if its output or state can't be written, or if the state is damaged or in use by another watcher.
+It exits with 2 for a wrong command line. It exits with 1 if a FOLDER is missing, goes away or is replaced, if its output or state can't be written, or if the state is damaged or in use by another watcher.
 
 ## Plan files
 A plan is a file whose name ends in `.bay`, at any depth below a FOLDER. It has the four header lines above, in that order, then a line for each container, and last the closing marker: `end`, one space and the revision again. Since the marker repeats the revision, a file that's half overwritten by the next revision doesn't pass as finished.

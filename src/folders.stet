@@ -1,4 +1,5 @@
 // Watches a planner's folder, and reads the plan files that change in it.
+import error
 import file_watch
 import io
 import logging
@@ -11,12 +12,14 @@ import ./plans { Plan }
 // A save is a burst of changes. Waiting this long lets one read cover them all.
 const settling_time = 50ms
 
-// No change is reported when a failing disk recovers, so a file that can't be read is tried again.
-const retry_interval = 5s
+// No change is reported when a failing disk recovers, or when a folder above the top is moved. So
+// the watcher looks for those this often.
+const recheck_interval = 5s
 
 // Files go by their names below `top`, such as aft/12.bay.
 pub unique type PlanFolder {
   top: Path,
+  top_at_start: io.Stat,
   watch: file_watch.TreeWatch,
   to_read: Set<Text> = Set(),
   seen: Map<Text, SeenFile> = Map(),
@@ -33,8 +36,11 @@ type Trouble = unreadable(system.FsError) | refused(plans.Problem)
 
 // Every plan file counts as changed at first.
 pub fn PlanFolder.open(top: Path) -> PlanFolder {
+  top_at_start = io.stat(top) else fail io.error(top, :missing)
+
   // The watch begins before the listing, so that no change can fall between the two.
-  var folder = PlanFolder { top, watch: file_watch.watch_tree_filtered(top, [], is_ignored) }
+  watch = file_watch.watch_tree_filtered(top, [], is_ignored)
+  var folder = PlanFolder { top, top_at_start, watch }
   folder.note_all_files()
   folder
 }
@@ -55,11 +61,23 @@ pub fn PlanFolder.wait_for_changes(edit self) -> Bool {
     none
   })
 
-  patience = if unreadable.is_empty() { forever } else { retry_interval }
-  changes = tasks.limit_waits(patience, () => @watch.next_skipping(is_ignored))
+  changes = tasks.limit_waits(recheck_interval, () => @watch.next_skipping(is_ignored))
   for change in changes else [] { @note_change(change) }
   @to_read.extend(unreadable)
-  tasks.sleep(settling_time) is :woke
+  if tasks.sleep(settling_time) is not :woke { return false }
+  @confirm_top()
+  true
+}
+
+// The watch follows a folder, while reads follow its path. Once the two part, plans would go
+// unseen.
+fn PlanFolder.confirm_top(self) {
+  // If the path can't be looked up just now, neither can a plan, and that's logged when it's read.
+  found = io.stat(@top) catch _ { return }
+  top = found else fail io.error(@top, :missing)
+  if not top.is_same_file(@top_at_start) {
+    fail error.other("{@top.display()} is no longer the folder that was being watched")
+  }
 }
 
 fn PlanFolder.note_change(edit self, change: unix.Change) {

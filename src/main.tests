@@ -220,6 +220,25 @@ test "it stops, and says so, if a folder or its output goes away" with scenarios
   })
 }
 
+test "it stops, and says so, if a folder's path stops leading to it" with scenarios {
+  with_folders(() => {
+    write_file("ship/ann/1.bay", plan(1, 1))
+    watcher = start_command("--state state ship/ann")
+    wait(1s)
+    act(() => io.rename("ship", "sailed"))
+    is_replaced = each(false, true)
+    if is_replaced { write_file("ship/ann/1.bay", plan(1, 2)) }
+    wait(5s)
+    expect watcher.exit_code() == 1 and watcher.stdout() == ok(1, 1)
+    expect log_of(watcher)
+      == if is_replaced {
+        [`lashwatch: "ship/ann" is no longer the folder that was being watched`]
+      } else {
+        [`lashwatch: "ship/ann": no such file or folder`]
+      }
+  })
+}
+
 test "a restart reports every bay again, but never an earlier revision" with scenarios {
   with_folders(() => {
     for bay in [1, 2] { write_file("ann/{bay}.bay", plan(bay, 5)) }

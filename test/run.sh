@@ -80,3 +80,17 @@ status=0
 wait $watcher || status=$?
 test $status = 1
 diff expected out
+
+# Linux reports nothing when a link to the folder is pointed at another one.
+mkdir this-voyage next-voyage
+plan 5 1 > this-voyage/5.bay
+ln -s this-voyage current
+timeout 30 "$PROGRAM" --state state current > out 2> log &
+watcher=$!
+trap 'kill $watcher 2> /dev/null || true' EXIT
+wait_for "bay 5 revision 1:" out
+ln -sfn next-voyage current
+status=0
+wait $watcher || status=$?
+test $status = 1
+wait_for 'lashwatch: "current" is no longer the folder' log
