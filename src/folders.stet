@@ -53,8 +53,49 @@ fn is_ignored(path: [u8], is_folder: Bool) -> Bool {
   is_hidden(path) or not (is_folder or is_plan(path))
 }
 
+// Whether the file with this name can be any different after the change.
+spec fn may_affect(change: unix.Change, name: [u8]) -> Bool {
+  changed = system.escaped_name(change.name)
+  change.kind is :events_lost
+    or if change.is_folder { name.starts_with(changed + "/") } else { name == changed }
+}
+
+// Whether a file that the change names is due to be read.
+spec fn has_noted(to_read: Set<Text>, change: unix.Change) -> Bool {
+  change.is_folder
+    or change.kind is :events_lost | :unreadable
+    or any name in to_read { name == system.escaped_name(change.name) }
+}
+
+spec fn is_unreadable(file: SeenFile?) -> Bool {
+  file is some(seen) and seen.trouble is some(:unreadable(_))
+}
+
 // Waits until there may be something to read. Returns false if the task was canceled.
 pub fn PlanFolder.wait_for_changes(edit self) -> Bool {
+  // No file is read again without a reason.
+  claim if succeeds {
+    every name in @to_read {
+      (old @to_read).has(name)
+        or is_unreadable((old @seen).get(name))
+        or any file_watch.TreeWatch.next_skipping(_, _) returned some(changes) {
+          any change in changes { may_affect(change, name) }
+        }
+    }
+  }
+
+  // No change is dropped, and an unreadable file is tried again.
+  claim if succeeds {
+    after file_watch.TreeWatch.next_skipping(_, _) returned some(changes) {
+      PlanFolder.note_changes(_, changes) returned _
+        and every change in changes { has_noted(@to_read, change) }
+    }
+  }
+
+  claim if succeeds {
+    every name, file in old @seen { not is_unreadable(file) or @to_read.has(name) }
+  }
+
   unreadable = @seen.filter_map((name, file) => if file.trouble is some(:unreadable(_)) {
     copy name
   } else {
@@ -62,7 +103,7 @@ pub fn PlanFolder.wait_for_changes(edit self) -> Bool {
   })
 
   changes = tasks.limit_waits(recheck_interval, () => @watch.next_skipping(is_ignored))
-  for change in changes else [] { @note_change(change) }
+  @note_changes(changes else [])
   @to_read.extend(unreadable)
   if tasks.sleep(settling_time) is not :woke { return false }
   @confirm_top()
@@ -80,7 +121,30 @@ fn PlanFolder.confirm_top(self) {
   }
 }
 
+fn PlanFolder.note_changes(edit self, changes: [unix.Change]) {
+  claim if succeeds {
+    every change in changes { PlanFolder.note_change(_, change) returned _ }
+  }
+
+  claim if succeeds {
+    every change in changes { has_noted(@to_read, change) }
+  }
+
+  for at, change in changes {
+    invariant every earlier in changes[..at] { has_noted(@to_read, earlier) }
+
+    @note_change(change)
+  }
+}
+
 fn PlanFolder.note_change(edit self, change: unix.Change) {
+  claim every name in @to_read { (old @to_read).has(name) or may_affect(change, name) }
+  claim @to_read.has_all(old @to_read)
+  claim if succeeds { has_noted(@to_read, change) }
+  claim if change.kind is :events_lost and succeeds { PlanFolder.note_all_files returned _ }
+  claim if change.kind is :unreadable { logging.error called }
+  claim if change.kind is :watch_ended { fails }
+
   name = system.decode_file_name(change.name)
   match change.kind {
     :events_lost => {
@@ -103,6 +167,8 @@ fn PlanFolder.note_change(edit self, change: unix.Change) {
 
 // This doesn't use `io.walk`, where one entry that can't be looked up hides all those beside it.
 fn PlanFolder.note_all_files(edit self) {
+  claim @to_read.has_all(old @to_read)
+
   top = io.Folder.open_to_read(@top)
   var names = top.list_names()
   while names.pop() is some(name) {

@@ -62,3 +62,43 @@ test "whichever call fails at the start, a plan is read or the log says why not"
   expect changed_paths(edit folder) == ["ann/{name}/1.bay"]
     or Log.lines.any(line => line.starts_with("error: can't read") and line.contains("ann/{name}"))
 }
+
+// Ann's folder, once its three plans have been read.
+fn folder_with_plans() -> PlanFolder {
+  io.make_folders("ann/aft")
+  save("ann/1.bay", 0)
+  save("ann/aft.bay", 1)
+  save("ann/aft/1.bay", 2)
+  var folder = PlanFolder.open("ann")
+  expect changed_paths(edit folder).size == 3
+  folder
+}
+
+fn next_to_read(edit folder: PlanFolder) -> List<Text> {
+  expect folder.wait_for_changes()
+  folder.to_read.keys()
+}
+
+test "a change leads to a read of that file alone, and a quiet spell to none" {
+  var folder = folder_with_plans()
+  save("ann/1.bay", 0, revision: 2)
+  expect next_to_read(edit folder) == ["1.bay"]
+  expect changed_paths(edit folder) == ["ann/1.bay"]
+  expect next_to_read(edit folder) == []
+
+  io.rename("ann/aft", "elsewhere")
+  expect next_to_read(edit folder) == ["aft/1.bay"]
+  expect changed_paths(edit folder) == []
+  expect folder.seen.keys().sorted() == ["1.bay", "aft.bay"]
+}
+
+test "after the watch loses events, just the plans that changed are passed on" {
+  var folder = folder_with_plans()
+  save("ann/aft/1.bay", 2, revision: 2)
+  save("ann/aft/new.bay", 3)
+  io.remove("ann/1.bay")
+  folder.note_change(unix.Change { id: -1, kind: :events_lost })
+  expect changed_paths(edit folder) == ["ann/aft/1.bay", "ann/aft/new.bay"]
+  expect not folder.seen.has("1.bay")
+  expect Log.lines == [`warn: the watch lost events folder="ann"`]
+}
