@@ -1,4 +1,8 @@
 // Reads a bay plan file. README.md describes the format.
+import ./plan_format {
+  ends_with_marker, first_line_splits_off, lines_that_count, spells, spells_container,
+  spells_containers, spells_voyage,
+}
 
 pub type Number = Int where it >= 0
 pub type Revision = Number
@@ -25,15 +29,14 @@ pub table LineKind | form: Str {
   container        | "container ID stack NUMBER WEIGHTkg HEIGHTmm"
 }
 
-pub spec fn ends_with_marker(contents: [u8], revision: Int) -> Bool {
-  contents.trim_end().cut_last('\n').1 is some(line)
-    and line.starts_with("end ")
-    and line[4..].parse_digits(10) is some(marked)
-    and marked == revision
-}
-
 pub fn parse(contents: [u8]) -> Plan fails Problem {
   claim if succeeds { ends_with_marker(contents, result.revision) }
+  claim if succeeds { spells(contents, result) }
+
+  // No valid file is refused.
+  claim every plan: Plan {
+    if spells(contents, plan) { succeeds }
+  }
 
   (body, some(last_line)) = contents.trim_end().cut_last('\n') else fail Problem.no_marker
   marked_revision = parse_marker(last_line) else fail Problem.no_marker
@@ -53,11 +56,25 @@ const byte_order_mark: [u8; 3] = [0xef, 0xbb, 0xbf]
 // The lines above the marker that haven't been read yet.
 type Lines { rest: [u8]?, line_number: Int = 0 }
 
+spec fn Lines.remaining(self) -> [[[u8]]] {
+  if @rest is some(rest) { lines_that_count(rest) } else { [] }
+}
+
 // Returns the words of the next line that isn't blank or a comment, or no words at the marker.
 fn Lines.next_words(edit self) -> List<[u8]> {
+  claim if result.is_empty() {
+    (old self).remaining().size == 0 and @remaining().size == 0
+  } else {
+    (old self).remaining() == [result] + @remaining()
+  }
+
   loop {
+    invariant @remaining() == (old self).remaining()
+
     @line_number += 1
-    (line, rest) = (@rest else return []).cut('\n')
+    text = @rest else return []
+    proof first_line_splits_off(text)
+    (line, rest) = text.cut('\n')
     @rest = rest
     words = line.words().list()
     if words.first() is some(word) and not word.starts_with("#") { return words }
@@ -67,8 +84,17 @@ fn Lines.next_words(edit self) -> List<[u8]> {
 fn Lines.invalid(self, expected: LineKind) -> Problem { :invalid(@line_number, expected) }
 
 fn parse_containers(take lines: Lines) -> List<Container> {
+  claim if succeeds { spells_containers((old lines).remaining(), result) }
+  claim every declared: List<Container> {
+    if spells_containers((old lines).remaining(), declared) { succeeds }
+  }
+
+  spec all = lines.remaining()
   var containers = List<Container>()
   loop {
+    invariant containers.size <= all.size and lines.remaining() == all[containers.size..]
+    invariant every at, container in containers { spells_container(all[at], container) }
+
     words = lines.next_words()
     if words.is_empty() { return containers }
     containers.push(parse_container(words) else fail lines.invalid(:container))
@@ -80,6 +106,11 @@ fn parse_marker(line: [u8]) -> Revision? { parse_number(try line.strip_prefix("e
 // The name is printed, so it can't have control characters. Its case is ignored, or a planner who
 // typed it differently would start the bay's revisions afresh.
 fn parse_voyage(words: [[u8]]) -> Text? {
+  claim if result is some(voyage) { spells_voyage(words, voyage) }
+  claim every voyage: Text {
+    if spells_voyage(words, voyage) { result is not none }
+  }
+
   ["voyage", name] = words else return none
   if not name.all(byte => byte is '!'..='~') { return none }
   (try name.utf8()).upper_ascii()
@@ -96,6 +127,11 @@ fn parse_limits(words: [[u8]]) -> Limits? {
 }
 
 fn parse_container(words: [[u8]]) -> Container? {
+  claim if result is some(container) { spells_container(words, container) }
+  claim every container: Container {
+    if spells_container(words, container) { result is not none }
+  }
+
   ["container", _, "stack", stack, weight, height] = words else return none
   Container {
     stack: try parse_number(stack),
