@@ -2,10 +2,10 @@
 import io
 import logging
 import ./lashing { Report }
+import ./plan_files { PlanFile }
+import ./plan_format { ends_with_marker, spells }
 import ./plans { Bay, Plan, Revision }
 import ./revisions { Revisions, keeps_up_with }
-
-pub data PlanFile { path: Text, plan: Plan }
 
 pub type Checker {
   saved_at: Path,
@@ -74,6 +74,11 @@ fn Checker.recheck_file(edit self, file: PlanFile) {
     Checker.print called and @last_checked.get(file.plan.bay) == file.plan
   }
 
+  // What's checked is what a finished file says.
+  claim before lashing.check(checked) {
+    spells(file.contents, checked) and ends_with_marker(file.contents, checked.revision)
+  }
+
   claim before Checker.print(_, report) {
     last lashing.check returned checked and report == checked
   }
@@ -83,15 +88,15 @@ fn Checker.recheck_file(edit self, file: PlanFile) {
   plan = file.plan
   newest = @revisions.newest.get(plan.bay) else panic("its revision has just been noted")
   if plan.revision < newest {
-    return logging.warn("refused a stale revision", file.log_fields() + [("newest", "{newest}")])
+    return logging.warn("refused a stale revision", log_fields(file) + [("newest", "{newest}")])
   }
 
   if @last_checked.get(plan.bay) is some(last) and last.revision == plan.revision {
     if last == plan {
-      return logging.info("this plan is already reported", file.log_fields())
+      return logging.info("this plan is already reported", log_fields(file))
     }
 
-    logging.warn("the plan changed without a new revision", file.log_fields())
+    logging.warn("the plan changed without a new revision", log_fields(file))
   }
 
   @print(lashing.check(plan))
@@ -105,6 +110,6 @@ fn Checker.print(edit self, report: Report) {
   io.write_stdout(report.text())
 }
 
-fn PlanFile.log_fields(self) -> List<(LogLine, LogLine)> {
-  [("file", "{@path}"), ("bay", "{@plan.bay.number}"), ("revision", "{@plan.revision}")]
+fn log_fields(file: PlanFile) -> List<(LogLine, LogLine)> {
+  [("file", "{file.path}"), ("bay", "{file.plan.bay.number}"), ("revision", "{file.plan.revision}")]
 }

@@ -1,19 +1,12 @@
 import system { FakeDisk, FakeLog, FakeStdout }
-import ./plans { Limits }
 
 with Log = FakeLog.new(),
   Stdout = FakeStdout.new(),
   Fs, Disk, FileInfo, FileControl = FakeDisk.new()
 
 fn file(bay: u8, revision: u8, voyage: Str = "V", max_weight: u8 = 1) -> PlanFile {
-  plan = Plan {
-    bay: Bay { voyage, number: bay },
-    revision,
-    limits: Limits { weight: max_weight, height: 1 },
-    containers: [],
-  }
-
-  PlanFile { path: "f", plan }
+  header = "voyage {voyage}\nbay {bay}\nrevision {revision}\nlimits {max_weight}kg 1mm"
+  PlanFile.parse("f", "{header}\nend {revision}")
 }
 
 fn new_checker() -> Checker { Checker.load("revisions.json") }

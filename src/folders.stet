@@ -6,8 +6,8 @@ import logging
 import system
 import tasks
 import unix
-import ./checker { PlanFile }
-import ./plans { Plan }
+import ./plan_files { PlanFile }
+import ./plans
 
 // A save is a burst of changes. Waiting this long lets one read cover them all.
 const settling_time = 50ms
@@ -208,13 +208,18 @@ fn PlanFolder.note_entry(edit self, top: io.Folder, name: Str) -> List<Text> {
 pub fn PlanFolder.read_changed_plans(edit self) -> List<PlanFile> {
   var files = List<PlanFile>()
   for name in replace(edit @to_read, Set()).keys().sorted() {
-    if @read_if_changed(name) is some(plan) { files.push(PlanFile { path: @path_of(name), plan }) }
+    if @read_if_changed(name) is some(file) { files.push(file) }
   }
 
   files
 }
 
-fn PlanFolder.read_if_changed(edit self, name: Str) -> Plan? {
+fn PlanFolder.read_if_changed(edit self, name: Str) -> PlanFile? {
+  // A plan is made from all that was read, and from nothing else.
+  claim if succeeds and result is some(file) {
+    any io.Folder.read(_, from, _) returned contents { from == name and file.contents == contents }
+  }
+
   // A Folder follows no link, which matters because a change to a link's target isn't reported.
   contents = io.Folder.open_to_read(@top).read(name) catch e {
     match e.reason {
@@ -226,14 +231,14 @@ fn PlanFolder.read_if_changed(edit self, name: Str) -> Plan? {
     return none
   }
 
-  plan = plans.parse(contents) catch problem {
+  file = PlanFile.parse(@path_of(name), contents) catch problem {
     // Each attempt to mend an invalid plan gets an answer, even if that's the same answer.
     if problem is :invalid(_, _) and not @note_finished(name, contents) { return none }
     @note_trouble(name, :refused(problem))
     return none
   }
 
-  if @note_finished(name, contents) { plan } else { none }
+  if @note_finished(name, contents) { file } else { none }
 }
 
 // Returns whether the file has changed since it was last finished.

@@ -5,16 +5,21 @@ import io
 import logging
 import queue
 import tasks
-import ./checker { Checker, PlanFile }
+import ./checker { Checker }
 import ./folders { PlanFolder }
+import ./plan_files { PlanFile }
 import ./revisions { Revisions }
 
-// Every result goes through the function that the checker's claims are about.
+// Every result goes through the functions that the checker's claims are about.
 claim never uses Stdout except [Checker.print, cli.read, cli.report]
+claim never uses Checker.print except [Checker.recheck_file]
+claim never uses Checker.recheck_file except [Checker.recheck]
+
+// Every plan comes from the function that's proved to parse a file's whole contents.
+claim never uses PlanFile.parse except [PlanFolder.read_if_changed]
 
 // A run has one checker, and nothing else writes over what it has saved.
 claim before Checker.load(_) { not Checker.load called }
-claim never uses Checker.print except [Checker.recheck]
 claim never uses Revisions.save except [Checker.recheck]
 claim never uses files except [files.read, io.make_folders, io.lock, Revisions.save]
 

@@ -1,6 +1,8 @@
 // What a plan file means, for claims. This follows README.md, and shares no code with the parser.
 import ./plans { Container, Limits, Plan }
 
+const blank_space = ascii_set(" \t\n\r\u{c}")
+
 // Whether a file with these contents is finished, and says exactly this plan.
 pub spec fn spells(contents: [u8], plan: Plan) -> Bool {
   lines = lines_above_marker(contents)
@@ -14,14 +16,16 @@ pub spec fn spells(contents: [u8], plan: Plan) -> Bool {
 }
 
 pub spec fn ends_with_marker(contents: [u8], revision: Int) -> Bool {
-  contents.trim_end().cut_last('\n').1 is some(line)
-    and line.starts_with("end ")
-    and line[4..].parse_digits(10) is some(marked)
+  text = contents.trim_end_chars(blank_space)
+  text.find_last('\n') is some(last_break)
+    and text[last_break + 1..].strip_prefix("end ") is some(digits)
+    and digits.parse_digits(10) is some(marked)
     and marked == revision
 }
 
 pub spec fn lines_above_marker(contents: [u8]) -> [[[u8]]] {
-  body = contents.trim_end().cut_last('\n').0
+  text = contents.trim_end_chars(blank_space)
+  body = text[..text.find_last('\n') else 0]
   lines_that_count(body.strip_prefix("\u{feff}") else body)
 }
 
