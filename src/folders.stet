@@ -7,7 +7,8 @@ import system
 import tasks
 import unix
 import ./plan_files { PlanFile }
-import ./plans
+import ./plan_format { spells }
+import ./plans { Plan }
 
 // A save is a burst of changes. Waiting this long lets one read cover them all.
 const settling_time = 50ms
@@ -85,6 +86,7 @@ pub fn PlanFolder.wait_for_changes(edit self) -> Bool {
   }
 
   // No change is dropped, and an unreadable file is tried again.
+  claim if succeeds { file_watch.TreeWatch.next_skipping returned _ }
   claim if succeeds {
     after file_watch.TreeWatch.next_skipping(_, _) returned some(changes) {
       PlanFolder.note_changes(_, changes) returned _
@@ -96,18 +98,26 @@ pub fn PlanFolder.wait_for_changes(edit self) -> Bool {
     every name, file in old @seen { not is_unreadable(file) or @to_read.has(name) }
   }
 
-  unreadable = @seen.filter_map((name, file) => if file.trouble is some(:unreadable(_)) {
-    copy name
-  } else {
-    none
-  })
+  claim @to_read.has_all(old @to_read)
 
+  unreadable = @unreadable_files()
   changes = tasks.limit_waits(recheck_interval, () => @watch.next_skipping(is_ignored))
   @note_changes(changes else [])
   @to_read.extend(unreadable)
   if tasks.sleep(settling_time) is not :woke { return false }
   @confirm_top()
   true
+}
+
+fn PlanFolder.unreadable_files(self) -> List<Text> {
+  claim every name in result { is_unreadable(@seen.get(name)) }
+  claim every name, file in @seen { not is_unreadable(file) or result.has(name) }
+
+  @seen.filter_map((name, file) => if file.trouble is some(:unreadable(_)) {
+    copy name
+  } else {
+    none
+  })
 }
 
 // The watch follows a folder, while reads follow its path. Once the two part, plans would go
@@ -122,6 +132,10 @@ fn PlanFolder.confirm_top(self) {
 }
 
 fn PlanFolder.note_changes(edit self, changes: [unix.Change]) {
+  claim every name in @to_read {
+    (old @to_read).has(name) or any change in changes { may_affect(change, name) }
+  }
+
   claim if succeeds {
     every change in changes { PlanFolder.note_change(_, change) returned _ }
   }
@@ -206,6 +220,19 @@ fn PlanFolder.note_entry(edit self, top: io.Folder, name: Str) -> List<Text> {
 
 // Returns the finished plans that have changed, and logs the files that it has to skip.
 pub fn PlanFolder.read_changed_plans(edit self) -> List<PlanFile> {
+  // Just the files that are due are read, and then they're no longer due.
+  claim before PlanFolder.read_if_changed(_, name) { (old @to_read).has(name) }
+  claim if succeeds { @to_read.is_empty() }
+  claim if succeeds {
+    every name in old @to_read { PlanFolder.read_if_changed(_, name) returned _ }
+  }
+
+  claim if succeeds {
+    every PlanFolder.read_if_changed(_, _) returned found {
+      if found is some(file) { result.has(file) }
+    }
+  }
+
   var files = List<PlanFile>()
   for name in replace(edit @to_read, Set()).keys().sorted() {
     if @read_if_changed(name) is some(file) { files.push(file) }
@@ -214,10 +241,49 @@ pub fn PlanFolder.read_changed_plans(edit self) -> List<PlanFile> {
   files
 }
 
+spec fn was_last_finished_as(file: SeenFile?, contents: [u8]) -> Bool {
+  file is some(seen) and seen.finished_contents is some(last) and last == contents
+}
+
+spec fn trouble_of(file: SeenFile?) -> Trouble? { (try file).trouble }
+
+spec fn was_found_gone() -> Bool {
+  io.Folder.read failed io.Error { reason: :missing | :not_folder | :is_folder, .. }
+    or io.Folder.open_to_read failed io.Error { reason: :missing | :not_folder | :is_folder, .. }
+}
+
 fn PlanFolder.read_if_changed(edit self, name: Str) -> PlanFile? {
   // A plan is made from all that was read, and from nothing else.
   claim if succeeds and result is some(file) {
     any io.Folder.read(_, from, _) returned contents { from == name and file.contents == contents }
+  }
+
+  // A valid plan is passed on exactly if it has changed, and it's remembered for next time.
+  spec earlier = (old @seen).get(name)
+  claim if succeeds {
+    every io.Folder.read(_, _, _) returned contents {
+      every plan: Plan {
+        if spells(contents, plan) {
+          (result is none) == was_last_finished_as(earlier, contents)
+            and was_last_finished_as(@seen.get(name), contents)
+        }
+      }
+    }
+  }
+
+  claim every other: Text { other == name or @seen.get(other) == (old @seen).get(other) }
+
+  // A file is skipped only if it's gone, unchanged or in trouble, and new trouble is logged.
+  claim if succeeds and result is none {
+    was_found_gone()
+      or trouble_of(@seen.get(name)) is not none
+      or any io.Folder.read(_, from, _) returned contents {
+        from == name and was_last_finished_as(earlier, contents)
+      }
+  }
+
+  claim if trouble_of(@seen.get(name)) is some(trouble) and trouble_of(earlier) != trouble {
+    log_trouble(_, trouble) called
   }
 
   // A Folder follows no link, which matters because a change to a link's target isn't reported.
@@ -264,6 +330,8 @@ fn PlanFolder.log_unreadable_folder(self, name: Str, reason: system.FsError) {
 }
 
 fn log_trouble(path: Str, trouble: Trouble) {
+  claim logging.warn called or logging.error called
+
   file: (LogLine, LogLine) = ("file", "{path}")
   match trouble {
     :unreadable(reason) => logging.error("can't read a plan", [file, ("reason", "{reason}")])

@@ -7,6 +7,7 @@ import queue
 import tasks
 import ./checker { Checker }
 import ./folders { PlanFolder }
+import ./lashing
 import ./plan_files { PlanFile }
 import ./revisions { Revisions }
 
@@ -17,6 +18,8 @@ claim never uses Checker.recheck_file except [Checker.recheck]
 
 // Every plan comes from the function that's proved to parse a file's whole contents.
 claim never uses PlanFile.parse except [PlanFolder.read_if_changed]
+claim never uses PlanFolder.read_if_changed except [PlanFolder.read_changed_plans]
+claim never uses lashing.check except [Checker.recheck_file]
 
 // A run has one checker, and nothing else writes over what it has saved.
 claim before Checker.load(_) { not Checker.load called }
