@@ -20,6 +20,12 @@ spec fn declared_height(containers: [Container], stack: Int) -> Int {
   containers.sum(container => if container.stack == stack { container.height } else { 0 })
 }
 
+spec fn count_stacks(containers: [Container]) -> Int {
+  last = containers.last() else return 0
+  earlier = containers[..containers.size - 1]
+  count_stacks(earlier) + if earlier.any(other => other.stack == last.stack) { 0 } else { 1 }
+}
+
 spec fn is_over_limits(plan: Plan, stack: Int) -> Bool {
   declared_weight(plan.containers, stack) > plan.limits.weight
     or declared_height(plan.containers, stack) > plan.limits.height
@@ -53,6 +59,15 @@ pub fn check(plan: Plan) -> Report {
     }
   }
 
+  // No stack is listed twice, and the count is of the stacks that hold a container.
+  claim every later in 0..result.exceeding.size {
+    every earlier in 0..later {
+      result.exceeding[earlier].number < result.exceeding[later].number
+    }
+  }
+
+  claim result.stack_count == count_stacks(plan.containers)
+
   // A bay is never called OK while it holds a container that's too heavy all by itself.
   claim if result.exceeding.is_empty() {
     every container in plan.containers { container.weight <= plan.limits.weight }
@@ -85,10 +100,16 @@ spec fn holds_totals(stacks: Map<Int, Stack>, containers: [Container]) -> Bool {
 fn add_up(containers: [Container]) -> Map<Int, Stack> {
   claim never panics
   claim holds_totals(result, containers)
+  claim result.size == count_stacks(containers)
 
   var stacks = Map<Int, Stack>()
   for at, container in containers {
     invariant holds_totals(stacks, containers[..at])
+    invariant stacks.size == count_stacks(containers[..at])
+    invariant every number: Int {
+      stacks.has(number) == containers[..at].any(other => other.stack == number)
+    }
+
     invariant every _, stack in stacks {
       0 <= stack.weight <= at * Int.max_value() and 0 <= stack.height <= at * Int.max_value()
     }
