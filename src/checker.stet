@@ -105,6 +105,12 @@ fn Checker.recheck_file(edit self, file: PlanFile) {
 
 fn Checker.print(edit self, report: Report) {
   proved require @revisions.newest.get(report.bay) == report.revision
+  claim before io.write_stdout(bytes) {
+    bytes == lashing.printed_form(report) and not io.write_stdout called
+  }
+
+  claim if succeeds { io.write_stdout returned _ }
+  claim never uses Stdout except [io.write_stdout]
 
   @printed = proof_only(@printed + [Printed { bay: report.bay, revision: report.revision }])
   io.write_stdout(report.text())

@@ -125,20 +125,67 @@ fn add_up(containers: [Container]) -> Map<Int, Stack> {
 fn Stack.is_too_heavy(self, limits: Limits) -> Bool { @weight > limits.weight }
 fn Stack.is_too_tall(self, limits: Limits) -> Bool { @height > limits.height }
 
+// What the officer sees for a report, as README.md shows it.
+pub spec fn printed_form(report: Report) -> [u8] {
+  title = report.bay.voyage
+    + " bay "
+    + signed_decimal(report.bay.number)
+    + " revision "
+    + signed_decimal(report.revision)
+  stacks = decimal_with_commas(report.stack_count)
+    + if report.stack_count == 1 { " stack" } else { " stacks" }
+  if report.exceeding.size == 0 { return title + ": OK, " + stacks + " within limits\n" }
+
+  title
+    + ": EXCEEDED in "
+    + signed_decimal(report.exceeding.size)
+    + " of "
+    + stacks
+    + "\n"
+    + report.exceeding.flat_map(stack => printed_stack(stack, report.limits))
+}
+
+spec fn printed_stack(stack: Stack, limits: Limits) -> [u8] {
+  "  stack "
+    + signed_decimal(stack.number)
+    + ": weight "
+    + printed_amount(stack.weight, limits.weight, " kg")
+    + ", height "
+    + printed_amount(stack.height, limits.height, " mm")
+    + "\n"
+}
+
+spec fn printed_amount(amount: Int, limit: Int, unit: [u8]) -> [u8] {
+  signed_decimal(amount)
+    + unit
+    + if amount > limit { " (over " + signed_decimal(limit) + unit + ")" } else { "" }
+}
+
 // A bay that's within its limits gets a line too, which tells the officer that it has been mended.
 pub fn Report.text(self) -> Text {
+  claim result == printed_form(self)
+
   title = "{@bay.voyage} bay {@bay.number} revision {@revision}"
   stacks = @stack_count.with_noun("stack", "stacks")
   if @exceeding.is_empty() { return "{title}: OK, {stacks} within limits\n" }
 
   var text = "{title}: EXCEEDED in {@exceeding.size} of {stacks}\n"
-  for stack in @exceeding {
-    text.add("  stack {stack.number}: weight {stack.weight} kg")
-    if stack.is_too_heavy(@limits) { text.add(" (over {@limits.weight} kg)") }
-    text.add(", height {stack.height} mm")
-    if stack.is_too_tall(@limits) { text.add(" (over {@limits.height} mm)") }
-    text.add("\n")
+  spec heading = text
+  for at, stack in @exceeding {
+    invariant text == heading + @exceeding[..at].flat_map(listed => printed_stack(listed, @limits))
+
+    stack.add_line(edit text, @limits)
   }
 
   text
+}
+
+fn Stack.add_line(self, edit text: Text, limits: Limits) {
+  claim text == old text + printed_stack(self, limits)
+
+  text.add("  stack {@number}: weight {@weight} kg")
+  if @is_too_heavy(limits) { text.add(" (over {limits.weight} kg)") }
+  text.add(", height {@height} mm")
+  if @is_too_tall(limits) { text.add(" (over {limits.height} mm)") }
+  text.add("\n")
 }
