@@ -54,12 +54,22 @@ pub fn Checker.recheck(edit self, files: [PlanFile]) {
     every file in files { Checker.recheck_file(_, file) returned _ }
   }
 
+  // A plan is never refused in favor of a revision that no plan had.
+  claim every bay, revision in @revisions.newest {
+    (old @revisions).newest.get(bay) == revision
+      or any file in files { file.plan.bay == bay and file.plan.revision == revision }
+  }
+
   if files.is_empty() { return }
   for file in files { @revisions.advance(file.plan.bay, file.plan.revision) }
 
   // This comes first, or a crash could make the next run forget a revision that was printed.
   @revisions.save(@saved_at)
-  for file in files.sorted_by(file => (file.plan.bay.voyage[..], file.plan.bay.number)) {
+  in_order = files.sorted_by(file => (file.plan.bay.voyage[..], file.plan.bay.number))
+  for at, file in in_order {
+    // Without this, the proof that no file is skipped takes a long search.
+    invariant every done in in_order[..at] { Checker.recheck_file(_, done) returned _ }
+
     @recheck_file(file)
   }
 }
@@ -71,8 +81,16 @@ fn Checker.recheck_file(edit self, file: PlanFile) {
     and (old @last_checked).get(file.plan.bay) != file.plan
   claim before lashing.check(checked) { is_due and checked == file.plan }
   claim if succeeds and is_due {
-    Checker.print called and @last_checked.get(file.plan.bay) == file.plan
+    Checker.print returned _ and @last_checked.get(file.plan.bay) == file.plan
   }
+
+  // Otherwise the log says why not. No other plan is forgotten, or it would be checked again.
+  claim if succeeds and not is_due { logging.warn called or logging.info called }
+  claim every bay: Bay {
+    (is_due and bay == file.plan.bay) or @last_checked.get(bay) == (old @last_checked).get(bay)
+  }
+
+  claim identical(@revisions, old @revisions)
 
   // What's checked is what a finished file says.
   claim before lashing.check(checked) {

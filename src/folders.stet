@@ -98,7 +98,7 @@ pub fn PlanFolder.wait_for_changes(edit self) -> Bool {
     every name, file in old @seen { not is_unreadable(file) or @to_read.has(name) }
   }
 
-  claim @to_read.has_all(old @to_read)
+  claim every name in old @to_read { @to_read.has(name) }
 
   unreadable = @unreadable_files()
   changes = tasks.limit_waits(recheck_interval, () => @watch.next_skipping(is_ignored))
@@ -153,7 +153,7 @@ fn PlanFolder.note_changes(edit self, changes: [unix.Change]) {
 
 fn PlanFolder.note_change(edit self, change: unix.Change) {
   claim every name in @to_read { (old @to_read).has(name) or may_affect(change, name) }
-  claim @to_read.has_all(old @to_read)
+  claim every name in old @to_read { @to_read.has(name) }
   claim if succeeds { has_noted(@to_read, change) }
   claim if change.kind is :events_lost and succeeds { PlanFolder.note_all_files returned _ }
   claim if change.kind is :unreadable { logging.error called }
@@ -181,7 +181,7 @@ fn PlanFolder.note_change(edit self, change: unix.Change) {
 
 // This doesn't use `io.walk`, where one entry that can't be looked up hides all those beside it.
 fn PlanFolder.note_all_files(edit self) {
-  claim @to_read.has_all(old @to_read)
+  claim every name in old @to_read { @to_read.has(name) }
 
   top = io.Folder.open_to_read(@top)
   var names = top.list_names()

@@ -16,6 +16,8 @@ pub spec fn keeps_up_with(now: Revisions, before: Revisions) -> Bool {
 }
 
 pub fn Revisions.has_reached(self, bay: Bay, revision: Revision) -> Bool {
+  claim result == (@newest.has(bay) and revision <= @newest[bay])
+
   @newest.get(bay) is some(newest) and newest >= revision
 }
 
@@ -38,9 +40,10 @@ Damaged is Shown {
 // would let stale revisions through.
 pub fn load(path: Path) -> Revisions {
   claim if succeeds {
-    io.read(path) failed io.Error { reason: :missing, .. } or any io.read(from, _) returned saved {
-      from == path and json.means_as_saved(json.unmarked(saved), result)
-    }
+    (io.read(path) failed io.Error { reason: :missing, .. } and result.newest.is_empty())
+      or any io.read(from, _) returned saved {
+        from == path and json.means_as_saved(json.unmarked(saved), result)
+      }
   }
 
   // Whatever `save` wrote is read back.
