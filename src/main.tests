@@ -2,8 +2,8 @@
 import io
 import tasks
 import server/scenarios {
-  CommandResult, HostProcess, main_host, power_loss, run_command, set_disk_fault, start_command,
-  wait, write_file,
+  CommandResult, HostProcess, main_host, power_loss, read_file, remove_file, run_command,
+  set_disk_fault, start_command, wait, write_file,
 }
 
 fn plan(bay: Int, revision: Int, weight: Int = 1000) -> Text {
@@ -299,6 +299,135 @@ test "it won't start on state that it can't read" with scenarios {
     expect run_command("--state state ann") == CommandResult {
       exit_code: 1,
       stderr: "lashwatch: \"state/revisions.json\": access is denied\n",
+    }
+  })
+}
+
+// The watcher reads its folders in this order.
+table Place | path: Str {
+  anns      | "ann/1.bay"
+  anns_aft  | "ann/aft/1.bay"
+  bobs      | "bob/1.bay"
+}
+
+type Few = Int where 0 <= it < 3
+
+data Draft { is_aft_bay: Bool, revision: Few, is_overweight: Bool }
+
+fn Draft.text(self) -> Text {
+  plan(Int(@is_aft_bay), @revision, if @is_overweight { 30001 } else { 30000 })
+}
+
+type Step = finish(Place, Draft) | begin(Place, Draft) | save_again(Place) | remove(Place) | restart
+type Steps = List<Step> where it.size <= 16
+
+// What the officer should see, going by NOTES.md.
+type Model {
+  finished: Map<Place, Draft> = Map(),
+  partial: Set<Place> = Set(),
+  newest: Map<Bool, Int> = Map(),
+  shown: Map<Bool, Draft> = Map(),
+  stdout: Text = "",
+  stale_count: Int = 0,
+  partial_count: Int = 0,
+}
+
+fn Model.receive(edit self, drafts: [Draft]) {
+  for draft in drafts {
+    @newest[draft.is_aft_bay] = max(draft.revision, @newest.get(draft.is_aft_bay) else 0)
+  }
+
+  for draft in drafts.sorted_by(draft => draft.is_aft_bay) {
+    bay = Int(draft.is_aft_bay)
+    if draft.revision < @newest[draft.is_aft_bay] {
+      @stale_count += 1
+    } else if @shown.get(draft.is_aft_bay) != draft {
+      @shown[draft.is_aft_bay] = draft
+      @stdout += if draft.is_overweight {
+        overweight(bay, draft.revision, 30001)
+      } else {
+        ok(bay, draft.revision)
+      }
+    }
+  }
+}
+
+fn Model.follow(edit self, step: Step) {
+  match step {
+    :finish(place, draft) => {
+      if @finished.get(place) != draft { @receive([draft]) }
+      @finished[place] = draft
+      @partial.swap_remove(place)
+    }
+    :begin(place, _) => {
+      if not @partial.has(place) { @partial_count += 1 }
+      @partial.add(place)
+    }
+    :save_again(_) => {}
+    :remove(place) => {
+      @finished.swap_remove(place)
+      @partial.swap_remove(place)
+    }
+    :restart => {
+      finished = Map.of_pairs(@finished.filter_map((place, draft) => if @partial.has(place) {
+        none
+      } else {
+        (place, draft)
+      }))
+
+      self = Model { finished, partial: @partial, newest: @newest, partial_count: @partial.size }
+      @receive(Place.all.filter_map(place => finished.get(place)))
+    }
+  }
+}
+
+test "whatever the planners do, the output matches a simple model" (steps: Steps) with scenarios {
+  with_folders(() => {
+    var watcher = start_watcher(), model = Model {}
+    for step in steps {
+      match step {
+        :finish(place, draft) => save(place.path, draft.text())
+        :begin(place, draft) => save(place.path, draft.text().cut_text("end").0)
+        :save_again(place) => if read_file(place.path) is some(text) { save(place.path, text) }
+        :remove(place) => {
+          if read_file(place.path) is not none { remove_file(place.path) }
+          wait(1s)
+        }
+        :restart => {
+          watcher.signal(:kill)
+          watcher = start_watcher()
+        }
+      }
+
+      model.follow(step)
+      expect watcher.stdout() == model.stdout
+      log = log_of(watcher)
+      expect log.count(line => line.contains("stale revision")) == model.stale_count
+      expect log.count(line => line.contains("partial file")) == model.partial_count
+    }
+  })
+}
+
+test "an edit that's undone without a new revision is reported both times" with scenarios {
+  with_folders(() => {
+    watcher = start_watcher()
+    for weight in [30001, 1000, 30001] { save("ann/1.bay", plan(1, 1, weight)) }
+    expect watcher.stdout() == overweight(1, 1, 30001) + ok(1, 1) + overweight(1, 1, 30001)
+  })
+}
+
+test "whichever disk call fails after a change, it's reported or the watcher stops" with scenarios {
+  with_folders(() => {
+    write_file("ann/1.bay", plan(1, 1))
+    watcher = start_watcher()
+    write_file("ann/1.bay", plan(1, 2))
+    failing_call = each(0..20)
+    main_host().edit_disk(disk => disk.failing_calls = [failing_call])
+    wait(11s)
+    if watcher.exit_code() is some(code) {
+      expect code == 1 and log_of(watcher).any(line => line.starts_with("lashwatch: "))
+    } else {
+      expect watcher.stdout() == ok(1, 1) + ok(1, 2)
     }
   })
 }
