@@ -72,6 +72,14 @@ spec fn is_unreadable(file: SeenFile?) -> Bool {
   file is some(seen) and seen.trouble is some(:unreadable(_))
 }
 
+spec fn last_finished(file: SeenFile?) -> List<u8>? { (try file).finished_contents }
+
+spec fn has_same_contents(now: Map<Text, SeenFile>, earlier: Map<Text, SeenFile>) -> Bool {
+  every name: Text {
+    last_finished(now.get(name)) == last_finished(earlier.get(name))
+  }
+}
+
 // Waits until there may be something to read. Returns false if the task was canceled.
 pub fn PlanFolder.wait_for_changes(edit self) -> Bool {
   // No file is read again without a reason.
@@ -98,7 +106,9 @@ pub fn PlanFolder.wait_for_changes(edit self) -> Bool {
     every name, file in old @seen { not is_unreadable(file) or @to_read.has(name) }
   }
 
+  // Nothing is forgotten, even if the watch lost events.
   claim every name in old @to_read { @to_read.has(name) }
+  claim has_same_contents(@seen, old @seen)
 
   unreadable = @unreadable_files()
   changes = tasks.limit_waits(recheck_interval, () => @watch.next_skipping(is_ignored))
@@ -132,6 +142,7 @@ fn PlanFolder.confirm_top(self) {
 }
 
 fn PlanFolder.note_changes(edit self, changes: [unix.Change]) {
+  claim has_same_contents(@seen, old @seen)
   claim every name in @to_read {
     (old @to_read).has(name) or any change in changes { may_affect(change, name) }
   }
@@ -181,6 +192,7 @@ fn PlanFolder.note_change(edit self, change: unix.Change) {
 
 // This doesn't use `io.walk`, where one entry that can't be looked up hides all those beside it.
 fn PlanFolder.note_all_files(edit self) {
+  claim has_same_contents(@seen, old @seen)
   claim every name in old @to_read { @to_read.has(name) }
 
   top = io.Folder.open_to_read(@top)
@@ -223,6 +235,10 @@ pub fn PlanFolder.read_changed_plans(edit self) -> List<PlanFile> {
   // Just the files that are due are read, and then they're no longer due.
   claim before PlanFolder.read_if_changed(_, name) { (old @to_read).has(name) }
   claim if succeeds { @to_read.is_empty() }
+  claim every name: Text {
+    (old @to_read).has(name) or @seen.get(name) == (old @seen).get(name)
+  }
+
   claim if succeeds {
     every name in old @to_read { PlanFolder.read_if_changed(_, name) returned _ }
   }
@@ -242,7 +258,7 @@ pub fn PlanFolder.read_changed_plans(edit self) -> List<PlanFile> {
 }
 
 spec fn was_last_finished_as(file: SeenFile?, contents: [u8]) -> Bool {
-  file is some(seen) and seen.finished_contents is some(last) and last == contents
+  last_finished(file) is some(last) and last == contents
 }
 
 spec fn trouble_of(file: SeenFile?) -> Trouble? { (try file).trouble }
@@ -271,6 +287,11 @@ fn PlanFolder.read_if_changed(edit self, name: Str) -> PlanFile? {
     }
   }
 
+  // A partial or unreadable file keeps its last finished contents, and so do all the others.
+  claim last_finished(@seen.get(name)) == last_finished(earlier)
+    or was_found_gone()
+    or PlanFile.parse returned _
+    or PlanFile.parse failed :invalid(_, _)
   claim every other: Text { other == name or @seen.get(other) == (old @seen).get(other) }
 
   // A file is skipped only if it's gone, unchanged or in trouble, and new trouble is logged.
