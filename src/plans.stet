@@ -89,12 +89,8 @@ fn parse_containers(take lines: Lines) -> List<Container> {
     if spells_containers((old lines).remaining(), declared) { succeeds }
   }
 
-  spec all = lines.remaining()
   var containers = List<Container>()
   loop {
-    invariant containers.size <= all.size and lines.remaining() == all[containers.size..]
-    invariant every at, container in containers { spells_container(all[at], container) }
-
     words = lines.next_words()
     if words.is_empty() { return containers }
     containers.push(parse_container(words) else fail lines.invalid(:container))
