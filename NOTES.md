@@ -26,5 +26,6 @@
 - A file that can't be read is logged once, and tried again every 5 seconds.
 - A partial file is logged once, and not at each write.
 - Touching, moving or copying a plan, or saving it unchanged, prints nothing. Nor does removing one, and its bay's newest revision is still remembered.
+- If two files hold different plans for the same revision of a bay, moving or copying the one that wasn't printed last prints it again.
 - If several revisions of a bay arrive together, or within about 50 ms, only the newest may be printed.
 - A revision is saved just before it's printed. After a crash between the two, earlier ones are refused though it was never shown.

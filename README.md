@@ -34,15 +34,32 @@ Numbers are whole, from 0 to 2^63 − 1. Above the marker, blank lines and lines
 The newest revision of each bay is kept in revisions.json in the state folder. If a planner types 700 for 7, either carry on from 701, or stop the watcher and mend the number in that file and in the plan.
 
 ## What's proved
+From a file's bytes to the printed text:
+- A file is accepted exactly if it follows the format above and ends with the closing marker of its own revision. The plan has that file's voyage, bay, revision and limits, and one container for each container line, with that line's numbers.
+- Every plan that's checked is made from all that one read of its file returned. That no tool wrote to the file during the read isn't proved: one that overwrites it in place and keeps the revision can leave a mix of two versions under a valid marker.
 - A reported stack's weight and height are the exact sums of its containers', and adding them up can't overflow.
-- A plan's report has every stack that's over a limit, and no other.
-- A file is accepted as a plan only if it ends with the closing marker of its own revision.
-- In a run, once a revision of a bay has been printed, no earlier one is. Each revision is saved before it's printed.
-- A plan that has been read is checked and printed if it has its bay's newest revision and differs from the plan last checked for that bay, and otherwise it isn't. A failure to save or print ends the run instead.
+- A report lists every stack that's over a limit, once and in order, and no other. What's printed is that report, in the form shown above.
+
+Revisions:
+- In a run, once a revision of a bay has been printed, no earlier one is. Each revision is saved before it's printed, to the file that the run loaded, and a save forgets none.
+- A run starts from the revisions that were saved in that file, and starts afresh only if it's missing. That the file survives a crash, and that the next run looks in the same place, is only tested.
+- A bay's newest revision is always one that was loaded, or that one of its plans had.
+
+Changes, given what the watch reports:
+- A wait for changes marks each file that the watch names to be read. It marks no others, apart from those in a folder that the watch names, those that were unreadable, and any after lost events. Just the marked files are read.
+- A valid plan that has been read is passed on exactly if its file's contents differ from when it was last finished.
+- A file that's marked but not passed on is gone, unchanged, partial, invalid or unreadable. Each of the last three is logged when it begins, and so is a folder that the watch says is unreadable.
+- A plan that reaches the checker is checked and printed if it has its bay's newest revision and differs from the plan last checked for that bay. Otherwise it isn't checked, and a line is logged. A failure to save or print fails the whole batch instead.
 
 ## What's only tested
-- That a valid file is accepted and its numbers are read rightly, and the text that a report is printed as.
-- Noticing which files changed and passing on just those, also after the watch loses events.
+- That the watch reports each change, and which names count as plans.
+- Finding the files at the start and after lost events, and logging the folders that can't be listed then.
+- The loop that joins the proved parts: that it keeps waiting and reading, hands every plan to the checker, and exits on a failure. The whole watcher is compared with a simple model, on generated saves, removals and restarts.
 - That a restart picks up the saved revisions, even after a crash or a power failure.
-- That skipped and refused files are logged.
+- What the log's lines say, and which problem a refused file is said to have.
 - Size: 5,000 bays, and a bay of a million containers.
+
+## What's checked as it runs
+These checks are only tested, too.
+- That no other watcher is using the state folder.
+- That each FOLDER's path still leads to the folder that's watched.
