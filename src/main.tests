@@ -1,4 +1,5 @@
 // These tests run the real main on a simulated machine.
+import file_details
 import io
 import tasks
 import server/scenarios {
@@ -236,6 +237,25 @@ test "it stops, and says so, if a folder's path stops leading to it" with scenar
       } else {
         [`lashwatch: "ship/ann": no such file or folder`]
       }
+  })
+}
+
+test "it stops, and says so, if its folder is replaced by one that it may not enter"
+    with scenarios {
+  with_folders(() => {
+    write_file("ship/ann/1.bay", plan(1, 1))
+    write_file("next/ann/1.bay", plan(1, 2, 30001))
+    watcher = start_command("--state state ship/ann")
+    wait(1s)
+    act(() => {
+      file_details.chmod("next", 0o600)
+      io.rename("ship", "sailed")
+      io.rename("next", "ship")
+    })
+
+    wait(5s)
+    expect watcher.exit_code() == 1 and watcher.stdout() == ok(1, 1)
+    expect log_of(watcher) == [`lashwatch: "ship/ann": access is denied`]
   })
 }
 
