@@ -110,6 +110,13 @@ pub fn PlanFolder.wait_for_changes(edit self) -> Bool {
   claim every name in old @to_read { @to_read.has(name) }
   claim has_same_contents(@seen, old @seen)
 
+  // It goes on only if it has seen that the path still leads to the folder that's watched.
+  claim if succeeds and result {
+    any io.stat(path) returned some(found) { path == @top and found.is_same_file(@top_at_start) }
+  }
+
+  claim @top == old @top and @top_at_start == old @top_at_start
+
   unreadable = @unreadable_files()
   changes = tasks.limit_waits(recheck_interval, () => @watch.next_skipping(is_ignored))
   @note_changes(changes else [])
