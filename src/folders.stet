@@ -138,11 +138,9 @@ fn PlanFolder.unreadable_files(self) -> List<Text> {
 }
 
 // The watch follows a folder, while reads follow its path. Once the two part, plans would go
-// unseen.
+// unseen. So a path that can't be looked up is a failure too, since it may lead anywhere.
 fn PlanFolder.confirm_top(self) {
-  // If the path can't be looked up just now, neither can a plan, and that's logged when it's read.
-  found = io.stat(@top) catch _ { return }
-  top = found else fail io.error(@top, :missing)
+  top = io.stat(@top) else fail io.error(@top, :missing)
   if not top.is_same_file(@top_at_start) {
     fail error.other("{@top.display()} is no longer the folder that was being watched")
   }
