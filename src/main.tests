@@ -310,6 +310,16 @@ test "it won't start on damaged state, or beside another watcher" with scenarios
   })
 }
 
+test "removing a file named lock doesn't let a second watcher in" with scenarios {
+  with_folders(() => {
+    _ = start_watcher()
+    act(() => io.remove("state/lock"))
+    second = start_watcher()
+    expect second.exit_code() == 1
+    expect log_of(second) == ["lashwatch: another watcher is using state"]
+  })
+}
+
 test "it won't start on state that it can't read" with scenarios {
   with_folders(() => {
     write_file("ann/1.bay", plan(1, 5))
