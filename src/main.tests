@@ -320,6 +320,57 @@ test "removing a file named lock doesn't let a second watcher in" with scenarios
   })
 }
 
+type Meddling = empty_it | remove_it | move_it | repoint_it
+
+// In each case the path "state" is left leading to a folder without the files that it had, or to
+// nothing.
+fn meddle_with_state(meddling: Meddling) {
+  match meddling {
+    :empty_it => for name in io.list_names("kept") { io.remove("kept/{name}") }
+    :remove_it => {
+      io.remove_tree("kept")
+      io.make_folders("kept")
+    }
+    :move_it => io.rename("state", "earlier")
+    :repoint_it => {
+      io.make_folders("fresh")
+      io.remove("state")
+      file_details.make_symlink("fresh", "state")
+    }
+  }
+}
+
+test "whatever is done to the state folder, one watcher keeps it, and forgets nothing since"
+    with scenarios {
+  with_folders(() => {
+    act(() => {
+      io.make_folders("kept")
+      file_details.make_symlink("kept", "state")
+    })
+
+    first = start_command("--state state ann")
+    wait(1s)
+    meddling = each(Meddling.all)
+    act(() => meddle_with_state(meddling))
+    second = start_command("--state state bob")
+    wait(1s)
+    save("bob/2.bay", plan(2, 9))
+    save("ann/1.bay", plan(1, 9))
+
+    // Whichever has stopped says why, and the other carries on.
+    (stopped, running) = if first.exit_code() is none { (second, first) } else { (first, second) }
+    expect stopped.exit_code() == 1 and stopped.stdout() == ""
+    expect log_of(stopped).any(line => line.starts_with("lashwatch: ") and line.contains("state"))
+    bay = if running == first { 1 } else { 2 }
+    expect running.exit_code() is none and running.stdout() == ok(bay, 9)
+
+    running.signal(:kill)
+    save("ann/1.bay", plan(bay, 8))
+    save("bob/2.bay", plan(bay, 8))
+    expect start_watcher().stdout() == ""
+  })
+}
+
 test "it won't start on state that it can't read" with scenarios {
   with_folders(() => {
     write_file("ann/1.bay", plan(1, 5))
