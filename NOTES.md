@@ -23,6 +23,7 @@
 - The case of `.bay` is ignored. Files and folders whose names begin with a dot are left out.
 - Links below a FOLDER aren't followed, since changes to their targets wouldn't be noticed. A link named like a plan is logged as unreadable.
 - If a FOLDER's path stops leading to the folder that's watched, as when a folder above it is moved, or if the path can't be looked up, the watcher says so and exits within about 5 seconds.
+- It does the same if the state folder is removed, moved or replaced.
 - A file that can't be read is logged once, and tried again every 5 seconds.
 - A partial file is logged once, and not at each write.
 - Touching, moving or copying a plan, or saving it unchanged, prints nothing. Nor does removing one, and its bay's newest revision is still remembered.

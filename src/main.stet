@@ -39,9 +39,11 @@ Options is cli.Cli { state as "--state STATE", folders as "FOLDER" }
 fn run(options: Options) {
   state = options.state.path()
   io.make_folders(state)
+  state_at_start = io.stat(state) else fail io.error(state, :missing)
 
-  // Two watchers would overwrite each other's revisions.
-  _lock = io.lock("{state}/lock", 0s) catch io.Error { reason: :busy, .. } {
+  // Two watchers would overwrite each other's revisions. The lock is on the folder, since a lock
+  // file could be removed while it's held.
+  _lock = io.lock("{state}/", 0s) catch io.Error { reason: :busy, .. } {
     fail error.other("another watcher is using {state.display()}")
   }
 
@@ -51,10 +53,22 @@ fn run(options: Options) {
       () => watch_folders(options.folders, files => queue.put(changed, files)),
       () => {
         var bays = Checker.load("{state}/revisions.json")
-        while queue.pop(changed) is :ok(files) { bays.recheck(files) }
+        while queue.pop(changed) is :ok(files) {
+          confirm_state(state, state_at_start)
+          bays.recheck(files)
+        }
       },
     )
   })
+}
+
+// The lock stays with a folder, while saves follow its path. Once the two part, a save could
+// overwrite another watcher's revisions.
+fn confirm_state(state: Path, locked: io.Stat) {
+  found = io.stat(state) else fail io.error(state, :missing)
+  if not found.is_same_file(locked) {
+    fail error.other("{state.display()} is no longer the folder that was locked")
+  }
 }
 
 // `send` returns false once the program is stopping.

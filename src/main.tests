@@ -371,6 +371,20 @@ test "whatever is done to the state folder, one watcher keeps it, and forgets no
   })
 }
 
+test "it stops, and says so, if its state folder is replaced while no plan changes" with scenarios {
+  with_folders(() => {
+    watcher = start_watcher()
+    act(() => {
+      io.rename("state", "earlier")
+      io.make_folders("state")
+    })
+
+    wait(5s)
+    expect watcher.exit_code() == 1
+    expect log_of(watcher) == [`lashwatch: "state" is no longer the folder that was locked`]
+  })
+}
+
 test "it won't start on state that it can't read" with scenarios {
   with_folders(() => {
     write_file("ann/1.bay", plan(1, 5))
