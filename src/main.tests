@@ -154,6 +154,16 @@ test "a folder that takes a plan's name isn't an unreadable plan" with scenarios
   })
 }
 
+test "a link to a folder of plans is logged" with scenarios {
+  with_folders(() => {
+    write_file("elsewhere/1.bay", plan(1, 1, 30001))
+    act(() => file_details.make_symlink("../elsewhere", "ann/aft"))
+    watcher = start_watcher()
+    expect watcher.stdout() == ""
+    expect log_of(watcher) == [`warn: skipped a link, and any plans behind it link="ann/aft"`]
+  })
+}
+
 test "each new version of an invalid plan is logged" with scenarios {
   with_folders(() => {
     watcher = start_watcher()
