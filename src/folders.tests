@@ -102,3 +102,57 @@ test "after the watch loses events, just the plans that changed are passed on" {
   expect not folder.seen.has("1.bay")
   expect Log.lines == [`warn: the watch lost events folder="ann"`]
 }
+
+// The ways for a plan to be found at or below a name.
+table Entry              | entry_name: Str {
+  file                   | "1.bay"
+  folder                 | "aft"
+  folder_named_like_plan | "aft.bay"
+  link_to_file           | "1.bay"
+  link_to_folder         | "aft"
+  link_named_like_plan   | "aft.bay"
+}
+
+fn make_entry(entry: Entry, at: Path) {
+  match entry {
+    :file => save(at, 1)
+    :folder | :folder_named_like_plan => {
+      io.make_folders(at)
+      save("{at}/1.bay", 1)
+    }
+    :link_to_file => file_details.make_symlink("/here/elsewhere/1.bay", at)
+    :link_to_folder | :link_named_like_plan => file_details.make_symlink("/here/elsewhere", at)
+  }
+}
+
+type Arrival = before_start | made_in_place | moved_in | inside_new_folder | while_events_are_lost
+
+test "however a plan is reached and however it arrives, it's read or the log names it" {
+  entry = each(Entry.all)
+  arrival = each(Arrival.all)
+  io.make_folders("ann/deck")
+  io.make_folders("draft")
+  io.make_folders("elsewhere")
+  save("elsewhere/1.bay", 1)
+  path: Path = "ann/deck/{entry.entry_name}"
+  draft: Path = "draft/{entry.entry_name}"
+  make_entry(entry, if arrival is :before_start { path } else { draft })
+  var folder = PlanFolder.open("ann")
+  match arrival {
+    :before_start => {}
+    :made_in_place | :while_events_are_lost => make_entry(entry, path)
+    :moved_in => io.rename(draft, path)
+    :inside_new_folder => io.rename("draft", "ann/deck")
+  }
+
+  if arrival is :while_events_are_lost {
+    folder.note_change(unix.Change { id: -1, kind: :events_lost })
+  } else {
+    expect folder.wait_for_changes()
+  }
+
+  is_read = changed_paths(edit folder).any(found => found.starts_with(path.display()))
+  is_logged = Log.lines.any(line => line.contains("\"{path.display()}\""))
+  expect is_read == (entry is :file | :folder | :folder_named_like_plan)
+  expect is_read != is_logged
+}
