@@ -21,7 +21,7 @@
 - A plan with one invalid line gives no result at all, and its revision doesn't count.
 - A voyage's case and a number's leading zeros are ignored. So are CR LF line ends, a byte-order mark, and blank space after the marker.
 - The case of `.bay` is ignored. Files and folders whose names begin with a dot are left out.
-- Links below a FOLDER aren't followed, since changes to their targets wouldn't be noticed. A link named like a plan is logged as unreadable.
+- Links below a FOLDER aren't followed, since changes to their targets wouldn't be noticed. A link named like a plan is logged as unreadable, and any other as skipped.
 - If a FOLDER's path stops leading to the folder that's watched, as when a folder above it is moved, or if the path can't be looked up, the watcher says so and exits within about 5 seconds.
 - It does the same if the state folder is removed, moved or replaced.
 - A file that can't be read is logged once, and tried again every 5 seconds.

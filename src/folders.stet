@@ -50,9 +50,8 @@ pub fn PlanFolder.open(top: Path) -> PlanFolder {
 fn is_hidden(path: [u8]) -> Bool { path.split('/').any(name => name.starts_with(".")) }
 fn is_plan(path: [u8]) -> Bool { path.lower_ascii().ends_with(".bay") }
 
-fn is_ignored(path: [u8], is_folder: Bool) -> Bool {
-  is_hidden(path) or not (is_folder or is_plan(path))
-}
+// A name that isn't a plan's is watched too, since it may be a link to a folder of plans.
+fn is_ignored(path: [u8], _is_folder: Bool) -> Bool { is_hidden(path) }
 
 // Whether the file with this name can be any different after the change.
 spec fn may_affect(change: unix.Change, name: [u8]) -> Bool {
@@ -61,9 +60,10 @@ spec fn may_affect(change: unix.Change, name: [u8]) -> Bool {
     or if change.is_folder { name.starts_with(changed + "/") } else { name == changed }
 }
 
-// Whether a file that the change names is due to be read.
+// Whether a plan that the change names is due to be read.
 spec fn has_noted(to_read: Set<Text>, change: unix.Change) -> Bool {
   change.is_folder
+    or not is_plan(change.name)
     or change.kind is :events_lost | :unreadable
     or any name in to_read { name == system.escaped_name(change.name) }
 }
@@ -176,6 +176,7 @@ fn PlanFolder.note_change(edit self, change: unix.Change) {
   claim if change.kind is :watch_ended { fails }
 
   name = system.decode_file_name(change.name)
+  is_other_file = not change.is_folder and not is_plan(change.name)
   match change.kind {
     :events_lost => {
       logging.warn("the watch lost events", [("folder", "{@top.display()}")])
@@ -183,6 +184,8 @@ fn PlanFolder.note_change(edit self, change: unix.Change) {
     }
     :watch_ended => fail io.error(@top, :missing)
     :unreadable => @log_unreadable_folder(name, :denied)
+    :created | :moved_here if is_other_file => @log_if_link(name)
+    _ if is_other_file => {}
     // Only the file itself can say whether it's finished, so every change leads to a read. The
     // files in a folder that arrives are reported one by one, but not those in one that leaves.
     :created | :written | :closed_after_write | :metadata_changed
@@ -223,7 +226,7 @@ fn PlanFolder.note_entry(edit self, top: io.Folder, name: Str) -> List<Text> {
   }
 
   if stat?.kind != :folder {
-    if is_plan(name) { @to_read.add(name) }
+    if is_plan(name) { @to_read.add(name) } else if stat?.kind == :link { @log_link(name) }
     return []
   }
 
@@ -353,6 +356,19 @@ fn PlanFolder.path_of(self, name: Str) -> Text { "{@top.display().trim_suffix("/
 
 fn PlanFolder.log_unreadable_folder(self, name: Str, reason: system.FsError) {
   logging.error("can't read a folder", [("folder", "{@path_of(name)}"), ("reason", "{reason}")])
+}
+
+fn PlanFolder.log_if_link(self, name: Str) {
+  stat = io.Folder.open_to_read(@top).stat(name) catch e {
+    return @log_unreadable_folder(name, e.reason)
+  }
+
+  if stat?.kind == :link { @log_link(name) }
+}
+
+// Its target may be outside what the program may read, so there's no telling whether it's a folder.
+fn PlanFolder.log_link(self, name: Str) {
+  logging.warn("skipped a link, and any plans behind it", [("link", "{@path_of(name)}")])
 }
 
 fn log_trouble(path: Str, trouble: Trouble) {

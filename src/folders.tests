@@ -92,6 +92,17 @@ test "a change leads to a read of that file alone, and a quiet spell to none" {
   expect folder.seen.keys().sorted() == ["1.bay", "aft.bay"]
 }
 
+test "a file that isn't a plan is neither read nor logged" {
+  var folder = folder_with_plans()
+  save("ann/1.bay~", 3)
+  save("ann/aft/notes.txt", 3)
+  io.rename("ann/1.bay~", "ann/1.old")
+  file_details.make_symlink("aft", "ann/.hidden")
+  expect next_to_read(edit folder) == []
+  io.remove("ann/1.old")
+  expect next_to_read(edit folder) == [] and Log.lines == []
+}
+
 test "after the watch loses events, just the plans that changed are passed on" {
   var folder = folder_with_plans()
   save("ann/aft/1.bay", 2, revision: 2)

@@ -37,8 +37,10 @@ reported 1 1
 mkfifo ann/pipe.bay
 plan 9 1 > elsewhere
 ln -s ../elsewhere ann/link.bay
+ln -s ../bob ann/bobs
 wait_for "can't read a plan.*pipe.bay" log
 wait_for "can't read a plan.*link.bay" log
+wait_for "skipped a link.*ann/bobs" log
 
 # A tool writes slowly, and keeps the file open after the marker.
 exec 3> bob/2.bay
