@@ -60,6 +60,12 @@ pub fn Checker.recheck(edit self, files: [PlanFile]) {
       or any file in files { file.plan.bay == bay and file.plan.revision == revision }
   }
 
+  // The plan that was last checked for a bay is kept until one of these takes its place.
+  claim every bay: Bay {
+    @last_checked.get(bay) == (old @last_checked).get(bay)
+      or any file in files { file.plan.bay == bay and @last_checked.get(bay) == file.plan }
+  }
+
   if files.is_empty() { return }
   for file in files { @revisions.advance(file.plan.bay, file.plan.revision) }
 
@@ -69,6 +75,11 @@ pub fn Checker.recheck(edit self, files: [PlanFile]) {
   for at, file in in_order {
     // Without this, the proof that no file is skipped takes a long search.
     invariant every done in in_order[..at] { Checker.recheck_file(_, done) returned _ }
+    invariant every bay: Bay {
+      @last_checked.get(bay) == (old @last_checked).get(bay) or any done in in_order[..at] {
+        done.plan.bay == bay and @last_checked.get(bay) == done.plan
+      }
+    }
 
     @recheck_file(file)
   }

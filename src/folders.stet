@@ -277,6 +277,11 @@ spec fn was_found_gone() -> Bool {
 }
 
 fn PlanFolder.read_if_changed(edit self, name: Str) -> PlanFile? {
+  // The file is read afresh, whatever was wrong with it before.
+  claim if succeeds {
+    io.Folder.read(_, name, _) called or io.Folder.open_to_read failed _
+  }
+
   // A plan is made from all that was read, and from nothing else.
   claim if succeeds and result is some(file) {
     any io.Folder.read(_, from, _) returned contents { from == name and file.contents == contents }
@@ -309,6 +314,16 @@ fn PlanFolder.read_if_changed(edit self, name: Str) -> PlanFile? {
       or any io.Folder.read(_, from, _) returned contents {
         from == name and was_last_finished_as(earlier, contents)
       }
+  }
+
+  // Its trouble is what this read found. Trouble that's over would keep the next out of the log.
+  claim if PlanFile.parse returned _ { trouble_of(@seen.get(name)) is none }
+  claim if PlanFile.parse failed :no_marker | :marker_of_other_revision {
+    trouble_of(@seen.get(name)) is some(:refused(:no_marker | :marker_of_other_revision))
+  }
+
+  claim if succeeds and not io.Folder.read returned _ {
+    was_found_gone() or is_unreadable(@seen.get(name))
   }
 
   claim if trouble_of(@seen.get(name)) is some(trouble) and trouble_of(earlier) != trouble {
