@@ -73,7 +73,7 @@ pub fn Checker.recheck(edit self, files: [PlanFile]) {
   @revisions.save(@saved_at)
   in_order = files.sorted_by(file => (file.plan.bay.voyage[..], file.plan.bay.number))
   for at, file in in_order {
-    // Without this, the proof that no file is skipped takes a long search.
+    // Without these, the proofs that no file is skipped or forgotten take a long search.
     invariant every done in in_order[..at] { Checker.recheck_file(_, done) returned _ }
     invariant every bay: Bay {
       @last_checked.get(bay) == (old @last_checked).get(bay) or any done in in_order[..at] {
