@@ -5,7 +5,9 @@
 - **Does "ever" reach across restarts?** It's taken to, so the newest reported revision of each bay is saved. As every vessel has a bay 12, a plan also names its voyage, and each voyage's revisions are kept apart.
 - **Should a restart check unchanged bays again?** It does: a run begins by reporting every bay once. Otherwise the officer would start with an empty screen, and a result that a crash cut off would never be shown.
 - **What if a plan changes and keeps its revision number?** It's checked and printed, with a warning in the log. It isn't an earlier revision, and it may have a new overweight stack.
-- **Are the shared folders on this machine?** They're taken to be. Linux doesn't report what another machine writes to an NFS or SMB mount.
+- **Does any tool write over a plan without emptying it first?** It's taken that none does, since SPEC.md calls a file finished once it ends in its marker. If one does, and pauses, a mix of two versions is checked. With an unchanged revision, an overweight bay can show as OK until the write ends. If the file is being reused for another voyage or bay, that bay can take on the old revision number, and its real plans are then refused as stale. The watcher could wait for the file to be closed, but that would hold up a tool that keeps it open. A checksum in the marker would settle it.
+- **Can two files hold different plans for one revision of a bay?** SPEC.md has one file per bay, so the program just prints whichever it read last, with a warning. So a backup that's OK can be printed after the real plan that's EXCEEDED: at a restart, or when the backup or its folder is moved or copied. Removing the backup doesn't print the real plan again. The alternative is to call such a bay disputed until one file is left.
+- **Are the plans written on this machine, by their names in the folders?** They're taken to be. Linux doesn't report what another machine writes to an NFS or SMB mount, a write through a hard link from outside the folders, or a disk that's mounted below one. Those changes are missed in silence until a restart. The alternative is to look at every file every few seconds too.
 
 ## Rules that must always hold
 1. A stack's reported weight is the sum of its containers' declared weights, however many there are.
@@ -26,7 +28,6 @@
 - It does the same if the state folder is removed, moved or replaced.
 - A file that can't be read is logged once, and tried again every 5 seconds.
 - A partial file is logged once, and not at each write.
-- Touching, moving or copying a plan, or saving it unchanged, prints nothing. Nor does removing one, and its bay's newest revision is still remembered.
-- If two files hold different plans for the same revision of a bay, moving or copying the one that wasn't printed last prints it again.
+- Touching, moving or copying a plan, or saving it unchanged, prints nothing, unless another file disputes its revision (see above). Nor does removing one, and its bay's newest revision is still remembered.
 - If several revisions of a bay arrive together, or within about 50 ms, only the newest may be printed.
 - A revision is saved just before it's printed. After a crash between the two, earlier ones are refused though it was never shown.

@@ -24,10 +24,12 @@ It reports each bay once at the start, and then each bay that changes, until you
 
 A bay with no such stack gets one line that says OK. **Keep standard error in view too:** partial files, stale revisions and plans that are invalid or unreadable are logged there.
 
-It exits with 2 for a wrong command line. It exits with 1 if a FOLDER is missing, goes away or is replaced, if its output or state can't be written, or if the state is damaged or in use by another watcher.
+It exits with 2 for a wrong command line. It exits with 1 if a FOLDER is missing, if a FOLDER or the state folder goes away, is replaced or can't be reached, if its output or state can't be written, or if the state is damaged or in use by another watcher.
 
 ## Plan files
-A plan is a file whose name ends in `.bay`, at any depth below a FOLDER. It has the four header lines above, in that order, then a line for each container, and last the closing marker: `end`, one space and the revision again. Since the marker repeats the revision, a file that's half overwritten by the next revision doesn't pass as finished.
+A plan is a file whose name ends in `.bay`, at any depth below a FOLDER. It has the four header lines above, in that order, then a line for each container, and last the closing marker: `end`, one space and the revision again. Since the marker repeats the revision, a file that's half overwritten by the same bay's next revision doesn't pass as finished.
+
+**A planner's tool should empty a file before it writes, or save by a rename.** If it writes over the old text, the old marker stays until the end. So until the revision line changes, a mix of the two versions passes as finished, and is checked.
 
 Numbers are whole, from 0 to 2^63 − 1. Above the marker, blank lines and lines that begin with `#` are skipped. The voyage is one word of ASCII that names the vessel's call. The voyage and bay lines say which bay a file is for, whatever its name or folder.
 
@@ -36,7 +38,7 @@ The newest revision of each bay is kept in revisions.json in the state folder. I
 ## What's proved
 From a file's bytes to the printed text:
 - A file is accepted exactly if it follows the format above and ends with the closing marker of its own revision. The plan has that file's voyage, bay, revision and limits, and one container for each container line, with that line's numbers.
-- Every plan that's checked is made from all that one read of its file returned. That no tool wrote to the file during the read isn't proved: one that overwrites it in place and keeps the revision can leave a mix of two versions under a valid marker.
+- Every plan that's checked is made from all that one read of its file returned. That can still be a mix of two versions, as described above.
 - A reported stack's weight and height are the exact sums of its containers', and adding them up can't overflow.
 - A report lists every stack that's over a limit, once and in order, and no other. What's printed is that report, in the form shown above.
 
@@ -46,20 +48,20 @@ Revisions:
 - A bay's newest revision is always one that was loaded, or that one of its plans had.
 
 Changes, given what the watch reports:
-- A wait for changes marks each file that the watch names to be read. It marks no others, apart from those in a folder that the watch names, those that were unreadable, and any after lost events. Just the marked files are read.
+- A wait for changes marks each plan file that the watch names to be read. It marks no others, apart from those in a folder that the watch names, those that were unreadable, and any after lost events. Each marked file is read afresh, and no other.
 - A valid plan that has been read is passed on exactly if its file's contents differ from when it was last finished.
-- A file that's marked but not passed on is gone, unchanged, partial, invalid or unreadable. Each of the last three is logged when it begins, and so is a folder that the watch says is unreadable.
+- A file that's marked but not passed on is gone, unchanged, partial, invalid or unreadable. It's logged when it becomes partial or unreadable, and so is a folder that the watch says is unreadable.
 - A plan that reaches the checker is checked and printed if it has its bay's newest revision and differs from the plan last checked for that bay. Otherwise it isn't checked, and a line is logged. A failure to save or print fails the whole batch instead.
 
 ## What's only tested
 - That the watch reports each change, and which names count as plans.
 - Finding the files at the start and after lost events, and logging the folders that can't be listed then.
+- That each new version of an invalid plan is logged, and so is a link that's skipped.
 - The loop that joins the proved parts: that it keeps waiting and reading, hands every plan to the checker, and exits on a failure. The whole watcher is compared with a simple model, on generated saves, removals and restarts.
 - That a restart picks up the saved revisions, even after a crash or a power failure.
 - What the log's lines say, and which problem a refused file is said to have.
 - Size: 5,000 bays, and a bay of a million containers.
 
 ## What's checked as it runs
-These checks are only tested, too.
-- That no other watcher is using the state folder.
-- That each FOLDER's path still leads to the folder that's watched.
+- That each FOLDER's path still leads to the folder that's watched. It's proved that no wait for changes goes on without this check.
+- That no other watcher is using the state folder, and that its path still leads to it. This is only tested.
