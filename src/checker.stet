@@ -76,10 +76,11 @@ pub fn Checker.recheck(edit self, files: [PlanFile]) {
     // Without these, the proofs that no file is skipped or forgotten take a long search.
     invariant every done in in_order[..at] { Checker.recheck_file(_, done) returned _ }
     invariant every bay: Bay {
-      @last_checked.get(bay) == (old @last_checked).get(bay) or any done in in_order[..at] {
-        done.plan.bay == bay and @last_checked.get(bay) == done.plan
-      }
+      @last_checked.get(bay) == (old @last_checked).get(bay)
+        or any done in files { done.plan.bay == bay and @last_checked.get(bay) == done.plan }
     }
+
+    prove files.has(file)
 
     @recheck_file(file)
   }
