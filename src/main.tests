@@ -536,3 +536,49 @@ test "whichever disk call fails after a change, it's reported or the watcher sto
     }
   })
 }
+
+fn bay_12(revision: Int, second_weight: Str) -> Text {
+  """
+    voyage V
+    bay 12
+    revision {revision}
+    limits 60000kg 7800mm
+    container A stack 1 30000kg 2591mm
+    container B stack 1 {second_weight} 2591mm
+    end {revision}
+
+    """
+}
+
+fn heavy(revision: Int) -> Text { bay_12(revision, "31000kg") }
+fn light(revision: Int) -> Text { bay_12(revision, "29000kg") }
+
+fn heavy_result(revision: Int) -> Text {
+  "V bay 12 revision {revision}: EXCEEDED in 1 of 1 stack\n"
+    + "  stack 1: weight 61000 kg (over 60000 kg), height 5182 mm\n"
+}
+
+fn watch(folders: Str) -> HostProcess {
+  watcher = start_command("--state state {folders}")
+  wait(1s)
+  watcher
+}
+
+test "a save through a hard link from outside is seen, while another plan keeps changing"
+    with scenarios {
+  with_folders(() => {
+    write_file("outside.bay", light(7))
+    write_file("plans/14.bay", plan(14, 0))
+    act(() => file_details.make_hard_link("outside.bay", "plans/12.bay"))
+    watcher = watch("plans")
+    for first, contents in [heavy(8), light(6)] {
+      act(() => io.open_to_write("outside.bay").write_at(0, contents))
+      for second in 1..=9 { save("plans/14.bay", plan(14, 10 * first + second)) }
+      expect watcher.stdout().lines().filter(line => not line.contains("bay 14"))
+        == (ok(12, 7) + heavy_result(8)).lines()
+    }
+
+    expect log_of(watcher)
+      == [`warn: refused a stale revision file="plans/12.bay" bay=12 revision=6 newest=8`]
+  })
+}

@@ -1,0 +1,98 @@
+#!/usr/bin/env python3
+"""Runs the built program, $PROGRAM, on changes that Linux's watch doesn't report."""
+import contextlib
+import os
+import subprocess
+import time
+
+LIGHT_7 = "V bay 12 revision 7: OK, 1 stack within limits\n"
+
+
+def plan(revision, weight, bay=12):
+    return (
+        f"voyage V\nbay {bay}\nrevision {revision}\nlimits 60000kg 7800mm\n"
+        "container A stack 1 30000kg 2591mm\n"
+        f"container B stack 1 {weight}kg 2591mm\nend {revision}\n"
+    )
+
+
+def heavy_result(revision):
+    return (
+        f"V bay 12 revision {revision}: EXCEEDED in 1 of 1 stack\n"
+        "  stack 1: weight 61000 kg (over 60000 kg), height 5182 mm\n"
+    )
+
+
+def write(path, text, folder=None):
+    with open(os.open(path, os.O_WRONLY | os.O_CREAT | os.O_TRUNC, dir_fd=folder), "w") as file:
+        file.write(text)
+
+
+def read(path):
+    with open(path) as file:
+        return file.read()
+
+
+def bay_12_output():
+    return "".join(line for line in read("out").splitlines(True) if "bay 14" not in line)
+
+
+def within_10_seconds(is_done, each_second=lambda: None):
+    deadline = time.monotonic() + 10
+    while not is_done():
+        assert time.monotonic() < deadline, (read("out")[-1000:], read("log")[-1000:])
+        each_second()
+        time.sleep(1)
+
+
+@contextlib.contextmanager
+def watching():
+    command = [os.environ["PROGRAM"], "--state", "state", "plans"]
+    watcher = subprocess.Popen(command, stdout=open("out", "w"), stderr=open("log", "w"))
+    try:
+        within_10_seconds(lambda: "watching for changes" in read("log"))
+        yield watcher
+        assert watcher.poll() is None, read("log")
+    finally:
+        watcher.kill()
+        watcher.wait()
+
+
+def make_deep_folder():
+    """Returns a handle, since the path is too long for one call."""
+    folder = os.open("plans", os.O_RDONLY)
+    for _ in range(24):
+        os.mkdir("d" * 250, dir_fd=folder)
+        folder = os.open("d" * 250, os.O_RDONLY, dir_fd=folder)
+        time.sleep(0.02)
+    time.sleep(0.5)
+    return folder
+
+
+def hard_link_from_outside():
+    write("outside.bay", plan(7, 29000))
+    os.link("outside.bay", "plans/12.bay")
+    revisions = iter(range(100))
+
+    def edit_bay_14():
+        write("plans/14.bay", plan(next(revisions), 1, bay=14))
+
+    with watching():
+        write("outside.bay", plan(8, 31000))
+        within_10_seconds(lambda: heavy_result(8) in read("out"), edit_bay_14)
+        write("outside.bay", plan(6, 29000))
+        within_10_seconds(lambda: 'stale revision file="plans/12.bay"' in read("log"), edit_bay_14)
+        assert bay_12_output() == LIGHT_7 + heavy_result(8), read("out")
+
+
+def very_long_path():
+    with watching():
+        write("12.bay", plan(7, 31000), make_deep_folder())
+        within_10_seconds(lambda: read("out") == heavy_result(7))
+
+
+for case in [hard_link_from_outside, very_long_path]:
+    os.makedirs(f"{case.__name__}/plans")
+    os.chdir(case.__name__)
+    case()
+    os.chdir("..")
