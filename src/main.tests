@@ -486,18 +486,18 @@ fn Model.follow(edit self, step: Step) {
   }
 }
 
-test "whatever the planners do, the output matches a simple model" (steps: Steps) with scenarios {
+// `change` writes a file, or removes it, and waits as long as the watcher may take.
+fn compare_with_model(steps: [Step], change: fn(Int, Str, Text?)) {
   with_folders(() => {
     var watcher = start_watcher(), model = Model {}
-    for step in steps {
+    for at, step in steps {
       match step {
-        :finish(place, draft) => save(place.path, draft.text())
-        :begin(place, draft) => save(place.path, draft.text().cut_text("end").0)
-        :save_again(place) => if read_file(place.path) is some(text) { save(place.path, text) }
-        :remove(place) => {
-          if read_file(place.path) is not none { remove_file(place.path) }
-          wait(1s)
+        :finish(place, draft) => change(at, place.path, draft.text())
+        :begin(place, draft) => change(at, place.path, draft.text().cut_text("end").0)
+        :save_again(place) => if read_file(place.path) is some(text) {
+          change(at, place.path, text)
         }
+        :remove(place) => if read_file(place.path) is not none { change(at, place.path, none) }
         :restart => {
           watcher.signal(:kill)
           watcher = start_watcher()
@@ -510,6 +510,36 @@ test "whatever the planners do, the output matches a simple model" (steps: Steps
       expect log.count(line => line.contains("stale revision")) == model.stale_count
       expect log.count(line => line.contains("partial file")) == model.partial_count
     }
+  })
+}
+
+fn change_reported(path: Str, contents: Text?) {
+  if contents is some(text) { write_file(path, text) } else { remove_file(path) }
+}
+
+// This is how another machine's change to a network mount looks.
+fn change_unreported(path: Str, contents: Text?) {
+  main_host().edit_disk(disk => if contents is some(text) {
+    disk.write_file(path, text)
+  } else {
+    _ = disk.files.swap_remove(path)
+  })
+}
+
+test "whatever the planners do, the output matches a simple model" (steps: Steps) with scenarios {
+  compare_with_model(steps, (_, path, contents) => {
+    change_reported(path, contents)
+    wait(1s)
+  })
+}
+
+test "whichever changes the watch misses, the output matches the model within 10 seconds" (
+  steps: Steps,
+  is_missed: [Bool; 16],
+) with scenarios {
+  compare_with_model(steps, (at, path, contents) => {
+    if is_missed[at] { change_unreported(path, contents) } else { change_reported(path, contents) }
+    wait(10s)
   })
 }
 
