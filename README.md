@@ -1,5 +1,5 @@
 # Lashing Check Watcher
-Watches the planners' folders while a vessel loads. When a bay's plan changes, it adds up that bay's stacks and prints those that exceed the bay's weight or height limit. It runs on Linux, on the machine that holds the folders.
+Watches the planners' folders while a vessel loads. When a bay's plan changes, it adds up that bay's stacks and prints those that exceed the bay's weight or height limit. It runs on Linux.
 
 Build it with `stet release -o out/lashwatch`, and give it a folder for its state and any number to watch:
 
@@ -35,6 +35,15 @@ Numbers are whole, from 0 to 2^63 − 1. Above the marker, blank lines and lines
 
 The newest revision of each bay is kept in revisions.json in the state folder. If a planner types 700 for 7, either carry on from 701, or stop the watcher and mend the number in that file and in the plan.
 
+## Which changes are seen
+Linux reports most changes at once. It doesn't report another machine's saves on a network mount, a save through a hard link from outside the folders, or one at a very long path. So the watcher also scans the folders every 5 seconds, without reading the files. A plan file that appears, goes, is replaced, or changes its size or modification time is dealt with within 10 seconds.
+
+**That's the limit.** If Linux doesn't report a change:
+- It's missed if it leaves the file's size, inode number, modification time and change time all as they were. That can happen to a second save of the same size within one tick of the disk's clock (up to 2 seconds on some disks), or to a write through a memory mapping. Touch the file to have it read.
+- A version that's overwritten or removed before the next scan is never seen.
+- It's late for as long as a network mount shows this machine the old details. NFS keeps them for up to a minute, unless it's mounted with an option such as `actimeo=1`.
+- It's late if scanning all the folders takes more than about 4 seconds. A mount that hangs holds up every folder.
+
 ## What's proved
 From a file's bytes to the printed text:
 - A file is accepted exactly if it follows the format above and ends with the closing marker of its own revision. The plan has that file's voyage, bay, revision and limits, and one container for each container line, with that line's numbers.
@@ -47,21 +56,23 @@ Revisions:
 - A run starts from the revisions that were saved in that file, and starts afresh only if it's missing. That the file survives a crash, and that the next run looks in the same place, is only tested.
 - A bay's newest revision is always one that was loaded, or that one of its plans had.
 
-Changes, given what the watch reports:
-- A wait for changes marks each plan file that the watch names to be read. It marks no others, apart from those in a folder that the watch names, those that were unreadable, and any after lost events. Each marked file is read afresh, and no other.
+Changes, given what the watch reports and what a scan finds:
+- Each plan file that the watch names is marked to be read. Its report marks no others, apart from those in a folder that it names, and any after lost events.
+- A scan marks each plan file that has come or gone, or whose size, times or inode number differ from just before it was last read, unless a second look finds them the same. It marks no others. Unreadable files are marked to be tried again.
+- Each marked file is read afresh, and no other.
 - A valid plan that has been read is passed on exactly if its file's contents differ from when it was last finished.
 - A file that's marked but not passed on is gone, unchanged, partial, invalid or unreadable. It's logged when it becomes partial or unreadable, and so is a folder that the watch says is unreadable.
 - A plan that reaches the checker is checked and printed if it has its bay's newest revision and differs from the plan last checked for that bay. Otherwise it isn't checked, and a line is logged. A failure to save or print fails the whole batch instead.
 
 ## What's only tested
 - That the watch reports each change, and which names count as plans.
-- Finding the files at the start and after lost events, and logging the folders that can't be listed then.
+- That a scan finds every file, that one runs every 5 seconds, and that it logs each link and each folder that can't be listed just once. Network mounts are only simulated.
 - That each new version of an invalid plan is logged, and so is a link that's skipped.
-- The loop that joins the proved parts: that it keeps waiting and reading, hands every plan to the checker, and exits on a failure. The whole watcher is compared with a simple model, on generated saves, removals and restarts.
+- The loop that joins the proved parts: that it keeps waiting and reading, passes on every report and scan, hands every plan to the checker, and exits on a failure. The whole watcher is compared with a simple model, on generated saves, removals and restarts, with any of the changes hidden from the watch.
 - That a restart picks up the saved revisions, even after a crash or a power failure.
 - What the log's lines say, and which problem a refused file is said to have.
 - Size: 5,000 bays, and a bay of a million containers.
 
 ## What's checked as it runs
-- That each FOLDER's path still leads to the folder that's watched. It's proved that no wait for changes goes on without this check.
+- That each FOLDER's path still leads to the folder that's watched. It's proved that each batch of reports and scans is accepted only after this check.
 - That no other watcher is using the state folder, and that its path still leads to it. This is only tested.

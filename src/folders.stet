@@ -1,32 +1,30 @@
-// Watches a planner's folder, and reads the plan files that change in it.
+// Keeps track of the plan files in a planner's folder, and reads those that change.
 import error
-import file_watch
 import io
 import logging
 import system
-import tasks
 import unix
 import ./plan_files { PlanFile }
 import ./plan_format { spells }
 import ./plans { Plan }
-
-// A save is a burst of changes. Waiting this long lets one read cover them all.
-const settling_time = 50ms
-
-// No change is reported when a failing disk recovers, or when a folder above the top is moved. So
-// the watcher looks for those this often.
-const recheck_interval = 5s
+import ./scans { Obstacle, Scan, Stamp, is_plan }
 
 // Files go by their names below `top`, such as aft/12.bay.
-pub unique type PlanFolder {
+pub type PlanFolder {
   top: Path,
   top_at_start: io.Stat,
-  watch: file_watch.TreeWatch,
   to_read: Set<Text> = Set(),
   seen: Map<Text, SeenFile> = Map(),
+  // The obstacles that have been logged, so that a scan doesn't log them again. Those that the
+  // watch found are kept apart at first, since the next scan may have begun before they came.
+  scanned_obstacles: Map<Text, Obstacle> = Map(),
+  recent_obstacles: Map<Text, Obstacle> = Map(),
 }
+  claim every method { @top == old @top and @top_at_start == old @top_at_start }
 
 type SeenFile {
+  // From just before it was last read, so a write during that read shows at the next scan.
+  stamp: Stamp? = none,
   // A partial file leaves this alone, so saving the same plan again doesn't count as a change.
   finished_contents: List<u8>? = none,
   // What's wrong with the file now. It's logged once, and not at each write.
@@ -38,20 +36,10 @@ type Trouble = unreadable(system.FsError) | refused(plans.Problem)
 // Every plan file counts as changed at first.
 pub fn PlanFolder.open(top: Path) -> PlanFolder {
   top_at_start = io.stat(top) else fail io.error(top, :missing)
-
-  // The watch begins before the listing, so that no change can fall between the two.
-  watch = file_watch.watch_tree_filtered(top, [], is_ignored)
-  var folder = PlanFolder { top, top_at_start, watch }
-  folder.note_all_files()
+  var folder = PlanFolder { top, top_at_start }
+  folder.note_scan(scans.scan(top))
   folder
 }
-
-// Tools keep their drafts and backups under hidden names, or add to the extension.
-fn is_hidden(path: [u8]) -> Bool { path.split('/').any(name => name.starts_with(".")) }
-fn is_plan(path: [u8]) -> Bool { path.lower_ascii().ends_with(".bay") }
-
-// A name that isn't a plan's is watched too, since it may be a link to a folder of plans.
-fn is_ignored(path: [u8], _is_folder: Bool) -> Bool { is_hidden(path) }
 
 // Whether the file with this name can be any different after the change.
 spec fn may_affect(change: unix.Change, name: [u8]) -> Bool {
@@ -80,50 +68,112 @@ spec fn has_same_contents(now: Map<Text, SeenFile>, earlier: Map<Text, SeenFile>
   }
 }
 
-// Waits until there may be something to read. Returns false if the task was canceled.
-pub fn PlanFolder.wait_for_changes(edit self) -> Bool {
-  // No file is read again without a reason.
+spec fn last_stamp(file: SeenFile?) -> Stamp? { (try file).stamp }
+
+spec fn has_current_stamp(name: Str, file: SeenFile?) -> Bool {
+  any scans.stamp_of(_, looked_up) returned stamp {
+    looked_up == name and last_stamp(file) == stamp
+  }
+}
+
+// Whether the scan found the file just as it was when it was last read, or agrees that there's
+// none.
+spec fn agrees_with(scan: Scan, name: Str, file: SeenFile?) -> Bool {
+  match scan.plans.get(name) {
+    some(:found(stamp)) => last_stamp(file) == stamp
+    some(:failed(_)) => false
+    none => file is none
+  }
+}
+
+// Marks the files that have come, gone or changed, whatever the watch said of them.
+pub fn PlanFolder.note_scan(edit self, scan: Scan) {
+  // No file is read again without a reason, and no change is passed over.
+  claim every name in @to_read {
+    (old @to_read).has(name) or not agrees_with(scan, name, (old @seen).get(name))
+  }
+
   claim if succeeds {
-    every name in @to_read {
-      (old @to_read).has(name)
-        or is_unreadable((old @seen).get(name))
-        or any file_watch.TreeWatch.next_skipping(_, _) returned some(changes) {
-          any change in changes { may_affect(change, name) }
-        }
+    every name: Text {
+      agrees_with(scan, name, (old @seen).get(name))
+        or @to_read.has(name)
+        or has_current_stamp(name, (old @seen).get(name))
     }
   }
 
-  // No change is dropped, and an unreadable file is tried again.
-  claim if succeeds { file_watch.TreeWatch.next_skipping returned _ }
-  claim if succeeds {
-    after file_watch.TreeWatch.next_skipping(_, _) returned some(changes) {
-      PlanFolder.note_changes(_, changes) returned _
-        and every change in changes { has_noted(@to_read, change) }
-    }
-  }
-
-  claim if succeeds {
-    every name, file in old @seen { not is_unreadable(file) or @to_read.has(name) }
-  }
-
-  // Nothing is forgotten, even if the watch lost events.
   claim every name in old @to_read { @to_read.has(name) }
   claim has_same_contents(@seen, old @seen)
 
-  // It goes on only if it has seen that the path still leads to the folder that's watched.
-  claim if succeeds and result {
-    any io.stat(path) returned some(found) { path == @top and found.is_same_file(@top_at_start) }
+  @note_if_changed(@differences_from(scan))
+  @note_failed_lookups(scan)
+  @note_obstacles(scan.obstacles)
+}
+
+fn PlanFolder.differences_from(self, scan: Scan) -> List<Text> {
+  claim every name: Text {
+    result.has(name) == not agrees_with(scan, name, @seen.get(name))
   }
 
-  claim @top == old @top and @top_at_start == old @top_at_start
+  var names = @seen.keys().filter(name => not scan.plans.has(name))
+  for name, lookup in scan.plans {
+    if not (lookup is :found(stamp) and @seen.get(name)?.stamp == stamp) { names.push(name) }
+  }
 
-  unreadable = @unreadable_files()
-  changes = tasks.limit_waits(recheck_interval, () => @watch.next_skipping(is_ignored))
-  @note_changes(changes else [])
-  @to_read.extend(unreadable)
-  if tasks.sleep(settling_time) is not :woke { return false }
-  @confirm_top()
-  true
+  names
+}
+
+// A scan isn't the last word. A file may have been read since, or its folder may not be listable.
+fn PlanFolder.note_if_changed(edit self, names: [Text]) {
+  claim every name in @to_read { (old @to_read).has(name) or names.has(name) }
+  claim every name in names {
+    @to_read.has(name) or has_current_stamp(name, @seen.get(name))
+  }
+
+  claim every name in old @to_read { @to_read.has(name) }
+  claim identical(@seen, old @seen)
+
+  for name in names {
+    if not @is_unchanged(name) { @to_read.add(name) }
+  }
+}
+
+fn PlanFolder.is_unchanged(self, name: Str) -> Bool {
+  last = @seen.get(name)?.stamp else return false
+  now = scans.stamp_of(io.Folder.open_to_read(@top), name) catch _ { return false }
+  now == last
+}
+
+// This doesn't leave the logging to the read, which would pass over a folder with a plan's name.
+fn PlanFolder.note_failed_lookups(edit self, scan: Scan) {
+  claim has_same_contents(@seen, old @seen) and identical(@to_read, old @to_read)
+
+  for name, lookup in scan.plans {
+    :failed(reason) = lookup else continue
+    if reason is not :missing and @seen.get(name)?.trouble is not some(:unreadable(_)) {
+      @note_trouble(name, :unreadable(reason))
+    }
+  }
+}
+
+fn PlanFolder.note_obstacles(edit self, found: Map<Text, Obstacle>) {
+  for name, obstacle in found {
+    if @scanned_obstacles.get(name) != obstacle and @recent_obstacles.get(name) != obstacle {
+      log_obstacle(@path_of(name), obstacle)
+    }
+  }
+
+  @scanned_obstacles = replace(edit @recent_obstacles, Map())
+  for name, obstacle in found { @scanned_obstacles[name] = obstacle }
+}
+
+// Nothing changes about a file when a failing disk recovers.
+pub fn PlanFolder.retry_unreadable_files(edit self) {
+  claim every name in @to_read { (old @to_read).has(name) or is_unreadable(@seen.get(name)) }
+  claim every name, file in @seen { not is_unreadable(file) or @to_read.has(name) }
+  claim every name in old @to_read { @to_read.has(name) }
+  claim identical(self, PlanFolder { ..old self, to_read: @to_read })
+
+  @to_read.extend(@unreadable_files())
 }
 
 fn PlanFolder.unreadable_files(self) -> List<Text> {
@@ -139,15 +189,24 @@ fn PlanFolder.unreadable_files(self) -> List<Text> {
 
 // The watch follows a folder, while reads follow its path. Once the two part, plans would go
 // unseen. So a path that can't be looked up is a failure too, since it may lead anywhere.
-fn PlanFolder.confirm_top(self) {
+pub fn PlanFolder.confirm_top(self) {
+  claim if succeeds {
+    any io.stat(path) returned some(found) { path == @top and found.is_same_file(@top_at_start) }
+  }
+
   top = io.stat(@top) else fail io.error(@top, :missing)
   if not top.is_same_file(@top_at_start) {
     fail error.other("{@top.display()} is no longer the folder that was being watched")
   }
 }
 
-fn PlanFolder.note_changes(edit self, changes: [unix.Change]) {
+// Marks the files that the watch names.
+pub fn PlanFolder.note_changes(edit self, changes: [unix.Change]) {
+  // Nothing is forgotten, even if the watch lost events.
   claim has_same_contents(@seen, old @seen)
+  claim every name in old @to_read { @to_read.has(name) }
+
+  // No file is read again without a reason, and no change is dropped.
   claim every name in @to_read {
     (old @to_read).has(name) or any change in changes { may_affect(change, name) }
   }
@@ -183,8 +242,8 @@ fn PlanFolder.note_change(edit self, change: unix.Change) {
       @note_all_files()
     }
     :watch_ended => fail io.error(@top, :missing)
-    :unreadable => @log_unreadable_folder(name, :denied)
-    :created | :moved_here if is_other_file => @log_if_link(name)
+    :unreadable => @note_obstacle(name, :unreadable_folder(:denied))
+    :created | :moved_here if is_other_file => @note_if_link(name)
     _ if is_other_file => {}
     // Only the file itself can say whether it's finished, so every change leads to a read. The
     // files in a folder that arrives are reported one by one, but not those in one that leaves.
@@ -198,44 +257,13 @@ fn PlanFolder.note_change(edit self, change: unix.Change) {
   }
 }
 
-// This doesn't use `io.walk`, where one entry that can't be looked up hides all those beside it.
+// A lost write may have left the stamp as it was, so every file is read.
 fn PlanFolder.note_all_files(edit self) {
   claim has_same_contents(@seen, old @seen)
   claim every name in old @to_read { @to_read.has(name) }
 
-  top = io.Folder.open_to_read(@top)
-  var names = top.list_names()
-  while names.pop() is some(name) {
-    if not is_hidden(name) { names.append(@note_entry(top, name)) }
-  }
-
-  // Some of these may be gone.
+  @note_scan(scans.scan(@top))
   @to_read.extend(@seen.keys())
-}
-
-// Returns the names inside it, if it's a folder. A folder may be named like a plan.
-fn PlanFolder.note_entry(edit self, top: io.Folder, name: Str) -> List<Text> {
-  stat = top.stat(name) catch e {
-    if is_plan(name) {
-      @note_trouble(name, :unreadable(e.reason))
-    } else {
-      @log_unreadable_folder(name, e.reason)
-    }
-
-    none
-  }
-
-  if stat?.kind != :folder {
-    if is_plan(name) { @to_read.add(name) } else if stat?.kind == :link { @log_link(name) }
-    return []
-  }
-
-  entries = top.list_names(name) catch e {
-    @log_unreadable_folder(name, e.reason)
-    return []
-  }
-
-  entries.map(entry => "{name}/{entry}")
 }
 
 // Returns the finished plans that have changed, and logs the files that it has to skip.
@@ -273,13 +301,14 @@ spec fn trouble_of(file: SeenFile?) -> Trouble? { (try file).trouble }
 
 spec fn was_found_gone() -> Bool {
   io.Folder.read failed io.Error { reason: :missing | :not_folder | :is_folder, .. }
+    or scans.stamp_of failed io.Error { reason: :missing | :not_folder | :is_folder, .. }
     or io.Folder.open_to_read failed io.Error { reason: :missing | :not_folder | :is_folder, .. }
 }
 
 fn PlanFolder.read_if_changed(edit self, name: Str) -> PlanFile? {
   // The file is read afresh, whatever was wrong with it before.
   claim if succeeds {
-    io.Folder.read(_, name, _) called or io.Folder.open_to_read failed _
+    io.Folder.read(_, name, _) called or io.Folder.open_to_read failed _ or scans.stamp_of failed _
   }
 
   // A plan is made from all that was read, and from nothing else.
@@ -330,8 +359,11 @@ fn PlanFolder.read_if_changed(edit self, name: Str) -> PlanFile? {
     log_trouble(_, trouble) called
   }
 
-  // A Folder follows no link, which matters because a change to a link's target isn't reported.
-  contents = io.Folder.open_to_read(@top).read(name) catch e {
+  // The stamp that's kept is never newer than the contents, or a scan could miss a change.
+  claim before scans.stamp_of(_, _) { not io.Folder.read called }
+  claim not io.Folder.read returned _ or has_current_stamp(name, @seen.get(name))
+
+  contents = @stamp_and_read(name) catch e {
     match e.reason {
       :missing | :not_folder | :is_folder => @seen.swap_remove(name)
       :canceled => fail e
@@ -349,6 +381,14 @@ fn PlanFolder.read_if_changed(edit self, name: Str) -> PlanFile? {
   }
 
   if @note_finished(name, contents) { file } else { none }
+}
+
+// A Folder follows no link, which matters because a change to a link's target isn't reported.
+fn PlanFolder.stamp_and_read(edit self, name: Str) -> List<u8> {
+  top = io.Folder.open_to_read(@top)
+  stamp = scans.stamp_of(top, name)
+  @seen.get_or_insert(name, SeenFile {}).stamp = stamp
+  top.read(name)
 }
 
 // Returns whether the file has changed since it was last finished.
@@ -369,21 +409,26 @@ fn PlanFolder.note_trouble(edit self, name: Str, trouble: Trouble) {
 
 fn PlanFolder.path_of(self, name: Str) -> Text { "{@top.display().trim_suffix("/")}/{name}" }
 
-fn PlanFolder.log_unreadable_folder(self, name: Str, reason: system.FsError) {
-  logging.error("can't read a folder", [("folder", "{@path_of(name)}"), ("reason", "{reason}")])
-}
-
-fn PlanFolder.log_if_link(self, name: Str) {
+fn PlanFolder.note_if_link(edit self, name: Str) {
   stat = io.Folder.open_to_read(@top).stat(name) catch e {
-    return @log_unreadable_folder(name, e.reason)
+    return @note_obstacle(name, :unreadable_folder(e.reason))
   }
 
-  if stat?.kind == :link { @log_link(name) }
+  if stat?.kind == :link { @note_obstacle(name, :link) }
 }
 
-// Its target may be outside what the program may read, so there's no telling whether it's a folder.
-fn PlanFolder.log_link(self, name: Str) {
-  logging.warn("skipped a link, and any plans behind it", [("link", "{@path_of(name)}")])
+fn PlanFolder.note_obstacle(edit self, name: Str, obstacle: Obstacle) {
+  @recent_obstacles[name] = obstacle
+  log_obstacle(@path_of(name), obstacle)
+}
+
+fn log_obstacle(path: Str, obstacle: Obstacle) {
+  match obstacle {
+    // Its target may be outside what the program may read, so there's no telling if it's a folder.
+    :link => logging.warn("skipped a link, and any plans behind it", [("link", "{path}")])
+    :unreadable_folder(reason) =>
+      logging.error("can't read a folder", [("folder", "{path}"), ("reason", "{reason}")])
+  }
 }
 
 fn log_trouble(path: Str, trouble: Trouble) {

@@ -1,7 +1,9 @@
 // These tests drive one PlanFolder on a fake disk, to see which files it reads.
 import file_details
 import system { Disks, FakeDisk, FakeLog }
+import tasks
 import unix { FakeWatch }
+import ./notices { FolderWatch }
 
 with Log = FakeLog.new(),
   Fs, Disk, FileInfo, FileControl, Disks = FakeDisk.new(),
@@ -15,8 +17,12 @@ fn changed_paths(edit folder: PlanFolder) -> List<Text> {
   folder.read_changed_plans().map(file => copy file.path)
 }
 
-fn next_paths(edit folder: PlanFolder) -> List<Text> {
-  _ = tasks.limit_waits(1s, () => folder.wait_for_changes())
+fn note_next_changes(edit watch: FolderWatch, edit folder: PlanFolder) {
+  folder.note_changes(tasks.limit_waits(1s, () => watch.next()) else [])
+}
+
+fn next_paths(edit watch: FolderWatch, edit folder: PlanFolder) -> List<Text> {
+  note_next_changes(edit watch, edit folder)
   changed_paths(edit folder)
 }
 
@@ -30,12 +36,12 @@ test "a folder that's unreadable at the start is logged, and doesn't hide the ot
   save("ann/{name}/1.bay", 1)
   save("ann/2.bay", 2)
   file_details.chmod("ann/{name}", 0)
-  var folder = PlanFolder.open("ann")
+  var folder = PlanFolder.open("ann"), watch = FolderWatch.start("ann")
   expect changed_paths(edit folder) == ["ann/2.bay"]
   expect Log.lines == [denied_folder("ann/{name}")]
 
   file_details.chmod("ann/{name}", 0o755)
-  expect next_paths(edit folder) == ["ann/{name}/1.bay"]
+  expect next_paths(edit watch, edit folder) == ["ann/{name}/1.bay"]
 }
 
 test "a folder that arrives unreadable is logged, and its plans are read once it's mended" {
@@ -43,14 +49,14 @@ test "a folder that arrives unreadable is logged, and its plans are read once it
   io.make_folders("ann")
   io.make_folders("draft")
   save("draft/1.bay", 1)
-  var folder = PlanFolder.open("ann")
+  var folder = PlanFolder.open("ann"), watch = FolderWatch.start("ann")
   file_details.chmod("draft", 0o300)
   io.rename("draft", "ann/{name}", durable: false)
-  expect next_paths(edit folder) == []
+  expect next_paths(edit watch, edit folder) == []
   expect Log.lines == [denied_folder("ann/{name}")]
 
   file_details.chmod("ann/{name}", 0o755)
-  expect next_paths(edit folder) == ["ann/{name}/1.bay"]
+  expect next_paths(edit watch, edit folder) == ["ann/{name}/1.bay"]
 }
 
 test "whichever call fails at the start, a plan is read or the log says why not" {
@@ -74,33 +80,33 @@ fn folder_with_plans() -> PlanFolder {
   folder
 }
 
-fn next_to_read(edit folder: PlanFolder) -> List<Text> {
-  expect folder.wait_for_changes()
+fn next_to_read(edit watch: FolderWatch, edit folder: PlanFolder) -> List<Text> {
+  note_next_changes(edit watch, edit folder)
   folder.to_read.keys()
 }
 
 test "a change leads to a read of that file alone, and a quiet spell to none" {
-  var folder = folder_with_plans()
+  var folder = folder_with_plans(), watch = FolderWatch.start("ann")
   save("ann/1.bay", 0, revision: 2)
-  expect next_to_read(edit folder) == ["1.bay"]
+  expect next_to_read(edit watch, edit folder) == ["1.bay"]
   expect changed_paths(edit folder) == ["ann/1.bay"]
-  expect next_to_read(edit folder) == []
+  expect next_to_read(edit watch, edit folder) == []
 
   io.rename("ann/aft", "elsewhere")
-  expect next_to_read(edit folder) == ["aft/1.bay"]
+  expect next_to_read(edit watch, edit folder) == ["aft/1.bay"]
   expect changed_paths(edit folder) == []
   expect folder.seen.keys().sorted() == ["1.bay", "aft.bay"]
 }
 
 test "a file that isn't a plan is neither read nor logged" {
-  var folder = folder_with_plans()
+  var folder = folder_with_plans(), watch = FolderWatch.start("ann")
   save("ann/1.bay~", 3)
   save("ann/aft/notes.txt", 3)
   io.rename("ann/1.bay~", "ann/1.old")
   file_details.make_symlink("aft", "ann/.hidden")
-  expect next_to_read(edit folder) == []
+  expect next_to_read(edit watch, edit folder) == []
   io.remove("ann/1.old")
-  expect next_to_read(edit folder) == [] and Log.lines == []
+  expect next_to_read(edit watch, edit folder) == [] and Log.lines == []
 }
 
 test "after the watch loses events, just the plans that changed are passed on" {
@@ -112,6 +118,58 @@ test "after the watch loses events, just the plans that changed are passed on" {
   expect changed_paths(edit folder) == ["ann/aft/1.bay", "ann/aft/new.bay"]
   expect not folder.seen.has("1.bay")
   expect Log.lines == [`warn: the watch lost events folder="ann"`]
+}
+
+fn scanned_to_read(edit folder: PlanFolder) -> List<Text> {
+  folder.note_scan(scans.scan_again("ann"))
+  folder.to_read.keys()
+}
+
+type Edit = append | same_size | same_size_and_time | replace | remove
+
+test "a scan leads to a read of just the file that changed" {
+  var folder = folder_with_plans()
+  _ = tasks.sleep(1s)
+  before = io.stat("ann/1.bay") else panic("it was just saved")
+  kind = each(Edit.all)
+  match kind {
+    :append => io.append_lines("ann/1.bay", "\n")
+    :same_size | :same_size_and_time => io.open_to_write("ann/1.bay").write_at(7, "W")
+    :replace => save("ann/1.bay", 3)
+    :remove => io.remove("ann/1.bay")
+  }
+
+  if kind is :append | :same_size_and_time | :replace {
+    file_details.set_times("ann/1.bay", before.modified, before.modified)
+  }
+
+  expect scanned_to_read(edit folder) == ["1.bay"]
+  _ = changed_paths(edit folder)
+  expect scanned_to_read(edit folder) == []
+}
+
+test "a scan that was overtaken by the watch reads and logs nothing again" {
+  var folder = folder_with_plans(), watch = FolderWatch.start("ann")
+  outdated = scans.scan("ann")
+  save("ann/1.bay", 0, revision: 2)
+  save("ann/new.bay", 3)
+  file_details.make_symlink("aft", "ann/link")
+  expect next_paths(edit watch, edit folder) == ["ann/1.bay", "ann/new.bay"]
+  folder.note_scan(outdated)
+  for _ in 0..3 { expect scanned_to_read(edit folder) == [] }
+  expect Log.lines == [`warn: skipped a link, and any plans behind it link="ann/link"`]
+}
+
+test "a folder that can't be listed is logged once each time, and its plans aren't read again" {
+  var folder = folder_with_plans()
+  for _ in 0..2 {
+    file_details.chmod("ann/aft", 0o300)
+    for _ in 0..3 { expect scanned_to_read(edit folder) == [] }
+    file_details.chmod("ann/aft", 0o755)
+    expect scanned_to_read(edit folder) == []
+  }
+
+  expect Log.lines == [denied_folder("ann/aft"), denied_folder("ann/aft")]
 }
 
 // The ways for a plan to be found at or below a name.
@@ -136,7 +194,13 @@ fn make_entry(entry: Entry, at: Path) {
   }
 }
 
-type Arrival = before_start | made_in_place | moved_in | inside_new_folder | while_events_are_lost
+type Arrival =
+  | before_start
+  | made_in_place
+  | moved_in
+  | inside_new_folder
+  | while_events_are_lost
+  | unreported
 
 test "however a plan is reached and however it arrives, it's read or the log names it" {
   entry = each(Entry.all)
@@ -148,18 +212,20 @@ test "however a plan is reached and however it arrives, it's read or the log nam
   path: Path = "ann/deck/{entry.entry_name}"
   draft: Path = "draft/{entry.entry_name}"
   make_entry(entry, if arrival is :before_start { path } else { draft })
-  var folder = PlanFolder.open("ann")
+  var folder = PlanFolder.open("ann"), watch = FolderWatch.start("ann")
   match arrival {
     :before_start => {}
-    :made_in_place | :while_events_are_lost => make_entry(entry, path)
+    :made_in_place | :while_events_are_lost | :unreported => make_entry(entry, path)
     :moved_in => io.rename(draft, path)
     :inside_new_folder => io.rename("draft", "ann/deck")
   }
 
   if arrival is :while_events_are_lost {
     folder.note_change(unix.Change { id: -1, kind: :events_lost })
+  } else if arrival is :unreported {
+    folder.note_scan(scans.scan_again("ann"))
   } else {
-    expect folder.wait_for_changes()
+    note_next_changes(edit watch, edit folder)
   }
 
   is_read = changed_paths(edit folder).any(found => found.starts_with(path.display()))

@@ -8,6 +8,7 @@ import tasks
 import ./checker { Checker }
 import ./folders { PlanFolder }
 import ./lashing
+import ./notices { FolderWatch, Notice }
 import ./plan_files { PlanFile }
 import ./revisions { Revisions }
 
@@ -47,15 +48,25 @@ fn run(options: Options) {
     fail error.other("another watcher is using {state.display()}")
   }
 
-  // Each folder has a task that reads it, and one task checks and prints for them all.
-  queue.Queue<List<PlanFile>>.new(options.folders.size).with_handle(changed => {
+  // The watches begin before the first scan, so that no change can fall between the two.
+  tops = options.folders.map(top => top.path())
+  var watches = tops.map(top => FolderWatch.start(top))
+  queue.Queue<Notice>.new(tops.size + 1).with_handle(inbox => {
     _ = tasks.all(
-      () => watch_folders(options.folders, files => queue.put(changed, files)),
+      () => notices.keep_watching(edit watches, notice => queue.put(inbox, notice)),
+      () => notices.keep_scanning(tops, notice => queue.put(inbox, notice)),
       () => {
-        var bays = Checker.load("{state}/revisions.json")
-        while queue.pop(changed) is :ok(files) {
+        var checker = Checker.load("{state}/revisions.json")
+
+        // The folders are read together, so that an old copy in one isn't reported ahead of the
+        // current plan in another.
+        var watched = tops.map(top => PlanFolder.open(top))
+        logging.info("watching for changes")
+        loop {
+          files = read_changed_plans(edit watched)
           confirm_state(state, state_at_start)
-          bays.recheck(files)
+          checker.recheck(files)
+          note(edit watched, notices.gather(inbox) else return)
         }
       },
     )
@@ -71,20 +82,27 @@ fn confirm_state(state: Path, locked: io.Stat) {
   }
 }
 
-// `send` returns false once the program is stopping.
-fn watch_folders(tops: [cli.File], send: concurrent fn(take List<PlanFile>) -> Bool) {
-  var watched = tops.map(top => PlanFolder.open(top.path()))
+fn note(edit watched: [PlanFolder], gathered: [Notice]) {
+  claim if succeeds {
+    every folder in old watched { PlanFolder.confirm_top(folder) returned _ }
+  }
 
-  // The first plans are sent together, so that an old copy in one folder isn't reported ahead of
-  // the current plan in another.
+  for folder in watched { folder.confirm_top() }
+  for notice in gathered {
+    match notice {
+      :changed(at, changes) => watched[at].note_changes(changes)
+      :scanned(found) => for at, scan in found {
+        watched[at].note_scan(scan)
+        watched[at].retry_unreadable_files()
+      }
+    }
+  }
+}
+
+fn read_changed_plans(edit watched: [PlanFolder]) -> List<PlanFile> {
   var files = List<PlanFile>()
   for edit folder in watched { files.append(folder.read_changed_plans()) }
-  if not send(files) { return }
-
-  logging.info("watching for changes")
-  tasks.each(edit watched, (_, edit folder) => {
-    while folder.wait_for_changes() and send(folder.read_changed_plans()) {}
-  })
+  files
 }
 
 fn main() -> u8 {

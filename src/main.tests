@@ -612,3 +612,45 @@ test "a save through a hard link from outside is seen, while another plan keeps 
       == [`warn: refused a stale revision file="plans/12.bay" bay=12 revision=6 newest=8`]
   })
 }
+
+test "while nothing changes, nothing is printed, logged or read again" with scenarios {
+  with_folders(() => {
+    for bay in 0..20 { write_file("plans/{bay}.bay", plan(bay, 1)) }
+    write_file("plans/partial.bay", "voyage V")
+    write_file("plans/invalid.bay", plan(20, 1, -1))
+    write_file("plans/locked/21.bay", plan(21, 1))
+    act(() => {
+      file_details.make_symlink("../ann", "plans/link")
+      file_details.chmod("plans/locked", 0)
+    })
+
+    watcher = watch("plans")
+    (stdout, log) = (watcher.stdout(), log_of(watcher))
+    expect stdout.lines().size == 20 and log.size == 4
+
+    // Setting `files` leaves the stamp alone, so only a needless read would find this.
+    main_host().edit_disk(
+      disk => for name in ["1", "partial", "invalid"] {
+        size = disk.files["plans/{name}.bay"].size
+        disk.files["plans/{name}.bay"] = plan(1, 2).first_bytes(size).pad_end(size).into_bytes()
+      }
+    )
+
+    wait(30s)
+    expect watcher.stdout() == stdout and log_of(watcher) == log
+  })
+}
+
+test "a FOLDER that can't be listed for a while is logged once, and then caught up with"
+    with scenarios {
+  with_folders(() => {
+    watcher = start_watcher()
+    act(() => file_details.chmod("ann", 0o300))
+    change_unreported("ann/1.bay", plan(1, 1))
+    wait(30s)
+    expect log_of(watcher) == [`error: can't read a folder folder="ann/" reason=access is denied`]
+    act(() => file_details.chmod("ann", 0o755))
+    wait(9s)
+    expect watcher.stdout() == ok(1, 1)
+  })
+}

@@ -91,7 +91,28 @@ def very_long_path():
         within_10_seconds(lambda: read("out") == heavy_result(7))
 
 
-for case in [hard_link_from_outside, very_long_path]:
+def bytes_read(watcher):
+    return int(read(f"/proc/{watcher.pid}/io").split()[1])
+
+
+def nothing_changes():
+    for bay in range(5000):
+        write(f"plans/{bay}.bay", plan(1, 1, bay))
+    write("plans/partial.bay", plan(1, 1)[:-6] + "#" * 10_000)
+    write("plans/invalid.bay", "#" * 10_000 + "\n" + plan(1, -1))
+    os.symlink("..", "plans/link")
+    os.mkdir("plans/locked", 0)
+    with watching() as watcher:
+        within_10_seconds(lambda: read("out").count("\n") == 5000)
+        out, log, before = read("out"), read("log"), bytes_read(watcher)
+        time.sleep(11)  # That's two scans. src/main.tests waits longer.
+        assert (read("out"), read("log")) == (out, log)
+        # The runtime reads a few bytes whenever one of its threads wakes another.
+        assert bytes_read(watcher) - before < 5000
+    os.rmdir("plans/locked")
+
+
+for case in [hard_link_from_outside, very_long_path, nothing_changes]:
     os.makedirs(f"{case.__name__}/plans")
     os.chdir(case.__name__)
     case()

@@ -1,0 +1,74 @@
+// Tells the task that reads the plans where to look. Each folder has a watch, which is prompt, and
+// a regular scan finds what the watches miss.
+import file_watch
+import io
+import queue
+import tasks
+import unix
+import ./scans { Scan }
+
+// Linux reports nothing for a network mount, a hard link from outside or a very long path, nor when
+// a failing disk recovers or a folder above the top is moved. All must be noticed in 10 seconds,
+// which leaves a scan as long again to finish.
+const scan_interval = 5s
+
+// A move between two FOLDERs is reported by both watches. Waiting this long gets both halves.
+const gathering_time = 5ms
+
+// A save is a burst of changes. Waiting this much longer lets one read cover them all.
+const settling_time = 45ms
+
+// `folder` is a position among the FOLDERs, and there's a Scan for each of them.
+pub type Notice = changed(folder: Int, List<unix.Change>) | scanned(List<Scan>)
+
+pub unique type FolderWatch { top: Path, watch: file_watch.TreeWatch }
+
+pub fn FolderWatch.start(top: Path) -> FolderWatch {
+  FolderWatch { top, watch: file_watch.watch_tree_filtered(top, [], is_ignored) }
+}
+
+// A name that isn't a plan's is watched too, since it may be a link to a folder of plans.
+fn is_ignored(path: [u8], _is_folder: Bool) -> Bool { scans.is_hidden(path) }
+
+// Returns none if the task was canceled.
+pub fn FolderWatch.next(edit self) -> List<unix.Change>? {
+  // No change is dropped or made up, and a watch that has ended is a failure.
+  claim if succeeds {
+    any file_watch.TreeWatch.next_skipping(_, _) returned changes { result == changes }
+  }
+
+  claim if succeeds and result is some(changes) {
+    every change in changes { change.kind is not :watch_ended }
+  }
+
+  changes = try @watch.next_skipping(is_ignored)
+  if changes.any(change => change.kind is :watch_ended) { fail io.error(@top, :missing) }
+  changes
+}
+
+// `send` returns false once the program is stopping.
+pub fn keep_watching(edit watches: [FolderWatch], send: concurrent fn(take Notice) -> Bool) {
+  tasks.each(edit watches, (folder, edit watch) => {
+    while watch.next() is some(changes) and send(:changed(folder, changes)) {}
+  })
+}
+
+pub fn keep_scanning(tops: [Path], send: fn(take Notice) -> Bool) {
+  var began = Clock.monotonic()
+  while tasks.sleep(began + scan_interval - Clock.monotonic()) is :woke {
+    began = Clock.monotonic()
+    if not send(:scanned(tops.map(top => scans.scan_again(top)))) { return }
+  }
+}
+
+// Waits for the next few notices, and for their files to settle. Returns none if the task was
+// canceled.
+pub fn gather(from: fn(take queue.Request<Notice>) -> queue.Response<Notice>) -> List<Notice>? {
+  :ok(first) = queue.pop(from) else return none
+  var notices: List<Notice> = [first]
+  tasks.limit_waits(gathering_time, () => {
+    while queue.pop(from) is :ok(notice) { notices.push(notice) }
+  })
+
+  if tasks.sleep(settling_time) is :woke { notices } else { none }
+}
