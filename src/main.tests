@@ -1,6 +1,7 @@
 // These tests run the real main on a simulated machine.
 import file_details
 import io
+import system
 import tasks
 import server/scenarios {
   CommandResult, HostProcess, main_host, power_loss, read_file, remove_file, run_command,
@@ -652,5 +653,121 @@ test "a FOLDER that can't be listed for a while is logged once, and then caught 
     act(() => file_details.chmod("ann", 0o755))
     wait(9s)
     expect watcher.stdout() == ok(1, 1)
+  })
+}
+
+// Each file is given as its path and whether it's heavy.
+fn dispute(revision: Int, files: [(Str, Bool)]) -> Text {
+  var text = "V bay 12 revision {revision}: DISPUTED between {files.size} files\n"
+  for (path, is_heavy) in files {
+    text += if is_heavy {
+      "  {path}: EXCEEDED in 1 of 1 stack\n"
+        + "    stack 1: weight 61000 kg (over 60000 kg), height 5182 mm\n"
+    } else {
+      "  {path}: OK, 1 stack within limits\n"
+    }
+  }
+
+  text
+}
+
+const first_dispute = """
+  V bay 12 revision 7: DISPUTED between 2 files
+    plans/12.bay: EXCEEDED in 1 of 1 stack
+      stack 1: weight 61000 kg (over 60000 kg), height 5182 mm
+    plans/old/12.bay: OK, 1 stack within limits
+
+  """
+
+fn with_dispute(scene: fn(HostProcess)) {
+  with_folders(() => {
+    write_file("plans/12.bay", heavy(7))
+    write_file("plans/old/12.bay", light(7))
+    watcher = watch("plans")
+    expect watcher.stdout() == first_dispute
+    scene(watcher)
+  })
+}
+
+test "a backup disputes the real plan, after a restart too, until it's removed" with scenarios {
+  with_dispute(first => {
+    first.signal(:kill)
+    watcher = watch("plans")
+    expect watcher.stdout() == first_dispute
+    act(() => io.remove("plans/old/12.bay"))
+    wait(10s)
+    expect watcher.stdout() == first_dispute + heavy_result(7)
+  })
+}
+
+test "two planners dispute a revision, until there's a higher one" with scenarios {
+  with_folders(() => {
+    write_file("a/12.bay", light(7))
+    write_file("b/notes.txt", "")
+    watcher = watch(each("a b", "b a"))
+    save("a/12.bay", heavy(8))
+    save("b/12.bay", light(8))
+    save("a/12.bay", light(9))
+    act(() => io.remove("a/12.bay"))
+    wait(10s)
+    expect watcher.stdout()
+      == ok(12, 7)
+        + heavy_result(8)
+        + dispute(8, [("a/12.bay", true), ("b/12.bay", false)])
+        + ok(12, 9)
+  })
+}
+
+test "turning partial or invalid ends no dispute, but coming to agree does" with scenarios {
+  with_dispute(watcher => {
+    save("plans/12.bay", heavy(7).replace("end 7\n", ""))
+    save("plans/12.bay", bay_12(7, "31t"))
+    save("plans/12.bay", heavy(7))
+    expect watcher.stdout() == first_dispute
+    expect log_of(watcher).count(line => line.contains("partial file")) == 1
+    expect log_of(watcher).count(line => line.contains("invalid plan")) == 1
+    save("plans/12.bay", light(7))
+    expect watcher.stdout() == first_dispute + ok(12, 7)
+    expect log_of(watcher).last()
+      == `warn: the plan changed without a new revision file="plans/12.bay" bay=12 revision=7`
+  })
+}
+
+test "a dispute lists every file, and isn't printed again when they're touched" with scenarios {
+  with_dispute(watcher => {
+    save("plans/spare.bay", "# A spare\n" + light(7))
+    three =
+      dispute(7, [("plans/12.bay", true), ("plans/old/12.bay", false), ("plans/spare.bay", false)])
+
+    expect watcher.stdout() == first_dispute + three
+    paths: List<Path> = ["plans/12.bay", "plans/old/12.bay", "plans/spare.bay"]
+    act(
+      () => for path in paths {
+        now = system.FileTime.of(Clock.now())
+        file_details.set_times(path, now, now)
+      }
+    )
+
+    expect watcher.stdout() == first_dispute + three
+    act(() => io.remove("plans/12.bay"))
+    wait(10s)
+    expect watcher.stdout() == first_dispute + three + ok(12, 7)
+  })
+}
+
+test "a file doesn't dispute itself when two FOLDERs reach it, or it's renamed" with scenarios {
+  with_folders(() => {
+    write_file("plans/aft/12.bay", light(7))
+    act(() => file_details.make_symlink("plans/aft", "link"))
+    watcher = watch(each("plans plans/aft", "plans ./plans", "link plans", "plans plans"))
+    if each(false, true) {
+      act(() => io.save("plans/aft/12.bay", heavy(7)))
+    } else {
+      save("plans/aft/12.bay", heavy(7))
+    }
+
+    act(() => io.rename("plans/aft/12.bay", "plans/aft/twelve.bay"))
+    wait(10s)
+    expect watcher.stdout() == ok(12, 7) + heavy_result(7)
   })
 }
