@@ -122,7 +122,13 @@ test "saving a file unchanged checks nothing, even if another file disagrees" wi
     save("ann/1.bay", plan(1, 1))
     save("bob/1.bay", plan(1, 1, 30001))
     for contents in [plan(1, 1), "", plan(1, 1)] { save("ann/1.bay", contents) }
-    expect watcher.stdout() == ok(1, 1) + overweight(1, 1, 30001)
+    expect watcher.stdout() == ok(1, 1) + """
+      V bay 1 revision 1: DISPUTED between 2 files
+        ann/1.bay: OK, 1 stack within limits
+        bob/1.bay: EXCEEDED in 1 of 1 stack
+          stack 1: weight 30001 kg (over 30000 kg), height 2591 mm
+
+      """
   })
 }
 
@@ -409,7 +415,7 @@ test "it won't start on state that it can't read" with scenarios {
   })
 }
 
-// The watcher reads its folders in this order.
+// These are in byte order.
 table Place | path: Str {
   anns      | "ann/1.bay"
   anns_aft  | "ann/aft/1.bay"
@@ -424,87 +430,142 @@ fn Draft.text(self) -> Text {
   plan(Int(@is_aft_bay), @revision, if @is_overweight { 30001 } else { 30000 })
 }
 
-type Step = finish(Place, Draft) | begin(Place, Draft) | save_again(Place) | remove(Place) | restart
+type Step =
+  | finish(Place, Draft)
+  | begin(Place, Draft)
+  | save_again(Place)
+  | remove(Place)
+  | rename(Place, Place)
+  | restart
+
 type Steps = List<Step> where it.size <= 16
 
 // What the officer should see, going by NOTES.md.
 type Model {
+  // A rename takes `held` along, while `finished` is what was last read under each name.
+  held: Map<Place, Draft> = Map(),
   finished: Map<Place, Draft> = Map(),
   partial: Set<Place> = Set(),
   newest: Map<Bool, Int> = Map(),
-  shown: Map<Bool, Draft> = Map(),
+  shown: Map<Bool, Text> = Map(),
   stdout: Text = "",
   stale_count: Int = 0,
   partial_count: Int = 0,
 }
 
-fn Model.receive(edit self, drafts: [Draft]) {
-  for draft in drafts {
-    @newest[draft.is_aft_bay] = max(draft.revision, @newest.get(draft.is_aft_bay) else 0)
-  }
+fn Model.finish(edit self, place: Place, draft: Draft) {
+  newest = max(draft.revision, @newest.get(draft.is_aft_bay) else 0)
+  if draft.revision < newest and @finished.get(place) != draft { @stale_count += 1 }
+  @newest[draft.is_aft_bay] = newest
+  @held[place] = draft
+  @finished[place] = draft
+  @partial.swap_remove(place)
+}
 
-  for draft in drafts.sorted_by(draft => draft.is_aft_bay) {
-    bay = Int(draft.is_aft_bay)
-    if draft.revision < @newest[draft.is_aft_bay] {
-      @stale_count += 1
-    } else if @shown.get(draft.is_aft_bay) != draft {
-      @shown[draft.is_aft_bay] = draft
-      @stdout += if draft.is_overweight {
-        overweight(bay, draft.revision, 30001)
+fn Model.begin(edit self, place: Place) {
+  if not @partial.has(place) { @partial_count += 1 }
+  @partial.add(place)
+}
+
+fn Model.remove(edit self, place: Place) {
+  @held.swap_remove(place)
+  @finished.swap_remove(place)
+  @partial.swap_remove(place)
+}
+
+fn Model.show(edit self, is_aft_bay: Bool) {
+  bay = Int(is_aft_bay)
+  revision = @newest.get(is_aft_bay) else return
+  files = Place.all.filter_map(place => {
+    draft = try @held.get(place)
+    if draft.is_aft_bay == is_aft_bay and draft.revision == revision {
+      (place, draft)
+    } else {
+      none
+    }
+  })
+
+  (_, first) = files.first() else return
+  var text = if first.is_overweight { overweight(bay, revision, 30001) } else { ok(bay, revision) }
+  if files.any(((_, draft)) => draft != first) {
+    text = "V bay {bay} revision {revision}: DISPUTED between {files.size} files\n"
+    for (place, draft) in files {
+      text += if draft.is_overweight {
+        "  {place.path}: EXCEEDED in 1 of 1 stack\n"
+          + "    stack 1: weight 30001 kg (over 30000 kg), height 2591 mm\n"
       } else {
-        ok(bay, draft.revision)
+        "  {place.path}: OK, 1 stack within limits\n"
       }
     }
   }
+
+  if @shown.get(is_aft_bay) != text { @stdout += text }
+  @shown[is_aft_bay] = text
 }
 
 fn Model.follow(edit self, step: Step) {
   match step {
-    :finish(place, draft) => {
-      if @finished.get(place) != draft { @receive([draft]) }
-      @finished[place] = draft
-      @partial.swap_remove(place)
-    }
-    :begin(place, _) => {
-      if not @partial.has(place) { @partial_count += 1 }
-      @partial.add(place)
-    }
+    :finish(place, draft) => @finish(place, draft)
+    :begin(place, _) => @begin(place)
     :save_again(_) => {}
-    :remove(place) => {
-      @finished.swap_remove(place)
-      @partial.swap_remove(place)
+    :remove(place) => @remove(place)
+    :rename(from, to) => if from != to {
+      held = @held.get(from)
+      if @partial.has(from) {
+        @begin(to)
+        if held is some(draft) { @held[to] = draft }
+      } else if held is some(draft) {
+        @finish(to, draft)
+      }
+
+      @remove(from)
     }
     :restart => {
-      finished = Map.of_pairs(@finished.filter_map((place, draft) => if @partial.has(place) {
-        none
-      } else {
-        (place, draft)
-      }))
-
-      self = Model { finished, partial: @partial, newest: @newest, partial_count: @partial.size }
-      @receive(Place.all.filter_map(place => finished.get(place)))
+      earlier = replace(edit self, Model { newest: @newest })
+      for place in earlier.partial { @begin(place) }
+      for place, draft in earlier.held {
+        if not earlier.partial.has(place) { @finish(place, draft) }
+      }
     }
   }
+
+  for is_aft_bay in [false, true] { @show(is_aft_bay) }
 }
 
-// `change` writes a file, or removes it, and waits as long as the watcher may take.
-fn compare_with_model(steps: [Step], change: fn(Int, Str, Text?)) {
+// The harm, without the model: a file on the disk is overweight at the revision that the officer
+// last saw for its bay, and what they last saw doesn't say so.
+fn hides_overweight_plan(stdout: Str) -> Bool {
+  [0, 1].any(bay => {
+    last = stdout.split_text("V bay ").filter(result => result.starts_with("{bay} ")).last()
+      else return false
+    revision = last.cut(':').0.cut_last(' ').1?.to_int() else panic("no revision")
+    not last.contains("weight 30001 kg")
+      and Place.all.any(place => read_file(place.path) == plan(bay, revision, 30001))
+  })
+}
+
+// `is_missed` says which steps' writes and removals to hide from the watch.
+fn compare_with_model(steps: [Step], is_missed: [Bool; 16], patience: Duration) {
   with_folders(() => {
     var watcher = start_watcher(), model = Model {}
     for at, step in steps {
+      change = if is_missed[at] { Change.unreported } else { Change.reported }
       match step {
-        :finish(place, draft) => change(at, place.path, draft.text())
-        :begin(place, draft) => change(at, place.path, draft.text().cut_text("end").0)
+        :finish(place, draft) => change.make(place.path, draft.text())
+        :begin(place, draft) => change.make(place.path, draft.text().cut_text("end").0)
         :save_again(place) => if read_file(place.path) is some(text) {
-          change(at, place.path, text)
+          change.make(place.path, text)
         }
-        :remove(place) => if read_file(place.path) is not none { change(at, place.path, none) }
+        :remove(place) => if read_file(place.path) is not none { change.make(place.path, none) }
+        :rename(from, to) => if read_file(from.path) is not none { rename(from.path, to.path) }
         :restart => {
           watcher.signal(:kill)
           watcher = start_watcher()
         }
       }
 
+      wait(patience)
+      expect not hides_overweight_plan(watcher.stdout())
       model.follow(step)
       expect watcher.stdout() == model.stdout
       log = log_of(watcher)
@@ -514,34 +575,41 @@ fn compare_with_model(steps: [Step], change: fn(Int, Str, Text?)) {
   })
 }
 
-fn change_reported(path: Str, contents: Text?) {
-  if contents is some(text) { write_file(path, text) } else { remove_file(path) }
+fn rename(from: Str, to: Str) {
+  main_host()
+    .run_function(
+      () => {
+        here = io.Folder.open_to_edit(".")
+        here.make_folders(to.cut_last('/').0)
+        here.rename(from, to)
+      } catch e {
+        panic("{e}")
+      }
+    )
 }
 
-// This is how another machine's change to a network mount looks.
-fn change_unreported(path: Str, contents: Text?) {
-  main_host().edit_disk(disk => if contents is some(text) {
-    disk.write_file(path, text)
-  } else {
-    _ = disk.files.swap_remove(path)
-  })
+// An unreported change is how another machine's change to a network mount looks.
+type Change = reported | unreported
+
+// Writes the file, or removes it if there are no contents.
+fn Change.make(self, path: Str, contents: Text?) {
+  match (self, contents) {
+    (:reported, some(text)) => write_file(path, text)
+    (:reported, none) => remove_file(path)
+    (:unreported, some(text)) => main_host().edit_disk(disk => disk.write_file(path, text))
+    (:unreported, none) => _ = main_host().edit_disk(disk => disk.files.swap_remove(path))
+  }
 }
 
 test "whatever the planners do, the output matches a simple model" (steps: Steps) with scenarios {
-  compare_with_model(steps, (_, path, contents) => {
-    change_reported(path, contents)
-    wait(1s)
-  })
+  compare_with_model(steps, [false; 16], 1s)
 }
 
 test "whichever changes the watch misses, the output matches the model within 10 seconds" (
   steps: Steps,
   is_missed: [Bool; 16],
 ) with scenarios {
-  compare_with_model(steps, (at, path, contents) => {
-    if is_missed[at] { change_unreported(path, contents) } else { change_reported(path, contents) }
-    wait(10s)
-  })
+  compare_with_model(steps, is_missed, 10s)
 }
 
 test "an edit that's undone without a new revision is reported both times" with scenarios {
@@ -647,7 +715,7 @@ test "a FOLDER that can't be listed for a while is logged once, and then caught 
   with_folders(() => {
     watcher = start_watcher()
     act(() => file_details.chmod("ann", 0o300))
-    change_unreported("ann/1.bay", plan(1, 1))
+    Change.unreported.make("ann/1.bay", plan(1, 1))
     wait(30s)
     expect log_of(watcher) == [`error: can't read a folder folder="ann/" reason=access is denied`]
     act(() => file_details.chmod("ann", 0o755))
