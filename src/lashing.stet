@@ -127,22 +127,24 @@ fn Stack.is_too_tall(self, limits: Limits) -> Bool { @height > limits.height }
 
 // What the officer sees for a report, as README.md shows it.
 pub spec fn printed_form(report: Report) -> [u8] {
-  title = report.bay.voyage
-    + " bay "
-    + signed_decimal(report.bay.number)
-    + " revision "
-    + signed_decimal(report.revision)
+  printed_title(report.bay, report.revision) + ": " + printed_outcome(report, "")
+}
+
+pub spec fn printed_title(bay: Bay, revision: Int) -> [u8] {
+  bay.voyage + " bay " + signed_decimal(bay.number) + " revision " + signed_decimal(revision)
+}
+
+pub spec fn printed_outcome(report: Report, indent: [u8]) -> [u8] {
   stacks = decimal_with_commas(report.stack_count)
     + if report.stack_count == 1 { " stack" } else { " stacks" }
-  if report.exceeding.size == 0 { return title + ": OK, " + stacks + " within limits\n" }
+  if report.exceeding.size == 0 { return "OK, " + stacks + " within limits\n" }
 
-  title
-    + ": EXCEEDED in "
+  "EXCEEDED in "
     + signed_decimal(report.exceeding.size)
     + " of "
     + stacks
     + "\n"
-    + report.exceeding.flat_map(stack => printed_stack(stack, report.limits))
+    + report.exceeding.flat_map(stack => indent + printed_stack(stack, report.limits))
 }
 
 spec fn printed_stack(stack: Stack, limits: Limits) -> [u8] {
@@ -161,19 +163,33 @@ spec fn printed_amount(amount: Int, limit: Int, unit: [u8]) -> [u8] {
     + if amount > limit { " (over " + signed_decimal(limit) + unit + ")" } else { "" }
 }
 
-// A bay that's within its limits gets a line too, which tells the officer that it has been mended.
 pub fn Report.text(self) -> Text {
   claim result == printed_form(self)
 
-  title = "{@bay.voyage} bay {@bay.number} revision {@revision}"
-  stacks = @stack_count.with_noun("stack", "stacks")
-  if @exceeding.is_empty() { return "{title}: OK, {stacks} within limits\n" }
+  "{title(@bay, @revision)}: {@outcome("")}"
+}
 
-  var text = "{title}: EXCEEDED in {@exceeding.size} of {stacks}\n"
+pub fn title(bay: Bay, revision: Revision) -> Text {
+  claim result == printed_title(bay, revision)
+
+  "{bay.voyage} bay {bay.number} revision {revision}"
+}
+
+// A bay that's within its limits gets a line too, which tells the officer that it has been mended.
+// `indent` goes before each stack's line.
+pub fn Report.outcome(self, indent: Str) -> Text {
+  claim result == printed_outcome(self, indent)
+
+  stacks = @stack_count.with_noun("stack", "stacks")
+  if @exceeding.is_empty() { return "OK, {stacks} within limits\n" }
+
+  var text = "EXCEEDED in {@exceeding.size} of {stacks}\n"
   spec heading = text
   for at, stack in @exceeding {
-    invariant text == heading + @exceeding[..at].flat_map(listed => printed_stack(listed, @limits))
+    invariant text
+      == heading + @exceeding[..at].flat_map(listed => indent + printed_stack(listed, @limits))
 
+    text.add(indent)
     stack.add_line(edit text, @limits)
   }
 
