@@ -1,11 +1,11 @@
-// A plan on its way from a folder's task to the checker.
+// A plan on its way from a folder to the checker.
 import ./plan_format { spells }
 import ./plans { Plan, Problem }
 
 // Only `parse` makes one, so whatever reaches the checker came from a finished file.
 pub type PlanFile {
   pub readonly path: Text,
-  pub readonly plan: Plan,
+  pub readonly plan: Frozen<Plan>,
   pub readonly contents: ProofOnly<List<u8>>,
 }
   claim spells(@contents, @plan)
@@ -16,5 +16,5 @@ pub fn PlanFile.parse(take path: Text, contents: [u8]) -> PlanFile fails Problem
     if spells(contents, plan) { succeeds }
   }
 
-  PlanFile { path, plan: plans.parse(contents), contents: proof_only(contents) }
+  PlanFile { path, plan: Frozen.of(plans.parse(contents)), contents: proof_only(contents) }
 }

@@ -27,6 +27,20 @@ fn Stamp.of(metadata: unix.Metadata) -> Stamp {
 
 pub fn stamp_of(top: io.Folder, name: Str) -> Stamp { Stamp.of(look_up(top, name)) }
 
+// A name in a folder. It's the same however the path to that folder is spelled.
+pub data Place { folder: FileId, name: Text }
+
+// Two paths lead to one file if they share a FileId, as hard links do, or else a Place: a save by a
+// rename may have changed the FileId between the looks at the two.
+pub data Identity { stamp: Stamp, place: Place }
+
+pub fn identify(top: io.Folder, path: Str) -> Identity {
+  stamp = stamp_of(top, path)
+  (parent, name) = if path.cut_last('/') is (above, some(last)) { (above, last) } else { ("", path) }
+  folder = top.stat(parent) else fail top.error(path, :missing)
+  Identity { stamp, place: Place { folder: FileId { device: folder.device, inode: folder.inode }, name } }
+}
+
 fn look_up(top: io.Folder, name: Str) -> unix.Metadata {
   file_details.metadata_in(top, name) else fail top.error(name, :missing)
 }

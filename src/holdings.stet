@@ -1,0 +1,167 @@
+// Knows which plan each file holds, in all the FOLDERs: the last valid one that was read from it,
+// until it's gone.
+import ./plan_files { PlanFile }
+import ./plans { Bay }
+import ./scans { FileId, Identity, Place, Stamp }
+
+// What a read found at a path.
+pub type Finding =
+  | changed(PlanFile, Identity)
+  | unchanged(PlanFile, Identity)
+  | no_plan(path: Text, Identity)        // It's partial, invalid or unreadable.
+  | gone(path: Text, was_removed: Bool)  // Unless the watch saw it removed, it may have been moved.
+
+// Every file that holds a plan for one bay, of any revision. Each is there once, however many paths
+// lead to it, and they're in byte order of their paths.
+pub data BayFiles { bay: Bay, holders: List<Holder> }
+  where holders.all(holder => holder.file.plan.bay == bay)
+
+// `path` is safe to print. `is_new` says that the checker has yet to hear of this version.
+pub data Holder { path: Text, file: PlanFile, is_new: Bool }
+
+// A round is all the findings from one call of `end_round` to the next.
+pub type Holdings {
+  by_path: Map<Text, Holding> = Map(),
+  read_count: Int = 0,
+  // These last for a round.
+  departures: List<Departure> = [],
+  changed_bays: Set<Bay> = Set(),
+}
+
+data Holding { file: PlanFile, identity: Identity, read_number: Int, is_new: Bool }
+
+// A file that's no longer at its path, and may turn up at another.
+data Departure { holding: Holding, may_have_moved: Bool }
+
+pub fn Holdings.new() -> Holdings { Holdings {} }
+
+pub fn Holdings.note(edit self, findings: [Finding]) {
+  // These come first, so that a renamed file is known by the time that its new path is noted.
+  for finding in findings {
+    if finding is :gone(path, was_removed) and @by_path.swap_remove(path) is some(holding) {
+      @note_departure(holding, may_have_moved: not was_removed)
+    }
+  }
+
+  for finding in findings {
+    match finding {
+      :changed(file, identity) => @note_plan(file, identity, is_changed: true)
+      :unchanged(file, identity) => @note_plan(file, identity, is_changed: false)
+      :no_plan(path, identity) => if @earlier_holding(path, identity.stamp) is some(earlier) {
+        @hold(path, Holding { ..earlier, identity })
+      }
+      :gone(_, _) => {}
+    }
+  }
+}
+
+fn Holdings.note_departure(edit self, take holding: Holding, may_have_moved: Bool) {
+  @changed_bays.add(holding.file.plan.bay)
+  @departures.push(Departure { holding, may_have_moved })
+}
+
+fn Holdings.note_plan(edit self, file: PlanFile, identity: Identity, is_changed: Bool) {
+  is_known = @by_path.get(file.path) is some(earlier)
+    and earlier.file.plan == file.plan
+    and not earlier.is_new
+  @read_count += 1
+  is_new = is_changed or not is_known
+  @hold(file.path, Holding { file, identity, read_number: @read_count, is_new })
+}
+
+fn Holdings.hold(edit self, path: Str, take holding: Holding) {
+  earlier = @by_path.swap_remove(path)
+  is_same_file = earlier?.identity.stamp.file == holding.identity.stamp.file
+  if holding.is_new or not is_same_file {
+    @changed_bays.add(holding.file.plan.bay)
+    if earlier is some(replaced) { @note_departure(replaced, may_have_moved: false) }
+  }
+
+  @by_path[path] = holding
+}
+
+// What a file with no valid plan goes on holding: what it held here or under another name, or else
+// what was held by the file that it replaced.
+fn Holdings.earlier_holding(self, path: Str, stamp: Stamp) -> Holding? {
+  here = @by_path.get(path)
+  if here?.identity.stamp.file == stamp.file { return here }
+  for Departure { holding, may_have_moved } in reverse @departures {
+    if holding.is_now(stamp, may_have_moved) { return holding }
+  }
+
+  for _, holding in @by_path {
+    if holding.is_now(stamp, may_have_moved: false) { return holding }
+  }
+
+  here
+}
+
+// A new file is often given the inode number of one that has just been removed or replaced. So that
+// number isn't enough, unless the file may have moved. A rename leaves the size and the time alone.
+fn Holding.is_now(self, stamp: Stamp, may_have_moved: Bool) -> Bool {
+  last = @identity.stamp
+  last.file == stamp.file
+    and (may_have_moved or (last.size == stamp.size and last.modified == stamp.modified))
+}
+
+// Returns the bays whose files changed in this round, in order, unless they have none left.
+pub fn Holdings.end_round(edit self) -> List<BayFiles> {
+  var bays = List<BayFiles>()
+  for bay, paths in @paths_of_changed_bays() {
+    bays.push(BayFiles { bay, holders: @holders_at(paths) })
+    for path in paths { @by_path[path].is_new = false }
+  }
+
+  @departures.clear()
+  @changed_bays.clear()
+  bays.sort_by(files => (files.bay.voyage[..], files.bay.number))
+  bays
+}
+
+fn Holdings.paths_of_changed_bays(self) -> Map<Bay, List<Text>> {
+  var paths = Map<Bay, List<Text>>()
+  for path, holding in @by_path {
+    bay = holding.file.plan.bay
+    if @changed_bays.has(bay) { paths.get_or_insert(bay, []).push(path) }
+  }
+
+  paths
+}
+
+// A file that has several paths goes by the first of them, and holds what was last read by any.
+fn Holdings.holders_at(self, paths: [Text]) -> List<Holder> {
+  var holders = List<Holder>(), read_numbers = List<Int>()
+  var by_file = Map<FileId, Int>(), by_place = Map<Place, Int>()
+  for (shown, path) in paths.map(path => (printable(path), path[..])).sorted() {
+    Holding { file, identity, read_number, is_new } = @by_path[path]
+    at = by_file.get(identity.stamp.file) else by_place.get(identity.place) else holders.size
+    by_file[identity.stamp.file] = at
+    by_place[identity.place] = at
+    if at == holders.size {
+      holders.push(Holder { path: shown, file, is_new })
+      read_numbers.push(read_number)
+    } else if read_number > read_numbers[at] {
+      holders[at].file = file
+      read_numbers[at] = read_number
+    }
+
+    if is_new { holders[at].is_new = true }
+  }
+
+  holders
+}
+
+// The path as the log gives it, but whole and without quotes around it. The log cuts a long text
+// short, so each character is escaped by itself.
+fn printable(path: Str) -> Text {
+  var shown = ""
+  for char in path.chars {
+    if char.is_unsafe_to_print() or char is '"' | '\\' {
+      shown.add(quoted_line("{char}").trim_chars("\""))
+    } else {
+      shown.push_char(char)
+    }
+  }
+
+  shown
+}

@@ -1,0 +1,72 @@
+import system { FileTime }
+
+// Each path is its own place, unless `place` says otherwise. `time` stands for its contents.
+fn identity(place: Str, inode: Int, time: Int = 0) -> Identity {
+  modified = FileTime.from_seconds(time)
+  Identity {
+    stamp: Stamp { file: FileId { device: 1, inode }, size: 1, modified, changed: modified },
+    place: Place { folder: FileId { device: 1, inode: 0 }, name: place },
+  }
+}
+
+// Plans are told apart by their weight limits.
+fn read(path: Str, inode: Int, limit: Int, bay: Int = 1, place: Str? = none) -> Finding {
+  file = PlanFile.parse(path, "voyage V\nbay {bay}\nrevision 1\nlimits {limit}kg 1mm\nend 1")
+  :changed(file, identity(place else path, inode))
+}
+
+fn partial(path: Str, inode: Int, time: Int) -> Finding {
+  :no_plan(path, identity(path, inode, time))
+}
+
+// Returns a line for each bay that changed, with each file's path and weight limit.
+fn Holdings.round(edit self, findings: [Finding]) -> List<Text> {
+  @note(findings)
+  @end_round().map(files => {
+    files.holders.map(holder => "{holder.path}={holder.file.plan.limits.weight}").join(" ")
+  })
+}
+
+fn rivals() -> Holdings {
+  var holdings = Holdings.new()
+  expect holdings.round([read("z", 3, 30, bay: 2), read("b", 2, 20), read("a", 1, 10)])
+    == ["a=10 b=20", "z=30"]
+  holdings
+}
+
+test "just the bays that a file joins or leaves have changed" {
+  var holdings = rivals()
+  :changed(file, _) = read("a", 1, 10) else panic("it's a plan")
+  expect holdings.round([:unchanged(file, identity("a", 1, time: 5)), partial("b", 2, 5)]) == []
+  expect holdings.round([read("a", 1, 11)]) == ["a=11 b=20"]
+  expect holdings.round([read("a", 1, 11, bay: 2)]) == ["b=20", "a=11 z=30"]
+  expect holdings.round([:gone("b", true), :gone("z", true)]) == ["a=11"]
+}
+
+test "a file with no valid plan keeps its last one, even if it's replaced or renamed" {
+  var holdings = rivals()
+  expect holdings.round([partial("a", 9, 1)]) == ["a=10 b=20"]
+  expect holdings.round([partial("c", 9, 2), :gone("a", false)]) == ["b=20 c=10"]
+
+  // It's renamed over its rival, and a new file takes its name.
+  expect holdings.round([read("c", 8, 40), partial("b", 9, 2)]) == ["b=10 c=40"]
+}
+
+test "a new file doesn't take a plan from the file that had its inode number" {
+  var holdings = rivals()
+  expect holdings.round([read("z", 4, 31, bay: 2), partial("a", 3, 1)]) == ["a=10 b=20", "z=31"]
+  expect holdings.round([:gone("b", true), partial("c", 2, 1)]) == ["a=10"]
+}
+
+test "a file with two paths is listed once, with the plan that was last read" {
+  var holdings = rivals()
+  other_path = each(read("c", 1, 11), read("c", 9, 11, place: "a"))
+  expect holdings.round([other_path]) == ["a=11 b=20"]
+}
+
+test "a path is shown as the log gives it, with no control character" (name: Text) {
+  path = name.first_bytes(100) + "\t\n\u{1b}\u{85}\u{2028}é" + system.decode_file_name([0xff])
+  shown = printable(path)
+  expect shown.chars.all(char => not char.is_unsafe_to_print())
+  expect "\"{shown}\"" == quoted_line(path)[..]
+}
