@@ -1,6 +1,8 @@
-// Decides which of the plans that were read get checked, and prints their results.
+// Decides which bays get checked, and prints their results.
 import io
 import logging
+import ./disputes { Dispute, Side }
+import ./holdings { BayFiles, Holder }
 import ./lashing { Report }
 import ./plan_files { PlanFile }
 import ./plan_format { ends_with_marker, spells }
@@ -10,7 +12,7 @@ import ./revisions { Revisions, keeps_up_with }
 pub type Checker {
   saved_at: Path,
   revisions: Revisions,
-  last_checked: Map<Bay, Plan> = Map(),
+  last_checked: Map<Bay, Standing> = Map(),
   printed: ProofOnly<List<Printed>> = proof_only([]),
 }
   // Once a revision of a bay has been printed, no earlier one is.
@@ -27,6 +29,11 @@ pub type Checker {
 
 data Printed { bay: Bay, revision: Revision }
 
+// What the files that hold a bay's newest revision say. Its result is printed when this changes.
+type Standing = agreed(Frozen<Plan>) | disputed(List<Rival>)
+
+data Rival { path: Text, plan: Frozen<Plan> }
+
 // Carries on from the revisions that earlier runs saved in this file.
 pub fn Checker.load(saved_at: Path) -> Checker {
   claim if succeeds {
@@ -38,11 +45,15 @@ pub fn Checker.load(saved_at: Path) -> Checker {
   Checker { saved_at, revisions: revisions.load(saved_at) }
 }
 
-// Takes all the files that changed together, so that an outdated copy of a bay is refused even if
-// it was read before the current one.
-pub fn Checker.recheck(edit self, files: [PlanFile]) {
+// Takes all of a bay's files together, so that an outdated copy is refused even if it was read
+// before the current one.
+pub fn Checker.recheck(edit self, bays: [BayFiles]) {
   claim before Checker.print(_, report) {
     last Revisions.save(saved, _) returned _ and saved.has_reached(report.bay, report.revision)
+  }
+
+  claim before Checker.print_dispute(_, dispute) {
+    last Revisions.save(saved, _) returned _ and saved.has_reached(dispute.bay, dispute.revision)
   }
 
   // A save goes where the next run will look, and forgets nothing that was loaded or saved before.
@@ -51,86 +62,164 @@ pub fn Checker.recheck(edit self, files: [PlanFile]) {
   }
 
   claim if succeeds {
-    every file in files { Checker.recheck_file(_, file) returned _ }
+    every files in bays { Checker.recheck_bay(_, files) returned _ }
   }
 
   // A plan is never refused in favor of a revision that no plan had.
   claim every bay, revision in @revisions.newest {
     (old @revisions).newest.get(bay) == revision
-      or any file in files { file.plan.bay == bay and file.plan.revision == revision }
+      or any files in bays { files.bay == bay and has_revision(files, revision) }
   }
 
-  // The plan that was last checked for a bay is kept until one of these takes its place.
+  // What was last checked for any other bay is kept.
   claim every bay: Bay {
-    @last_checked.get(bay) == (old @last_checked).get(bay)
-      or any file in files { file.plan.bay == bay and @last_checked.get(bay) == file.plan }
+    @last_checked.get(bay) == (old @last_checked).get(bay) or any files in bays { files.bay == bay }
   }
 
-  if files.is_empty() { return }
-  for file in files { @revisions.advance(file.plan.bay, file.plan.revision) }
+  if bays.is_empty() { return }
+  for files in bays {
+    for holder in files.holders { @revisions.advance(files.bay, holder.file.plan.revision) }
+  }
 
   // This comes first, or a crash could make the next run forget a revision that was printed.
   @revisions.save(@saved_at)
-  in_order = files.sorted_by(file => (file.plan.bay.voyage[..], file.plan.bay.number))
-  for at, file in in_order {
-    // Without these, the proofs that no file is skipped or forgotten take a long search.
-    invariant every done in in_order[..at] { Checker.recheck_file(_, done) returned _ }
-    invariant every bay: Bay {
-      @last_checked.get(bay) == (old @last_checked).get(bay)
-        or any done in files { done.plan.bay == bay and @last_checked.get(bay) == done.plan }
+  for files in bays { @recheck_bay(files) }
+}
+
+spec fn has_revision(files: BayFiles, revision: Int?) -> Bool {
+  any holder in files.holders { holder.file.plan.revision == revision }
+}
+
+spec fn is_disputed_at(files: BayFiles, revision: Int?) -> Bool {
+  any one in files.holders {
+    any other in files.holders {
+      one.file.plan.revision == revision
+        and other.file.plan.revision == revision
+        and one.file.plan != other.file.plan
     }
-
-    prove files.has(file)
-
-    @recheck_file(file)
   }
 }
 
-fn Checker.recheck_file(edit self, file: PlanFile) {
-  // A plan is checked and printed exactly if it's the bay's newest, and wasn't the last one
-  // checked.
-  spec is_due = (old @revisions).newest.get(file.plan.bay) == file.plan.revision
-    and (old @last_checked).get(file.plan.bay) != file.plan
-  claim before lashing.check(checked) { is_due and checked == file.plan }
+fn Checker.recheck_bay(edit self, files: BayFiles) {
+  // A bay is checked and printed exactly if its standing isn't the one that was last checked.
+  spec newest_revision = (old @revisions).newest.get(files.bay)
+  spec is_due = has_revision(files, newest_revision)
+    and (old @last_checked).get(files.bay) != standing_of(files, newest_revision)
+  claim before lashing.check(_) { is_due }
   claim if succeeds and is_due {
-    Checker.print returned _ and @last_checked.get(file.plan.bay) == file.plan
+    (Checker.print returned _ or Checker.print_dispute returned _)
+      and @last_checked.get(files.bay) == standing_of(files, newest_revision)
   }
 
-  // Otherwise the log says why not. No other plan is forgotten, or it would be checked again.
-  claim if succeeds and not is_due { logging.warn called or logging.info called }
+  claim Checker.print.calls.size + Checker.print_dispute.calls.size <= if is_due { 1 } else { 0 }
+
+  // Otherwise the log says why not. Nothing else is forgotten, or it would be checked again.
+  claim if succeeds and not is_due and files.holders.any(holder => holder.is_new) {
+    logging.warn called or logging.info called
+  }
+
   claim every bay: Bay {
-    (is_due and bay == file.plan.bay) or @last_checked.get(bay) == (old @last_checked).get(bay)
+    (is_due and bay == files.bay) or @last_checked.get(bay) == (old @last_checked).get(bay)
   }
 
   claim identical(@revisions, old @revisions)
 
   // What's checked is what a finished file says.
   claim before lashing.check(checked) {
-    spells(file.contents, checked) and ends_with_marker(file.contents, checked.revision)
+    any holder in files.holders {
+      spells(holder.file.contents, checked)
+        and ends_with_marker(holder.file.contents, checked.revision)
+    }
   }
 
+  // An ordinary result is that of every file with the newest revision, so it hides none of them.
   claim before Checker.print(_, report) {
-    last lashing.check returned checked and report == checked
+    last lashing.check(checked) returned found
+      and report == found
+      and every holder in files.holders {
+        holder.file.plan.revision != newest_revision or holder.file.plan == checked
+      }
   }
 
-  proved require @revisions.has_reached(file.plan.bay, file.plan.revision)
-
-  plan = file.plan
-  newest = @revisions.newest.get(plan.bay) else panic("its revision has just been noted")
-  if plan.revision < newest {
-    return logging.warn("refused a stale revision", log_fields(file) + [("newest", "{newest}")])
+  // A dispute is a real one, and shows each of those files with its own result.
+  claim before Checker.print_dispute(_, dispute) {
+    dispute.bay == files.bay
+      and is_disputed_at(files, newest_revision)
+      and lists(
+        dispute,
+        files.holders.filter(holder => holder.file.plan.revision == newest_revision),
+      )
   }
 
-  if @last_checked.get(plan.bay) is some(last) and last.revision == plan.revision {
-    if last == plan {
-      return logging.info("this plan is already reported", log_fields(file))
+  proved require every holder in files.holders {
+    @revisions.has_reached(files.bay, holder.file.plan.revision)
+  }
+
+  newest = @revisions.newest.get(files.bay) else return
+  standing = standing_of(files, newest)
+  log_new_plans(files, newest, standing, @last_checked.get(files.bay))
+  if standing is some(due) and @last_checked.get(files.bay) != due {
+    match due {
+      :agreed(plan) => @print(lashing.check(plan))
+      :disputed(rivals) => @print_dispute(Dispute {
+        bay: files.bay,
+        revision: newest,
+        sides: rivals.map(rival => Side { path: rival.path, report: lashing.check(rival.plan) }),
+      })
     }
 
-    logging.warn("the plan changed without a new revision", log_fields(file))
+    @last_checked[files.bay] = due
   }
+}
 
-  @print(lashing.check(plan))
-  @last_checked[plan.bay] = plan
+spec fn lists(dispute: Dispute, holders: [Holder]) -> Bool {
+  dispute.sides.size == holders.size and every at, side in dispute.sides {
+    side.path == holders[at].path and side.report == lashing.check(holders[at].file.plan)
+  }
+}
+
+// Returns none if no file holds that revision.
+fn standing_of(files: BayFiles, newest: Revision?) -> Standing? {
+  rivals = files.holders
+    .filter(holder => holder.file.plan.revision == newest)
+    .map(holder => Rival { path: holder.path, plan: holder.file.plan })
+  first = try rivals.first()
+  if rivals.all(rival => rival.plan == first.plan) {
+    :agreed(first.plan)
+  } else {
+    :disputed(rivals)
+  }
+}
+
+fn log_new_plans(files: BayFiles, newest: Revision, standing: Standing?, last: Standing?) {
+  var is_reported = standing == last
+  for holder in files.holders {
+    if not holder.is_new { continue }
+    fields = log_fields(holder.file)
+    if holder.file.plan.revision < newest {
+      logging.warn("refused a stale revision", fields + [("newest", "{newest}")])
+    } else if is_reported {
+      logging.info("this plan is already reported", fields)
+    } else {
+      if last is some(earlier) and earlier.is_revised_by(holder) {
+        logging.warn("the plan changed without a new revision", fields)
+      }
+
+      // Any others are copies of this one, unless they dispute it.
+      is_reported = standing is some(:agreed(_))
+    }
+  }
+}
+
+// Whether the file's plan is a change to what was checked, under the same revision number.
+fn Standing.is_revised_by(self, holder: Holder) -> Bool {
+  plan = holder.file.plan
+  match self {
+    :agreed(last) => last.revision == plan.revision and last != plan
+    :disputed(rivals) => rivals.any(rival => rival.plan.revision == plan.revision)
+      and (rivals.all(rival => rival.plan != plan)
+        or rivals.any(rival => rival.path == holder.path and rival.plan != plan))
+  }
 }
 
 fn Checker.print(edit self, report: Report) {
@@ -144,6 +233,19 @@ fn Checker.print(edit self, report: Report) {
 
   @printed = proof_only(@printed + [Printed { bay: report.bay, revision: report.revision }])
   io.write_stdout(report.text())
+}
+
+fn Checker.print_dispute(edit self, dispute: Dispute) {
+  proved require @revisions.newest.get(dispute.bay) == dispute.revision
+  claim before io.write_stdout(bytes) {
+    bytes == disputes.printed_form(dispute) and not io.write_stdout called
+  }
+
+  claim if succeeds { io.write_stdout returned _ }
+  claim never uses Stdout except [io.write_stdout]
+
+  @printed = proof_only(@printed + [Printed { bay: dispute.bay, revision: dispute.revision }])
+  io.write_stdout(dispute.text())
 }
 
 fn log_fields(file: PlanFile) -> List<(LogLine, LogLine)> {

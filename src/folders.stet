@@ -4,6 +4,7 @@ import io
 import logging
 import system
 import unix
+import ./holdings { Finding }
 import ./plan_files { PlanFile }
 import ./plan_format { spells }
 import ./plans { Plan }
@@ -14,6 +15,8 @@ pub type PlanFolder {
   top: Path,
   top_at_start: io.Stat,
   to_read: Set<Text> = Set(),
+  // Those among them that the watch saw removed, and so haven't just been moved.
+  removed: Set<Text> = Set(),
   seen: Map<Text, SeenFile> = Map(),
   // The obstacles that have been logged, so that a scan doesn't log them again. Those that the
   // watch found are kept apart at first, since the next scan may have begun before they came.
@@ -253,6 +256,7 @@ fn PlanFolder.note_change(edit self, change: unix.Change) {
       @to_read.extend(@seen.keys().filter(file => file.starts_with("{name}/")))
     } else {
       @to_read.add(name)
+      if change.kind is :removed { @removed.add(name) }
     }
   }
 }
@@ -266,31 +270,32 @@ fn PlanFolder.note_all_files(edit self) {
   @to_read.extend(@seen.keys())
 }
 
-// Returns the finished plans that have changed, and logs the files that it has to skip.
-pub fn PlanFolder.read_changed_plans(edit self) -> List<PlanFile> {
+// Returns what each marked file holds now, and logs the files that it has to skip.
+pub fn PlanFolder.read_marked_files(edit self) -> List<Finding> {
   // Just the files that are due are read, and then they're no longer due.
-  claim before PlanFolder.read_if_changed(_, name) { (old @to_read).has(name) }
+  claim before PlanFolder.read_file(_, name) { (old @to_read).has(name) }
   claim if succeeds { @to_read.is_empty() }
   claim every name: Text {
     (old @to_read).has(name) or @seen.get(name) == (old @seen).get(name)
   }
 
   claim if succeeds {
-    every name in old @to_read { PlanFolder.read_if_changed(_, name) returned _ }
+    every name in old @to_read { PlanFolder.read_file(_, name) returned _ }
   }
 
   claim if succeeds {
-    every PlanFolder.read_if_changed(_, _) returned found {
-      if found is some(file) { result.has(file) }
+    every PlanFolder.read_file(_, _) returned found {
+      if found is some(finding) { result.has(finding) }
     }
   }
 
-  var files = List<PlanFile>()
+  var findings = List<Finding>()
   for name in replace(edit @to_read, Set()).keys().sorted() {
-    if @read_if_changed(name) is some(file) { files.push(file) }
+    if @read_file(name) is some(finding) { findings.push(finding) }
   }
 
-  files
+  @removed.clear()
+  findings
 }
 
 spec fn was_last_finished_as(file: SeenFile?, contents: [u8]) -> Bool {
@@ -301,28 +306,30 @@ spec fn trouble_of(file: SeenFile?) -> Trouble? { (try file).trouble }
 
 spec fn was_found_gone() -> Bool {
   io.Folder.read failed io.Error { reason: :missing | :not_folder | :is_folder, .. }
-    or scans.stamp_of failed io.Error { reason: :missing | :not_folder | :is_folder, .. }
+    or scans.identify failed io.Error { reason: :missing | :not_folder | :is_folder, .. }
     or io.Folder.open_to_read failed io.Error { reason: :missing | :not_folder | :is_folder, .. }
 }
 
-fn PlanFolder.read_if_changed(edit self, name: Str) -> PlanFile? {
+// Returns none if the file can't even be looked up.
+fn PlanFolder.read_file(edit self, name: Str) -> Finding? {
   // The file is read afresh, whatever was wrong with it before.
   claim if succeeds {
-    io.Folder.read(_, name, _) called or io.Folder.open_to_read failed _ or scans.stamp_of failed _
+    io.Folder.read(_, name, _) called or io.Folder.open_to_read failed _ or scans.identify failed _
   }
 
   // A plan is made from all that was read, and from nothing else.
-  claim if succeeds and result is some(file) {
+  claim if succeeds and result is some(:changed(file, _) | :unchanged(file, _)) {
     any io.Folder.read(_, from, _) returned contents { from == name and file.contents == contents }
   }
 
-  // A valid plan is passed on exactly if it has changed, and it's remembered for next time.
+  // A valid plan is passed on, as changed exactly if it has, and it's remembered for next time.
   spec earlier = (old @seen).get(name)
   claim if succeeds {
     every io.Folder.read(_, _, _) returned contents {
       every plan: Plan {
         if spells(contents, plan) {
-          (result is none) == was_last_finished_as(earlier, contents)
+          result is some(:changed(_, _) | :unchanged(_, _))
+            and (result is some(:unchanged(_, _))) == was_last_finished_as(earlier, contents)
             and was_last_finished_as(@seen.get(name), contents)
         }
       }
@@ -337,13 +344,17 @@ fn PlanFolder.read_if_changed(edit self, name: Str) -> PlanFile? {
   claim every other: Text { other == name or @seen.get(other) == (old @seen).get(other) }
 
   // A file is skipped only if it's gone, unchanged or in trouble, and new trouble is logged.
-  claim if succeeds and result is none {
+  claim if succeeds and result is not some(:changed(_, _)) {
     was_found_gone()
       or trouble_of(@seen.get(name)) is not none
       or any io.Folder.read(_, from, _) returned contents {
         from == name and was_last_finished_as(earlier, contents)
       }
   }
+
+  // A file is said to be gone exactly if it is, so being partial, invalid or unreadable ends no
+  // dispute.
+  claim if succeeds { (result is some(:gone(_, _))) == was_found_gone() }
 
   // Its trouble is what this read found. Trouble that's over would keep the next out of the log.
   claim if PlanFile.parse returned _ { trouble_of(@seen.get(name)) is none }
@@ -363,32 +374,37 @@ fn PlanFolder.read_if_changed(edit self, name: Str) -> PlanFile? {
   claim before scans.stamp_of(_, _) { not io.Folder.read called }
   claim not io.Folder.read returned _ or has_current_stamp(name, @seen.get(name))
 
-  contents = @stamp_and_read(name) catch e {
-    match e.reason {
-      :missing | :not_folder | :is_folder => @seen.swap_remove(name)
-      :canceled => fail e
-      else => @note_trouble(name, :unreadable(e.reason))
+  // A Folder follows no link, which matters because a change to a link's target isn't reported.
+  top = io.Folder.open_to_read(@top) catch e { return @note_failure(name, e) }
+  identity = scans.identify(top, name) catch e { return @note_failure(name, e) }
+  @seen.get_or_insert(name, SeenFile {}).stamp = identity.stamp
+  path = @path_of(name)
+  contents = top.read(name) catch e { return @note_failure(name, e) else :no_plan(path, identity) }
+  file = PlanFile.parse(path, contents) catch problem {
+    // Each attempt to mend an invalid plan gets an answer, even if that's the same answer.
+    if problem is not :invalid(_, _) or @note_finished(name, contents) {
+      @note_trouble(name, :refused(problem))
     }
 
-    return none
+    return :no_plan(path, identity)
   }
 
-  file = PlanFile.parse(@path_of(name), contents) catch problem {
-    // Each attempt to mend an invalid plan gets an answer, even if that's the same answer.
-    if problem is :invalid(_, _) and not @note_finished(name, contents) { return none }
-    @note_trouble(name, :refused(problem))
-    return none
-  }
-
-  if @note_finished(name, contents) { file } else { none }
+  if @note_finished(name, contents) { :changed(file, identity) } else { :unchanged(file, identity) }
 }
 
-// A Folder follows no link, which matters because a change to a link's target isn't reported.
-fn PlanFolder.stamp_and_read(edit self, name: Str) -> List<u8> {
-  top = io.Folder.open_to_read(@top)
-  stamp = scans.stamp_of(top, name)
-  @seen.get_or_insert(name, SeenFile {}).stamp = stamp
-  top.read(name)
+// Returns a finding if the failure means that the file is gone.
+fn PlanFolder.note_failure(edit self, name: Str, failure: io.Error) -> Finding? {
+  match failure.reason {
+    :missing | :not_folder | :is_folder => {
+      @seen.swap_remove(name)
+      :gone(@path_of(name), @removed.has(name))
+    }
+    :canceled => fail failure
+    else => {
+      @note_trouble(name, :unreadable(failure.reason))
+      none
+    }
+  }
 }
 
 // Returns whether the file has changed since it was last finished.

@@ -14,7 +14,8 @@ fn save(path: Path, bay: Int, revision: Int = 1) {
 }
 
 fn changed_paths(edit folder: PlanFolder) -> List<Text> {
-  folder.read_changed_plans().map(file => copy file.path)
+  folder.read_marked_files()
+    .filter_map(finding => if finding is :changed(file, _) { copy file.path } else { none })
 }
 
 fn note_next_changes(edit watch: FolderWatch, edit folder: PlanFolder) {

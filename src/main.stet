@@ -7,20 +7,22 @@ import queue
 import tasks
 import ./checker { Checker }
 import ./folders { PlanFolder }
+import ./holdings { Finding, Holdings }
 import ./lashing
 import ./notices { FolderWatch, Notice }
 import ./plan_files { PlanFile }
 import ./revisions { Revisions }
 
 // Every result goes through the functions that the checker's claims are about.
-claim never uses Stdout except [Checker.print, cli.read, cli.report]
-claim never uses Checker.print except [Checker.recheck_file]
-claim never uses Checker.recheck_file except [Checker.recheck]
+claim never uses Stdout except [Checker.print, Checker.print_dispute, cli.read, cli.report]
+claim never uses Checker.print except [Checker.recheck_bay]
+claim never uses Checker.print_dispute except [Checker.recheck_bay]
+claim never uses Checker.recheck_bay except [Checker.recheck]
 
 // Every plan comes from the function that's proved to parse a file's whole contents.
-claim never uses PlanFile.parse except [PlanFolder.read_if_changed]
-claim never uses PlanFolder.read_if_changed except [PlanFolder.read_changed_plans]
-claim never uses lashing.check except [Checker.recheck_file]
+claim never uses PlanFile.parse except [PlanFolder.read_file]
+claim never uses PlanFolder.read_file except [PlanFolder.read_marked_files]
+claim never uses lashing.check except [Checker.recheck_bay]
 
 // A run has one checker, and nothing else writes over what it has saved.
 claim before Checker.load(_) { not Checker.load called }
@@ -60,12 +62,12 @@ fn run(options: Options) {
 
         // The folders are read together, so that an old copy in one isn't reported ahead of the
         // current plan in another.
-        var watched = tops.map(top => PlanFolder.open(top))
+        var watched = tops.map(top => PlanFolder.open(top)), held = Holdings.new()
         logging.info("watching for changes")
         loop {
-          files = read_changed_plans(edit watched)
+          held.note(read_marked_files(edit watched))
           confirm_state(state, state_at_start)
-          checker.recheck(files)
+          checker.recheck(held.end_round())
           note(edit watched, notices.gather(inbox) else return)
         }
       },
@@ -99,10 +101,10 @@ fn note(edit watched: [PlanFolder], gathered: [Notice]) {
   }
 }
 
-fn read_changed_plans(edit watched: [PlanFolder]) -> List<PlanFile> {
-  var files = List<PlanFile>()
-  for edit folder in watched { files.append(folder.read_changed_plans()) }
-  files
+fn read_marked_files(edit watched: [PlanFolder]) -> List<Finding> {
+  var findings = List<Finding>()
+  for edit folder in watched { findings.append(folder.read_marked_files()) }
+  findings
 }
 
 fn main() -> u8 {

@@ -76,6 +76,16 @@ test "the plans in every folder are reported at the start" with scenarios {
   })
 }
 
+test "of plans that come together, each bay's newest is reported, in order of bay" with scenarios {
+  with_folders(() => {
+    for at, (bay, revision) in [(10, 1), (2, 1), (10, 3), (10, 2)] {
+      write_file("ann/{at}.bay", plan(bay, revision))
+    }
+
+    expect start_watcher().stdout() == ok(2, 1) + ok(10, 3)
+  })
+}
+
 test "partial and invalid files are logged, and don't hold up the others" with scenarios {
   with_folders(() => {
     write_file("ann/1.bay", plan(1, 9).replace("end 9\n", ""))

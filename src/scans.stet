@@ -36,9 +36,17 @@ pub data Identity { stamp: Stamp, place: Place }
 
 pub fn identify(top: io.Folder, path: Str) -> Identity {
   stamp = stamp_of(top, path)
-  (parent, name) = if path.cut_last('/') is (above, some(last)) { (above, last) } else { ("", path) }
+  (parent, name) = if path.cut_last('/') is (above, some(last)) {
+    (above, last)
+  } else {
+    ("", path)
+  }
+
   folder = top.stat(parent) else fail top.error(path, :missing)
-  Identity { stamp, place: Place { folder: FileId { device: folder.device, inode: folder.inode }, name } }
+  Identity {
+    stamp,
+    place: Place { folder: FileId { device: folder.device, inode: folder.inode }, name },
+  }
 }
 
 fn look_up(top: io.Folder, name: Str) -> unix.Metadata {
