@@ -125,6 +125,15 @@ fn PlanFolder.differences_from(self, scan: Scan) -> List<Text> {
   names
 }
 
+pub fn PlanFolder.scan_now(edit self) { @note_scan(scans.scan_again(@top)) }
+
+// Marks any of these files that are in this folder, and have changed since they were read.
+pub fn PlanFolder.confirm_files(edit self, paths: [Text]) {
+  prefix = @path_of("")
+  names = paths.filter_map(path => copy (try path.strip_prefix(prefix)))
+  @note_if_changed(names.filter(name => @seen.has(name)))
+}
+
 // A scan isn't the last word. A file may have been read since, or its folder may not be listable.
 fn PlanFolder.note_if_changed(edit self, names: [Text]) {
   claim every name in @to_read { (old @to_read).has(name) or names.has(name) }

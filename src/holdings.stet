@@ -104,6 +104,27 @@ fn Holding.is_now(self, stamp: Stamp, may_have_moved: Bool) -> Bool {
     and (may_have_moved or (last.size == stamp.size and last.modified == stamp.modified))
 }
 
+// Whether a file that disagrees with another may have moved in this round.
+pub fn Holdings.may_have_moved_a_rival(self) -> Bool {
+  paths = @paths_of_changed_bays()
+  @departures.any(departure => {
+    plan = departure.holding.file.plan
+    others = paths.get(plan.bay) else return false
+    departure.may_have_moved and others.any(path => {
+      other = @by_path[path].file.plan
+      other.revision == plan.revision and other != plan
+    })
+  })
+}
+
+// The paths that this round's results rest on, apart from a bay's only file if it was just read.
+pub fn Holdings.paths_to_confirm(self) -> List<Text> {
+  @paths_of_changed_bays()
+    .values()
+    .filter(paths => paths.size > 1 or not @by_path[paths[0]].is_new)
+    .flat_map(paths => paths)
+}
+
 // Returns the bays whose files changed in this round, in order, unless they have none left.
 pub fn Holdings.end_round(edit self) -> List<BayFiles> {
   var bays = List<BayFiles>()

@@ -7,7 +7,7 @@ import queue
 import tasks
 import ./checker { Checker }
 import ./folders { PlanFolder }
-import ./holdings { Finding, Holdings }
+import ./holdings { BayFiles, Finding, Holdings }
 import ./lashing
 import ./notices { FolderWatch, Notice }
 import ./plan_files { PlanFile }
@@ -65,9 +65,9 @@ fn run(options: Options) {
         var watched = tops.map(top => PlanFolder.open(top)), held = Holdings.new()
         logging.info("watching for changes")
         loop {
-          held.note(read_marked_files(edit watched))
+          bays = read_round(edit watched, edit held)
           confirm_state(state, state_at_start)
-          checker.recheck(held.end_round())
+          checker.recheck(bays)
           note(edit watched, notices.gather(inbox) else return)
         }
       },
@@ -99,6 +99,30 @@ fn note(edit watched: [PlanFolder], gathered: [Notice]) {
       }
     }
   }
+}
+
+// Files that never stop changing mustn't hold up the results.
+const max_second_looks = 3
+
+// Reads the marked files, and returns the bays whose files changed. A bay's other files may have
+// changed too, with no notice yet. Going by what they once held could make a file dispute its old
+// self, or end a dispute over one that has only moved, so they get a second look.
+fn read_round(edit watched: [PlanFolder], edit held: Holdings) -> List<BayFiles> {
+  held.note(read_marked_files(edit watched))
+  for _ in 0..max_second_looks {
+    if held.may_have_moved_a_rival() {
+      for edit folder in watched { folder.scan_now() }
+    } else {
+      paths = held.paths_to_confirm()
+      for edit folder in watched { folder.confirm_files(paths) }
+    }
+
+    findings = read_marked_files(edit watched)
+    if findings.is_empty() { break }
+    held.note(findings)
+  }
+
+  held.end_round()
 }
 
 fn read_marked_files(edit watched: [PlanFolder]) -> List<Finding> {

@@ -849,3 +849,83 @@ test "a file doesn't dispute itself when two FOLDERs reach it, or it's renamed" 
     expect watcher.stdout() == ok(12, 7) + heavy_result(7)
   })
 }
+
+test "a disputing file that's renamed is listed by its new name, and never left out"
+    with scenarios {
+  with_folders(() => {
+    write_file("a/12.bay", heavy(7))
+    write_file("b/12.bay", light(7))
+    watcher = watch(each("a b", "b a"))
+
+    // Nothing that arrives in this folder is reported.
+    Change.unreported.make("b/remote/notes.txt", "")
+    if each(false, true) { write_file("a/12.bay", "voyage V") }
+    wait(each(0ms, 20ms, 1s))
+    to = each("b/new.bay", "b/remote/new.bay")
+    rename("a/12.bay", to)
+    wait(10s)
+    expect watcher.stdout()
+      == dispute(7, [("a/12.bay", true), ("b/12.bay", false)])
+        + dispute(7, [("b/12.bay", false), (to, true)])
+  })
+}
+
+test "a file that's renamed and replaced doesn't dispute its old self" with scenarios {
+  with_folders(() => {
+    Change.unreported.make("ann/remote/12.bay", light(7))
+    watcher = start_watcher()
+    Change.unreported.make("ann/far/12.bay", light(7))
+    Change.unreported.make("ann/remote/12.bay", none)
+    wait(10s)
+    rename("ann/far/12.bay", "bob/12.bay")
+    act(() => io.save("bob/12.bay", heavy(7)))
+    wait(10s)
+    expect watcher.stdout() == ok(12, 7) + heavy_result(7)
+  })
+}
+
+test "a file with two names doesn't dispute itself, or go back when one is removed" with scenarios {
+  with_folders(() => {
+    write_file("plans/a.bay", light(7))
+    act(() => file_details.make_hard_link("plans/a.bay", "plans/b.bay"))
+    watcher = watch("plans")
+    save("plans/a.bay", heavy(7))
+    name = each("a.bay", "b.bay")
+    act(() => io.remove("plans/{name}"))
+    wait(10s)
+    expect watcher.stdout() == ok(12, 7) + heavy_result(7)
+  })
+}
+
+test "being unreadable ends no dispute, and nothing is printed if both files go" with scenarios {
+  with_dispute(watcher => {
+    path: Path = if each(false, true) { "plans/old" } else { "plans/old/12.bay" }
+    act(() => file_details.chmod(path, 0))
+    wait(20s)
+    act(() => file_details.chmod(path, 0o755))
+    wait(10s)
+    remove_file("plans/12.bay")
+    wait(each(0ms, 20ms))
+    remove_file("plans/old/12.bay")
+    wait(10s)
+    expect watcher.stdout() == first_dispute
+  })
+}
+
+test "a file is gone once a link has taken its folder's place" with scenarios {
+  with_dispute(watcher => {
+    act(() => {
+      io.rename("plans/old", "archive")
+      file_details.make_symlink("../archive", "plans/old")
+    })
+
+    expect watcher.stdout() == first_dispute + heavy_result(7)
+  })
+}
+
+test "a name can't break a line of a dispute" with scenarios {
+  with_dispute(watcher => {
+    save("plans/z\n\u{1b}.bay", light(7))
+    expect watcher.stdout().ends_with("\n  plans/z\\x0a\\x1b.bay: OK, 1 stack within limits\n")
+  })
+}

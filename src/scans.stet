@@ -49,8 +49,10 @@ pub fn identify(top: io.Folder, path: Str) -> Identity {
   }
 }
 
+// Links aren't followed, so whatever is behind one is missing.
 fn look_up(top: io.Folder, name: Str) -> unix.Metadata {
-  file_details.metadata_in(top, name) else fail top.error(name, :missing)
+  found = file_details.metadata_in(top, name) catch io.Error { reason: :link, .. } { none }
+  found else fail top.error(name, :missing)
 }
 
 // Both go by names below the top, such as aft/12.bay. The top's own name is empty.

@@ -1,19 +1,11 @@
 #!/usr/bin/env python3
 """Runs the built program, $PROGRAM, on changes that Linux's watch doesn't report."""
-import contextlib
 import os
-import subprocess
 import time
 
+from helpers import plan, read, run_cases, watching, within_10_seconds, write
+
 LIGHT_7 = "V bay 12 revision 7: OK, 1 stack within limits\n"
-
-
-def plan(revision, weight, bay=12):
-    return (
-        f"voyage V\nbay {bay}\nrevision {revision}\nlimits 60000kg 7800mm\n"
-        "container A stack 1 30000kg 2591mm\n"
-        f"container B stack 1 {weight}kg 2591mm\nend {revision}\n"
-    )
 
 
 def heavy_result(revision):
@@ -23,39 +15,8 @@ def heavy_result(revision):
     )
 
 
-def write(path, text, folder=None):
-    with open(os.open(path, os.O_WRONLY | os.O_CREAT | os.O_TRUNC, dir_fd=folder), "w") as file:
-        file.write(text)
-
-
-def read(path):
-    with open(path) as file:
-        return file.read()
-
-
 def bay_12_output():
     return "".join(line for line in read("out").splitlines(True) if "bay 14" not in line)
-
-
-def within_10_seconds(is_done, each_second=lambda: None):
-    deadline = time.monotonic() + 10
-    while not is_done():
-        assert time.monotonic() < deadline, (read("out")[-1000:], read("log")[-1000:])
-        each_second()
-        time.sleep(1)
-
-
-@contextlib.contextmanager
-def watching():
-    command = [os.environ["PROGRAM"], "--state", "state", "plans"]
-    watcher = subprocess.Popen(command, stdout=open("out", "w"), stderr=open("log", "w"))
-    try:
-        within_10_seconds(lambda: "watching for changes" in read("log"))
-        yield watcher
-        assert watcher.poll() is None, read("log")
-    finally:
-        watcher.kill()
-        watcher.wait()
 
 
 def make_deep_folder():
@@ -112,8 +73,4 @@ def nothing_changes():
     os.rmdir("plans/locked")
 
 
-for case in [hard_link_from_outside, very_long_path, nothing_changes]:
-    os.makedirs(f"{case.__name__}/plans")
-    os.chdir(case.__name__)
-    case()
-    os.chdir("..")
+run_cases(hard_link_from_outside, very_long_path, nothing_changes)

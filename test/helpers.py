@@ -1,0 +1,53 @@
+"""Runs the built program, $PROGRAM, for the scripts beside this."""
+import contextlib
+import os
+import subprocess
+import time
+
+
+def plan(revision, weight, bay=12):
+    return (
+        f"voyage V\nbay {bay}\nrevision {revision}\nlimits 60000kg 7800mm\n"
+        "container A stack 1 30000kg 2591mm\n"
+        f"container B stack 1 {weight}kg 2591mm\nend {revision}\n"
+    )
+
+
+def write(path, text, folder=None):
+    with open(os.open(path, os.O_WRONLY | os.O_CREAT | os.O_TRUNC, dir_fd=folder), "w") as file:
+        file.write(text)
+
+
+def read(path):
+    with open(path) as file:
+        return file.read()
+
+
+def within_10_seconds(is_done, each_second=lambda: None):
+    deadline = time.monotonic() + 10
+    while not is_done():
+        assert time.monotonic() < deadline, (read("out")[-1000:], read("log")[-1000:])
+        each_second()
+        time.sleep(1)
+
+
+@contextlib.contextmanager
+def watching(folders=("plans",)):
+    command = [os.environ["PROGRAM"], "--state", "state", *folders]
+    watcher = subprocess.Popen(command, stdout=open("out", "w"), stderr=open("log", "w"))
+    try:
+        within_10_seconds(lambda: "watching for changes" in read("log"))
+        yield watcher
+        assert watcher.poll() is None, read("log")
+    finally:
+        watcher.kill()
+        watcher.wait()
+
+
+def run_cases(*cases):
+    """Gives each case a folder of its own, with plans/ in it."""
+    for case in cases:
+        os.makedirs(f"{case.__name__}/plans")
+        os.chdir(case.__name__)
+        case()
+        os.chdir("..")
