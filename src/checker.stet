@@ -77,13 +77,25 @@ pub fn Checker.recheck(edit self, bays: [BayFiles]) {
   }
 
   if bays.is_empty() { return }
-  for files in bays {
-    for holder in files.holders { @revisions.advance(files.bay, holder.file.plan.revision) }
-  }
+  for files in bays { note_revisions(edit @revisions, files) }
 
   // This comes first, or a crash could make the next run forget a revision that was printed.
   @revisions.save(@saved_at)
   for files in bays { @recheck_bay(files) }
+}
+
+fn note_revisions(edit known: Revisions, files: BayFiles) {
+  claim keeps_up_with(known, old known) and has_noted(known, files)
+  claim every bay: Bay {
+    known.newest.get(bay) == (old known).newest.get(bay)
+      or (bay == files.bay and has_revision(files, known.newest.get(bay)))
+  }
+
+  for holder in files.holders { known.advance(files.bay, holder.file.plan.revision) }
+}
+
+spec fn has_noted(known: Revisions, files: BayFiles) -> Bool {
+  every holder in files.holders { known.has_reached(files.bay, holder.file.plan.revision) }
 }
 
 spec fn has_revision(files: BayFiles, revision: Int?) -> Bool {
@@ -109,6 +121,13 @@ fn Checker.recheck_bay(edit self, files: BayFiles) {
   claim if succeeds and is_due {
     (Checker.print returned _ or Checker.print_dispute returned _)
       and @last_checked.get(files.bay) == standing_of(files, newest_revision)
+  }
+
+  // No file with the newest revision is left out of what was last checked and printed.
+  claim if succeeds {
+    every holder in files.holders {
+      holder.file.plan.revision != newest_revision or includes(@last_checked.get(files.bay), holder)
+    }
   }
 
   claim Checker.print.calls.size + Checker.print_dispute.calls.size <= if is_due { 1 } else { 0 }
@@ -151,9 +170,7 @@ fn Checker.recheck_bay(edit self, files: BayFiles) {
       )
   }
 
-  proved require every holder in files.holders {
-    @revisions.has_reached(files.bay, holder.file.plan.revision)
-  }
+  proved require has_noted(@revisions, files)
 
   newest = @revisions.newest.get(files.bay) else return
   standing = standing_of(files, newest)
@@ -178,8 +195,24 @@ spec fn lists(dispute: Dispute, holders: [Holder]) -> Bool {
   }
 }
 
+spec fn includes(standing: Standing?, holder: Holder) -> Bool {
+  match standing {
+    none => false
+    some(:agreed(plan)) => plan == holder.file.plan
+    some(:disputed(rivals)) => any rival in rivals {
+      rival.path == holder.path and rival.plan == holder.file.plan
+    }
+  }
+}
+
 // Returns none if no file holds that revision.
 fn standing_of(files: BayFiles, newest: Revision?) -> Standing? {
+  claim (result is none) == not has_revision(files, newest)
+  claim (result is some(:disputed(_))) == is_disputed_at(files, newest)
+  claim every holder in files.holders {
+    if holder.file.plan.revision == newest { includes(result, holder) }
+  }
+
   rivals = files.holders
     .filter(holder => holder.file.plan.revision == newest)
     .map(holder => Rival { path: holder.path, plan: holder.file.plan })
@@ -192,8 +225,21 @@ fn standing_of(files: BayFiles, newest: Revision?) -> Standing? {
 }
 
 fn log_new_plans(files: BayFiles, newest: Revision, standing: Standing?, last: Standing?) {
+  claim every holder in files.holders {
+    if holder.is_new and (standing == last or holder.file.plan.revision < newest) {
+      logging.warn called or logging.info called
+    }
+  }
+
   var is_reported = standing == last
-  for holder in files.holders {
+  for at, holder in files.holders {
+    invariant standing != last or is_reported
+    invariant every done in files.holders[..at] {
+      if done.is_new and (standing == last or done.file.plan.revision < newest) {
+        logging.warn called or logging.info called
+      }
+    }
+
     if not holder.is_new { continue }
     fields = log_fields(holder.file)
     if holder.file.plan.revision < newest {

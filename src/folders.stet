@@ -137,6 +137,11 @@ pub fn PlanFolder.confirm_files(edit self, paths: [Text]) {
 // A scan isn't the last word. A file may have been read since, or its folder may not be listable.
 fn PlanFolder.note_if_changed(edit self, names: [Text]) {
   claim every name in @to_read { (old @to_read).has(name) or names.has(name) }
+  claim every name in @to_read {
+    (old @to_read).has(name)
+      or any PlanFolder.is_unchanged(_, asked) returned false { asked == name }
+  }
+
   claim every name in names {
     @to_read.has(name) or has_current_stamp(name, @seen.get(name))
   }
@@ -150,6 +155,8 @@ fn PlanFolder.note_if_changed(edit self, names: [Text]) {
 }
 
 fn PlanFolder.is_unchanged(self, name: Str) -> Bool {
+  claim result == has_current_stamp(name, @seen.get(name))
+
   last = @seen.get(name)?.stamp else return false
   now = scans.stamp_of(io.Folder.open_to_read(@top), name) catch _ { return false }
   now == last

@@ -36,6 +36,11 @@ data Departure { holding: Holding, may_have_moved: Bool }
 pub fn Holdings.new() -> Holdings { Holdings {} }
 
 pub fn Holdings.note(edit self, findings: [Finding]) {
+  // A path goes on holding a plan until it's found to be gone.
+  claim every path, _ in old @by_path {
+    @by_path.has(path) or any finding in findings { finding is :gone(from, _) and from == path }
+  }
+
   // These come first, so that a renamed file is known by the time that its new path is noted.
   for finding in findings {
     if finding is :gone(path, was_removed) and @by_path.swap_remove(path) is some(holding) {

@@ -102,7 +102,7 @@ fn note(edit watched: [PlanFolder], gathered: [Notice]) {
 }
 
 // Files that never stop changing mustn't hold up the results.
-const max_second_looks = 3
+const max_second_looks = 5
 
 // Reads the marked files, and returns the bays whose files changed. A bay's other files may have
 // changed too, with no notice yet. Going by what they once held could make a file dispute its old
