@@ -71,9 +71,10 @@ pub fn Checker.recheck(edit self, bays: [BayFiles]) {
       or any files in bays { files.bay == bay and has_revision(files, revision) }
   }
 
-  // What was last checked for any other bay is kept.
+  // What was last checked for a bay is kept until what its files say takes its place.
   claim every bay: Bay {
-    @last_checked.get(bay) == (old @last_checked).get(bay) or any files in bays { files.bay == bay }
+    @last_checked.get(bay) == (old @last_checked).get(bay)
+      or any files in bays { files.bay == bay and @has_checked(files) }
   }
 
   if bays.is_empty() { return }
@@ -82,6 +83,13 @@ pub fn Checker.recheck(edit self, bays: [BayFiles]) {
   // This comes first, or a crash could make the next run forget a revision that was printed.
   @revisions.save(@saved_at)
   for files in bays { @recheck_bay(files) }
+}
+
+spec fn Checker.has_checked(self, files: BayFiles) -> Bool {
+  @last_checked.has(files.bay) and every holder in files.holders {
+    holder.file.plan.revision != @revisions.newest.get(files.bay)
+      or includes(@last_checked.get(files.bay), holder)
+  }
 }
 
 fn note_revisions(edit known: Revisions, files: BayFiles) {
@@ -124,11 +132,8 @@ fn Checker.recheck_bay(edit self, files: BayFiles) {
   }
 
   // No file with the newest revision is left out of what was last checked and printed.
-  claim if succeeds {
-    every holder in files.holders {
-      holder.file.plan.revision != newest_revision or includes(@last_checked.get(files.bay), holder)
-    }
-  }
+  claim if succeeds and has_revision(files, newest_revision) { @has_checked(files) }
+  claim @last_checked.get(files.bay) == (old @last_checked).get(files.bay) or @has_checked(files)
 
   claim Checker.print.calls.size + Checker.print_dispute.calls.size <= if is_due { 1 } else { 0 }
 
