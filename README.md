@@ -26,14 +26,30 @@ A bay with no such stack gets one line that says OK. **Keep standard error in vi
 
 It exits with 2 for a wrong command line. It exits with 1 if a FOLDER is missing, if a FOLDER or the state folder goes away, is replaced or can't be reached, if its output or state can't be written, or if the state is damaged or in use by another watcher.
 
+## Disputes
+A bay is disputed while two or more files, in any FOLDERs, hold different plans for its newest revision. In place of its result, you get each of those files with its own:
+
+    V bay 12 revision 7: DISPUTED between 2 files
+      plans/12.bay: EXCEEDED in 1 of 1 stack
+        stack 1: weight 61000 kg (over 60000 kg), height 5182 mm
+      plans/old/12.bay: OK, 1 stack within limits
+
+It's printed again when those files or their plans change. Plans agree if they have the same limits, and the same stacks, weights and heights in the same order. Comments and container IDs don't count.
+
+To end a dispute, remove or correct the wrong files, or save a higher revision. The ordinary result is then printed once, unless no file is left. A file that turns partial, invalid or unreadable keeps its last valid plan for the rest of the run, so that ends no dispute.
+
 ## Plan files
 A plan is a file whose name ends in `.bay`, at any depth below a FOLDER. It has the four header lines above, in that order, then a line for each container, and last the closing marker: `end`, one space and the revision again. Since the marker repeats the revision, a file that's half overwritten by the same bay's next revision doesn't pass as finished.
 
-**A planner's tool should empty a file before it writes, or save by a rename.** If it writes over the old text, the old marker stays until the end. So until the revision line changes, a mix of the two versions passes as finished, and is checked.
+**A planner's tool should empty a file before it writes, or save by a rename.** If it writes over the old text, the old marker stays until the end. So until the revision line changes, a mix of the two versions passes as finished, and is checked. That can do two kinds of harm:
+- **A false OK that passes.** An overweight bay can show as OK until the write ends.
+- **A wrong revision that stays.** If the file is being reused for another voyage or bay, that one can be given the old revision number. Its real plans are then refused as stale, with the number in the log as `newest`. To recover, let the tool finish, stop the watcher, set that voyage and bay's number in revisions.json to its real revision, and start the watcher again. Or have the planner carry on from a number above `newest`.
+
+A plan file has no size limit. Each is read whole into memory, and stays there once it's finished.
 
 Numbers are whole, from 0 to 2^63 − 1. Above the marker, blank lines and lines that begin with `#` are skipped. The voyage is one word of ASCII that names the vessel's call. The voyage and bay lines say which bay a file is for, whatever its name or folder.
 
-The newest revision of each bay is kept in revisions.json in the state folder. If a planner types 700 for 7, either carry on from 701, or stop the watcher and mend the number in that file and in the plan.
+The newest revision of each bay is kept in revisions.json in the state folder, in entries such as `[{"voyage":"V","number":12},7]` for revision 7 of bay 12. If a planner types 700 for 7, either carry on from 701, or stop the watcher and mend the number in that file and in the plan.
 
 ## Which changes are seen
 Linux reports most changes at once. It doesn't report another machine's saves on a network mount, a save through a hard link from outside the folders, or one at a very long path. So the watcher also scans the folders every 5 seconds, without reading the files. A plan file that appears, goes, is replaced, or changes its size or modification time is dealt with within 10 seconds.
@@ -49,7 +65,7 @@ From a file's bytes to the printed text:
 - A file is accepted exactly if it follows the format above and ends with the closing marker of its own revision. The plan has that file's voyage, bay, revision and limits, and one container for each container line, with that line's numbers.
 - Every plan that's checked is made from all that one read of its file returned. That can still be a mix of two versions, as described above.
 - A reported stack's weight and height are the exact sums of its containers', and adding them up can't overflow.
-- A report lists every stack that's over a limit, once and in order, and no other. What's printed is that report, in the form shown above.
+- A report lists every stack that's over a limit, once and in order, and no other. What's printed is that report, or a dispute made of such reports, in the forms shown above.
 
 Revisions:
 - In a run, once a revision of a bay has been printed, no earlier one is. Each revision is saved before it's printed, to the file that the run loaded, and a save forgets none.
@@ -58,21 +74,28 @@ Revisions:
 
 Changes, given what the watch reports and what a scan finds:
 - Each plan file that the watch names is marked to be read. Its report marks no others, apart from those in a folder that it names, and any after lost events.
-- A scan marks each plan file that has come or gone, or whose size, times or inode number differ from just before it was last read, unless a second look finds them the same. It marks no others. Unreadable files are marked to be tried again.
-- Each marked file is read afresh, and no other.
-- A valid plan that has been read is passed on exactly if its file's contents differ from when it was last finished.
-- A file that's marked but not passed on is gone, unchanged, partial, invalid or unreadable. It's logged when it becomes partial or unreadable, and so is a folder that the watch says is unreadable.
-- A plan that reaches the checker is checked and printed if it has its bay's newest revision and differs from the plan last checked for that bay. Otherwise it isn't checked, and a line is logged. A failure to save or print fails the whole batch instead.
+- A scan marks each plan file that has come or gone, or whose size, times or inode number differ from just before it was last read, unless a second look finds them the same. It marks no others, apart from any that can't be looked up. Unreadable files are marked to be tried again.
+- A second look at a bay's files marks only those that it can't show to be unchanged.
+- Each marked file is read afresh, unless it can't be looked up, and no other is.
+- A valid plan that has been read is passed on, and is called changed exactly if its file's contents differ from when it was last finished.
+- Any other marked file is gone, partial, invalid or unreadable. It's logged when it becomes partial or unreadable, and so is a folder that the watch says is unreadable.
+- A path goes on holding a plan until a read finds it gone. Being partial, invalid or unreadable doesn't count as gone.
+
+Results, given the list of a bay's files and the plan that each holds:
+- An ordinary result is printed only if every file with the newest revision holds that plan.
+- A dispute is printed only if two of those files differ. It lists every one of them, with its own report.
+- The bay is checked and printed, once, exactly if some file has its newest revision, and the agreed plan or the dispute differs from the one last checked. Otherwise, if any file is new or changed, a line is logged. A failure to save or print fails the whole batch instead.
 
 ## What's only tested
 - That the watch reports each change, and which names count as plans.
 - That a scan finds every file, that one runs every 5 seconds, and that it logs each link and each folder that can't be listed just once. Network mounts are only simulated.
+- Making that list of a bay's files: which bays have changed, which plan each file holds, following a rename, counting a file once, the order of the paths, and that they're safe to print.
 - That each new version of an invalid plan is logged, and so is a link that's skipped.
-- The loop that joins the proved parts: that it keeps waiting and reading, passes on every report and scan, hands every plan to the checker, and exits on a failure. The whole watcher is compared with a simple model, on generated saves, removals and restarts, with any of the changes hidden from the watch.
+- The loop that joins the proved parts: that it keeps waiting and reading, passes on every report and scan, hands every plan to the checker, and exits on a failure. The whole watcher is compared with a simple model, on generated saves, renames, removals and restarts, with any of the saves and removals hidden from the watch.
 - That a restart picks up the saved revisions, even after a crash or a power failure.
 - What the log's lines say, and which problem a refused file is said to have.
-- Size: 5,000 bays, and a bay of a million containers.
+- Size: 5,000 bays, a dispute between 5,000 files, and a bay of a million containers.
 
 ## What's checked as it runs
-- That each FOLDER's path still leads to the folder that's watched. It's proved that each batch of reports and scans is accepted only after this check.
+- That each FOLDER's path still leads to the folder that's watched. It's proved that no batch of reports and scans is accepted without this check.
 - That no other watcher is using the state folder, and that its path still leads to it. This is only tested.
