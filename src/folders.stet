@@ -238,11 +238,7 @@ pub fn PlanFolder.note_changes(edit self, changes: [unix.Change]) {
     every change in changes { has_noted(@to_read, change) }
   }
 
-  for at, change in changes {
-    invariant every earlier in changes[..at] { has_noted(@to_read, earlier) }
-
-    @note_change(change)
-  }
+  for change in changes { @note_change(change) }
 }
 
 fn PlanFolder.note_change(edit self, change: unix.Change) {
