@@ -52,6 +52,12 @@ test "a file with no valid plan keeps its last one, even if it's replaced or ren
   expect holdings.round([read("c", 8, 40), partial("b", 9, 2)]) == ["b=10 c=40"]
 }
 
+test "a partial file keeps its plan if its new name is read before its old one is missed" {
+  var holdings = rivals()
+  expect holdings.round([partial("c", 1, 1)]) == []
+  expect holdings.round([:gone("a", false)]) == ["b=20 c=10"]
+}
+
 test "a new file doesn't take a plan from the file that had its inode number" {
   var holdings = rivals()
   expect holdings.round([read("z", 4, 31, bay: 2), partial("a", 3, 1)]) == ["a=10 b=20", "z=31"]

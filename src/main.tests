@@ -870,6 +870,26 @@ test "a disputing file that's renamed is listed by its new name, and never left 
   })
 }
 
+test "a disputing file that moves again during a scan isn't taken for gone" with scenarios {
+  with_folders(() => {
+    write_file("a/12.bay", heavy(7))
+    write_file("b/12.bay", light(7))
+    write_file("b/slow/notes.txt", "")
+    write_file("c/notes.txt", "")
+    watcher = watch("a b c")
+    Change.unreported.make("c/remote/notes.txt", "")
+
+    // The scan has passed a, and has yet to reach c, when the file goes back.
+    set_disk_fault(:stalled("b/slow"))
+    rename("a/12.bay", "c/remote/12.bay")
+    wait(200ms)
+    rename("c/remote/12.bay", "a/12.bay")
+    set_disk_fault(:ok)
+    wait(10s)
+    expect watcher.stdout() == dispute(7, [("a/12.bay", true), ("b/12.bay", false)])
+  })
+}
+
 test "a file that's renamed and replaced doesn't dispute its old self" with scenarios {
   with_folders(() => {
     Change.unreported.make("ann/remote/12.bay", light(7))
