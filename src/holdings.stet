@@ -22,6 +22,8 @@ pub data Holder { path: Text, file: PlanFile, is_new: Bool }
 // A round is all the findings from one call of `end_round` to the next.
 pub type Holdings {
   by_path: Map<Text, Holding> = Map(),
+  // The files that hold nothing. One may prove to be a file whose old path has yet to be missed.
+  planless: Map<Text, Identity> = Map(),
   read_count: Int = 0,
   // These last for a round.
   departures: List<Departure> = [],
@@ -43,7 +45,9 @@ pub fn Holdings.note(edit self, findings: [Finding]) {
 
   // These come first, so that a renamed file is known by the time that its new path is noted.
   for finding in findings {
-    if finding is :gone(path, was_removed) and @by_path.swap_remove(path) is some(holding) {
+    :gone(path, was_removed) = finding else continue
+    @planless.swap_remove(path)
+    if @by_path.swap_remove(path) is some(holding) {
       @note_departure(holding, may_have_moved: not was_removed)
     }
   }
@@ -52,10 +56,17 @@ pub fn Holdings.note(edit self, findings: [Finding]) {
     match finding {
       :changed(file, identity) => @note_plan(file, identity, is_changed: true)
       :unchanged(file, identity) => @note_plan(file, identity, is_changed: false)
-      :no_plan(path, identity) => if @earlier_holding(path, identity.stamp) is some(earlier) {
-        @hold(path, Holding { ..earlier, identity })
+      :no_plan(path, identity) => match @earlier_holding(path, identity.stamp) {
+        some(earlier) => @hold(path, Holding { ..earlier, identity })
+        none => @planless[path] = identity
       }
       :gone(_, _) => {}
+    }
+  }
+
+  for path, identity in copy @planless {
+    if @departed_holding(identity.stamp) is some(earlier) {
+      @hold(path, Holding { ..earlier, identity })
     }
   }
 }
@@ -82,6 +93,7 @@ fn Holdings.hold(edit self, path: Str, take holding: Holding) {
     if earlier is some(replaced) { @note_departure(replaced, may_have_moved: false) }
   }
 
+  @planless.swap_remove(path)
   @by_path[path] = holding
 }
 
@@ -90,15 +102,18 @@ fn Holdings.hold(edit self, path: Str, take holding: Holding) {
 fn Holdings.earlier_holding(self, path: Str, stamp: Stamp) -> Holding? {
   here = @by_path.get(path)
   if here?.identity.stamp.file == stamp.file { return here }
-  for Departure { holding, may_have_moved } in reverse @departures {
-    if holding.is_now(stamp, may_have_moved) { return holding }
-  }
-
+  if @departed_holding(stamp) is some(departed) { return departed }
   for _, holding in @by_path {
     if holding.is_now(stamp, may_have_moved: false) { return holding }
   }
 
   here
+}
+
+fn Holdings.departed_holding(self, stamp: Stamp) -> Holding? {
+  @departures.last_where(
+    departure => departure.holding.is_now(stamp, departure.may_have_moved)
+  )?.holding
 }
 
 // A new file is often given the inode number of one that has just been removed or replaced. So that
@@ -109,16 +124,18 @@ fn Holding.is_now(self, stamp: Stamp, may_have_moved: Bool) -> Bool {
     and (may_have_moved or (last.size == stamp.size and last.modified == stamp.modified))
 }
 
-// Whether a file that disagrees with another may have moved in this round.
-pub fn Holdings.may_have_moved_a_rival(self) -> Bool {
+// Whether a file that disagrees with another may have moved in this round, and hasn't been found.
+pub fn Holdings.is_missing_a_rival(self) -> Bool {
   paths = @paths_of_changed_bays()
   @departures.any(departure => {
-    plan = departure.holding.file.plan
-    others = paths.get(plan.bay) else return false
-    departure.may_have_moved and others.any(path => {
-      other = @by_path[path].file.plan
-      other.revision == plan.revision and other != plan
-    })
+    Holding { file, identity, .. } = departure.holding
+    others = paths.get(file.plan.bay) else return false
+    departure.may_have_moved
+      and others.all(path => @by_path[path].identity.stamp.file != identity.stamp.file)
+      and others.any(path => {
+        other = @by_path[path].file.plan
+        other.revision == file.plan.revision and other != file.plan
+      })
   })
 }
 

@@ -101,16 +101,20 @@ fn note(edit watched: [PlanFolder], gathered: [Notice]) {
   }
 }
 
-// Files that never stop changing mustn't hold up the results.
-const max_second_looks = 5
+// Files that are gone for good, or never stop changing, mustn't hold up the results.
+const max_second_looks = 8
+const max_looking_time = 1s
 
 // Reads the marked files, and returns the bays whose files changed. A bay's other files may have
 // changed too, with no notice yet. Going by what they once held could make a file dispute its old
 // self, or end a dispute over one that has only moved, so they get a second look.
 fn read_round(edit watched: [PlanFolder], edit held: Holdings) -> List<BayFiles> {
   held.note(read_marked_files(edit watched))
+  began = Clock.monotonic()
   for _ in 0..max_second_looks {
-    if held.may_have_moved_a_rival() {
+    // One scan isn't enough, since the file may move again to where the scan has already been.
+    is_searching = held.is_missing_a_rival()
+    if is_searching {
       for edit folder in watched { folder.scan_now() }
     } else {
       paths = held.paths_to_confirm()
@@ -118,8 +122,9 @@ fn read_round(edit watched: [PlanFolder], edit held: Holdings) -> List<BayFiles>
     }
 
     findings = read_marked_files(edit watched)
-    if findings.is_empty() { break }
+    if findings.is_empty() and not is_searching { break }
     held.note(findings)
+    if Clock.monotonic() - began > max_looking_time { break }
   }
 
   held.end_round()

@@ -1,7 +1,7 @@
 // These tests run the real main on a simulated machine.
 import file_details
 import io
-import system
+import system { FakeDisk }
 import tasks
 import server/scenarios {
   CommandResult, HostProcess, main_host, power_loss, read_file, remove_file, run_command,
@@ -870,24 +870,19 @@ test "a disputing file that's renamed is listed by its new name, and never left 
   })
 }
 
-test "a disputing file that moves again during a scan isn't taken for gone" with scenarios {
-  with_folders(() => {
-    write_file("a/12.bay", heavy(7))
-    write_file("b/12.bay", light(7))
-    write_file("b/slow/notes.txt", "")
-    write_file("c/notes.txt", "")
-    watcher = watch("a b c")
-    Change.unreported.make("c/remote/notes.txt", "")
+test "a disputing file that moves again during a scan isn't taken for gone"
+    with Fs, Disk, FileInfo, FileControl = FakeDisk.new() {
+  Fs.write_file("plans/12.bay", heavy(7))
+  Fs.write_file("plans/old.bay", light(7))
+  var watched = [PlanFolder.open("plans")], held = Holdings.new()
+  _ = read_round(edit watched, edit held)
+  io.rename("plans/12.bay", "plans/new.bay")
+  watched[0].confirm_files(["plans/12.bay"])
 
-    // The scan has passed a, and has yet to reach c, when the file goes back.
-    set_disk_fault(:stalled("b/slow"))
-    rename("a/12.bay", "c/remote/12.bay")
-    wait(200ms)
-    rename("c/remote/12.bay", "a/12.bay")
-    set_disk_fault(:ok)
-    wait(10s)
-    expect watcher.stdout() == dispute(7, [("a/12.bay", true), ("b/12.bay", false)])
-  })
+  // A scan that it dodges finds it nowhere.
+  for _ in 0..each(1..4) { Fs.list.answer_next(:ok(["old.bay"])) }
+  [files] = read_round(edit watched, edit held) else panic("there's one bay")
+  expect files.holders.map(holder => holder.path[..]) == ["plans/new.bay", "plans/old.bay"]
 }
 
 test "a file that's renamed and replaced doesn't dispute its old self" with scenarios {
