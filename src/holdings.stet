@@ -30,7 +30,13 @@ pub type Holdings {
   changed_bays: Set<Bay> = Set(),
 }
 
-data Holding { file: PlanFile, identity: Identity, read_number: Int, is_new: Bool }
+data Holding {
+  file: PlanFile,
+  identity: Identity,
+  read_number: Int,
+  is_new: Bool,
+  is_outdated: Bool = false,  // The file has since turned partial, invalid or unreadable.
+}
 
 // A file that's no longer at its path, and may turn up at another.
 data Departure { holding: Holding, may_have_moved: Bool }
@@ -57,7 +63,7 @@ pub fn Holdings.note(edit self, findings: [Finding]) {
       :changed(file, identity) => @note_plan(file, identity, is_changed: true)
       :unchanged(file, identity) => @note_plan(file, identity, is_changed: false)
       :no_plan(path, identity) => match @earlier_holding(path, identity.stamp) {
-        some(earlier) => @hold(path, Holding { ..earlier, identity })
+        some(earlier) => @hold(path, Holding { ..earlier, identity, is_outdated: true })
         none => @planless[path] = identity
       }
       :gone(_, _) => {}
@@ -66,7 +72,7 @@ pub fn Holdings.note(edit self, findings: [Finding]) {
 
   for path, identity in copy @planless {
     if @departed_holding(identity.stamp) is some(earlier) {
-      @hold(path, Holding { ..earlier, identity })
+      @hold(path, Holding { ..earlier, identity, is_outdated: true })
     }
   }
 }
@@ -124,18 +130,21 @@ fn Holding.is_now(self, stamp: Stamp, may_have_moved: Bool) -> Bool {
     and (may_have_moved or (last.size == stamp.size and last.modified == stamp.modified))
 }
 
-// Whether a file that disagrees with another may have moved in this round, and hasn't been found.
-pub fn Holdings.is_missing_a_rival(self) -> Bool {
+// Whether a file may have moved in this round, and has to be found before the round ends. That's so
+// if it disagrees with another, or if its plan couldn't be read from it again.
+pub fn Holdings.is_missing_a_file(self) -> Bool {
   paths = @paths_of_changed_bays()
   @departures.any(departure => {
-    Holding { file, identity, .. } = departure.holding
-    others = paths.get(file.plan.bay) else return false
-    departure.may_have_moved
+    Holding { file, identity, is_outdated, .. } = departure.holding
+    if not departure.may_have_moved { return false }
+    others = paths.get(file.plan.bay) else return is_outdated
+    is_rival = others.any(path => {
+      other = @by_path[path].file.plan
+      other.revision == file.plan.revision and other != file.plan
+    })
+
+    (is_rival or is_outdated)
       and others.all(path => @by_path[path].identity.stamp.file != identity.stamp.file)
-      and others.any(path => {
-        other = @by_path[path].file.plan
-        other.revision == file.plan.revision and other != file.plan
-      })
   })
 }
 
@@ -176,7 +185,7 @@ fn Holdings.holders_at(self, paths: [Text]) -> List<Holder> {
   var holders = List<Holder>(), read_numbers = List<Int>()
   var by_file = Map<FileId, Int>(), by_place = Map<Place, Int>()
   for (shown, path) in paths.map(path => (printable(path), path[..])).sorted() {
-    Holding { file, identity, read_number, is_new } = @by_path[path]
+    Holding { file, identity, read_number, is_new, .. } = @by_path[path]
     at = by_file.get(identity.stamp.file) else by_place.get(identity.place) else holders.size
     by_file[identity.stamp.file] = at
     by_place[identity.place] = at

@@ -113,7 +113,7 @@ fn read_round(edit watched: [PlanFolder], edit held: Holdings) -> List<BayFiles>
   began = Clock.monotonic()
   for _ in 0..max_second_looks {
     // One scan isn't enough, since the file may move again to where the scan has already been.
-    is_searching = held.is_missing_a_rival()
+    is_searching = held.is_missing_a_file()
     if is_searching {
       for edit folder in watched { folder.scan_now() }
     } else {

@@ -465,7 +465,8 @@ type Model {
 
 fn Model.finish(edit self, place: Place, draft: Draft) {
   newest = max(draft.revision, @newest.get(draft.is_aft_bay) else 0)
-  if draft.revision < newest and @finished.get(place) != draft { @stale_count += 1 }
+  is_changed = @finished.get(place) != draft or @held.get(place) != draft
+  if draft.revision < newest and is_changed { @stale_count += 1 }
   @newest[draft.is_aft_bay] = newest
   @held[place] = draft
   @finished[place] = draft
@@ -620,6 +621,19 @@ test "whichever changes the watch misses, the output matches the model within 10
   is_missed: [Bool; 16],
 ) with scenarios {
   compare_with_model(steps, is_missed, 10s)
+}
+
+test "a partial file takes its plan along to a folder that the watch misses" with scenarios {
+  other_bay = Draft { is_aft_bay: false, revision: 0, is_overweight: false }
+  steps: List<Step> = [
+    :finish(:anns_aft, Draft { is_aft_bay: true, revision: 0, is_overweight: false }),
+    :finish(:bobs, Draft { is_aft_bay: true, revision: 0, is_overweight: true }),
+    :finish(:anns, other_bay),
+    :begin(:anns, other_bay),
+    :rename(:anns, :anns_aft),
+  ]
+
+  compare_with_model(steps, [true; 16], 10s)
 }
 
 test "an edit that's undone without a new revision is reported both times" with scenarios {
