@@ -11,6 +11,8 @@ None.
 5. While the watcher runs, a bay whose files didn't change isn't checked again.
 6. No finished plan is passed over in silence, however it was saved, within the limit that README.md gives: I get its result, or the log says why not.
 7. While files dispute a bay, the last thing printed for it is the dispute, with every stack that's over in any of them.
+8. I'm told CLEAR only if every listed bay is OK and nothing is unchecked, counting every change made before I asked.
+9. A status never shows a result that the watcher hasn't printed, or a revision earlier than one it printed before I asked.
 
 ## Other rules
 - The file format is the program's own.
@@ -39,3 +41,9 @@ None.
 - Touching, moving or copying a plan, or saving it unchanged, prints nothing, unless it changes a dispute's list of files. Nor does removing one, unless that changes or ends a dispute. Its bay's newest revision is still remembered.
 - If several revisions of a bay arrive together, or within about 50 ms, only the newest may be printed.
 - A revision is saved just before it's printed. After a crash between the two, earlier ones are refused though it was never shown.
+- Asking for a status brings the next scan forward. Apart from what that finds, it makes the watcher print, log and check nothing.
+- If `--bays` is given more than once, all its lists count.
+- In a status, a link is a `link` even if it's named like a plan. A FOLDER that can't be listed is written with a slash at its end, as in the log. The plan files that were known in a folder that can't be entered are `unreadable` too.
+- If something moves or goes while a status is being made, it's made again. After a second of that, NOT CLEAR is given as it stands, and may call a moving file's bay MISSING. CLEAR is never given until the moving stops.
+- Asking never creates STATE, or keeps a watcher from starting. One who stalls or is killed holds up nobody else.
+- A watcher that can't make its socket logs that once, goes on watching, and tries again every 5 seconds. It makes the socket again within 5 seconds if it's removed.
