@@ -374,12 +374,20 @@ fn PlanFolder.read_file(edit self, name: Str) -> Finding? {
     trouble_of(@seen.get(name)) is some(:refused(:no_marker | :marker_of_other_revision))
   }
 
+  claim if PlanFile.parse failed :invalid(_, _) {
+    trouble_of(@seen.get(name)) is some(:refused(:invalid(_, _)))
+  }
+
   claim if succeeds and not io.Folder.read returned _ {
     was_found_gone() or is_unreadable(@seen.get(name))
   }
 
+  // An invalid plan that's saved unchanged has been logged already.
   claim if trouble_of(@seen.get(name)) is some(trouble) and trouble_of(earlier) != trouble {
     log_trouble(_, trouble) called
+      or (trouble is :refused(:invalid(_, _)) and any io.Folder.read(_, _, _) returned contents {
+        was_last_finished_as(earlier, contents)
+      })
   }
 
   // The stamp that's kept is never newer than the contents, or a scan could miss a change.
@@ -396,6 +404,8 @@ fn PlanFolder.read_file(edit self, name: Str) -> Finding? {
     // Each attempt to mend an invalid plan gets an answer, even if that's the same answer.
     if problem is not :invalid(_, _) or @note_finished(name, contents) {
       @note_trouble(name, :refused(problem))
+    } else {
+      @seen[name].trouble = :refused(problem)
     }
 
     return :no_plan(path, identity)

@@ -234,3 +234,15 @@ test "however a plan is reached and however it arrives, it's read or the log nam
   expect is_read == (entry is :file | :folder | :folder_named_like_plan)
   expect is_read != is_logged
 }
+
+test "an invalid plan that's saved unchanged is still in trouble, and isn't logged again" {
+  var folder = folder_with_plans(), watch = FolderWatch.start("ann")
+  invalid = "voyage V\nend 1\n"
+  for contents in [invalid, each(invalid, ""), invalid] {
+    io.save("ann/1.bay", contents)
+    expect next_paths(edit watch, edit folder) == []
+  }
+
+  expect folder.seen["1.bay"].trouble is some(:refused(:invalid(_, _)))
+  expect Log.lines.count(line => line.contains("invalid plan")) == 1
+}
