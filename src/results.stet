@@ -1,0 +1,29 @@
+// What the watcher prints for a bay.
+import ./disputes { Dispute }
+import ./lashing { Report }
+import ./plans { Revision }
+
+pub type Result = agreed(Report) | disputed(Dispute)
+
+pub spec fn printed_form(shown: Result) -> [u8] {
+  match shown {
+    :agreed(report) => lashing.printed_form(report)
+    :disputed(dispute) => disputes.printed_form(dispute)
+  }
+}
+
+pub fn Result.text(self) -> Text {
+  claim result == printed_form(self)
+
+  match self {
+    :agreed(report) => report.text()
+    :disputed(dispute) => dispute.text()
+  }
+}
+
+pub fn Result.revision(self) -> Revision {
+  match self {
+    :agreed(report) => report.revision
+    :disputed(dispute) => dispute.revision
+  }
+}

@@ -1,0 +1,82 @@
+// Says whether a vessel is clear to sail.
+import ./lashing { printed_title }
+import ./plans { Bay, Revision }
+import ./results { Result }
+
+pub data Status { voyage: Text, bays: List<BayStatus>, unchecked: List<Unchecked> }
+
+// A bay with no result is MISSING.
+pub data BayStatus { bay: Bay, newest: Revision?, shown: Result? }
+
+// Something that may hide a plan. Its path has been made safe to print.
+pub data Unchecked { path: Text, reason: Reason }
+
+pub type Reason = partial | invalid | unreadable | link
+
+// A disputed bay isn't OK, even if each of its files is.
+pub fn BayStatus.is_ok(self) -> Bool {
+  @shown is some(:agreed(report)) and report.exceeding.is_empty()
+}
+
+pub fn Status.is_clear(self) -> Bool {
+  claim result
+    == (@bays.size > 0 and @unchecked.size == 0 and every listed in @bays {
+      listed.shown is some(:agreed(report)) and report.exceeding.size == 0
+    })
+
+  not @bays.is_empty() and @bays.all(listed => listed.is_ok()) and @unchecked.is_empty()
+}
+
+// What the officer sees, as README.md shows it.
+pub spec fn printed_form(status: Status) -> [u8] {
+  status.bays.flat_map(listed => printed_bay(listed))
+    + status.unchecked.flat_map(entry => printed_unchecked(entry))
+    + printed_verdict(status)
+}
+
+spec fn printed_bay(listed: BayStatus) -> [u8] {
+  if listed.shown is some(shown) { return results.printed_form(shown) }
+  if listed.newest is some(newest) { return printed_title(listed.bay, newest) + ": MISSING\n" }
+  listed.bay.voyage + " bay " + signed_decimal(listed.bay.number) + ": MISSING\n"
+}
+
+spec fn printed_unchecked(entry: Unchecked) -> [u8] {
+  "unchecked " + entry.path + ": " + entry.reason.name + "\n"
+}
+
+spec fn printed_verdict(status: Status) -> [u8] {
+  status.voyage
+    + (if status.is_clear() { ": CLEAR" } else { ": NOT CLEAR" })
+    + " (bays OK: "
+    + signed_decimal(status.bays.count(listed => listed.is_ok()))
+    + " of "
+    + signed_decimal(status.bays.size)
+    + ", unchecked: "
+    + signed_decimal(status.unchecked.size)
+    + ")\n"
+}
+
+pub fn Status.text(self) -> Text {
+  claim result == printed_form(self)
+
+  var text = ""
+  for listed in @bays { text.add(listed.text()) }
+  for entry in @unchecked { text.add("unchecked {entry.path}: {entry.reason.name}\n") }
+  text + @verdict()
+}
+
+fn BayStatus.text(self) -> Text {
+  claim result == printed_bay(self)
+
+  if @shown is some(shown) { return shown.text() }
+  if @newest is some(newest) { return "{lashing.title(@bay, newest)}: MISSING\n" }
+  "{@bay.voyage} bay {@bay.number}: MISSING\n"
+}
+
+fn Status.verdict(self) -> Text {
+  claim result == printed_verdict(self)
+
+  word = if @is_clear() { "CLEAR" } else { "NOT CLEAR" }
+  ok_count = @bays.count(listed => listed.is_ok())
+  "{@voyage}: {word} (bays OK: {ok_count} of {@bays.size}, unchecked: {@unchecked.size})\n"
+}
