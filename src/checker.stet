@@ -7,12 +7,15 @@ import ./lashing { Report }
 import ./plan_files { PlanFile }
 import ./plan_format { ends_with_marker, spells }
 import ./plans { Bay, Plan, Revision }
+import ./results { Result }
 import ./revisions { Revisions, keeps_up_with }
+import ./status { BayStatus, Question }
 
 pub type Checker {
   saved_at: Path,
   revisions: Revisions,
   last_checked: Map<Bay, Standing> = Map(),
+  last_printed: Map<Bay, Result> = Map(),
   printed: ProofOnly<List<Printed>> = proof_only([]),
 }
   // Once a revision of a bay has been printed, no earlier one is.
@@ -23,11 +26,16 @@ pub type Checker {
     }
   }
   claim every shown in @printed { @revisions.has_reached(shown.bay, shown.revision) }
+  claim every bay, shown in @last_printed { @printed.has(Printed.of(bay, shown)) }
   claim every method {
     keeps_up_with(@revisions, old @revisions) and @saved_at == old @saved_at
   }
 
-data Printed { bay: Bay, revision: Revision }
+data Printed { bay: Bay, revision: Revision, shown: Result }
+
+fn Printed.of(bay: Bay, shown: Result) -> Printed {
+  Printed { bay, revision: shown.revision(), shown }
+}
 
 // What the files that hold a bay's newest revision say. Its result is printed when this changes.
 type Standing = agreed(Frozen<Plan>) | disputed(List<Rival>)
@@ -282,8 +290,9 @@ fn Checker.print(edit self, report: Report) {
   claim if succeeds { io.write_stdout returned _ }
   claim never uses Stdout except [io.write_stdout]
 
-  @printed = proof_only(@printed + [Printed { bay: report.bay, revision: report.revision }])
+  @printed = proof_only(@printed + [Printed.of(report.bay, :agreed(report))])
   io.write_stdout(report.text())
+  @last_printed[report.bay] = :agreed(report)
 }
 
 fn Checker.print_dispute(edit self, dispute: Dispute) {
@@ -295,8 +304,30 @@ fn Checker.print_dispute(edit self, dispute: Dispute) {
   claim if succeeds { io.write_stdout returned _ }
   claim never uses Stdout except [io.write_stdout]
 
-  @printed = proof_only(@printed + [Printed { bay: dispute.bay, revision: dispute.revision }])
+  @printed = proof_only(@printed + [Printed.of(dispute.bay, :disputed(dispute))])
   io.write_stdout(dispute.text())
+  @last_printed[dispute.bay] = :disputed(dispute)
+}
+
+// `held` has each revision that some file holds.
+pub fn Checker.bay_statuses(
+  self,
+  question: Question,
+  held: Set<(Bay, Revision)>,
+) -> List<BayStatus> {
+  question.listed_numbers(held, @revisions.newest)
+    .map(number => @bay_status(Bay { voyage: question.voyage, number }, held))
+}
+
+fn Checker.bay_status(self, bay: Bay, held: Set<(Bay, Revision)>) -> BayStatus {
+  newest = @revisions.newest.get(bay)
+  if @last_printed.get(bay) is some(shown)
+      and shown.revision() == newest
+      and held.has((bay, shown.revision())) {
+    BayStatus { bay, newest, shown }
+  } else {
+    BayStatus { bay, newest, shown: none }
+  }
 }
 
 fn log_fields(file: PlanFile) -> List<(LogLine, LogLine)> {

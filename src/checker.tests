@@ -1,4 +1,5 @@
 import system { FakeDisk, FakeLog, FakeStdout }
+import ./plans { Number }
 
 with Log = FakeLog.new(),
   Stdout = FakeStdout.new(),
@@ -44,4 +45,31 @@ test "a copy of the reported plan isn't checked, but an edit with the same revis
     `info: this plan is already reported file="f" bay=1 revision=1`,
     `warn: the plan changed without a new revision file="f" bay=1 revision=1`,
   ]
+}
+
+// Returns each listed bay's number, and whether it has a result.
+fn Checker.listed(self, held: [PlanFile], bays: List<Number>? = none) -> List<(Int, Bool)> {
+  revisions = Set.of(held.map(file => (file.plan.bay, file.plan.revision)))
+  @bay_statuses(Question { voyage: "V", bays }, revisions)
+    .map(listed => (Int(listed.bay.number), listed.shown is not none))
+}
+
+test "a status lists the bays that are held, and those that are named or else remembered" {
+  var checker = new_checker()
+  held = [file(10, 1), file(2, 1), file(3, 1, "W")]
+  for next in held[..] + [file(5, 1), file(4, 1, "W")] { checker.receive([next]) }
+  expect checker.listed(held) == [(2, true), (5, false), (10, true)]
+  expect checker.listed(held, [10, 7, 7]) == [(2, true), (7, false), (10, true)]
+}
+
+test "an older revision never stands in, even if it was the last to be printed" {
+  var checker = new_checker()
+  checker.receive([file(1, 6)])
+  if each(false, true) {
+    checker.receive([file(1, 7)])
+  } else {
+    checker.revisions.advance(file(1, 7).plan.bay, 7)
+  }
+
+  expect checker.listed([file(1, 6)], [2]) == [(1, false), (2, false)]
 }

@@ -1,7 +1,7 @@
 // Knows which plan each file holds, in all the FOLDERs: the last valid one that was read from it,
 // until it's gone.
 import ./plan_files { PlanFile }
-import ./plans { Bay }
+import ./plans { Bay, Revision }
 import ./scans { FileId, Identity, Place, Stamp }
 
 // What a read found at a path.
@@ -168,6 +168,10 @@ pub fn Holdings.end_round(edit self) -> List<BayFiles> {
   @changed_bays.clear()
   bays.sort_by(files => (files.bay.voyage[..], files.bay.number))
   bays
+}
+
+pub fn Holdings.held_revisions(self) -> Set<(Bay, Revision)> {
+  Set.of(@by_path.map((_, holding) => (holding.file.plan.bay, holding.file.plan.revision)))
 }
 
 fn Holdings.paths_of_changed_bays(self) -> Map<Bay, List<Text>> {

@@ -1,7 +1,10 @@
 // Says whether a vessel is clear to sail.
 import ./lashing { printed_title }
-import ./plans { Bay, Revision }
+import ./plans { Bay, Number, Revision }
 import ./results { Result }
+
+// `bays` is what `--bays` gave, if anything.
+pub data Question { voyage: Text, bays: List<Number>? = none }
 
 pub data Status { voyage: Text, bays: List<BayStatus>, unchecked: List<Unchecked> }
 
@@ -12,6 +15,27 @@ pub data BayStatus { bay: Bay, newest: Revision?, shown: Result? }
 pub data Unchecked { path: Text, reason: Reason }
 
 pub type Reason = partial | invalid | unreadable | link
+
+pub fn Question.listed_numbers(
+  self,
+  held: Set<(Bay, Revision)>,
+  remembered: Map<Bay, Revision>,
+) -> List<Number> {
+  var numbers = Set<Number>()
+  for (bay, _) in held {
+    if bay.voyage == @voyage { numbers.add(bay.number) }
+  }
+
+  if @bays is some(named) {
+    numbers.extend(named)
+  } else {
+    for bay, _ in remembered {
+      if bay.voyage == @voyage { numbers.add(bay.number) }
+    }
+  }
+
+  numbers.keys().sorted()
+}
 
 // A disputed bay isn't OK, even if each of its files is.
 pub fn BayStatus.is_ok(self) -> Bool {
