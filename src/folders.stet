@@ -8,7 +8,9 @@ import ./holdings { Finding }
 import ./plan_files { PlanFile }
 import ./plan_format { spells }
 import ./plans { Plan }
-import ./scans { Obstacle, Scan, Stamp, is_plan }
+import ./scans { FileId, Obstacle, Place, Scan, Stamp, is_plan }
+import ./status { Reason }
+import ./suspects { Suspect }
 
 // Files go by their names below `top`, such as aft/12.bay.
 pub type PlanFolder {
@@ -18,6 +20,8 @@ pub type PlanFolder {
   // Those among them that the watch saw removed, and so haven't just been moved.
   removed: Set<Text> = Set(),
   seen: Map<Text, SeenFile> = Map(),
+  // What the last scan found, and what the watch has found since.
+  obstacles: Map<Text, Obstacle> = Map(),
   // The obstacles that have been logged, so that a scan doesn't log them again. Those that the
   // watch found are kept apart at first, since the next scan may have begun before they came.
   scanned_obstacles: Map<Text, Obstacle> = Map(),
@@ -181,6 +185,7 @@ fn PlanFolder.note_obstacles(edit self, found: Map<Text, Obstacle>) {
     }
   }
 
+  @obstacles = found
   @scanned_obstacles = replace(edit @recent_obstacles, Map())
   for name, obstacle in found { @scanned_obstacles[name] = obstacle }
 }
@@ -456,8 +461,42 @@ fn PlanFolder.note_if_link(edit self, name: Str) {
 }
 
 fn PlanFolder.note_obstacle(edit self, name: Str, obstacle: Obstacle) {
+  @obstacles[name] = obstacle
   @recent_obstacles[name] = obstacle
   log_obstacle(@path_of(name), obstacle)
+}
+
+// Returns everything here that may hide a plan.
+pub fn PlanFolder.suspects(self) -> List<Suspect> {
+  claim result.is_empty() == @hides_nothing()
+
+  var found = List<Suspect>()
+  for name, file in @seen {
+    if file.trouble is some(trouble) { found.push(@suspect(name, reason_for(trouble))) }
+  }
+
+  for name, obstacle in @obstacles {
+    found.push(@suspect(name, if obstacle is :link { :link } else { :unreadable }))
+  }
+
+  found
+}
+
+pub spec fn PlanFolder.hides_nothing(self) -> Bool {
+  @obstacles.is_empty() and every _, file in @seen { file.trouble is none }
+}
+
+table reason_for(trouble: Trouble) -> Reason {
+  :refused(:no_marker) or :refused(:marker_of_other_revision) => :partial
+  :refused(:invalid(_, _)) => :invalid
+  :unreadable(:link)       => :link
+  :unreadable(_)           => :unreadable
+}
+
+fn PlanFolder.suspect(self, name: Str, reason: Reason) -> Suspect {
+  top = FileId { device: @top_at_start.device, inode: @top_at_start.inode }
+  place = scans.nearest_place(@top, name) else Place { folder: top, name }
+  Suspect { path: @path_of(name), reason, place }
 }
 
 fn log_obstacle(path: Str, obstacle: Obstacle) {

@@ -246,3 +246,51 @@ test "an invalid plan that's saved unchanged is still in trouble, and isn't logg
   expect folder.seen["1.bay"].trouble is some(:refused(:invalid(_, _)))
   expect Log.lines.count(line => line.contains("invalid plan")) == 1
 }
+
+fn unchecked_in(edit watched: [PlanFolder]) -> List<Text> {
+  for edit folder in watched {
+    folder.scan_now()
+    _ = folder.read_marked_files()
+  }
+
+  suspects.list(watched.flat_map(folder => folder.suspects()))
+    .map(entry => "{entry.path}: {entry.reason.name}")
+}
+
+test "whatever may hide a plan is unchecked, once, however many paths lead to it" {
+  _ = folder_with_plans()
+  io.make_folders("ann/aft/locked")
+  save("ann/aft/locked/3.bay", 3)
+  var watched: List<PlanFolder> = [PlanFolder.open("ann")]
+  watched.push(PlanFolder.open(each<Path>("ann", "ann/aft", "ann/aft/locked")))
+  expect unchecked_in(edit watched) == []
+
+  io.save("ann/aft/1.bay", "voyage V")
+  file_details.make_hard_link("ann/aft/1.bay", "ann/copy.bay")
+  io.save("ann/aft/\n.bay", "voyage V\nend 1")
+  io.save("ann/aft/2.bay", "voyage V\nbay 2\nrevision 2\nend 1")
+  io.save("ann/aft/.draft.bay", "")
+  file_details.make_symlink("nowhere", "ann/aft/link")
+  file_details.make_symlink("../1.bay", "ann/aft/link.bay")
+  file_details.chmod("ann/aft.bay", 0)
+  file_details.chmod("ann/aft/locked", 0)
+  expect unchecked_in(edit watched) == [
+    "ann/aft.bay: unreadable",
+    "ann/aft/1.bay: partial",
+    "ann/aft/2.bay: partial",
+    "ann/aft/\\x0a.bay: invalid",
+    "ann/aft/link: link",
+    "ann/aft/link.bay: link",
+    "ann/aft/locked: unreadable",
+    "ann/aft/locked/3.bay: unreadable",
+  ]
+}
+
+test "a link that the watch reported is no longer unchecked once a scan has missed it" {
+  var watched = [folder_with_plans()], watch = FolderWatch.start("ann")
+  file_details.make_symlink("aft", "ann/link")
+  note_next_changes(edit watch, edit watched[0])
+  expect watched[0].suspects().size == 1
+  io.remove("ann/link")
+  expect unchecked_in(edit watched) == []
+}

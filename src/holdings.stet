@@ -209,7 +209,7 @@ fn Holdings.holders_at(self, paths: [Text]) -> List<Holder> {
 
 // The path as the log gives it, but whole and without quotes around it. The log cuts a long text
 // short, so each character is escaped by itself.
-fn printable(path: Str) -> Text {
+pub fn printable(path: Str) -> Text {
   var shown = ""
   for char in path.chars {
     if char.is_unsafe_to_print() or char is '"' | '\\' {
