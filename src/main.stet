@@ -1,20 +1,33 @@
 // lashwatch --state STATE FOLDER...
+// lashwatch --state STATE --status VOYAGE [--bays NUMBERS]
 import cli
 import error
 import io
 import logging
 import queue
 import tasks
+import server/mailbox
+import ./asking { Answer, Asked, Questions }
 import ./checker { Checker }
 import ./folders { PlanFolder }
 import ./holdings { BayFiles, Finding, Holdings }
 import ./lashing
 import ./notices { FolderWatch, Notice }
 import ./plan_files { PlanFile }
+import ./plans { Number }
 import ./revisions { Revisions }
+import ./status { Question, Status }
+import ./suspects
 
 // Every result goes through the functions that the checker's claims are about.
-claim never uses Stdout except [Checker.print, Checker.print_dispute, cli.read, cli.report]
+claim never uses Stdout except [
+  Checker.print,
+  Checker.print_dispute,
+  print_status,
+  cli.read,
+  cli.report,
+]
+
 claim never uses Checker.print except [Checker.recheck_bay]
 claim never uses Checker.print_dispute except [Checker.recheck_bay]
 claim never uses Checker.recheck_bay except [Checker.recheck]
@@ -30,16 +43,52 @@ claim never uses Revisions.save except [Checker.recheck]
 claim never uses files except [files.read, io.make_folders, io.lock, Revisions.save]
 
 // Watches the bay plans in each FOLDER, and prints the stacks that exceed their lashing limits.
+// With --status, asks the watcher that's running on STATE whether a vessel is clear to sail.
 data Options {
-  state: cli.File,  // the folder in which to remember each bay's newest revision
-  folders: Folders,
+  state: cli.File,       // the folder in which to remember each bay's newest revision
+  status: cli.AnyText?,  // the voyage to ask about
+  bays: List<Text>,      // the bays that it must have, such as 12,14,16
+  folders: List<cli.File>,
+}
+  where status is not none or folders.size > 0, "a FOLDER or --status is needed",
+    status is none or folders.is_empty(), "--status doesn't take a FOLDER",
+    status is not none or bays.is_empty(), "--bays needs --status"
+
+Options is cli.Cli {
+  state as "--state STATE",
+  status as "--status VOYAGE",
+  bays as "--bays NUMBERS",
+  folders as "FOLDER"
 }
 
-type Folders = List<cli.File> where it.size > 0
+// Returns none if there's no --status.
+fn Options.question(self) -> Question? {
+  name = try @status
+  voyage = plans.parse_voyage(["voyage", name.text()])
+    else fail cli.invalid("lashwatch", "--status has to be one word of ASCII")
+  if voyage.is_empty() { fail cli.invalid("lashwatch", "--status can't be empty") }
+  if @bays.is_empty() { return Question { voyage } }
 
-Options is cli.Cli { state as "--state STATE", folders as "FOLDER" }
+  var numbers = List<Number>()
+  for digits in @bays.join(",").split(',') {
+    number = plans.parse_number(digits)
+      else fail cli.invalid("lashwatch", "--bays has to be numbers with commas between them")
+    numbers.push(number)
+  }
+
+  Question { voyage, bays: numbers }
+}
+
+// Returns the exit code.
+fn print_status(state: Path, question: Question) -> u8 {
+  answer = asking.ask(state, question)
+  io.write_stdout(answer.text)
+  if answer.is_clear { 0 } else { 3 }
+}
 
 fn run(options: Options) {
+  claim never uses print_status
+
   state = options.state.path()
   io.make_folders(state)
   state_at_start = io.stat(state) else fail io.error(state, :missing)
@@ -50,8 +99,17 @@ fn run(options: Options) {
     fail error.other("another watcher is using {state.display()}")
   }
 
+  // The socket is made first, so that a question waits for a watcher that's starting.
+  with Questions = mailbox.new() {
+    tasks.cancel_when(
+      () => watch_folders(options.folders.map(top => top.path()), state, state_at_start),
+      () => asking.keep_listening(state),
+    )
+  }
+}
+
+fn watch_folders(tops: [Path], state: Path, state_at_start: io.Stat) {
   // The watches begin before the first scan, so that no change can fall between the two.
-  tops = options.folders.map(top => top.path())
   var watches = tops.map(top => FolderWatch.start(top))
   queue.Queue<Notice>.new(tops.size + 1).with_handle(inbox => {
     _ = tasks.all(
@@ -63,16 +121,31 @@ fn run(options: Options) {
         // The folders are read together, so that an old copy in one isn't reported ahead of the
         // current plan in another.
         var watched = tops.map(top => PlanFolder.open(top)), held = Holdings.new()
+        var questions = List<Asked>()
         logging.info("watching for changes")
         loop {
           bays = read_round(edit watched, edit held)
           confirm_state(state, state_at_start)
           checker.recheck(bays)
-          note(edit watched, notices.gather(inbox) else return)
+          answer_all(questions, checker, held, watched)
+          gathered = notices.gather(inbox) else return
+          note(edit watched, gathered)
+          questions = notices.questions_in(gathered)
         }
       },
     )
   })
+}
+
+fn answer_all(questions: [Asked], checker: Checker, held: Holdings, watched: [PlanFolder]) {
+  if questions.is_empty() { return }
+  held_revisions = held.held_revisions()
+  unchecked = suspects.list(watched.flat_map(folder => folder.suspects()))
+  for asked in questions {
+    bays = checker.bay_statuses(asked.question, held_revisions)
+    status = Status { voyage: asked.question.voyage, bays, unchecked: copy unchecked }
+    Questions.reply(asked.ticket, Answer.of(status))
+  }
 }
 
 // The lock stays with a folder, while saves follow its path. Once the two part, a save could
@@ -93,7 +166,7 @@ fn note(edit watched: [PlanFolder], gathered: [Notice]) {
   for notice in gathered {
     match notice {
       :changed(at, changes) => watched[at].note_changes(changes)
-      :scanned(found) => for at, scan in found {
+      :scanned(found, _) => for at, scan in found {
         watched[at].note_scan(scan)
         watched[at].retry_unreadable_files()
       }
@@ -138,6 +211,10 @@ fn read_marked_files(edit watched: [PlanFolder]) -> List<Finding> {
 
 fn main() -> u8 {
   options = cli.read<Options>("lashwatch") catch e { return cli.report(e) }
+  if (options.question() catch e { return cli.report(e) }) is some(question) {
+    return print_status(options.state.path(), question) catch e { io.report(1, "lashwatch: {e}") }
+  }
+
   run(options) catch e { return io.report(1, "lashwatch: {e}") }
   0
 }

@@ -958,3 +958,74 @@ test "a name can't break a line of a dispute" with scenarios {
     expect watcher.stdout().ends_with("\n  plans/z\\x0a\\x1b.bay: OK, 1 stack within limits\n")
   })
 }
+
+fn light_bay(bay: Int, revision: Int) -> Text { light(revision).replace("bay 12", "bay {bay}") }
+
+fn ask(arguments: Str = "V") -> CommandResult { run_command("--state state --status {arguments}") }
+
+fn clear(bays: Str, count: Int = 1) -> CommandResult {
+  CommandResult { stdout: "{bays}V: CLEAR (bays OK: {count} of {count}, unchecked: 0)\n" }
+}
+
+fn not_clear(lines: Str, ok_count: Str, unchecked: Int = 0, voyage: Str = "V") -> CommandResult {
+  verdict = "{voyage}: NOT CLEAR (bays OK: {ok_count}, unchecked: {unchecked})\n"
+  CommandResult { exit_code: 3, stdout: "{lines}{verdict}" }
+}
+
+// Runs the scene with a watcher on plans/, which starts with these files.
+fn with_plans(files: [(Str, Text)], scene: fn(HostProcess)) {
+  with_folders(() => {
+    for (name, contents) in files { write_file("plans/{name}", contents) }
+    scene(watch("plans"))
+  })
+}
+
+test "each voyage has its own status, and asking prints and logs nothing" with scenarios {
+  files: List<(Str, Text)> = [
+    ("12.bay", light(7)),
+    ("2.bay", light_bay(2, 3)),
+    ("w.bay", heavy(1).replace("voyage V", "voyage W")),
+  ]
+
+  with_plans(files, watcher => {
+    before = (watcher.stdout(), watcher.stderr())
+    expect ask("v") == clear(ok(2, 3) + ok(12, 7), 2)
+    expect ask("W") == not_clear(heavy_result(1).replace("V", "W"), "0 of 1", voyage: "W")
+    expect ask("X") == not_clear("", "0 of 0", voyage: "X")
+    wait(10s)
+    expect (watcher.stdout(), watcher.stderr()) == before
+  })
+}
+
+test "a malformed question is a wrong command line" with scenarios {
+  with_folders(() => {
+    result = run_command(
+      "--state state " + each(
+        "--status V ann",
+        "--bays 12 ann",
+        "--bays 12",
+        `--status "V 1"`,
+        `--status ""`,
+        "--status É",
+        "--status V --bays 12,,14",
+        `--status V --bays ""`,
+        "--status V --bays 12,",
+        "--status V --bays +12",
+        "--status V --bays 9223372036854775808",
+      )
+    )
+
+    expect result.exit_code == 2 and result.stdout == "" and result.stderr != ""
+  })
+}
+
+test "with no watcher, nothing is printed, and the state folder isn't made" with scenarios {
+  with_plans([("12.bay", light(7))], watcher => {
+    expect ask() == clear(ok(12, 7))
+    watcher.signal(:kill)
+    asker = start_command("--state {each("state", "nowhere")} --status V")
+    expect asker.wait_for_exit(1s) == 1 and asker.stdout() == ""
+    expect asker.stderr().starts_with("lashwatch: no answer from a watcher on ")
+    act(() => expect not io.exists("nowhere"))
+  })
+}

@@ -5,6 +5,7 @@ import io
 import queue
 import tasks
 import unix
+import ./asking { Asked }
 import ./scans { Scan }
 
 // Linux reports nothing for a network mount, a hard link from outside or a very long path, nor when
@@ -18,8 +19,9 @@ const gathering_time = 5ms
 // A save is a burst of changes. Waiting this much longer lets one read cover them all.
 const settling_time = 45ms
 
-// `folder` is a position among the FOLDERs, and there's a Scan for each of them.
-pub type Notice = changed(folder: Int, List<unix.Change>) | scanned(List<Scan>)
+// `folder` is a position among the FOLDERs, and there's a Scan for each of them. The questions
+// were asked before those scans began.
+pub type Notice = changed(folder: Int, List<unix.Change>) | scanned(List<Scan>, List<Asked>)
 
 pub unique type FolderWatch { top: Path, watch: file_watch.TreeWatch }
 
@@ -53,12 +55,19 @@ pub fn keep_watching(edit watches: [FolderWatch], send: concurrent fn(take Notic
   })
 }
 
+// A question brings the next scan forward.
 pub fn keep_scanning(tops: [Path], send: fn(take Notice) -> Bool) {
   var began = Clock.monotonic()
-  while tasks.sleep(began + scan_interval - Clock.monotonic()) is :woke {
+  loop {
+    questions = asking.wait_for_questions(began + scan_interval - Clock.monotonic())
+    if tasks.is_canceled() { return }
     began = Clock.monotonic()
-    if not send(:scanned(tops.map(top => scans.scan_again(top)))) { return }
+    if not send(:scanned(tops.map(top => scans.scan_again(top)), questions)) { return }
   }
+}
+
+pub fn questions_in(notices: [Notice]) -> List<Asked> {
+  notices.flat_map(notice => if notice is :scanned(_, questions) { copy questions } else { [] })
 }
 
 // Waits for the next few notices, and for their files to settle. Returns none if the task was

@@ -101,7 +101,7 @@ fn parse_marker(line: [u8]) -> Revision? { parse_number(try line.strip_prefix("e
 
 // The name is printed, so it can't have control characters. Its case is ignored, or a planner who
 // typed it differently would start the bay's revisions afresh.
-fn parse_voyage(words: [[u8]]) -> Text? {
+pub fn parse_voyage(words: [[u8]]) -> Text? {
   claim if result is some(voyage) { spells_voyage(words, voyage) }
   claim every voyage: Text {
     if spells_voyage(words, voyage) { result is not none }
@@ -138,4 +138,4 @@ fn parse_container(words: [[u8]]) -> Container? {
 
 fn parse_amount(word: [u8], unit: Str) -> Number? { parse_number(try word.strip_suffix(unit)) }
 
-fn parse_number(digits: [u8]) -> Number? { Number.of(try digits.parse_digits(10)) }
+pub fn parse_number(digits: [u8]) -> Number? { Number.of(try digits.parse_digits(10)) }

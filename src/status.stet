@@ -1,10 +1,13 @@
 // Says whether a vessel is clear to sail.
+import json { Json }
 import ./lashing { printed_title }
 import ./plans { Bay, Number, Revision }
 import ./results { Result }
 
 // `bays` is what `--bays` gave, if anything.
 pub data Question { voyage: Text, bays: List<Number>? = none }
+
+Question is Json
 
 pub data Status { voyage: Text, bays: List<BayStatus>, unchecked: List<Unchecked> }
 
