@@ -1,6 +1,8 @@
 // These tests run the real main on a simulated machine.
 import file_details
 import io
+import json
+import net
 import system { FakeDisk }
 import tasks
 import server/scenarios {
@@ -51,8 +53,12 @@ fn save(path: Str, contents: Str) {
   wait(1s)
 }
 
-fn act(action: fn() fails io.Error) {
+fn act_at_once<E: Shown>(action: fn() fails E) {
   main_host().run_function(() => action() catch e { panic("{e}") })
+}
+
+fn act<E: Shown>(action: fn() fails E) {
+  act_at_once(action)
   wait(1s)
 }
 
@@ -1027,5 +1033,151 @@ test "with no watcher, nothing is printed, and the state folder isn't made" with
     expect asker.wait_for_exit(1s) == 1 and asker.stdout() == ""
     expect asker.stderr().starts_with("lashwatch: no answer from a watcher on ")
     act(() => expect not io.exists("nowhere"))
+  })
+}
+
+test "a bay is listed if it's held, named, or remembered and --bays isn't given" with scenarios {
+  files: List<(Str, Text)> = [
+    ("12.bay", heavy(7)),
+    ("14.bay", light_bay(14, 3)),
+    ("16.bay", light_bay(16, 2)),
+    ("20.bay", ""),
+  ]
+
+  with_plans(files, _ => {
+    remove_file("plans/16.bay")
+    held = heavy_result(7) + ok(14, 3)
+    gone = "V bay 16 revision 2: MISSING\n"
+    partial = "unchecked plans/20.bay: partial\n"
+    expect ask("V --bays " + each("18,012,16,14,18", "18 --bays 16"))
+      == not_clear(held + gone + "V bay 18: MISSING\n" + partial, "1 of 4", 1)
+    expect ask() == not_clear(held + gone + partial, "1 of 3", 1)
+    expect ask("V --bays 14") == not_clear(held + partial, "1 of 2", 1)
+  })
+}
+
+test "a bay is MISSING while only an older revision is held, after a restart too" with scenarios {
+  with_plans([("12.bay", heavy(7)), ("old/12.bay", light(6))], watcher => {
+    remove_file("plans/12.bay")
+    missing = "V bay 12 revision 7: MISSING\n"
+    expect ask() == not_clear(missing, "0 of 1")
+    watcher.signal(:kill)
+    _ = watch("plans")
+    expect ask() == not_clear(missing, "0 of 1")
+    expect ask("V --bays 14") == not_clear(missing + "V bay 14: MISSING\n", "0 of 2")
+    write_file("plans/12.bay", light(8))
+    expect ask() == clear(ok(12, 8))
+  })
+}
+
+test "a disputed bay isn't OK, even if each of its files is" with scenarios {
+  with_plans([("12.bay", light(7)), ("old/12.bay", bay_12(7, "28000kg"))], _ => {
+    write_file("plans/old/12.bay", bay_12(7, "28000kg").replace("end 7\n", ""))
+    disputed = dispute(7, [("plans/12.bay", false), ("plans/old/12.bay", false)])
+    expect ask() == not_clear(disputed + "unchecked plans/old/12.bay: partial\n", "0 of 1", 1)
+    remove_file("plans/old/12.bay")
+    expect ask() == clear(ok(12, 7))
+  })
+}
+
+test "what's unchecked counts against a vessel, until the moment that it's mended" with scenarios {
+  with_plans([("12.bay", light(7))], _ => {
+    write_file("plans/12.bay", bay_12(8, "31t"))
+    write_file("plans/.draft.bay", "")
+    act_at_once(() => {
+      file_details.make_symlink("../ann", "plans/aft")
+      file_details.make_folder("plans/fore", 0)
+    })
+
+    unchecked = "unchecked plans/12.bay: invalid\n"
+      + "unchecked plans/aft: link\n"
+      + "unchecked plans/fore: unreadable\n"
+    expect ask() == not_clear(ok(12, 7) + unchecked, "1 of 1", 3)
+    write_file("plans/12.bay", bay_12(8, "31t"))
+    expect ask("W") == not_clear(unchecked, "0 of 0", 3, "W")
+
+    write_file("plans/12.bay", light(8))
+    act_at_once(() => {
+      io.remove("plans/aft")
+      io.remove("plans/fore")
+    })
+
+    expect ask() == clear(ok(12, 8))
+  })
+}
+
+test "a FOLDER that can't be listed is unchecked" with scenarios {
+  with_folders(() => {
+    write_file("bob/12.bay", light(7))
+    _ = start_watcher()
+    act_at_once(() => file_details.chmod("ann", 0o300))
+    expect ask() == not_clear(ok(12, 7) + "unchecked ann/: unreadable\n", "1 of 1", 1)
+  })
+}
+
+test "an answer takes in a save that the watch didn't report" with scenarios {
+  with_folders(() => {
+    write_file("outside.bay", light(7))
+    write_file("plans/notes.txt", "")
+    act(() => file_details.make_hard_link("outside.bay", "plans/12.bay"))
+    watcher = watch("plans")
+    expect ask() == clear(ok(12, 7))
+    act_at_once(() => io.open_to_write("outside.bay").write_at(0, heavy(8)))
+    expect ask() == not_clear(heavy_result(8), "0 of 1")
+    expect watcher.stdout() == ok(12, 7) + heavy_result(8)
+    wait(10s)
+    expect watcher.stdout() == ok(12, 7) + heavy_result(8)
+  })
+}
+
+test "an asker gives up on a stopped watcher after 10 seconds" with scenarios {
+  with_plans([("12.bay", light(7))], watcher => {
+    watcher.signal(:stop)
+    asker = start_command("--state state --status V")
+    expect asker.wait_for_exit(9s) is none
+    expect asker.wait_for_exit(2s) == 1 and asker.stdout() == "" and asker.stderr() != ""
+  })
+}
+
+test "several ask at once, beside some that stall, are killed or make no sense" with scenarios {
+  with_plans([("12.bay", light(7))], watcher => {
+    act(() => {
+      stalled = ["", "\{\"voyage\":", "nonsense\n"].map(text => {
+        connection = net.connect_at("state/status.sock")
+        connection.add(text)
+        connection
+      })
+
+      askers = ["V", "V", "V --bays 14", "V"].map(
+        arguments => start_command("--state state --status {arguments}")
+      )
+
+      wait(each(0ms, 20ms))
+      askers[0].signal(each(:stop, :kill))
+      expect askers[1..].map(asker => asker.wait_for_exit(1s) else -1) == [0, 3, 0]
+      expect askers[1].stdout() == clear(ok(12, 7)).stdout
+      save("plans/12.bay", heavy(8))
+      expect watcher.stdout() == ok(12, 7) + heavy_result(8) and log_of(watcher) == []
+      wait(10s)
+      expect stalled.all(connection => connection.next() is none)
+    })
+  })
+}
+
+test "an answer that's cut short isn't printed" with scenarios {
+  with_folders(() => {
+    whole = json.encode(Answer { text: clear(ok(12, 7)).stdout, is_clear: true }) + "\n"
+    write_file("state/revisions.json", "")
+    size = each(0, 20, whole.size - 2, whole.size - 1, whole.size)
+    act(() => {
+      listener = net.listen_at("state/status.sock")
+      asker = start_command("--state state --status V")
+      :ok(connection) = listener.next_client() else panic("nobody asked")
+      _ = connection.next()
+      _ = Net.write(connection, whole.first_bytes(size))
+      Net.close(connection)
+      expect (asker.wait_for_exit(1s), asker.stdout())
+        == if size == whole.size { (0, clear(ok(12, 7)).stdout) } else { (1, "") }
+    })
   })
 }
