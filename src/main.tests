@@ -1181,3 +1181,20 @@ test "an answer that's cut short isn't printed" with scenarios {
     })
   })
 }
+
+test "an answer takes in a save that only the watch shows, however far behind the watch is"
+    with scenarios {
+  with_plans([("12.bay", light(7))], watcher => {
+    watcher.signal(:stop)
+    for at in 0..each(0, 10, 2000) { write_file("plans/{"x".repeat(200)}{at}.txt", "") }
+
+    // This is how a second save within one tick of the disk's clock looks.
+    main_host().edit_disk(disk => disk.files["plans/12.bay"] = heavy(8).into_bytes())
+    act_at_once(() => _ = io.open_to_write("plans/12.bay"))
+    asker = start_command("--state state --status V")
+    wait(1s)
+    watcher.signal(:cont)
+    expect asker.wait_for_exit(5s) == 3
+    expect asker.stdout() == not_clear(heavy_result(8), "0 of 1").stdout
+  })
+}

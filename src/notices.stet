@@ -19,6 +19,9 @@ const gathering_time = 5ms
 // A save is a burst of changes. Waiting this much longer lets one read cover them all.
 const settling_time = 45ms
 
+// Ample for all that Linux can have queued. Planners who never pause mustn't hold up an answer.
+const max_catching_up_time = 200ms
+
 // `folder` is a position among the FOLDERs, and there's a Scan for each of them. The questions
 // were asked before those scans began.
 pub type Notice = changed(folder: Int, List<unix.Change>) | scanned(List<Scan>, List<Asked>)
@@ -79,5 +82,17 @@ pub fn gather(from: fn(take queue.Request<Notice>) -> queue.Response<Notice>) ->
     while queue.pop(from) is :ok(notice) { notices.push(notice) }
   })
 
-  if tasks.sleep(settling_time) is :woke { notices } else { none }
+  if tasks.sleep(settling_time) is not :woke { return none }
+
+  // A scan can't see a second save within one tick of the disk's clock, so a question also waits
+  // for the watches to fall quiet.
+  if not questions_in(notices).is_empty() {
+    tasks.limit_waits(max_catching_up_time, () => {
+      while tasks.limit_waits(gathering_time, () => queue.pop(from)) is :ok(notice) {
+        notices.push(notice)
+      }
+    })
+  }
+
+  notices
 }
