@@ -12,6 +12,9 @@ import ./status { Question, Status }
 
 const patience = 10s
 
+// For this long, an answer is made again if files were moving. After that, only CLEAR is.
+const max_settling_time = 1s
+
 pub data Answer { text: Text, is_clear: Bool }
 
 Answer is Json
@@ -20,10 +23,13 @@ pub fn Answer.of(status: Status) -> Answer {
   Answer { text: status.text(), is_clear: status.is_clear() }
 }
 
-// The questions that are waiting for the task that reads the plans.
-pub shared port Questions = mailbox.Mailbox<Question, Answer>
+// An answer isn't settled if it may have missed something that was being moved.
+pub data Attempt { answer: Answer, is_settled: Bool }
 
-pub data Asked { ticket: mailbox.Ticket, question: Question }
+// The questions that are waiting for the task that reads the plans.
+pub shared port Questions = mailbox.Mailbox<Question, Attempt>
+
+pub data Asked { ticket: mailbox.Ticket, question: Question, time: MonotonicTime }
 
 fn socket_in(state: Path) -> Path { "{state}/status.sock" }
 
@@ -51,9 +57,17 @@ pub fn keep_listening(state: Path) {
 // An asker that goes away or makes no sense is no news to the officer, so it isn't logged.
 fn serve(asker: net.Conn) {
   tasks.limit_waits(patience, () => {
-    question = receive<Question>(asker)
-    send(asker, mailbox.call(Questions, question))
+    send(asker, settled_answer(receive<Question>(asker)))
   }) catch _ {}
+}
+
+fn settled_answer(question: Question) -> Answer {
+  began = Clock.monotonic()
+  loop {
+    Attempt { answer, is_settled } = mailbox.call(Questions, copy question)
+    is_late = Clock.monotonic() - began > max_settling_time
+    if is_settled or (is_late and not answer.is_clear) { return answer }
+  }
 }
 
 // Returns all the questions that are waiting, once there's one, or none of them after `limit`.
@@ -61,7 +75,7 @@ pub fn wait_for_questions(limit: Duration) -> List<Asked> {
   var waiting = List<Asked>()
   var next = tasks.limit_waits(limit, () => mailbox.receive(Questions)) else Questions.try_receive()
   while next is some((ticket, question)) {
-    waiting.push(Asked { ticket, question })
+    waiting.push(Asked { ticket, question, time: Clock.monotonic() })
     next = Questions.try_receive()
   }
 

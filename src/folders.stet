@@ -26,6 +26,8 @@ pub type PlanFolder {
   // watch found are kept apart at first, since the next scan may have begun before they came.
   scanned_obstacles: Map<Text, Obstacle> = Map(),
   recent_obstacles: Map<Text, Obstacle> = Map(),
+  // When a file or an obstacle was last found to be gone, and may only have moved.
+  last_loss: MonotonicTime? = none,
 }
   claim every method { @top == old @top and @top_at_start == old @top_at_start }
 
@@ -185,6 +187,7 @@ fn PlanFolder.note_obstacles(edit self, found: Map<Text, Obstacle>) {
     }
   }
 
+  if @obstacles.any((name, _) => not found.has(name)) { @last_loss = Clock.monotonic() }
   @obstacles = found
   @scanned_obstacles = replace(edit @recent_obstacles, Map())
   for name, obstacle in found { @scanned_obstacles[name] = obstacle }
@@ -424,6 +427,7 @@ fn PlanFolder.note_failure(edit self, name: Str, failure: io.Error) -> Finding? 
   match failure.reason {
     :missing | :not_folder | :is_folder => {
       @seen.swap_remove(name)
+      if not @removed.has(name) { @last_loss = Clock.monotonic() }
       :gone(@path_of(name), @removed.has(name))
     }
     :canceled => fail failure
@@ -464,6 +468,11 @@ fn PlanFolder.note_obstacle(edit self, name: Str, obstacle: Obstacle) {
   @obstacles[name] = obstacle
   @recent_obstacles[name] = obstacle
   log_obstacle(@path_of(name), obstacle)
+}
+
+// If so, the scans since then may have missed it at its new place.
+pub fn PlanFolder.has_lost_something_since(self, time: MonotonicTime) -> Bool {
+  @last_loss is some(loss) and loss >= time
 }
 
 // Returns everything here that may hide a plan.

@@ -291,6 +291,8 @@ test "a link that the watch reported is no longer unchecked once a scan has miss
   file_details.make_symlink("aft", "ann/link")
   note_next_changes(edit watch, edit watched[0])
   expect watched[0].suspects().size == 1
+  asked_at = Clock.monotonic()
+  expect not watched[0].has_lost_something_since(asked_at)
   io.remove("ann/link")
-  expect unchecked_in(edit watched) == []
+  expect unchecked_in(edit watched) == [] and watched[0].has_lost_something_since(asked_at)
 }

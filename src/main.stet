@@ -7,7 +7,7 @@ import logging
 import queue
 import tasks
 import server/mailbox
-import ./asking { Answer, Asked, Questions }
+import ./asking { Answer, Asked, Attempt, Questions }
 import ./checker { Checker }
 import ./folders { PlanFolder }
 import ./holdings { BayFiles, Finding, Holdings }
@@ -144,7 +144,8 @@ fn answer_all(questions: [Asked], checker: Checker, held: Holdings, watched: [Pl
   for asked in questions {
     bays = checker.bay_statuses(asked.question, held_revisions)
     status = Status { voyage: asked.question.voyage, bays, unchecked: copy unchecked }
-    Questions.reply(asked.ticket, Answer.of(status))
+    is_settled = not watched.any(folder => folder.has_lost_something_since(asked.time))
+    Questions.reply(asked.ticket, Attempt { answer: Answer.of(status), is_settled })
   }
 }
 

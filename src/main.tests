@@ -1198,3 +1198,36 @@ test "an answer takes in a save that only the watch shows, however far behind th
     expect asker.stdout() == not_clear(heavy_result(8), "0 of 1").stdout
   })
 }
+
+// Asks about bay 14 while another file is renamed, over and over, where the watch can't see it.
+fn ask_while_moving(contents: Text, moves: Int, pause: Duration) -> CommandResult {
+  var result = CommandResult {}
+  with_plans([("0.bay", contents), ("14.bay", light_bay(14, 3))], _ => {
+    Change.unreported.make("plans/remote/notes.txt", "")
+    rename("plans/0.bay", "plans/remote/0.bay")
+    asker = start_command("--state state --status V --bays 14")
+    for at in 0..moves {
+      wait(pause)
+      rename("plans/remote/{at}.bay", "plans/remote/{at + 1}.bay")
+    }
+
+    exit_code = asker.wait_for_exit(11s) else panic("it never gave up")
+    result = CommandResult { exit_code, stdout: asker.stdout() }
+  })
+
+  result
+}
+
+test "a file that moves while I ask is still in the answer" with scenarios {
+  (moves, pause) = (each(1, 10), each(0ms, 10ms, 30ms, 50ms, 70ms))
+  if each(false, true) {
+    expect ask_while_moving(heavy(7), moves, pause)
+      == not_clear(heavy_result(7) + ok(14, 3), "1 of 2")
+  } else {
+    expect ask_while_moving("", moves, pause).stdout.ends_with("OK: 1 of 1, unchecked: 1)\n")
+  }
+}
+
+test "an overweight file that never stops moving doesn't make a vessel clear" with scenarios {
+  expect ask_while_moving(heavy(7), 350, 30ms) == CommandResult { exit_code: 1 }
+}
