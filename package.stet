@@ -4,5 +4,5 @@ stet 55 sha384:26ddffcae810c9e652173bd82c143449b901fbec22662ef3d37be99e9c436ea6b
 limits src/main.stet
   may read args
   may edit $--state
-  may listen on $--state
-  may connect to $--state
+  may listen on $--state, /proc/self/cwd
+  may connect to $--state, /proc/self/cwd

@@ -1,6 +1,7 @@
 // Carries a question to the watcher and its answer back, over a Unix socket in the state folder.
 // Each is one line of JSON, so a part of one can't pass for the whole.
 import error
+import io
 import json { Json }
 import logging
 import net
@@ -11,6 +12,7 @@ import server/mailbox
 import ./status { Question, Status }
 
 const patience = 10s
+const socket_check_interval = 5s
 
 // For this long, an answer is made again if files were moving. After that, only CLEAR is.
 const max_settling_time = 1s
@@ -31,27 +33,71 @@ pub shared port Questions = mailbox.Mailbox<Question, Attempt>
 
 pub data Asked { ticket: mailbox.Ticket, question: Question, time: MonotonicTime }
 
+// Only an absolute path to a socket can be longer than this.
+const max_relative_socket_bytes = 103
+
 fn socket_in(state: Path) -> Path { "{state}/status.sock" }
+
+fn address_of(socket: Path) -> Path {
+  spelled = socket.display()
+
+  // A path that begins with @ would be taken for a socket that has no file.
+  is_usable = spelled.starts_with("/")
+    or (spelled.size <= max_relative_socket_bytes and not spelled.starts_with("@"))
+  if is_usable { socket } else { system.any_path("/proc/self/cwd/{spelled}") }
+}
 
 pub fn ask(state: Path, question: Question) -> Answer {
   tasks.limit_waits(patience, () => {
-    watcher = net.connect_at(socket_in(state))
-    send(watcher, question)
-    receive<Answer>(watcher)
-  }) catch e {
-    fail error.other("no answer from a watcher on {state.display()}: {e}")
+    watcher = net.connect_at(address_of(socket_in(state))) catch e {
+      fail error.other("found no watcher running on {state.display()}: {e}")
+    }
+
+    exchange(watcher, question) catch e {
+      fail error.other("no whole answer came from the watcher on {state.display()}: {e}")
+    }
+  })
+}
+
+fn exchange(watcher: net.Conn, question: Question) -> Answer {
+  send(watcher, question)
+  receive<Answer>(watcher)
+}
+
+// The bays still have to be watched if the socket can't be made, as on some kinds of disk.
+pub fn keep_listening(state: Path, is_state_ours: fn() -> Bool) {
+  socket = socket_in(state)
+  var is_logged = false
+  while not tasks.is_canceled() {
+    if not is_state_ours() {
+      _ = tasks.sleep(socket_check_interval)
+      continue
+    }
+
+    listener = net.listen_at(address_of(socket)) catch e {
+      if not is_logged {
+        logging.error("can't be asked for a status", [("reason", "{e}")])
+      }
+
+      is_logged = true
+      _ = tasks.sleep(socket_check_interval)
+      continue
+    }
+
+    is_logged = false
+
+    // Each asker has a task, so one that stalls holds up nobody else.
+    tasks.cancel_when(
+      () => tasks.workers(() => listener.next_client(), asker => serve(asker)),
+      () => wait_until_removed(socket),
+    )
   }
 }
 
-// Each asker has a task, so one that stalls holds up nobody else.
-pub fn keep_listening(state: Path) {
-  listener = net.listen_at(socket_in(state)) catch e {
-    logging.error("can't be asked for a status", [("reason", "{e}")])
-    _ = tasks.sleep(forever)
-    return
+fn wait_until_removed(socket: Path) {
+  while tasks.sleep(socket_check_interval) is :woke {
+    if not (io.exists(socket) catch _ { true }) { return }
   }
-
-  tasks.workers(() => listener.next_client(), asker => serve(asker))
 }
 
 // An asker that goes away or makes no sense is no news to the officer, so it isn't logged.

@@ -103,7 +103,10 @@ fn run(options: Options) {
   with Questions = mailbox.new() {
     tasks.cancel_when(
       () => watch_folders(options.folders.map(top => top.path()), state, state_at_start),
-      () => asking.keep_listening(state),
+      () => asking.keep_listening(state, () => {
+        confirm_state(state, state_at_start) catch _ { return false }
+        true
+      }),
     )
   }
 }

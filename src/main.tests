@@ -1031,7 +1031,7 @@ test "with no watcher, nothing is printed, and the state folder isn't made" with
     watcher.signal(:kill)
     asker = start_command("--state {each("state", "nowhere")} --status V")
     expect asker.wait_for_exit(1s) == 1 and asker.stdout() == ""
-    expect asker.stderr().starts_with("lashwatch: no answer from a watcher on ")
+    expect asker.stderr().starts_with("lashwatch: found no watcher running on ")
     act(() => expect not io.exists("nowhere"))
   })
 }
@@ -1135,7 +1135,8 @@ test "an asker gives up on a stopped watcher after 10 seconds" with scenarios {
     watcher.signal(:stop)
     asker = start_command("--state state --status V")
     expect asker.wait_for_exit(9s) is none
-    expect asker.wait_for_exit(2s) == 1 and asker.stdout() == "" and asker.stderr() != ""
+    expect asker.wait_for_exit(2s) == 1 and asker.stdout() == ""
+    expect asker.stderr().starts_with("lashwatch: no whole answer came from the watcher on state")
   })
 }
 
@@ -1230,4 +1231,34 @@ test "a file that moves while I ask is still in the answer" with scenarios {
 
 test "an overweight file that never stops moving doesn't make a vessel clear" with scenarios {
   expect ask_while_moving(heavy(7), 350, 30ms) == CommandResult { exit_code: 1 }
+}
+
+test "a socket that's removed is made again" with scenarios {
+  with_plans([("12.bay", light(7))], watcher => {
+    act(() => io.remove("state/status.sock"))
+    expect ask().exit_code == 1
+    wait(5s)
+    expect ask() == clear(ok(12, 7)) and log_of(watcher) == []
+  })
+}
+
+test "a watcher that can't make its socket says so once, and carries on" with scenarios {
+  with_folders(() => {
+    write_file("state/status.sock", "")
+    watcher = start_watcher()
+    save("ann/12.bay", light(7))
+    wait(20s)
+    expect watcher.stdout() == ok(12, 7) and ask().exit_code == 1
+    expect log_of(watcher).size == 1 and log_of(watcher)[0].contains("can't be asked for a status")
+    remove_file("state/status.sock")
+    wait(5s)
+    expect ask() == clear(ok(12, 7))
+  })
+}
+
+test "a second watcher doesn't take the first one's socket" with scenarios {
+  with_plans([("12.bay", light(7))], _ => {
+    expect run_command("--state state ann").exit_code == 1
+    expect ask() == clear(ok(12, 7))
+  })
 }

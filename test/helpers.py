@@ -32,8 +32,8 @@ def within_10_seconds(is_done, each_second=lambda: None):
 
 
 @contextlib.contextmanager
-def watching(folders=("plans",)):
-    command = [os.environ["PROGRAM"], "--state", "state", *folders]
+def watching(folders=("plans",), state="state"):
+    command = [os.environ["PROGRAM"], "--state", state, *folders]
     watcher = subprocess.Popen(command, stdout=open("out", "w"), stderr=open("log", "w"))
     try:
         within_10_seconds(lambda: "watching for changes" in read("log"))
@@ -42,6 +42,21 @@ def watching(folders=("plans",)):
     finally:
         watcher.kill()
         watcher.wait()
+
+
+def start_asking(state="state"):
+    command = [os.environ["PROGRAM"], "--state", state, "--status", "V"]
+    return subprocess.Popen(command, stdout=subprocess.PIPE, stderr=subprocess.DEVNULL, text=True)
+
+
+def answer_of(asker):
+    text = asker.communicate(timeout=30)[0]
+    return asker.returncode, text
+
+
+def ask(state="state"):
+    """Returns the exit code and what was printed."""
+    return answer_of(start_asking(state))
 
 
 def run_cases(*cases):
