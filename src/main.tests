@@ -549,6 +549,49 @@ fn Model.follow(edit self, step: Step) {
   for is_aft_bay in [false, true] { @show(is_aft_bay) }
 }
 
+// `named` is the bay in `--bays`, if there is one.
+fn Model.status(self, named: Int?) -> CommandResult {
+  var lines = "", count = 0, ok_count = 0
+  for bay in 0..3 {
+    is_aft_bay = bay == 1
+    newest = if bay < 2 { @newest.get(is_aft_bay) } else { none }
+    drafts = @held.values().filter(draft => Int(draft.is_aft_bay) == bay)
+    if drafts.is_empty() and named != bay and (named is not none or newest is none) { continue }
+    count += 1
+    if newest is some(revision) {
+      is_held = drafts.any(draft => draft.revision == revision)
+      lines += if is_held {
+        @shown[is_aft_bay]
+      } else {
+        "V bay {bay} revision {revision}: MISSING\n"
+      }
+
+      if is_held and @shown[is_aft_bay] == ok(bay, revision) { ok_count += 1 }
+    } else {
+      lines += "V bay {bay}: MISSING\n"
+    }
+  }
+
+  for place in Place.all {
+    if @partial.has(place) { lines += "unchecked {place.path}: partial\n" }
+  }
+
+  if count > 0 and ok_count == count and @partial.is_empty() { return clear(lines, count) }
+  not_clear(lines, "{ok_count} of {count}", @partial.size)
+}
+
+// The harm, without the model: a file on the disk is unfinished, or it's overweight and no file has
+// a later revision of its bay.
+fn is_unsafe_to_sail() -> Bool {
+  files = Place.all.filter_map(place => read_file(place.path))
+  files.any(text => not text.contains("end")) or [0, 1].any(bay => {
+    newest = [2, 1, 0].first_where(
+      revision => files.any(text => text.contains("bay {bay}\nrevision {revision}\n"))
+    ) else return false
+    files.has(plan(bay, newest, 30001))
+  })
+}
+
 // The harm, without the model: a file on the disk is overweight at the revision that the officer
 // last saw for its bay, and what they last saw doesn't say so.
 fn hides_overweight_plan(stdout: Str) -> Bool {
@@ -561,8 +604,14 @@ fn hides_overweight_plan(stdout: Str) -> Bool {
   })
 }
 
-// `is_missed` says which steps' writes and removals to hide from the watch.
-fn compare_with_model(steps: [Step], is_missed: [Bool; 16], patience: Duration) {
+// `is_missed` says which steps' writes and removals to hide from the watch. `questions` has the
+// `--bays` to ask with after each step, or is empty if nobody asks.
+fn compare_with_model(
+  steps: [Step],
+  is_missed: [Bool; 16],
+  patience: Duration,
+  questions: [Few?] = [],
+) {
   with_folders(() => {
     var watcher = start_watcher(), model = Model {}
     for at, step in steps {
@@ -582,8 +631,14 @@ fn compare_with_model(steps: [Step], is_missed: [Bool; 16], patience: Duration) 
       }
 
       wait(patience)
-      expect not hides_overweight_plan(watcher.stdout())
       model.follow(step)
+      if questions.get(at) is some(named) {
+        answer = ask(if named is some(bay) { "V --bays {bay}" } else { "V" })
+        expect answer.exit_code == 3 or not is_unsafe_to_sail()
+        expect answer == model.status(named.map(bay => Int(bay)))
+      }
+
+      expect not hides_overweight_plan(watcher.stdout())
       expect watcher.stdout() == model.stdout
       log = log_of(watcher)
       expect log.count(line => line.contains("stale revision")) == model.stale_count
@@ -627,6 +682,14 @@ test "whichever changes the watch misses, the output matches the model within 10
   is_missed: [Bool; 16],
 ) with scenarios {
   compare_with_model(steps, is_missed, 10s)
+}
+
+test "whichever changes the watch misses, a status matches the model at once" (
+  steps: Steps,
+  is_missed: [Bool; 16],
+  questions: [Few?; 16],
+) with scenarios {
+  compare_with_model(steps, is_missed, 0s, questions)
 }
 
 test "a partial file takes its plan along to a folder that the watch misses" with scenarios {

@@ -44,6 +44,10 @@ def watching(folders=("plans",), state="state"):
         watcher.wait()
 
 
+def bytes_read(watcher):
+    return int(read(f"/proc/{watcher.pid}/io").split()[1])
+
+
 def start_asking(state="state"):
     command = [os.environ["PROGRAM"], "--state", state, "--status", "V"]
     return subprocess.Popen(command, stdout=subprocess.PIPE, stderr=subprocess.DEVNULL, text=True)

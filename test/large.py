@@ -7,6 +7,8 @@ import subprocess
 import threading
 import time
 
+from helpers import ask
+
 HEAVIEST = 2**63 - 1
 
 
@@ -78,6 +80,10 @@ try:
     assert revisions == sorted(set(revisions)), revisions
     assert all(int(weight) == 100 * int(revision) for revision, weight in results), results
     assert output.count("V bay ") == 5000 + 2 + len(results)
+
+    code, status = ask()
+    assert code == 3 and status.endswith("V: NOT CLEAR (bays OK: 4998 of 5001, unchecked: 0)\n")
+    assert status.count("\n") == 5001 + 200_002 + 1
 finally:
     watcher.kill()
     watcher.wait()

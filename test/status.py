@@ -1,10 +1,13 @@
 #!/usr/bin/env python3
 """Runs the built program, $PROGRAM, and asks it for a status over a real socket."""
+import json
 import os
 import signal
+import socket
 import time
 
-from helpers import ask, plan, read, run_cases, watching, within_10_seconds, write
+from helpers import answer_of, ask, bytes_read, plan, read, run_cases, start_asking
+from helpers import watching, within_10_seconds, write
 
 CLEAR = "V bay 12 revision 7: OK, 1 stack within limits\nV: CLEAR (bays OK: 1 of 1, unchecked: 0)\n"
 
@@ -40,4 +43,50 @@ def stopped_or_killed_watcher():
         assert ask() == (0, CLEAR)
 
 
-run_cases(any_state_folder, removed_socket, stopped_or_killed_watcher)
+def save_and_ask_at_once():
+    write("outside.bay", plan(0, 29000))
+    os.link("outside.bay", "plans/12.bay")
+    with watching():
+        for revision in range(1, 41):
+            is_heavy = revision % 2 == 1
+            path = "outside.bay" if revision % 4 < 2 else "plans/12.bay"
+            write(path, plan(revision, 31000 if is_heavy else 29000))
+            code, text = ask()
+            assert code == (3 if is_heavy else 0), text
+            assert text.startswith(f"V bay 12 revision {revision}:"), text
+            assert read("out").endswith(text[: text.rindex("V: ")])
+
+
+def many_askers_and_many_bays():
+    for bay in range(1, 5001):
+        write(f"plans/{bay}.bay", plan(1, 29000, bay))
+    with watching() as watcher:
+        within_10_seconds(lambda: read("out").count("\n") == 5000)
+        out, log, before = read("out"), read("log"), bytes_read(watcher)
+        clear = out + "V: CLEAR (bays OK: 5000 of 5000, unchecked: 0)\n"
+        for asker in [start_asking() for _ in range(10)]:
+            assert answer_of(asker) == (0, clear)
+        assert (read("out"), read("log")) == (out, log)
+        # The plans come to 650,000 bytes.
+        assert bytes_read(watcher) - before < 5000
+
+        # One's output isn't read, and the other doesn't read an answer that overfills its socket.
+        with start_asking() as unread, socket.socket(socket.AF_UNIX) as stalled:
+            stalled.connect("state/status.sock")
+            stalled.sendall(json.dumps({"voyage": "V", "bays": list(range(50_000))}).encode() + b"\n")
+            time.sleep(1)
+            write("plans/12.bay", plan(2, 31000))
+            time.sleep(1)
+            assert "V bay 12 revision 2: EXCEEDED" in read("out")
+            code, text = ask()
+            assert code == 3 and text.endswith("V: NOT CLEAR (bays OK: 4999 of 5000, unchecked: 0)\n")
+            assert answer_of(unread) == (0, clear)
+
+
+run_cases(
+    any_state_folder,
+    removed_socket,
+    stopped_or_killed_watcher,
+    save_and_ask_at_once,
+    many_askers_and_many_bays,
+)

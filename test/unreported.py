@@ -3,7 +3,7 @@
 import os
 import time
 
-from helpers import plan, read, run_cases, watching, within_10_seconds, write
+from helpers import bytes_read, plan, read, run_cases, watching, within_10_seconds, write
 
 LIGHT_7 = "V bay 12 revision 7: OK, 1 stack within limits\n"
 
@@ -50,10 +50,6 @@ def very_long_path():
     with watching():
         write("12.bay", plan(7, 31000), make_deep_folder())
         within_10_seconds(lambda: read("out") == heavy_result(7))
-
-
-def bytes_read(watcher):
-    return int(read(f"/proc/{watcher.pid}/io").split()[1])
 
 
 def nothing_changes():
