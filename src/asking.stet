@@ -9,7 +9,7 @@ import streams
 import system
 import tasks
 import server/mailbox
-import ./status { Question, Status }
+import ./status { Question, Status, printed_form }
 
 const patience = 10s
 const socket_check_interval = 5s
@@ -22,6 +22,8 @@ pub data Answer { text: Text, is_clear: Bool }
 Answer is Json
 
 pub fn Answer.of(status: Status) -> Answer {
+  claim result.text == printed_form(status) and result.is_clear == status.is_clear()
+
   Answer { text: status.text(), is_clear: status.is_clear() }
 }
 
@@ -108,6 +110,12 @@ fn serve(asker: net.Conn) {
 }
 
 fn settled_answer(question: Question) -> Answer {
+  claim if succeeds {
+    any mailbox.call<Question, Attempt>(_, _, _) returned attempt {
+      result == attempt.answer and (attempt.is_settled or not result.is_clear)
+    }
+  }
+
   began = Clock.monotonic()
   loop {
     Attempt { answer, is_settled } = mailbox.call(Questions, copy question)

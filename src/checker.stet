@@ -290,6 +290,11 @@ fn Checker.print(edit self, report: Report) {
   claim if succeeds { io.write_stdout returned _ }
   claim never uses Stdout except [io.write_stdout]
 
+  claim if succeeds { @last_printed.get(report.bay) == Result.agreed(report) }
+  claim every bay: Bay {
+    (succeeds and bay == report.bay) or @last_printed.get(bay) == (old @last_printed).get(bay)
+  }
+
   @printed = proof_only(@printed + [Printed.of(report.bay, :agreed(report))])
   io.write_stdout(report.text())
   @last_printed[report.bay] = :agreed(report)
@@ -304,6 +309,11 @@ fn Checker.print_dispute(edit self, dispute: Dispute) {
   claim if succeeds { io.write_stdout returned _ }
   claim never uses Stdout except [io.write_stdout]
 
+  claim if succeeds { @last_printed.get(dispute.bay) == Result.disputed(dispute) }
+  claim every bay: Bay {
+    (succeeds and bay == dispute.bay) or @last_printed.get(bay) == (old @last_printed).get(bay)
+  }
+
   @printed = proof_only(@printed + [Printed.of(dispute.bay, :disputed(dispute))])
   io.write_stdout(dispute.text())
   @last_printed[dispute.bay] = :disputed(dispute)
@@ -315,11 +325,45 @@ pub fn Checker.bay_statuses(
   question: Question,
   held: Set<(Bay, Revision)>,
 ) -> List<BayStatus> {
+  // Just the right bays are listed, once each and in order.
+  claim every listed in result { question.lists(listed.bay, held, @revisions.newest) }
+  claim every bay: Bay {
+    if question.lists(bay, held, @revisions.newest) {
+      any listed in result { listed.bay == bay }
+    }
+  }
+
+  claim every later in 0..result.size {
+    every earlier in 0..later { result[earlier].bay.number < result[later].bay.number }
+  }
+
+  claim every listed in result { listed == @bay_status(listed.bay, held) }
+
   question.listed_numbers(held, @revisions.newest)
     .map(number => @bay_status(Bay { voyage: question.voyage, number }, held))
 }
 
 fn Checker.bay_status(self, bay: Bay, held: Set<(Bay, Revision)>) -> BayStatus {
+  claim result.bay == bay and result.newest == @revisions.newest.get(bay)
+
+  // A result is one that was printed for this bay, and some file still holds its revision.
+  claim if result.shown is some(shown) {
+    @printed.has(Printed.of(bay, shown))
+      and @last_printed.get(bay) == shown
+      and result.newest == shown.revision()
+      and held.has((bay, shown.revision()))
+  }
+
+  // No revision that was printed is later than the one that's given.
+  claim every earlier in @printed {
+    if earlier.bay == bay { result.newest is some(given) and earlier.revision <= given }
+  }
+
+  // A bay isn't called MISSING while its newest revision is held and has been printed.
+  claim if @last_printed.get(bay) is some(shown) and result.newest == shown.revision() {
+    (result.shown is none) == not held.has((bay, shown.revision()))
+  }
+
   newest = @revisions.newest.get(bay)
   if @last_printed.get(bay) is some(shown)
       and shown.revision() == newest

@@ -171,6 +171,16 @@ pub fn Holdings.end_round(edit self) -> List<BayFiles> {
 }
 
 pub fn Holdings.held_revisions(self) -> Set<(Bay, Revision)> {
+  claim every _, holding in @by_path {
+    result.has((holding.file.plan.bay, holding.file.plan.revision))
+  }
+
+  claim every version in result {
+    any _, holding in @by_path {
+      version == (holding.file.plan.bay, holding.file.plan.revision)
+    }
+  }
+
   Set.of(@by_path.map((_, holding) => (holding.file.plan.bay, holding.file.plan.revision)))
 }
 

@@ -16,8 +16,8 @@ import ./notices { FolderWatch, Notice }
 import ./plan_files { PlanFile }
 import ./plans { Number }
 import ./revisions { Revisions }
-import ./status { Question, Status }
-import ./suspects
+import ./status { Question, Status, Unchecked }
+import ./suspects { Suspect }
 
 // Every result goes through the functions that the checker's claims are about.
 claim never uses Stdout except [
@@ -81,6 +81,19 @@ fn Options.question(self) -> Question? {
 
 // Returns the exit code.
 fn print_status(state: Path, question: Question) -> u8 {
+  claim before io.write_stdout(bytes) {
+    last asking.ask(_, _) returned given and bytes == given.text and not io.write_stdout called
+  }
+
+  claim if succeeds {
+    io.write_stdout returned _ and any asking.ask(_, _) returned given {
+      result == if given.is_clear { 0 } else { 3 }
+    }
+  }
+
+  claim never uses Stdout except [io.write_stdout]
+  claim never uses files except [files.read]
+
   answer = asking.ask(state, question)
   io.write_stdout(answer.text)
   if answer.is_clear { 0 } else { 3 }
@@ -141,15 +154,40 @@ fn watch_folders(tops: [Path], state: Path, state_at_start: io.Stat) {
 }
 
 fn answer_all(questions: [Asked], checker: Checker, held: Holdings, watched: [PlanFolder]) {
+  claim never uses Stdout
+  claim before Answer.of(given) {
+    given.unchecked.is_empty() == every folder in watched { folder.hides_nothing() }
+  }
+
+  claim before Answer.of(given) {
+    any asked in questions {
+      given.voyage == asked.question.voyage
+        and given.bays == checker.bay_statuses(asked.question, held.held_revisions())
+    }
+  }
+
   if questions.is_empty() { return }
   held_revisions = held.held_revisions()
-  unchecked = suspects.list(watched.flat_map(folder => folder.suspects()))
+  unchecked = unchecked_in(watched)
   for asked in questions {
     bays = checker.bay_statuses(asked.question, held_revisions)
     status = Status { voyage: asked.question.voyage, bays, unchecked: copy unchecked }
     is_settled = not watched.any(folder => folder.has_lost_something_since(asked.time))
     Questions.reply(asked.ticket, Attempt { answer: Answer.of(status), is_settled })
   }
+}
+
+fn unchecked_in(watched: [PlanFolder]) -> List<Unchecked> {
+  claim result.is_empty() == every folder in watched { folder.hides_nothing() }
+
+  var found = List<Suspect>()
+  for at, folder in watched {
+    invariant found.is_empty() == every done in watched[..at] { done.hides_nothing() }
+
+    found.append(folder.suspects())
+  }
+
+  suspects.list(found)
 }
 
 // The lock stays with a folder, while saves follow its path. Once the two part, a save could

@@ -19,24 +19,43 @@ pub data Unchecked { path: Text, reason: Reason }
 
 pub type Reason = partial | invalid | unreadable | link
 
+pub spec fn Question.lists(
+  self,
+  bay: Bay,
+  held: Set<(Bay, Revision)>,
+  remembered: Map<Bay, Revision>,
+) -> Bool {
+  bay.voyage == @voyage
+    and ((any version in held { version.0 == bay })
+      or if @bays is some(named) { named.has(bay.number) } else { remembered.has(bay) })
+}
+
 pub fn Question.listed_numbers(
   self,
   held: Set<(Bay, Revision)>,
   remembered: Map<Bay, Revision>,
 ) -> List<Number> {
-  var numbers = Set<Number>()
-  for (bay, _) in held {
-    if bay.voyage == @voyage { numbers.add(bay.number) }
+  claim every number in result { @lists(Bay { voyage: @voyage, number }, held, remembered) }
+  claim every bay: Bay {
+    if @lists(bay, held, remembered) { result.has(bay.number) }
   }
 
-  if @bays is some(named) {
-    numbers.extend(named)
-  } else {
-    for bay, _ in remembered {
-      if bay.voyage == @voyage { numbers.add(bay.number) }
-    }
+  claim every later in 0..result.size {
+    every earlier in 0..later { result[earlier] < result[later] }
   }
 
+  var bays = held.map(version => copy version.0)
+  prove every version in held { bays.has(version.0) }
+  if @bays is none { bays.append(remembered.keys()) }
+  prove every version in held { bays.has(version.0) }
+  prove every bay, _ in remembered { @bays is not none or bays.has(bay) }
+  prove every bay in bays { bay.voyage != @voyage or @lists(bay, held, remembered) }
+  var numbers = Set.of(bays.filter(bay => bay.voyage == @voyage).map(bay => bay.number))
+  prove every bay in bays { bay.voyage != @voyage or numbers.has(bay.number) }
+  if @bays is some(named) { numbers.extend(named) }
+  prove every bay: Bay { not @lists(bay, held, remembered) or numbers.has(bay.number) }
+  prove every number in numbers { @lists(Bay { voyage: @voyage, number }, held, remembered) }
+  prove every number in numbers { numbers.keys().sorted().has(number) }
   numbers.keys().sorted()
 }
 
@@ -87,8 +106,19 @@ pub fn Status.text(self) -> Text {
   claim result == printed_form(self)
 
   var text = ""
-  for listed in @bays { text.add(listed.text()) }
-  for entry in @unchecked { text.add("unchecked {entry.path}: {entry.reason.name}\n") }
+  for at, listed in @bays {
+    invariant text == @bays[..at].flat_map(done => printed_bay(done))
+
+    text.add(listed.text())
+  }
+
+  spec bay_lines = text
+  for at, entry in @unchecked {
+    invariant text == bay_lines + @unchecked[..at].flat_map(done => printed_unchecked(done))
+
+    text.add("unchecked {entry.path}: {entry.reason.name}\n")
+  }
+
   text + @verdict()
 }
 
