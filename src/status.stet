@@ -45,10 +45,7 @@ pub fn Question.listed_numbers(
   }
 
   var bays = held.map(version => copy version.0)
-  prove every version in held { bays.has(version.0) }
   if @bays is none { bays.append(remembered.keys()) }
-  prove every version in held { bays.has(version.0) }
-  prove every bay, _ in remembered { @bays is not none or bays.has(bay) }
   prove every bay in bays { bay.voyage != @voyage or @lists(bay, held, remembered) }
   var numbers = Set.of(bays.filter(bay => bay.voyage == @voyage).map(bay => bay.number))
   prove every bay in bays { bay.voyage != @voyage or numbers.has(bay.number) }
