@@ -41,9 +41,9 @@ None.
 - Touching, moving or copying a plan, or saving it unchanged, prints nothing, unless it changes a dispute's list of files. Nor does removing one, unless that changes or ends a dispute. Its bay's newest revision is still remembered.
 - If several revisions of a bay arrive together, or within about 50 ms, only the newest may be printed.
 - A revision is saved just before it's printed. After a crash between the two, earlier ones are refused though it was never shown.
-- Asking for a status brings the next scan forward. Apart from what that finds, it makes the watcher print, log and check nothing.
+- Asking for a status brings the next scan forward, and can delay a result by up to 200 ms while planners save without a pause. Apart from what that finds, it makes the watcher print, log and check nothing.
 - If `--bays` is given more than once, all its lists count.
 - In a status, a link is a `link` even if it's named like a plan. A FOLDER that can't be listed is written with a slash at its end, as in the log. The plan files that were known in a folder that can't be entered are `unreadable` too.
-- If something moves or goes while a status is being made, it's made again. After a second of that, NOT CLEAR is given as it stands, and may call a moving file's bay MISSING. CLEAR is never given until the moving stops.
+- If something is found to have moved while a status is being made, it's made again. After a second of that, NOT CLEAR is given as it stands, and may leave out a moving file or call its bay MISSING. CLEAR waits for a scan after which nothing is found to have moved, so there may be no answer.
 - Asking never creates STATE, or keeps a watcher from starting. One who stalls or is killed holds up nobody else.
 - A watcher that can't make its socket logs that once, goes on watching, and tries again every 5 seconds. It makes the socket again within 5 seconds if it's removed.

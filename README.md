@@ -1,5 +1,5 @@
 # Lashing Check Watcher
-Watches the planners' folders while a vessel loads. When a bay's plan changes, it adds up that bay's stacks and prints those that exceed the bay's weight or height limit. It runs on Linux.
+Watches the planners' folders while a vessel loads. When a bay's plan changes, it adds up that bay's stacks and prints those that exceed the bay's weight or height limit. You can also ask it whether a vessel is clear to sail. It runs on Linux.
 
 Build it with `stet release -o out/lashwatch`, and give it a folder for its state and any number to watch:
 
@@ -25,6 +25,29 @@ It reports each bay once at the start, and then each bay that changes, until you
 A bay with no such stack gets one line that says OK. **Keep standard error in view too:** partial files, stale revisions and plans that are invalid or unreadable are logged there.
 
 It exits with 2 for a wrong command line. It exits with 1 if a FOLDER is missing, if a FOLDER or the state folder goes away, is replaced or can't be reached, if its output or state can't be written, or if the state is damaged or in use by another watcher.
+
+## Clear to sail
+Ask the watcher that's running on a state folder about one voyage, by hand or from a script:
+
+    out/lashwatch --state state --status V --bays 12,14,16,18
+
+    V bay 12 revision 7: EXCEEDED in 1 of 1 stack
+      stack 1: weight 61000 kg (over 60000 kg), height 5182 mm
+    V bay 14 revision 3: OK, 1 stack within limits
+    V bay 16 revision 2: MISSING
+    V bay 18: MISSING
+    unchecked plans/20.bay: partial
+    V: NOT CLEAR (bays OK: 1 of 4, unchecked: 1)
+
+- **The bays** are those that some file holds a plan for, and those in `--bays`. Without `--bays`, every bay that's remembered for the voyage is listed too. **A bay that nobody has planned shows only if you name it.** If a file holds a bay's newest revision, you get its result or dispute as the watcher last printed it. Otherwise it's MISSING.
+- **What's unchecked** is anything in the FOLDERs that may hide a plan: a plan file that's `partial` or `invalid`, a plan file or folder that's `unreadable`, and any `link`. **These count against every voyage,** since there's no sure telling whose they are. Such a file still holds its last valid plan.
+- **The verdict** is CLEAR if there's at least one bay, every bay is OK and nothing is unchecked. A disputed bay isn't OK.
+
+It exits with 0 for CLEAR, 3 for NOT CLEAR, and 2 for a wrong command line. If no watcher is running there, or no whole answer comes within 10 seconds, it prints nothing, says so on standard error, and exits with 1.
+
+The watcher scans the folders before it answers, and prints and logs what it finds as usual. So the answer takes in every change made before you asked, within the limit under "Which changes are seen". If it finds that something has moved meanwhile, it scans again before it says CLEAR. Only something that keeps moving, so that one scan after another misses it, can be left out.
+
+Questions go through the Unix socket status.sock in the state folder, so ask on the watcher's machine, as a user who may write to that socket. No network port is opened. If the watcher can't make the socket, it logs that and goes on watching, but can't be asked. That happens on a disk that can't hold sockets, or if the state folder's path begins with `..` and is over 91 bytes long. For that, give its absolute path.
 
 ## Disputes
 A bay is disputed while two or more files, in any FOLDERs, hold different plans for its newest revision. In place of its result, you get each of those files with its own:
@@ -86,6 +109,12 @@ Results, given the list of a bay's files and the plan that each holds:
 - A dispute is printed only if two of those files differ. It lists every one of them, with its own report.
 - The bay is checked and printed, once, exactly if some file has its newest revision, and the agreed plan or the dispute differs from the one last checked. Otherwise, if any file is new or changed, a line is logged. A failure to save or print fails the whole batch instead.
 
+A status, given which plans the files hold and what's wrong in each folder:
+- It lists just the bays described above, once each and in order.
+- A result in it is one that this run printed for that bay, for its newest revision, which some file still holds. No revision in it is earlier than one that was printed.
+- It says CLEAR exactly if it has a bay, each has an ordinary result with no stack over, and no file, folder or link is known to be in trouble. A read that finds a file partial, invalid or unreadable records that trouble.
+- Its text has the form shown above. The asker prints the answer that it got and nothing else, and exits with 0 only if that's marked CLEAR.
+
 ## What's only tested
 - That the watch reports each change, and which names count as plans.
 - That a scan finds every file, that one runs every 5 seconds, and that it logs each link and each folder that can't be listed just once. Network mounts are only simulated.
@@ -94,7 +123,10 @@ Results, given the list of a bay's files and the plan that each holds:
 - The loop that joins the proved parts: that it keeps waiting and reading, passes on every report and scan, hands every plan to the checker, and exits on a failure. The whole watcher is compared with a simple model, on generated saves, renames, removals and restarts, with any of the saves and removals hidden from the watch.
 - That a restart picks up the saved revisions, even after a crash or a power failure.
 - What the log's lines say, and which problem a refused file is said to have.
-- Size: 5,000 bays, a dispute between 5,000 files, and a bay of a million containers.
+- That a status is up to date: that a scan, the watch's reports and the printing come before it, that the last printed result is still that of the bay's files, and that it's made again if something moved. Statuses are compared with the same model, straight after each step.
+- The unchecked lines: their words, their order and listing each thing once, and that trouble stays recorded until it's over.
+- Reading `--status` and `--bays`, carrying the question and the answer, the 10 seconds, and askers that stall or are killed.
+- Size: 5,000 bays, with ten asking at once, a dispute between 5,000 files, and a bay of a million containers.
 
 ## What's checked as it runs
 - That each FOLDER's path still leads to the folder that's watched. It's proved that no batch of reports and scans is accepted without this check.
