@@ -189,6 +189,12 @@ fn Checker.recheck_bay(edit self, files: BayFiles) {
   standing = standing_of(files, newest)
   log_new_plans(files, newest, standing, @last_checked.get(files.bay))
   if standing is some(due) and @last_checked.get(files.bay) != due {
+    // Without this step, the claim about what's checked needs a long search.
+    prove every holder in files.holders {
+      spells(holder.file.contents, holder.file.plan)
+        and ends_with_marker(holder.file.contents, holder.file.plan.revision)
+    }
+
     match due {
       :agreed(plan) => @print(lashing.check(plan))
       :disputed(rivals) => @print_dispute(Dispute {
