@@ -1,7 +1,9 @@
 # Notes
 
 ## Open questions
-None.
+1. Should `--resume` leave out a bay whose plan has changed without a new revision, or that has become disputed? The ticket's words say so, but rules 2, 6, 7 and 9 outrank them. So it's printed.
+2. Should it leave out a dispute that was already printed? The ticket names only OK and EXCEEDED, so a dispute is printed at every start. If one ended while the watcher was off, the bay's ordinary result is printed once.
+3. Should a run from before `--resume` existed count? It saved each revision before printing it, and kept no record of what it printed. So rules 2, 9 and 10 have its bays printed once more.
 
 ## Rules that must always hold
 1. A stack's reported weight is the sum of its containers' declared weights, however many there are.
@@ -13,12 +15,16 @@ None.
 7. While files dispute a bay, the last thing printed for it is the dispute, with every stack that's over in any of them.
 8. I'm told CLEAR only if every listed bay is OK and nothing is unchecked, counting every change made before I asked.
 9. A status never shows a result that the watcher hasn't printed, or a revision earlier than one it printed before I asked.
+10. With `--resume`, every new bay and every higher revision is still printed, however the last run ended.
+11. Without `--resume`, every bay is reported at the start.
 
 ## Other rules
 - The file format is the program's own.
 - Revisions are remembered across restarts, by voyage and bay.
-- A restart reports every bay once.
-- One file that changes and keeps its revision is checked and printed, with a warning.
+- `--resume` leaves a bay out only if the last thing printed for it, in any run on this STATE, was the ordinary result of the very plan that its files now agree on.
+- Only the start leaves bays out. A bay whose newest plan turns up later, as when a partial file is finished, is printed even if an earlier run printed it.
+- The files and copies of a plan that's left out get no log line of their own.
+- One file that changes and keeps its revision is checked and printed, with a warning. With `--resume`, so is one that changed while the watcher was off.
 - A file is finished once it ends in its marker. There's no checksum, and no waiting for it to be closed.
 - A plan file has no size limit.
 - A file holds the last valid plan read from it in this run, until it's gone. A rename takes that plan along. If a save replaces the file with one that's partial or invalid, the new one holds it.
@@ -40,7 +46,8 @@ None.
 - A partial file is logged once, and not at each write.
 - Touching, moving or copying a plan, or saving it unchanged, prints nothing, unless it changes a dispute's list of files. Nor does removing one, unless that changes or ends a dispute. Its bay's newest revision is still remembered.
 - If several revisions of a bay arrive together, or within about 50 ms, only the newest may be printed.
-- A revision is saved just before it's printed. After a crash between the two, earlier ones are refused though it was never shown.
+- A revision is saved just before it's printed. After a crash between the two, earlier ones are refused though it was never shown, and `--resume` prints it.
+- A result is recorded as printed just after it's written to standard output, whether or not anyone reads it. If the record is lost or damaged, `--resume` prints it again.
 - Asking for a status brings the next scan forward, and can delay a result by up to 200 ms while planners save without a pause. Apart from what that finds, it makes the watcher print, log and check nothing.
 - If `--bays` is given more than once, all its lists count.
 - In a status, a link is a `link` even if it's named like a plan. A FOLDER that can't be listed is written with a slash at its end, as in the log. The plan files that were known in a folder that can't be entered are `unreadable` too.
