@@ -7,6 +7,7 @@ import ./lashing { Report }
 import ./plan_files { PlanFile }
 import ./plan_format { ends_with_marker, spells }
 import ./plans { Bay, Plan, Revision }
+import ./receipts { Receipt, Receipts }
 import ./results { Result }
 import ./revisions { Revisions, keeps_up_with }
 import ./status { BayStatus, Question }
@@ -14,6 +15,7 @@ import ./status { BayStatus, Question }
 pub type Checker {
   saved_at: Path,
   revisions: Revisions,
+  receipts: Receipts,
   last_checked: Map<Bay, Standing> = Map(),
   last_printed: Map<Bay, Result> = Map(),
   printed: ProofOnly<List<Printed>> = proof_only([]),
@@ -42,15 +44,15 @@ type Standing = agreed(Frozen<Plan>) | disputed(List<Rival>)
 
 data Rival { path: Text, plan: Frozen<Plan> }
 
-// Carries on from the revisions that earlier runs saved in this file.
-pub fn Checker.load(saved_at: Path) -> Checker {
+// Carries on from the revisions and receipts that earlier runs saved in these files.
+pub fn Checker.load(saved_at: Path, receipts_at: Path) -> Checker {
   claim if succeeds {
     result.saved_at == saved_at and any revisions.load(from) returned loaded {
       from == saved_at and identical(result.revisions, loaded)
     }
   }
 
-  Checker { saved_at, revisions: revisions.load(saved_at) }
+  Checker { saved_at, revisions: revisions.load(saved_at), receipts: Receipts.open(receipts_at) }
 }
 
 // Takes all of a bay's files together, so that an outdated copy is refused even if it was read
@@ -91,6 +93,7 @@ pub fn Checker.recheck(edit self, bays: [BayFiles]) {
   // This comes first, or a crash could make the next run forget a revision that was printed.
   @revisions.save(@saved_at)
   for files in bays { @recheck_bay(files) }
+  @receipts.sync()
 }
 
 spec fn Checker.has_checked(self, files: BayFiles) -> Bool {
@@ -196,7 +199,11 @@ fn Checker.recheck_bay(edit self, files: BayFiles) {
     }
 
     match due {
-      :agreed(plan) => @print(lashing.check(plan))
+      :agreed(plan) => {
+        // The receipt comes last, or a crash could make the next run leave out an unseen result.
+        @print(lashing.check(plan))
+        @receipts.add(Receipt.of(plan))
+      }
       :disputed(rivals) => @print_dispute(Dispute {
         bay: files.bay,
         revision: newest,

@@ -10,7 +10,7 @@ fn file(bay: u8, revision: u8, voyage: Str = "V", max_weight: u8 = 1) -> PlanFil
   PlanFile.parse("f", "{header}\nend {revision}")
 }
 
-fn new_checker() -> Checker { Checker.load("revisions.json") }
+fn new_checker() -> Checker { Checker.load("revisions.json", "reported.jsonl") }
 
 // Each file is new, and the bay has no others.
 fn Checker.receive(edit self, files: [PlanFile]) {
@@ -45,6 +45,17 @@ test "a copy of the reported plan isn't checked, but an edit with the same revis
     `info: this plan is already reported file="f" bay=1 revision=1`,
     `warn: the plan changed without a new revision file="f" bay=1 revision=1`,
   ]
+}
+
+// What the next run would find.
+fn saved_receipts() -> List<Receipt> { Receipts.open("reported.jsonl").by_bay.values() }
+
+test "a result gets a receipt only once it has been printed" {
+  var checker = new_checker()
+  checker.receive([file(1, 1)])
+  Stdout.write_unbuffered.answer_next(:failed(:other))
+  expect checker.receive([file(1, 2)]) fails io.Error { .. }
+  expect saved_receipts() == [Receipt.of(file(1, 1).plan)]
 }
 
 // Returns each listed bay's number, and whether it has a result.

@@ -15,6 +15,7 @@ import ./lashing
 import ./notices { FolderWatch, Notice }
 import ./plan_files { PlanFile }
 import ./plans { Number }
+import ./receipts { Receipts }
 import ./revisions { Revisions }
 import ./status { Question, Status, Unchecked }
 import ./suspects { Suspect }
@@ -38,9 +39,18 @@ claim never uses PlanFolder.read_file except [PlanFolder.read_marked_files]
 claim never uses lashing.check except [Checker.recheck_bay]
 
 // A run has one checker, and nothing else writes over what it has saved.
-claim before Checker.load(_) { not Checker.load called }
+claim before Checker.load(_, _) { not Checker.load called }
 claim never uses Revisions.save except [Checker.recheck]
-claim never uses files except [files.read, io.make_folders, io.lock, Revisions.save]
+
+claim never uses files except [
+  files.read,
+  io.make_folders,
+  io.lock,
+  Revisions.save,
+  Receipts.open,
+  Receipts.add,
+  Receipts.sync,
+]
 
 // Watches the bay plans in each FOLDER, and prints the stacks that exceed their lashing limits.
 // With --status, asks the watcher that's running on STATE whether a vessel is clear to sail.
@@ -132,7 +142,7 @@ fn watch_folders(tops: [Path], state: Path, state_at_start: io.Stat) {
       () => notices.keep_watching(edit watches, notice => queue.put(inbox, notice)),
       () => notices.keep_scanning(tops, notice => queue.put(inbox, notice)),
       () => {
-        var checker = Checker.load("{state}/revisions.json")
+        var checker = Checker.load("{state}/revisions.json", "{state}/reported.jsonl")
 
         // The folders are read together, so that an old copy in one isn't reported ahead of the
         // current plan in another.

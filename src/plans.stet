@@ -1,4 +1,5 @@
 // Reads a bay plan file. README.md describes the format.
+import bytes { Bytes }
 import ./plan_format {
   ends_with_marker, first_line_splits_off, lines_that_count, spells, spells_container,
   spells_containers, spells_voyage,
@@ -14,6 +15,9 @@ pub data Bay { voyage: Text, number: Number }
 pub data Limits { weight: Kilograms, height: Millimeters }
 pub data Container { stack: Number, weight: Kilograms, height: Millimeters }
 pub data Plan { bay: Bay, revision: Revision, limits: Limits, containers: List<Container> }
+
+// Its bytes are what a receipt's fingerprint is made from.
+pub Plan is Bytes
 
 pub type Problem =
   | no_marker
