@@ -92,8 +92,24 @@ pub fn Checker.recheck(edit self, bays: [BayFiles]) {
 
   // This comes first, or a crash could make the next run forget a revision that was printed.
   @revisions.save(@saved_at)
+  @receipts.withdraw(
+    Set.of(bays.filter(files => @contradicts_receipt(files)).map(files => files.bay))
+  )
   for files in bays { @recheck_bay(files) }
   @receipts.sync()
+}
+
+// Whether something else is about to be printed under the receipt's revision. The receipt has to go
+// first, or if the old plan came back, it would be left out though it wasn't the last one shown.
+fn Checker.contradicts_receipt(self, files: BayFiles) -> Bool {
+  receipt = @receipts.by_bay.get(files.bay) else return false
+  newest = @revisions.newest.get(files.bay) else return false
+  if receipt.revision < newest { return false }
+  match standing_of(files, newest) {
+    none => false
+    some(:agreed(plan)) => Receipt.of(plan) != receipt
+    some(:disputed(_)) => true
+  }
 }
 
 spec fn Checker.has_checked(self, files: BayFiles) -> Bool {

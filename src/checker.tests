@@ -58,6 +58,27 @@ test "a result gets a receipt only once it has been printed" {
   expect saved_receipts() == [Receipt.of(file(1, 1).plan)]
 }
 
+test "a receipt is withdrawn before another plan or a dispute is printed under its revision" {
+  var checker = new_checker()
+  for bay in [u8(1), 2] { checker.receive([file(bay, 1)]) }
+  other = file(1, 1, max_weight: 2)
+  files: List<PlanFile> = if each(false, true) { [other] } else { [other, file(1, 1)] }
+  Stdout.write_unbuffered.answer_next(:failed(:other))
+  expect checker.receive(files) fails io.Error { .. }
+  Disk.restart(each(0..9))
+  expect saved_receipts() == [Receipt.of(file(2, 1).plan)]
+}
+
+test "a receipt outlasts a stale revision, and a run that fails to print its result again" {
+  var first = new_checker()
+  first.receive([file(1, 2)])
+  var second = new_checker()
+  second.receive([file(1, 1)])
+  Stdout.write_unbuffered.answer_next(:failed(:other))
+  expect second.receive([file(1, 2)]) fails io.Error { .. }
+  expect saved_receipts() == [Receipt.of(file(1, 2).plan)]
+}
+
 // Returns each listed bay's number, and whether it has a result.
 fn Checker.listed(self, held: [PlanFile], bays: List<Number>? = none) -> List<(Int, Bool)> {
   revisions = Set.of(held.map(file => (file.plan.bay, file.plan.revision)))

@@ -49,6 +49,7 @@ claim never uses files except [
   Revisions.save,
   Receipts.open,
   Receipts.add,
+  Receipts.withdraw,
   Receipts.sync,
 ]
 

@@ -53,6 +53,13 @@ pub fn Receipts.add(edit self, receipt: Receipt) {
   @by_bay[receipt.bay] = receipt
 }
 
+// They're gone from the disk when this returns.
+pub fn Receipts.withdraw(edit self, bays: Set<Bay>) {
+  if bays.is_empty() { return }
+  @by_bay.retain((bay, _) => not bays.has(bay))
+  @rewrite()
+}
+
 pub fn Receipts.sync(edit self) {
   if @unsynced.take() is some(file) { file.sync() }
 }
