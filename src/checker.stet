@@ -55,6 +55,47 @@ pub fn Checker.load(saved_at: Path, receipts_at: Path) -> Checker {
   Checker { saved_at, revisions: revisions.load(saved_at), receipts: Receipts.open(receipts_at) }
 }
 
+// Takes the place of a run's first `recheck`, and leaves out what earlier runs have printed.
+pub fn Checker.resume(edit self, take bays: List<BayFiles>) {
+  var left_out = 0
+  for edit files in bays {
+    plan = @agreed_plan(files) else continue
+    receipt = @receipts.by_bay.get(files.bay) else continue
+    if receipt == Receipt.of(plan) {
+      @leave_out(plan)
+      left_out += 1
+
+      // Only its stale files are still news.
+      for edit holder in files.holders {
+        if holder.file.plan.revision == plan.revision { holder.is_new = false }
+      }
+    } else if receipt.revision == plan.revision {
+      changed = files.holders.first_where(holder => holder.file.plan == plan)
+        else panic("an agreed plan comes from one of the files")
+      warn_of_unrevised_change(changed.file)
+    }
+  }
+
+  @recheck(bays)
+  logging.info("resumed", [("left_out", "{left_out}")])
+}
+
+// Returns the plan that a bay's files hold for its remembered revision, unless they dispute it or
+// one has a higher revision.
+fn Checker.agreed_plan(self, files: BayFiles) -> Frozen<Plan>? {
+  newest = try @revisions.newest.get(files.bay)
+  if files.holders.any(holder => holder.file.plan.revision > newest) { return none }
+  if standing_of(files, newest) is some(:agreed(plan)) { plan } else { none }
+}
+
+// From now on the plan counts as printed. A status needs its result, so it's still checked.
+fn Checker.leave_out(edit self, plan: Frozen<Plan>) {
+  shown = Result.agreed(lashing.check(plan))
+  @printed = proof_only(@printed + [Printed.of(plan.bay, shown)])
+  @last_printed[plan.bay] = shown
+  @last_checked[plan.bay] = :agreed(plan)
+}
+
 // Takes all of a bay's files together, so that an outdated copy is refused even if it was read
 // before the current one.
 pub fn Checker.recheck(edit self, bays: [BayFiles]) {
@@ -290,7 +331,7 @@ fn log_new_plans(files: BayFiles, newest: Revision, standing: Standing?, last: S
       logging.info("this plan is already reported", fields)
     } else {
       if last is some(earlier) and earlier.is_revised_by(holder) {
-        logging.warn("the plan changed without a new revision", fields)
+        warn_of_unrevised_change(holder.file)
       }
 
       // Any others are copies of this one, unless they dispute it.
@@ -401,6 +442,10 @@ fn Checker.bay_status(self, bay: Bay, held: Set<(Bay, Revision)>) -> BayStatus {
   } else {
     BayStatus { bay, newest, shown: none }
   }
+}
+
+fn warn_of_unrevised_change(file: PlanFile) {
+  logging.warn("the plan changed without a new revision", log_fields(file))
 }
 
 fn log_fields(file: PlanFile) -> List<(LogLine, LogLine)> {

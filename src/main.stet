@@ -1,4 +1,4 @@
-// lashwatch --state STATE FOLDER...
+// lashwatch --state STATE [--resume] FOLDER...
 // lashwatch --state STATE --status VOYAGE [--bays NUMBERS]
 import cli
 import error
@@ -36,7 +36,7 @@ claim never uses Checker.recheck_bay except [Checker.recheck]
 // Every plan comes from the function that's proved to parse a file's whole contents.
 claim never uses PlanFile.parse except [PlanFolder.read_file]
 claim never uses PlanFolder.read_file except [PlanFolder.read_marked_files]
-claim never uses lashing.check except [Checker.recheck_bay]
+claim never uses lashing.check except [Checker.recheck_bay, Checker.leave_out]
 
 // A run has one checker, and nothing else writes over what it has saved.
 claim before Checker.load(_, _) { not Checker.load called }
@@ -57,12 +57,14 @@ claim never uses files except [
 // With --status, asks the watcher that's running on STATE whether a vessel is clear to sail.
 data Options {
   state: cli.File,       // the folder in which to remember each bay's newest revision
+  resume: Bool,          // at the start, leave out the results that were already printed
   status: cli.AnyText?,  // the voyage to ask about
   bays: List<Text>,      // the bays that it must have, such as 12,14,16
   folders: List<cli.File>,
 }
   where status is not none or folders.size > 0, "a FOLDER or --status is needed",
     status is none or folders.is_empty(), "--status doesn't take a FOLDER",
+    status is none or not resume, "--status doesn't take --resume",
     status is not none or bays.is_empty(), "--bays needs --status"
 
 Options is cli.Cli {
@@ -126,7 +128,12 @@ fn run(options: Options) {
   // The socket is made first, so that a question waits for a watcher that's starting.
   with Questions = mailbox.new() {
     tasks.cancel_when(
-      () => watch_folders(options.folders.map(top => top.path()), state, state_at_start),
+      () => watch_folders(
+        options.folders.map(top => top.path()),
+        state,
+        state_at_start,
+        options.resume,
+      ),
       () => asking.keep_listening(state, () => {
         confirm_state(state, state_at_start) catch _ { return false }
         true
@@ -135,7 +142,7 @@ fn run(options: Options) {
   }
 }
 
-fn watch_folders(tops: [Path], state: Path, state_at_start: io.Stat) {
+fn watch_folders(tops: [Path], state: Path, state_at_start: io.Stat, resume: Bool) {
   // The watches begin before the first scan, so that no change can fall between the two.
   var watches = tops.map(top => FolderWatch.start(top))
   queue.Queue<Notice>.new(tops.size + 1).with_handle(inbox => {
@@ -148,12 +155,13 @@ fn watch_folders(tops: [Path], state: Path, state_at_start: io.Stat) {
         // The folders are read together, so that an old copy in one isn't reported ahead of the
         // current plan in another.
         var watched = tops.map(top => PlanFolder.open(top)), held = Holdings.new()
-        var questions = List<Asked>()
+        var questions = List<Asked>(), is_resuming = resume
         logging.info("watching for changes")
         loop {
           bays = read_round(edit watched, edit held)
           confirm_state(state, state_at_start)
-          checker.recheck(bays)
+          if is_resuming { checker.resume(bays) } else { checker.recheck(bays) }
+          is_resuming = false
           answer_all(questions, checker, held, watched)
           gathered = notices.gather(inbox) else return
           note(edit watched, gathered)

@@ -5,6 +5,7 @@ import json
 import net
 import system { FakeDisk }
 import tasks
+import unix
 import server/scenarios {
   CommandResult, HostProcess, main_host, power_loss, read_file, remove_file, run_command,
   set_disk_fault, start_command, wait, write_file,
@@ -1073,6 +1074,8 @@ test "a malformed question is a wrong command line" with scenarios {
         "--status V ann",
         "--bays 12 ann",
         "--bays 12",
+        "--resume",
+        "--resume --status V",
         `--status "V 1"`,
         `--status ""`,
         "--status É",
@@ -1323,5 +1326,164 @@ test "a second watcher doesn't take the first one's socket" with scenarios {
   with_plans([("12.bay", light(7))], _ => {
     expect run_command("--state state ann").exit_code == 1
     expect ask() == clear(ok(12, 7))
+  })
+}
+
+fn resume() -> HostProcess { watch("--resume plans") }
+fn resumed(left_out: Int) -> Text { "info: resumed left_out={left_out}" }
+fn heavy_bay(bay: Int, revision: Int) -> Text { heavy(revision).replace("bay 12", "bay {bay}") }
+
+// Runs the scene once a watcher has reported bays 12 and 14, and been stopped.
+fn after_first_run(scene: fn()) {
+  with_plans([("12.bay", heavy(7)), ("14.bay", light_bay(14, 3))], first => {
+    expect first.stdout() == heavy_result(7) + ok(14, 3)
+    first.signal(:term)
+    wait(1s)
+    scene()
+  })
+}
+
+test "resuming leaves out what any earlier run printed, and a plain start doesn't" with scenarios {
+  after_first_run(() => {
+    for signal in [unix.SignalKind.kill, :term] {
+      watcher = resume()
+      wait(10s)
+      expect watcher.stdout() == "" and log_of(watcher) == [resumed(2)]
+      watcher.signal(signal)
+    }
+
+    watcher = watch("plans")
+    expect watcher.stdout() == heavy_result(7) + ok(14, 3) and log_of(watcher) == []
+  })
+}
+
+test "resuming prints new bays and higher revisions, in order, and just once" with scenarios {
+  after_first_run(() => {
+    write_file("plans/12.bay", light(8))
+    write_file("plans/2.bay", heavy_bay(2, 1))
+    write_file("plans/w.bay", light_bay(14, 3).replace("voyage V", "voyage W"))
+    second = resume()
+    expect second.stdout()
+      == heavy_result(1).replace("bay 12", "bay 2") + ok(12, 8) + ok(14, 3).replace("V", "W")
+    expect log_of(second) == [resumed(1)]
+
+    second.signal(:kill)
+    third = resume()
+    expect third.stdout() == "" and log_of(third) == [resumed(4)]
+  })
+}
+
+test "a bay that was left out counts as printed, and is in a status" with scenarios {
+  after_first_run(() => {
+    watcher = resume()
+    expect ask() == not_clear(heavy_result(7) + ok(14, 3), "1 of 2")
+    act(() => {
+      now = system.FileTime.of(Clock.now())
+      file_details.set_times("plans/12.bay", now, now)
+      io.copy_file("plans/14.bay", "plans/spare.bay")
+    })
+
+    expect watcher.stdout() == ""
+    revision = each(8, 7)
+    save("plans/12.bay", light(revision))
+    expect watcher.stdout() == ok(12, revision)
+    expect ask() == clear(ok(12, revision) + ok(14, 3), 2)
+  })
+}
+
+test "a plan that was renamed while the watcher was off is left out" with scenarios {
+  after_first_run(() => {
+    rename("plans/14.bay", "plans/fourteen.bay")
+    watcher = resume()
+    expect watcher.stdout() == "" and log_of(watcher) == [resumed(2)]
+    save("plans/fourteen.bay", heavy_bay(14, 4))
+    expect watcher.stdout() == heavy_result(4).replace("bay 12", "bay 14")
+  })
+}
+
+test "resuming logs stale and partial files, and doesn't count a bay that's MISSING"
+    with scenarios {
+  after_first_run(() => {
+    write_file("plans/12.bay", light(6))
+    write_file("plans/20.bay", "")
+    watcher = resume()
+    expect watcher.stdout() == ""
+    expect log_of(watcher) == [
+      `warn: skipped a partial file: no closing marker file="plans/20.bay"`,
+      `warn: refused a stale revision file="plans/12.bay" bay=12 revision=6 newest=7`,
+      resumed(1),
+    ]
+
+    lines = "V bay 12 revision 7: MISSING\n" + ok(14, 3) + "unchecked plans/20.bay: partial\n"
+    expect ask() == not_clear(lines, "1 of 2", 1)
+
+    // Only the start leaves bays out.
+    save("plans/12.bay", heavy(7))
+    expect watcher.stdout() == heavy_result(7)
+  })
+}
+
+test "resuming with no state folder leaves nothing out, and says so" with scenarios {
+  with_folders(() => {
+    has_plan = each(true, false)
+    write_file(if has_plan { "plans/12.bay" } else { "plans/notes.txt" }, heavy(7))
+    watcher = resume()
+    expect watcher.stdout() == if has_plan { heavy_result(7) } else { "" }
+    expect log_of(watcher) == [resumed(0)]
+  })
+}
+
+test "a state folder with no receipts keeps its revisions, and counts none as printed"
+    with scenarios {
+  with_folders(() => {
+    write_file("state/revisions.json", `{"newest":[[{"voyage":"V","number":12},7]]}`)
+    write_file("plans/12.bay", light(6))
+    is_held = each(false, true)
+    if is_held { write_file("plans/spare.bay", heavy(7)) }
+    watcher = resume()
+    expect log_of(watcher) == [
+      `warn: refused a stale revision file="plans/12.bay" bay=12 revision=6 newest=7`,
+      resumed(0),
+    ]
+
+    save("plans/12.bay", light(8))
+    expect watcher.stdout() == (if is_held { heavy_result(7) } else { "" }) + ok(12, 8)
+  })
+}
+
+test "resuming prints a plan that changed without a new revision" with scenarios {
+  after_first_run(() => {
+    write_file("plans/12.bay", "# Only a comment\n" + heavy(7))
+    write_file("plans/14.bay", heavy_bay(14, 3))
+    watcher = resume()
+    expect watcher.stdout() == heavy_result(3).replace("bay 12", "bay 14")
+    expect log_of(watcher) == [
+      `warn: the plan changed without a new revision file="plans/14.bay" bay=14 revision=3`,
+      resumed(1),
+    ]
+  })
+}
+
+test "resuming prints a dispute every time, and its end once" with scenarios {
+  after_first_run(() => {
+    write_file("plans/old/12.bay", light(7))
+    for round, expected in [first_dispute, first_dispute, heavy_result(7), ""] {
+      if round == 2 { remove_file("plans/old/12.bay") }
+      watcher = resume()
+      expect watcher.stdout() == expected
+      expect log_of(watcher) == [resumed(if expected == "" { 2 } else { 1 })]
+      watcher.signal(:kill)
+    }
+  })
+}
+
+test "a stale file is logged beside a plan that's left out, and a copy isn't" with scenarios {
+  after_first_run(() => {
+    write_file("ann/12.bay", light(6))
+    write_file("bob/12.bay", heavy(7))
+    watcher = watch("--resume plans ann bob")
+    expect watcher.stdout() == ""
+    expect log_of(watcher)
+      == [`warn: refused a stale revision file="ann/12.bay" bay=12 revision=6 newest=7`, resumed(2)]
   })
 }
