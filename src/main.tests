@@ -454,6 +454,9 @@ type Step =
   | remove(Place)
   | rename(Place, Place)
   | restart
+  | resume
+  // The plan is saved while the watcher is off.
+  | resume_after(Place, Draft)
 
 type Steps = List<Step> where it.size <= 16
 
@@ -465,6 +468,8 @@ type Model {
   partial: Set<Place> = Set(),
   newest: Map<Bool, Int> = Map(),
   shown: Map<Bool, Text> = Map(),
+  shown_in_any_run: Map<Bool, Text> = Map(),
+  left_out: Int? = none,
   stdout: Text = "",
   stale_count: Int = 0,
   partial_count: Int = 0,
@@ -491,7 +496,7 @@ fn Model.remove(edit self, place: Place) {
   @partial.swap_remove(place)
 }
 
-fn Model.show(edit self, is_aft_bay: Bool) {
+fn Model.show(edit self, is_aft_bay: Bool, is_resuming: Bool) {
   bay = Int(is_aft_bay)
   revision = @newest.get(is_aft_bay) else return
   files = Place.all.filter_map(place => {
@@ -517,8 +522,23 @@ fn Model.show(edit self, is_aft_bay: Bool) {
     }
   }
 
-  if @shown.get(is_aft_bay) != text { @stdout += text }
+  if is_resuming and @shown_in_any_run.get(is_aft_bay) == text and not text.contains("DISPUTED") {
+    @left_out = (@left_out else 0) + 1
+  } else if @shown.get(is_aft_bay) != text {
+    @stdout += text
+  }
+
   @shown[is_aft_bay] = text
+  @shown_in_any_run[is_aft_bay] = text
+}
+
+fn Model.restart(edit self, left_out: Int?) {
+  earlier =
+    replace(edit self, Model { newest: @newest, shown_in_any_run: @shown_in_any_run, left_out })
+  for place in earlier.partial { @begin(place) }
+  for place, draft in earlier.held {
+    if not earlier.partial.has(place) { @finish(place, draft) }
+  }
 }
 
 fn Model.follow(edit self, step: Step) {
@@ -538,16 +558,15 @@ fn Model.follow(edit self, step: Step) {
 
       @remove(from)
     }
-    :restart => {
-      earlier = replace(edit self, Model { newest: @newest })
-      for place in earlier.partial { @begin(place) }
-      for place, draft in earlier.held {
-        if not earlier.partial.has(place) { @finish(place, draft) }
-      }
+    :restart => @restart(left_out: none)
+    :resume => @restart(left_out: 0)
+    :resume_after(place, draft) => {
+      @finish(place, draft)
+      @restart(left_out: 0)
     }
   }
 
-  for is_aft_bay in [false, true] { @show(is_aft_bay) }
+  for is_aft_bay in [false, true] { @show(is_aft_bay, step is :resume | :resume_after(_, _)) }
 }
 
 // `named` is the bay in `--bays`, if there is one.
@@ -614,7 +633,7 @@ fn compare_with_model(
   questions: [Few?] = [],
 ) {
   with_folders(() => {
-    var watcher = start_watcher(), model = Model {}
+    var watcher = start_watcher(), model = Model {}, earlier_stdout = ""
     for at, step in steps {
       change = if is_missed[at] { Change.unreported } else { Change.reported }
       match step {
@@ -627,7 +646,13 @@ fn compare_with_model(
         :rename(from, to) => if read_file(from.path) is not none { rename(from.path, to.path) }
         :restart => {
           watcher.signal(:kill)
-          watcher = start_watcher()
+          (watcher, earlier_stdout) = (start_watcher(), "")
+        }
+        :resume | :resume_after(_, _) => {
+          watcher.signal(:kill)
+          earlier_stdout += watcher.stdout()
+          if step is :resume_after(place, draft) { write_file(place.path, draft.text()) }
+          watcher = watch("--resume ann bob")
         }
       }
 
@@ -639,11 +664,13 @@ fn compare_with_model(
         expect answer == model.status(named.map(bay => Int(bay)))
       }
 
-      expect not hides_overweight_plan(watcher.stdout())
+      expect not hides_overweight_plan(earlier_stdout + watcher.stdout())
       expect watcher.stdout() == model.stdout
       log = log_of(watcher)
       expect log.count(line => line.contains("stale revision")) == model.stale_count
       expect log.count(line => line.contains("partial file")) == model.partial_count
+      expect log.filter(line => line.contains("resumed"))
+        == if model.left_out is some(count) { [resumed(count)] } else { [] }
     }
   })
 }
@@ -1485,5 +1512,51 @@ test "a stale file is logged beside a plan that's left out, and a copy isn't" wi
     expect watcher.stdout() == ""
     expect log_of(watcher)
       == [`warn: refused a stale revision file="ann/12.bay" bay=12 revision=6 newest=7`, resumed(2)]
+  })
+}
+
+test "resuming prints what a run saved but couldn't print" with scenarios {
+  with_plans([("12.bay", light(7)), ("14.bay", light_bay(14, 3))], first => {
+    first.close_output()
+    revision = each(8, 7)
+    save("plans/12.bay", heavy(revision))
+    expect first.exit_code() == 1
+    watcher = resume()
+    expect watcher.stdout() == heavy_result(revision) and log_of(watcher) == [resumed(1)]
+  })
+}
+
+test "what was printed a second before the power failed is left out" with scenarios {
+  with_plans([("12.bay", light(7))], _ => {
+    save("plans/14.bay", light_bay(14, 3))
+    power_loss()
+    watcher = resume()
+    expect watcher.stdout() == "" and log_of(watcher) == [resumed(2)]
+  })
+}
+
+fn last_result(stdout: Str, bay: Int) -> Text? {
+  results = stdout.split_text("V bay ").filter(result => result.starts_with("{bay} "))
+  "V bay {try results.last()}"
+}
+
+test "whatever fails in one run, resuming leaves each bay's current result as the last one seen"
+    with scenarios {
+  after_first_run(() => {
+    changed: List<(Str, Text)> = [
+      ("12", light(7)),
+      ("14", heavy_bay(14, 4)),
+      ("16", light_bay(16, 1)),
+    ]
+    for (name, contents) in changed { act_at_once(() => io.save("plans/{name}.bay", contents)) }
+    second = simulate(() => resume())
+    if each(false, true) { power_loss() } else { second.signal(:kill) }
+
+    is_undone = each(false, true)
+    write_file("plans/12.bay", if is_undone { heavy(7) } else { light(7) })
+    seen = heavy_result(7) + ok(14, 3) + second.stdout() + resume().stdout()
+    expect last_result(seen, 12) == if is_undone { heavy_result(7) } else { ok(12, 7) }
+    expect last_result(seen, 14) == heavy_result(4).replace("bay 12", "bay 14")
+    expect last_result(seen, 16) == ok(16, 1)
   })
 }
