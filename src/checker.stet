@@ -140,15 +140,15 @@ pub fn Checker.recheck(edit self, bays: [BayFiles]) {
   @receipts.sync()
 }
 
-// Whether something else is about to be printed under the receipt's revision. The receipt has to go
-// first, or if the old plan came back, it would be left out though it wasn't the last one shown.
+// Whether something else is about to be printed in place of the receipt's plan. The receipt has to
+// go first, or if that plan came back, it would be left out though it wasn't the last one shown. A
+// higher revision is spared that extra save, since it makes the receipt's plan stale.
 fn Checker.contradicts_receipt(self, files: BayFiles) -> Bool {
   receipt = @receipts.by_bay.get(files.bay) else return false
   newest = @revisions.newest.get(files.bay) else return false
-  if receipt.revision < newest { return false }
   match standing_of(files, newest) {
     none => false
-    some(:agreed(plan)) => Receipt.of(plan) != receipt
+    some(:agreed(plan)) => receipt.revision >= newest and Receipt.of(plan) != receipt
     some(:disputed(_)) => true
   }
 }

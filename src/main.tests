@@ -1560,3 +1560,15 @@ test "whatever fails in one run, resuming leaves each bay's current result as th
     expect last_result(seen, 16) == ok(16, 1)
   })
 }
+
+test "a mistyped revision that's mended by hand is printed on resuming" with scenarios {
+  with_plans([("12.bay", light(7))], first => {
+    write_file("plans/12.bay", heavy(700))
+    if each(false, true) { write_file("plans/spare.bay", light(700)) }
+    wait(1s)
+    first.signal(:kill)
+    write_file("state/revisions.json", `{"newest":[[{"voyage":"V","number":12},7]]}`)
+    for name in ["12", "spare"] { write_file("plans/{name}.bay", light(7)) }
+    expect resume().stdout() == ok(12, 7)
+  })
+}
