@@ -18,6 +18,7 @@ pub type Checker {
   receipts: Receipts,
   last_checked: Map<Bay, Standing> = Map(),
   last_printed: Map<Bay, Result> = Map(),
+  // This and `last_printed` take in the earlier runs' results that `resume` leaves out.
   printed: ProofOnly<List<Printed>> = proof_only([]),
 }
   // Once a revision of a bay has been printed, no earlier one is.
@@ -56,44 +57,102 @@ pub fn Checker.load(saved_at: Path, receipts_at: Path) -> Checker {
 }
 
 // Takes the place of a run's first `recheck`, and leaves out what earlier runs have printed.
-pub fn Checker.resume(edit self, take bays: List<BayFiles>) {
-  var left_out = 0
-  for edit files in bays {
-    plan = @agreed_plan(files) else continue
-    receipt = @receipts.by_bay.get(files.bay) else continue
-    if receipt == Receipt.of(plan) {
-      @leave_out(plan)
-      left_out += 1
-
-      // Only its stale files are still news.
-      for edit holder in files.holders {
-        if holder.file.plan.revision == plan.revision { holder.is_new = false }
+pub fn Checker.resume(edit self, bays: [BayFiles]) {
+  // Every bay goes on to be rechecked, and none counts as checked already unless it was printed.
+  claim if succeeds { Checker.recheck returned _ }
+  claim before Checker.recheck(checker, due) {
+    due.size == bays.size
+      and (every at, files in bays { has_same_plans(due[at], files) })
+      and every bay: Bay {
+        checker.last_checked.get(bay) == (old @last_checked).get(bay) or any files in bays {
+          files.bay == bay and was_printed(files, old @revisions, old @receipts.by_bay)
+        }
       }
-    } else if receipt.revision == plan.revision {
-      changed = files.holders.first_where(holder => holder.file.plan == plan)
-        else panic("an agreed plan comes from one of the files")
-      warn_of_unrevised_change(changed.file)
-    }
   }
 
-  @recheck(bays)
+  var due = copy bays, left_out = 0
+  for edit files in due {
+    if @leave_out_if_printed(edit files) { left_out += 1 }
+  }
+
+  @recheck(due)
   logging.info("resumed", [("left_out", "{left_out}")])
 }
 
-// Returns the plan that a bay's files hold for its remembered revision, unless they dispute it or
-// one has a higher revision.
-fn Checker.agreed_plan(self, files: BayFiles) -> Frozen<Plan>? {
-  newest = try @revisions.newest.get(files.bay)
-  if files.holders.any(holder => holder.file.plan.revision > newest) { return none }
-  if standing_of(files, newest) is some(:agreed(plan)) { plan } else { none }
+spec fn has_same_plans(one: BayFiles, other: BayFiles) -> Bool {
+  one.bay == other.bay
+    and one.holders.size == other.holders.size
+    and every at, holder in one.holders {
+      holder.path == other.holders[at].path and holder.file == other.holders[at].file
+    }
 }
 
-// From now on the plan counts as printed. A status needs its result, so it's still checked.
-fn Checker.leave_out(edit self, plan: Frozen<Plan>) {
+// The bay's remembered revision is held, no file has a higher one, and every file that holds it has
+// the plan on the receipt.
+spec fn was_printed(files: BayFiles, known: Revisions, receipts: Map<Bay, Receipt>) -> Bool {
+  newest = known.newest.get(files.bay)
+  has_revision(files, newest)
+    and has_noted(known, files)
+    and not is_disputed_at(files, newest)
+    and every holder in files.holders {
+      holder.file.plan.revision != newest or receipts.get(files.bay) == Receipt.of(holder.file.plan)
+    }
+}
+
+// Returns whether the bay is left out. If so, its plan counts as printed from now on.
+fn Checker.leave_out_if_printed(edit self, edit files: BayFiles) -> Bool {
+  spec newest_revision = (old @revisions).newest.get((old files).bay)
+  claim result == was_printed(old files, old @revisions, old @receipts.by_bay)
+  claim has_same_plans(files, old files)
+  claim identical(@revisions, old @revisions) and identical(@receipts.by_bay, old @receipts.by_bay)
+  claim every bay: Bay {
+    (result and bay == files.bay)
+      or (@last_checked.get(bay) == (old @last_checked).get(bay)
+        and @last_printed.get(bay) == (old @last_printed).get(bay))
+  }
+
+  // A bay is never left out while one of its files has news: a higher revision, or another plan.
+  claim every holder in (old files).holders {
+    if result {
+      (old @receipts.by_bay).get(files.bay) is some(receipt)
+        and (holder.file.plan.revision < receipt.revision
+          or Receipt.of(holder.file.plan) == receipt)
+    }
+  }
+
+  // It won't be printed until its files say something else, and a status gives its plan's result.
+  claim if result {
+    @last_checked.get(files.bay) == standing_of(old files, newest_revision)
+  }
+
+  claim every holder in (old files).holders {
+    if result and holder.file.plan.revision == newest_revision {
+      @last_printed.get(files.bay) == Result.agreed(lashing.check(holder.file.plan))
+    }
+  }
+
+  newest = @revisions.newest.get(files.bay) else return false
+  receipt = @receipts.by_bay.get(files.bay) else return false
+  if files.holders.any(holder => holder.file.plan.revision > newest) { return false }
+  some(:agreed(plan)) = standing_of(files, newest) else return false
+  if receipt != Receipt.of(plan) {
+    changed = files.holders.first_where(holder => holder.file.plan == plan)
+      else panic("an agreed plan comes from one of the files")
+    if receipt.revision == newest { warn_of_unrevised_change(changed.file) }
+    return false
+  }
+
   shown = Result.agreed(lashing.check(plan))
-  @printed = proof_only(@printed + [Printed.of(plan.bay, shown)])
-  @last_printed[plan.bay] = shown
-  @last_checked[plan.bay] = :agreed(plan)
+  @printed = proof_only(@printed + [Printed.of(files.bay, shown)])
+  @last_printed[files.bay] = shown
+  @last_checked[files.bay] = :agreed(plan)
+
+  // Only its stale files are still news.
+  for edit holder in files.holders {
+    if holder.file.plan.revision == newest { holder.is_new = false }
+  }
+
+  true
 }
 
 // Takes all of a bay's files together, so that an outdated copy is refused even if it was read
@@ -231,6 +290,17 @@ fn Checker.recheck_bay(edit self, files: BayFiles) {
       and every holder in files.holders {
         holder.file.plan.revision != newest_revision or holder.file.plan == checked
       }
+  }
+
+  // A receipt is for the plan whose result has just been printed, and each such plan gets one.
+  claim before Receipts.add(_, receipt) {
+    Checker.print returned _
+      and last lashing.check(checked) returned _
+      and receipt == Receipt.of(checked)
+  }
+
+  claim if succeeds {
+    after Checker.print(_, _) returned _ { Receipts.add returned _ }
   }
 
   // A dispute is a real one, and shows each of those files with its own result.

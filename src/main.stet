@@ -32,15 +32,19 @@ claim never uses Stdout except [
 claim never uses Checker.print except [Checker.recheck_bay]
 claim never uses Checker.print_dispute except [Checker.recheck_bay]
 claim never uses Checker.recheck_bay except [Checker.recheck]
+claim never uses Receipts.add except [Checker.recheck_bay]
+claim never uses Checker.leave_out_if_printed except [Checker.resume]
 
 // Every plan comes from the function that's proved to parse a file's whole contents.
 claim never uses PlanFile.parse except [PlanFolder.read_file]
 claim never uses PlanFolder.read_file except [PlanFolder.read_marked_files]
-claim never uses lashing.check except [Checker.recheck_bay, Checker.leave_out]
+claim never uses lashing.check except [Checker.recheck_bay, Checker.leave_out_if_printed]
 
 // A run has one checker, and nothing else writes over what it has saved.
 claim before Checker.load(_, _) { not Checker.load called }
 claim never uses Revisions.save except [Checker.recheck]
+claim never uses Receipts.open except [Checker.load]
+claim never uses Receipts.withdraw except [Checker.recheck]
 
 claim never uses files except [
   files.read,
@@ -143,6 +147,8 @@ fn run(options: Options) {
 }
 
 fn watch_folders(tops: [Path], state: Path, state_at_start: io.Stat, resume: Bool) {
+  claim if not resume { Checker.resume never called }
+
   // The watches begin before the first scan, so that no change can fall between the two.
   var watches = tops.map(top => FolderWatch.start(top))
   queue.Queue<Notice>.new(tops.size + 1).with_handle(inbox => {
