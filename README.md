@@ -26,6 +26,24 @@ A bay with no such stack gets one line that says OK. **Keep standard error in vi
 
 It exits with 2 for a wrong command line. It exits with 1 if a FOLDER is missing, if a FOLDER or the state folder goes away, is replaced or can't be reached, if its output or state can't be written, or if the state is damaged or in use by another watcher.
 
+## Resuming
+To restart without repeating what you've already seen, add `--resume`:
+
+    out/lashwatch --state state --resume plans
+
+At the start, it leaves out each bay whose newest plan has already been reported, as OK or as EXCEEDED. Any earlier run on that state folder counts, with or without `--resume`, however it was stopped. It prints the other bays as usual, and then logs how many it left out:
+
+    info: resumed left_out=478
+
+A bay whose newest revision no file holds isn't counted. From then on it works as usual, and a bay that was left out counts as printed. `--status` gives the same answer as after a plain start, and doesn't take `--resume` itself.
+
+Besides new bays and higher revisions, you still get:
+- A plan that has changed without a new revision, with a warning.
+- Every dispute, and the ordinary result of a bay whose dispute has ended.
+- A result that the last run didn't get as far as printing.
+
+Just after it prints a result, the watcher adds a receipt for that plan to reported.jsonl in the state folder. Only a plan with a receipt is left out. So a kill can make it repeat the one result that was being printed, and a power failure the last batch. **A state folder from before `--resume` existed has no receipts, so its bays are printed once more.** A result counts as printed once it's written to standard output, even if nobody read it. To see everything again, start without `--resume`.
+
 ## Clear to sail
 Ask the watcher that's running on a state folder about one voyage, by hand or from a script:
 
@@ -109,9 +127,15 @@ Results, given the list of a bay's files and the plan that each holds:
 - A dispute is printed only if two of those files differ. It lists every one of them, with its own report.
 - The bay is checked and printed, once, exactly if some file has its newest revision, and the agreed plan or the dispute differs from the one last checked. Otherwise, if any file is new or changed, a line is logged. A failure to save or print fails the whole batch instead.
 
+Resuming, given the receipts and the list of a bay's files:
+- A bay is left out exactly if some file has its remembered revision, none has a higher one, and those that have it agree on a plan that matches the bay's receipt. Plans are matched by their SHA-256 fingerprints.
+- A bay that's left out counts as last checked with that plan, and has that plan's result for a status. The others are dealt with as under "Results".
+- A receipt is added only for a plan whose result has just been printed.
+- Without `--resume`, no bay is left out.
+
 A status, given which plans the files hold and what's wrong in each folder:
 - It lists just the bays described above, once each and in order.
-- A result in it is one that this run printed for that bay, for its newest revision, which some file still holds. No revision in it is earlier than one that was printed.
+- A result in it is one that this run printed for that bay, or left out on resuming, for its newest revision, which some file still holds. No revision in it is earlier than one that was printed.
 - It says CLEAR exactly if it has a bay, each has an ordinary result with no stack over, and no file, folder or link is known to be in trouble. A read that finds a file partial, invalid or unreadable records that trouble.
 - Its text has the form shown above. The asker prints the answer that it got and nothing else, and exits with 0 only if that's marked CLEAR.
 
@@ -122,11 +146,12 @@ A status, given which plans the files hold and what's wrong in each folder:
 - That each new version of an invalid plan is logged, and so is a link that's skipped.
 - The loop that joins the proved parts: that it keeps waiting and reading, passes on every report and scan, hands every plan to the checker, and exits on a failure. The whole watcher is compared with a simple model, on generated saves, renames, removals and restarts, with any of the saves and removals hidden from the watch.
 - That a restart picks up the saved revisions, even after a crash or a power failure.
+- That receipts are written and read back, survive a kill or a power failure, and are withdrawn before a dispute or another plan of their revision is printed. That a fingerprint covers the whole plan, that only the start leaves bays out, and the count in `left_out`. Resuming is compared with the same model.
 - What the log's lines say, and which problem a refused file is said to have.
 - That a status is up to date: that a scan, the watch's reports and the printing come before it, that the last printed result is still that of the bay's files, and that it's made again if something moved. Statuses are compared with the same model, straight after each step.
 - The unchecked lines: their words, their order and listing each thing once, and that trouble stays recorded until it's over.
 - Reading `--status` and `--bays`, carrying the question and the answer, the 10 seconds, and askers that stall or are killed.
-- Size: 5,000 bays, with ten asking at once, a dispute between 5,000 files, and a bay of a million containers.
+- Size: 5,000 bays, with ten asking at once or resumed, a dispute between 5,000 files, and a bay of a million containers.
 
 ## What's checked as it runs
 - That each FOLDER's path still leads to the folder that's watched. It's proved that no batch of reports and scans is accepted without this check.
