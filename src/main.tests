@@ -1542,6 +1542,7 @@ fn last_result(stdout: Str, bay: Int) -> Text? {
 
 test "whatever fails in one run, resuming leaves each bay's current result as the last one seen"
     with scenarios {
+  set_time_limit(120s)
   after_first_run(() => {
     changed: List<(Str, Text)> = [
       ("12", light(7)),
