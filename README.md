@@ -102,47 +102,50 @@ Linux reports most changes at once. It doesn't report another machine's saves on
 - It's late if scanning all the folders takes more than about 4 seconds. A mount that hangs holds up every folder.
 
 ## What's proved
-From a file's bytes to the printed text:
+Each group of rules is proved for one step of the work. That the steps are joined up rightly is only tested, as is the rest of the next section. "Printed" means written to standard output.
+
+Checking a plan:
 - A file is accepted exactly if it follows the format above and ends with the closing marker of its own revision. The plan has that file's voyage, bay, revision and limits, and one container for each container line, with that line's numbers.
-- Every plan that's checked is made from all that one read of its file returned. That can still be a mix of two versions, as described above.
+- Every plan that's checked comes from one whole read of a file that was accepted. That read can still be a mix of two versions, as described above, and the file may have turned partial since.
 - A reported stack's weight and height are the exact sums of its containers', and adding them up can't overflow.
-- A report lists every stack that's over a limit, once and in order, and no other. What's printed is that report, or a dispute made of such reports, in the forms shown above.
+- A result lists every stack that's over a limit, once and in order, and no other. Results and disputes are printed in the forms shown above.
 
 Revisions:
-- In a run, once a revision of a bay has been printed, no earlier one is. Each revision is saved before it's printed, to the file that the run loaded, and a save forgets none.
-- A run starts from the revisions that were saved in that file, and starts afresh only if it's missing. That the file survives a crash, and that the next run looks in the same place, is only tested.
+- In a run, once a revision of a bay has been printed, no earlier one is.
+- Each revision is saved before it's printed, to the file that the run loaded, and a save forgets none.
+- A run starts from the revisions in that file, and starts afresh only if it's missing. That the file survives a crash, and that the next run looks in the same place, is only tested.
 - A bay's newest revision is always one that was loaded, or that one of its plans had.
 
-Changes, given what the watch reports and what a scan finds:
-- Each plan file that the watch names is marked to be read. Its report marks no others, apart from those in a folder that it names, and any after lost events.
-- A scan marks each plan file that has come or gone, or whose size, times or inode number differ from just before it was last read, unless a second look finds them the same. It marks no others, apart from any that can't be looked up. Unreadable files are marked to be tried again.
-- A second look at a bay's files marks only those that it can't show to be unchanged.
-- Each marked file is read afresh, unless it can't be looked up, and no other is.
-- A valid plan that has been read is passed on, and is called changed exactly if its file's contents differ from when it was last finished.
-- Any other marked file is gone, partial, invalid or unreadable. It's logged when it becomes partial or unreadable, and so is a folder that the watch says is unreadable.
-- A path goes on holding a plan until a read finds it gone. Being partial, invalid or unreadable doesn't count as gone.
+Reading files, given what Linux reports and what a scan finds:
+- A plan file is read afresh if Linux reports a change to it, or if a scan shows that it has come or gone, or has a new size, time or inode number. One that can't be looked up counts as gone or unreadable.
+- Otherwise a file is read again only if Linux reports a change to its folder, events were lost, it was unreadable, or a look at it can't show that it's unchanged.
+- A valid plan counts as changed exactly if its file's contents differ from when it was last finished.
+- A file that gives no plan is gone, partial, invalid or unreadable. It's logged when it becomes partial or unreadable, and so is a folder that Linux reports as unreadable.
+- A file that has held a plan goes on holding one until it's found to be gone, even if it turns partial, invalid or unreadable.
 
-Results, given the list of a bay's files and the plan that each holds:
-- An ordinary result is printed only if every file with the newest revision holds that plan.
-- A dispute is printed only if two of those files differ. It lists every one of them, with its own report.
-- The bay is checked and printed, once, exactly if some file has its newest revision, and the agreed plan or the dispute differs from the one last checked. Otherwise, if any file is new or changed, a line is logged. A failure to save or print fails the whole batch instead.
+**Which plan each file holds is only tested, and the three groups below take it as given.** So it isn't proved that a result belongs to the file that it's shown for, or that every file with a plan for the bay is counted.
 
-Resuming, given the receipts and the list of a bay's files:
-- A bay is left out exactly if some file has its remembered revision, none has a higher one, and those that have it agree on a plan that matches the bay's receipt. Plans are matched by their SHA-256 fingerprints.
-- A bay that's left out counts as last checked with that plan, and has that plan's result for a status. The others are dealt with as under "Results".
+Results:
+- An ordinary result is printed only if every file with the bay's newest revision holds that plan.
+- A dispute is printed only if two of those files differ. It lists every one of them, with the result of the plan that it holds.
+- A bay whose files are known to have changed is checked and printed, once, exactly if some file holds its newest revision, and the plan or the dispute differs from the bay's last one. Otherwise a line is logged, if any of its files is new or changed. A failure to save or print cuts this short.
+
+Resuming, given the receipts:
+- A bay is left out only if some file holds its remembered revision, none holds a higher one, and those that hold it agree on a plan whose fingerprint is on the bay's receipt. That every such bay is left out is only tested.
+- A bay that's left out counts as printed with that plan, and a status gives that plan's result. The other bays are dealt with as under "Results".
 - A receipt is added only for a plan whose result has just been printed.
 - Without `--resume`, no bay is left out.
 
-A status, given which plans the files hold and what's wrong in each folder:
+A status, given what's known to be wrong in each folder:
 - It lists just the bays described above, once each and in order.
-- A result in it is one that this run printed for that bay, or left out on resuming, for its newest revision, which some file still holds. No revision in it is earlier than one that was printed.
-- It says CLEAR exactly if it has a bay, each has an ordinary result with no stack over, and no file, folder or link is known to be in trouble. A read that finds a file partial, invalid or unreadable records that trouble.
-- Its text has the form shown above. The asker prints the answer that it got and nothing else, and exits with 0 only if that's marked CLEAR.
+- Each result in it is one that this run printed for that bay, or left out on resuming. It's for the bay's newest revision, which some file still holds. No revision in a status is earlier than one that was printed.
+- It says CLEAR exactly if it has a bay, each bay has an ordinary result with no stack over, and nothing is known to be unchecked. A file that a read finds partial, invalid or unreadable becomes unchecked.
+- Its text has the form shown above. `--status` prints the watcher's answer and nothing else, and exits with 0 only if that answer is marked CLEAR.
 
 ## What's only tested
 - That the watch reports each change, and which names count as plans.
-- That a scan finds every file, that one runs every 5 seconds, and that it logs each link and each folder that can't be listed just once. Network mounts are only simulated.
-- Making that list of a bay's files: which bays have changed, which plan each file holds, following a rename, counting a file once, the order of the paths, and that they're safe to print.
+- That a scan finds every file, that one runs every 5 seconds, and that it logs each link and each folder that can't be listed just once. Network mounts, and a FOLDER that can't be listed, are only simulated.
+- Keeping track of a bay's files: which bays have changed, which plan each file holds, telling a renamed file from a new one, counting a file once, the order of the paths, and that they're safe to print.
 - That each new version of an invalid plan is logged, and so is a link that's skipped.
 - The loop that joins the proved parts: that it keeps waiting and reading, passes on every report and scan, hands every plan to the checker, and exits on a failure. The whole watcher is compared with a simple model, on generated saves, renames, removals and restarts, with any of the saves and removals hidden from the watch.
 - That a restart picks up the saved revisions, even after a crash or a power failure.
@@ -150,7 +153,7 @@ A status, given which plans the files hold and what's wrong in each folder:
 - What the log's lines say, and which problem a refused file is said to have.
 - That a status is up to date: that a scan, the watch's reports and the printing come before it, that the last printed result is still that of the bay's files, and that it's made again if something moved. Statuses are compared with the same model, straight after each step.
 - The unchecked lines: their words, their order and listing each thing once, and that trouble stays recorded until it's over.
-- Reading `--status` and `--bays`, carrying the question and the answer, the 10 seconds, and askers that stall or are killed.
+- Reading `--resume`, `--status` and `--bays`, carrying the question and the answer, the 10 seconds, and askers that stall or are killed.
 - Size: 5,000 bays, with ten asking at once or resumed, a dispute between 5,000 files, and a bay of a million containers.
 
 ## What's checked as it runs
