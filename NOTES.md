@@ -1,10 +1,5 @@
 # Notes
 
-## Open questions
-1. Should `--resume` leave out a bay whose plan has changed without a new revision, or that has become disputed? The ticket's words say so, but rules 2, 6, 7 and 9 outrank them. So it's printed.
-2. Should it leave out a dispute that was already printed? The ticket names only OK and EXCEEDED, so a dispute is printed at every start. If one ended while the watcher was off, the bay's ordinary result is printed once.
-3. Should a run from before `--resume` existed count? It saved each revision before printing it, and kept no record of what it printed. So rules 2, 9 and 10 have its bays printed once more.
-
 ## Rules that must always hold
 1. A stack's reported weight is the sum of its containers' declared weights, however many there are.
 2. I'm shown every stack that's over its bay's weight or height limit, and no other.
@@ -22,6 +17,8 @@
 - The file format is the program's own.
 - Revisions are remembered across restarts, by voyage and bay.
 - `--resume` leaves a bay out only if the last thing printed for it, in any run on this STATE, was the ordinary result of the very plan that its files now agree on.
+- So `--resume` prints a bay whose plan has changed without a new revision, and prints a dispute at every start. If one ended while the watcher was off, the bay's ordinary result is printed once.
+- A run from before `--resume` existed doesn't count, since it kept no record of what it printed. Its bays are printed once more.
 - Only the start leaves bays out. A bay whose newest plan turns up later, as when a partial file is finished, is printed even if an earlier run printed it.
 - The files and copies of a plan that's left out get no log line of their own.
 - One file that changes and keeps its revision is checked and printed, with a warning. With `--resume`, so is one that changed while the watcher was off.
