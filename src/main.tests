@@ -1573,3 +1573,21 @@ test "a mistyped revision that's mended by hand is printed on resuming" with sce
     expect resume().stdout() == ok(12, 7)
   })
 }
+
+fn with_comment(contents: Str, comment: Str) -> Text {
+  contents.replace("container B", "{comment}container B")
+}
+
+test "a comment that ends in a lone CR makes its plan invalid" with scenarios {
+  with_plans([("12.bay", with_comment(heavy(7), "# deck\r"))], watcher => {
+    expect watcher.stdout() == ""
+    expect log_of(watcher) == [
+      `error: can't check an invalid plan file="plans/12.bay" line=6 expected="container ID stack NUMBER WEIGHTkg HEIGHTmm"`,
+    ]
+
+    expect ask() == not_clear("unchecked plans/12.bay: invalid\n", "0 of 0", 1)
+    save("plans/12.bay", with_comment(heavy(7), "# deck\r\n"))
+    save("plans/12.bay", with_comment(heavy(8), "# deck\r \r\n"))
+    expect watcher.stdout() == heavy_result(7) + heavy_result(8)
+  })
+}
