@@ -29,18 +29,21 @@ pub spec fn lines_above_marker(contents: [u8]) -> [[[u8]]] {
   lines_that_count(body.strip_prefix("\u{feff}") else body)
 }
 
-// The words of each line that isn't blank or a comment.
+// The words of each line that isn't skipped.
 pub spec fn lines_that_count(text: [u8]) -> [[[u8]]] {
-  text.parts('\n')
-    .map(line => line.word_list())
-    .filter(words => words.size > 0 and not words[0].starts_with("#"))
+  text.parts('\n').filter(line => not is_skipped(line)).map(line => line.word_list())
+}
+
+// Whether the line is blank, or is a comment that no editor would show as more than one line.
+spec fn is_skipped(line: [u8]) -> Bool {
+  words = line.word_list()
+  words.size == 0 or (words[0].starts_with("#") and not line.trim_chars(blank_space).has('\r'))
 }
 
 pub proof fn first_line_splits_off(text: [u8]) {
-  spec words = text.cut('\n').0.word_list()
+  spec first = text.cut('\n').0
   spec later = if text.cut('\n').1 is some(rest) { lines_that_count(rest) } else { [] }
-  claim lines_that_count(text)
-    == if words.size > 0 and not words[0].starts_with("#") { [words] + later } else { later }
+  claim lines_that_count(text) == if is_skipped(first) { later } else { [first.word_list()] + later }
 
   prove text.parts('\n')
     == [text.cut('\n').0] + if text.cut('\n').1 is some(rest) { rest.parts('\n') } else { [] }

@@ -95,3 +95,44 @@ test "a damaged byte never drops a container, unless it makes the line a comment
     }
   }
 }
+
+table Line  | text: Str {
+  container | "container X stack 1 1kg 1mm"
+  comment   | "# deck"
+  indented  | " \t#"
+  blank     | " \u{c}"
+  empty     | ""
+}
+
+table Break | text: Str {
+  lf        | "\n"
+  cr_lf     | "\r\n"
+  cr        | "\r"
+}
+
+// The harm, without the format's rules: an editor that breaks lines at a CR too shows a container
+// that the plan doesn't have.
+test "however lines end, a plan has every container that an editor shows, or is refused" (
+  lines: List<(Line, Break)>,
+) {
+  body = lines.map(((line, ending)) => "{line.text}{ending.text}").join("")
+  plan = parse("voyage V\nbay 1\nrevision 1\nlimits 1kg 1mm\n{body}\nend 1") catch problem {
+    expect problem is :invalid(_, :container) and lines.any(((_, ending)) => ending is :cr)
+    return
+  }
+
+  expect plan.containers.size == lines.count(((line, _)) => line is :container)
+}
+
+test "a comment is invalid on any line, if more than blank space follows a CR in it" {
+  at = each(0..7)
+  lines = sample.lines()
+  template = (lines[..at] + ["@"] + lines[at..]).join("\n")
+  expect parse(template.replace("@", each("#\r", "# a\r \t\r", "\r# a"))) == sample_plan
+  _ = parse(template.replace("@", each("#\rx", "# a\r# b", " # a\r\r b\r"))) catch problem {
+    expect problem is :invalid(line_number, _) and line_number == at + 1
+    return
+  }
+
+  panic("it was accepted")
+}
