@@ -12,6 +12,7 @@
 9. A status never shows a result that the watcher hasn't printed, or a revision earlier than one it printed before I asked.
 10. With `--resume`, every new bay and every higher revision is still printed, however the last run ended.
 11. Without `--resume`, every bay is reported at the start.
+12. I'm never told OK or CLEAR because a comment swallowed a container after a CR.
 
 ## Other rules
 - The file format is the program's own.

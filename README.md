@@ -88,7 +88,9 @@ A plan is a file whose name ends in `.bay`, at any depth below a FOLDER. It has 
 
 A plan file has no size limit. Each is read whole into memory, and stays there once it's finished.
 
-Numbers are whole, from 0 to 2^63 − 1. Above the marker, blank lines and lines that begin with `#` are skipped. The voyage is one word of ASCII that names the vessel's call. The voyage and bay lines say which bay a file is for, whatever its name or folder.
+A line ends in LF or CR LF. **A CR by itself doesn't end a line,** though some editors show it as if it did. Above the marker, blank lines are skipped, and so are comments, which are lines that begin with `#`. But a comment in which anything but blank space follows a CR is an invalid line, since it may hide a container.
+
+Numbers are whole, from 0 to 2^63 − 1. The voyage is one word of ASCII that names the vessel's call. The voyage and bay lines say which bay a file is for, whatever its name or folder.
 
 The newest revision of each bay is kept in revisions.json in the state folder, in entries such as `[{"voyage":"V","number":12},7]` for revision 7 of bay 12. If a planner types 700 for 7, either carry on from 701, or stop the watcher and mend the number in that file and in the plan.
 

@@ -43,7 +43,8 @@ spec fn is_skipped(line: [u8]) -> Bool {
 pub proof fn first_line_splits_off(text: [u8]) {
   spec first = text.cut('\n').0
   spec later = if text.cut('\n').1 is some(rest) { lines_that_count(rest) } else { [] }
-  claim lines_that_count(text) == if is_skipped(first) { later } else { [first.word_list()] + later }
+  claim lines_that_count(text)
+    == if is_skipped(first) { later } else { [first.word_list()] + later }
 
   prove text.parts('\n')
     == [text.cut('\n').0] + if text.cut('\n').1 is some(rest) { rest.parts('\n') } else { [] }

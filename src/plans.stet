@@ -64,7 +64,7 @@ spec fn Lines.remaining(self) -> [[[u8]]] {
   if @rest is some(rest) { lines_that_count(rest) } else { [] }
 }
 
-// Returns the words of the next line that isn't blank or a comment, or no words at the marker.
+// Returns the words of the next line that isn't blank or a valid comment, or [] at the marker.
 fn Lines.next_words(edit self) -> List<[u8]> {
   claim if result.is_empty() {
     (old self).remaining().size == 0 and @remaining().size == 0
@@ -81,7 +81,10 @@ fn Lines.next_words(edit self) -> List<[u8]> {
     (line, rest) = text.cut('\n')
     @rest = rest
     words = line.words().list()
-    if words.first() is some(word) and not word.starts_with("#") { return words }
+    first = words.first() else continue
+
+    // Some editors start a new line at a CR, so what follows one may be meant as a container.
+    if not first.starts_with("#") or line.trim().has('\r') { return words }
   }
 }
 
