@@ -1591,3 +1591,29 @@ test "a comment that ends in a lone CR makes its plan invalid" with scenarios {
     expect watcher.stdout() == heavy_result(7) + heavy_result(8)
   })
 }
+
+test "--status and --state can each be given only once" with scenarios {
+  with_plans([("12.bay", heavy(7)), ("w.bay", light(1).replace("voyage V", "voyage W"))], _ => {
+    (arguments, repeated) = each(
+      ("--state state --status V --status W", "--status"),
+      ("--state state --status V --status V", "--status"),
+      ("--status=V --state state --status=W", "--status"),
+      ("--state other --state state --status W", "--state"),
+      ("--state state --status W --state state", "--state"),
+      ("--state other --state another plans", "--state"),
+    )
+
+    command = start_command(arguments)
+    expect command.wait_for_exit(1s) == 2 and command.stdout() == ""
+    expect command.stderr().contains("{repeated} was given twice")
+  })
+}
+
+test "--bays and --resume may be repeated" with scenarios {
+  with_plans([("12.bay", heavy(7))], first => {
+    expect ask("V --bays 12 --bays 14")
+      == not_clear(heavy_result(7) + "V bay 14: MISSING\n", "0 of 2")
+    first.signal(:kill)
+    expect log_of(watch("--resume --resume plans")) == [resumed(1)]
+  })
+}
