@@ -12,7 +12,7 @@
 9. A status never shows a result that the watcher hasn't printed, or a revision earlier than one it printed before I asked.
 10. With `--resume`, every new bay and every higher revision is still printed, however the last run ended.
 11. Without `--resume`, every bay is reported at the start.
-12. I'm never told OK or CLEAR because a comment swallowed a container after a CR.
+12. I'm never told OK or CLEAR because a comment swallowed a container after a CR, or because part of my command line was ignored.
 
 ## Other rules
 - The file format is the program's own.
@@ -47,7 +47,7 @@
 - A revision is saved just before it's printed. After a crash between the two, earlier ones are refused though it was never shown, and `--resume` prints it.
 - A result is recorded as printed just after it's written to standard output, whether or not anyone reads it. If the record is lost or damaged, `--resume` prints it again.
 - Asking for a status brings the next scan forward, and can delay a result by up to 200 ms while planners save without a pause. Apart from what that finds, it makes the watcher print, log and check nothing.
-- If `--bays` is given more than once, all its lists count.
+- If `--bays` is given more than once, all its lists count. Repeating `--resume` changes nothing.
 - In a status, a link is a `link` even if it's named like a plan. A FOLDER that can't be listed is written with a slash at its end, as in the log. The plan files that were known in a folder that can't be entered are `unreadable` too.
 - If something is found to have moved while a status is being made, it's made again. After a second of that, NOT CLEAR is given as it stands, and may leave out a moving file or call its bay MISSING. CLEAR waits for a scan after which nothing is found to have moved, so there may be no answer.
 - Asking never creates STATE, or keeps a watcher from starting. One who stalls or is killed holds up nobody else.

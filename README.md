@@ -24,7 +24,7 @@ It reports each bay once at the start, and then each bay that changes, until you
 
 A bay with no such stack gets one line that says OK. **Keep standard error in view too:** partial files, stale revisions and plans that are invalid or unreadable are logged there.
 
-It exits with 2 for a wrong command line. It exits with 1 if a FOLDER is missing, if a FOLDER or the state folder goes away, is replaced or can't be reached, if its output or state can't be written, or if the state is damaged or in use by another watcher.
+It exits with 2 for a wrong command line, such as one that repeats `--state` or `--status`. It exits with 1 if a FOLDER is missing, if a FOLDER or the state folder goes away, is replaced or can't be reached, if its output or state can't be written, or if the state is damaged or in use by another watcher.
 
 ## Resuming
 To restart without repeating what you've already seen, add `--resume`:

@@ -277,7 +277,7 @@ fn read_marked_files(edit watched: [PlanFolder]) -> List<Finding> {
 }
 
 fn main() -> u8 {
-  options = cli.read<Options>("lashwatch") catch e { return cli.report(e) }
+  options = cli.read<Options>("lashwatch", reject_repeats: true) catch e { return cli.report(e) }
   if (options.question() catch e { return cli.report(e) }) is some(question) {
     return print_status(options.state.path(), question) catch e { io.report(1, "lashwatch: {e}") }
   }
