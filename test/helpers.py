@@ -13,6 +13,21 @@ def plan(revision, weight, bay=12):
     )
 
 
+def light_result(revision, bay=12):
+    return f"V bay {bay} revision {revision}: OK, 1 stack within limits\n"
+
+
+def heavy_result(revision, bay=12):
+    return (
+        f"V bay {bay} revision {revision}: EXCEEDED in 1 of 1 stack\n"
+        "  stack 1: weight 61000 kg (over 60000 kg), height 5182 mm\n"
+    )
+
+
+def not_clear(lines, ok_count, unchecked):
+    return 3, f"{lines}V: NOT CLEAR (bays OK: {ok_count}, unchecked: {unchecked})\n"
+
+
 def write(path, text, folder=None):
     with open(os.open(path, os.O_WRONLY | os.O_CREAT | os.O_TRUNC, dir_fd=folder), "w") as file:
         file.write(text)
@@ -31,10 +46,17 @@ def within_10_seconds(is_done, each_second=lambda: None):
         time.sleep(1)
 
 
+def start_watching(folders=("plans",), state="state"):
+    """Permissions apply to the watcher, even if this is run as root."""
+    command = [os.environ["PROGRAM"], "--state", state, *folders]
+    if os.geteuid() == 0:
+        command = ["setpriv", "--bounding-set=-dac_override,-dac_read_search", *command]
+    return subprocess.Popen(command, stdout=open("out", "w"), stderr=open("log", "w"))
+
+
 @contextlib.contextmanager
 def watching(folders=("plans",), state="state"):
-    command = [os.environ["PROGRAM"], "--state", state, *folders]
-    watcher = subprocess.Popen(command, stdout=open("out", "w"), stderr=open("log", "w"))
+    watcher = start_watching(folders, state)
     try:
         within_10_seconds(lambda: "watching for changes" in read("log"))
         yield watcher

@@ -3,16 +3,8 @@
 import os
 import time
 
-from helpers import bytes_read, plan, read, run_cases, watching, within_10_seconds, write
-
-LIGHT_7 = "V bay 12 revision 7: OK, 1 stack within limits\n"
-
-
-def heavy_result(revision):
-    return (
-        f"V bay 12 revision {revision}: EXCEEDED in 1 of 1 stack\n"
-        "  stack 1: weight 61000 kg (over 60000 kg), height 5182 mm\n"
-    )
+from helpers import bytes_read, heavy_result, light_result, plan, read, run_cases, watching
+from helpers import within_10_seconds, write
 
 
 def bay_12_output():
@@ -43,7 +35,7 @@ def hard_link_from_outside():
         within_10_seconds(lambda: heavy_result(8) in read("out"), edit_bay_14)
         write("outside.bay", plan(6, 29000))
         within_10_seconds(lambda: 'stale revision file="plans/12.bay"' in read("log"), edit_bay_14)
-        assert bay_12_output() == LIGHT_7 + heavy_result(8), read("out")
+        assert bay_12_output() == light_result(7) + heavy_result(8), read("out")
 
 
 def very_long_path():
