@@ -121,6 +121,14 @@ test "after the watch loses events, just the plans that changed are passed on" {
   expect Log.lines == [`warn: the watch lost events folder="ann"`]
 }
 
+test "lost events aren't fatal while the top can't be listed" {
+  var folder = folder_with_plans()
+  file_details.chmod("ann", each(0o000, 0o100, 0o300))
+  folder.note_change(unix.Change { id: -1, kind: :events_lost })
+  expect folder.read_marked_files().all(finding => finding is not :gone(_, _))
+  expect Log.lines.has(denied_folder("ann/"))
+}
+
 fn scanned_to_read(edit folder: PlanFolder) -> List<Text> {
   folder.note_scan(scans.scan_again("ann"))
   folder.to_read.keys()

@@ -1617,3 +1617,26 @@ test "--bays and --resume may be repeated" with scenarios {
     expect log_of(watch("--resume --resume plans")) == [resumed(1)]
   })
 }
+
+test "whatever a FOLDER's mode, and whatever goes on in it, the others are watched" with scenarios {
+  with_folders(() => {
+    write_file("ann/12.bay", light(7))
+    watcher = start_watcher()
+    mode = each(0o000, 0o100, 0o200, 0o300, 0o400, 0o600)
+    act(() => {
+      if each(false, true) { io.make_folders("ann/aft") }
+      file_details.chmod("ann", mode)
+    })
+
+    wait(30s)
+    save("bob/14.bay", light_bay(14, 3))
+    expect watcher.stdout() == ok(12, 7) + ok(14, 3)
+    expect ask().stdout.contains("unchecked ann/: unreadable\n")
+
+    act(() => file_details.chmod("ann", 0o755))
+    write_file("ann/12.bay", light(8))
+    wait(9s)
+    expect ask() == clear(ok(12, 8) + ok(14, 3), 2)
+    expect log_of(watcher).count(line => line.contains(`folder="ann/"`)) == 1
+  })
+}

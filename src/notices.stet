@@ -37,6 +37,9 @@ fn is_ignored(path: [u8], _is_folder: Bool) -> Bool { scans.is_hidden(path) }
 
 // Returns none if the task was canceled.
 pub fn FolderWatch.next(edit self) -> List<unix.Change>? {
+  // Being shut out of a folder never stops the watcher.
+  claim never fails io.Error { reason: :denied, .. }
+
   // No change is dropped or made up, and a watch that has ended is a failure.
   claim if succeeds {
     any file_watch.TreeWatch.next_skipping(_, _) returned changes { result == changes }
