@@ -13,6 +13,7 @@
 10. With `--resume`, every new bay and every higher revision is still printed, however the last run ended.
 11. Without `--resume`, every bay is reported at the start.
 12. I'm never told OK or CLEAR because a comment swallowed a container after a CR, or because part of my command line was ignored.
+13. A FOLDER that can't be listed doesn't keep me from the other bays' results or from a status.
 
 ## Other rules
 - The file format is the program's own.
@@ -40,7 +41,7 @@
 - It does the same if the state folder is removed, moved or replaced.
 - A file that can't be read is logged once, and tried again every 5 seconds.
 - While nothing changes, nothing is printed, no log line is repeated, and no readable plan is read again.
-- A folder that can't be listed is logged once, and its plans are found once it can be. That goes for a FOLDER too, after the start.
+- A folder that can't be listed is logged once, and its plans are found once it can be. That goes for a FOLDER too, after the start. When a FOLDER can be listed again, the log says that its watch lost events.
 - A partial file is logged once, and not at each write.
 - Touching, moving or copying a plan, or saving it unchanged, prints nothing, unless it changes a dispute's list of files. Nor does removing one, unless that changes or ends a dispute. Its bay's newest revision is still remembered.
 - If several revisions of a bay arrive together, or within about 50 ms, only the newest may be printed.

@@ -24,7 +24,7 @@ It reports each bay once at the start, and then each bay that changes, until you
 
 A bay with no such stack gets one line that says OK. **Keep standard error in view too:** partial files, stale revisions and plans that are invalid or unreadable are logged there.
 
-It exits with 2 for a wrong command line, such as one that repeats `--state` or `--status`. It exits with 1 if a FOLDER is missing, if a FOLDER or the state folder goes away, is replaced or can't be reached, if its output or state can't be written, or if the state is damaged or in use by another watcher.
+It exits with 2 for a wrong command line, such as one that repeats `--state` or `--status`. It exits with 1 if a FOLDER is missing, if a FOLDER or the state folder goes away, is replaced or can't be reached, if its output or state can't be written, or if the state is damaged or in use by another watcher. A FOLDER that can't be listed stops it only at the start. Later, it's logged once and counts as unchecked, and is caught up with within 10 seconds of being listable again.
 
 ## Resuming
 To restart without repeating what you've already seen, add `--resume`:
@@ -146,7 +146,7 @@ A status, given what's known to be wrong in each folder:
 
 ## What's only tested
 - That the watch reports each change, and which names count as plans.
-- That a scan finds every file, that one runs every 5 seconds, and that it logs each link and each folder that can't be listed just once. Network mounts, and a FOLDER that can't be listed, are only simulated.
+- That a scan finds every file, that one runs every 5 seconds, and that it logs each link and each folder that can't be listed just once. That the watcher outlasts a FOLDER that can't be listed, and catches up. Network mounts are only simulated.
 - Keeping track of a bay's files: which bays have changed, which plan each file holds, telling a renamed file from a new one, counting a file once, the order of the paths, and that they're safe to print.
 - That each new version of an invalid plan is logged, and so is a link that's skipped.
 - The loop that joins the proved parts: that it keeps waiting and reading, passes on every report and scan, hands every plan to the checker, and exits on a failure. The whole watcher is compared with a simple model, on generated saves, renames, removals and restarts, with any of the saves and removals hidden from the watch.

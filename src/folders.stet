@@ -286,7 +286,7 @@ fn PlanFolder.note_all_files(edit self) {
   claim has_same_contents(@seen, old @seen)
   claim every name in old @to_read { @to_read.has(name) }
 
-  @note_scan(scans.scan(@top))
+  @scan_now()
   @to_read.extend(@seen.keys())
 }
 

@@ -13,6 +13,9 @@ import ./scans { Scan }
 // which leaves a scan as long again to finish.
 const scan_interval = 5s
 
+// How often a watch that has been shut out of its folder tries to get back in.
+const retry_interval = 1s
+
 // A move between two FOLDERs is reported by both watches. Waiting this long gets both halves.
 const gathering_time = 5ms
 
@@ -26,10 +29,15 @@ const max_catching_up_time = 200ms
 // were asked before those scans began.
 pub type Notice = changed(folder: Int, List<unix.Change>) | scanned(List<Scan>, List<Asked>)
 
-pub unique type FolderWatch { top: Path, watch: file_watch.TreeWatch }
+pub unique type FolderWatch { top: Path, top_created: Int?, watch: file_watch.TreeWatch }
 
 pub fn FolderWatch.start(top: Path) -> FolderWatch {
-  FolderWatch { top, watch: file_watch.watch_tree_filtered(top, [], is_ignored) }
+  watch = file_watch.watch_tree_filtered(top, [], is_ignored)
+  FolderWatch { top, top_created: creation_time_at(top), watch }
+}
+
+fn creation_time_at(top: Path) -> Int? {
+  scans.creation_time(io.Folder.open_to_read(top).handle) catch _ { none }
 }
 
 // A name that isn't a plan's is watched too, since it may be a link to a folder of plans.
@@ -42,16 +50,33 @@ pub fn FolderWatch.next(edit self) -> List<unix.Change>? {
 
   // No change is dropped or made up, and a watch that has ended is a failure.
   claim if succeeds {
-    any file_watch.TreeWatch.next_skipping(_, _) returned changes { result == changes }
+    (result is none or file_watch.TreeWatch.next_skipping returned _)
+      and every file_watch.TreeWatch.next_skipping(_, _) returned changes { result == changes }
   }
 
   claim if succeeds and result is some(changes) {
     every change in changes { change.kind is not :watch_ended }
   }
 
-  changes = try @watch.next_skipping(is_ignored)
-  if changes.any(change => change.kind is :watch_ended) { fail io.error(@top, :missing) }
-  changes
+  var was_shut_out = false
+  loop {
+    // While the top can't be listed, that's for the scans to log. Once it can be, the watch starts
+    // again by reporting that it lost events.
+    changes = try (@watch.next_skipping(is_ignored) catch io.Error { reason: :denied, .. } {
+      if tasks.sleep(retry_interval) is not :woke { return none }
+      was_shut_out = true
+      continue
+    })
+
+    has_ended = changes.any(change => change.kind is :watch_ended)
+    if has_ended or (was_shut_out and @is_top_replaced()) { fail io.error(@top, :missing) }
+    return changes
+  }
+}
+
+// A watch that's shut out doesn't see its folder removed, and a new one may get its inode number.
+fn FolderWatch.is_top_replaced(self) -> Bool {
+  @top_created is some(then) and creation_time_at(@top) is some(now) and now != then
 }
 
 // `send` returns false once the program is stopping.

@@ -27,6 +27,12 @@ fn Stamp.of(metadata: unix.Metadata) -> Stamp {
 
 pub fn stamp_of(top: io.Folder, name: Str) -> Stamp { Stamp.of(look_up(top, name)) }
 
+// In nanoseconds. Returns none if the disk doesn't record it.
+pub fn creation_time(file: system.OpenFile) -> Int? {
+  :ok(details) = FileInfo.id_of(file) else return none
+  details.created
+}
+
 // A name in a folder. It's the same however the path to that folder is spelled.
 pub data Place { folder: FileId, name: Text }
 

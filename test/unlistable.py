@@ -1,9 +1,11 @@
 #!/usr/bin/env python3
 """Runs the built program, $PROGRAM, on real FOLDERs that can't be listed for a while."""
 import os
+import subprocess
+import time
 
 from helpers import ask, heavy_result, light_result, not_clear, plan, read, run_cases, watching
-from helpers import within_10_seconds, write
+from helpers import start_watching, within_10_seconds, write
 
 DENIED = 'error: can\'t read a folder folder="plans/" reason=access is denied\n'
 
@@ -40,4 +42,26 @@ def mode_644():
     outlasts_mode(0o644, ["plans/", "plans/12.bay"])
 
 
-run_cases(mode_311, mode_000, mode_644)
+def removed_or_replaced_meanwhile():
+    """The new folder usually gets the old one's inode number."""
+    for commands in ["mv plans gone", "rmdir plans", "rmdir plans && mkdir plans"]:
+        os.makedirs("plans", exist_ok=True)
+        with start_watching() as watcher:
+            try:
+                within_10_seconds(lambda: "watching for changes" in read("log"))
+                os.chmod("plans", 0o311)
+                assert "unchecked plans/: unreadable" in ask()[1]
+                time.sleep(2)
+                subprocess.run(commands, shell=True, check=True)
+                assert watcher.wait(10) == 1, commands
+            finally:
+                watcher.kill()
+
+
+def unlistable_at_the_start():
+    os.chmod("plans", 0o311)
+    assert start_watching().wait(10) == 1
+    assert read("log") == 'lashwatch: "plans": access is denied\n', read("log")
+
+
+run_cases(mode_311, mode_000, mode_644, removed_or_replaced_meanwhile, unlistable_at_the_start)
