@@ -1640,3 +1640,29 @@ test "whatever a FOLDER's mode, and whatever goes on in it, the others are watch
     expect log_of(watcher).count(line => line.contains(`folder="ann/"`)) == 1
   })
 }
+
+test "a FOLDER that can't be entered doesn't stop the watcher by cutting off another"
+    with scenarios {
+  with_folders(() => {
+    write_file("ann/aft/12.bay", light(7))
+    watcher = watch(each("ann ann/aft bob", "/here/ann/aft bob ann", "ann/. bob"))
+    act(() => file_details.chmod("ann", each(0o000, 0o600)))
+    wait(30s)
+    save("bob/14.bay", light_bay(14, 3))
+    expect watcher.stdout() == ok(12, 7) + ok(14, 3) and ask().exit_code == 3
+
+    is_replaced = each(false, true)
+    act_at_once(() => {
+      file_details.chmod("ann", 0o755)
+      if is_replaced { io.rename("ann", "earlier") }
+    })
+
+    write_file("ann/aft/12.bay", light(8))
+    wait(9s)
+    if is_replaced {
+      expect watcher.exit_code() == 1
+    } else {
+      expect ask() == clear(ok(12, 8) + ok(14, 3), 2)
+    }
+  })
+}
