@@ -37,8 +37,8 @@
 - A voyage's case and a number's leading zeros are ignored. So are CR LF line ends, a byte-order mark, and blank space after the marker.
 - The case of `.bay` is ignored. Files and folders whose names begin with a dot are left out.
 - Links below a FOLDER aren't followed. A link named like a plan is logged as unreadable, and any other as skipped.
-- If a FOLDER's path stops leading to the folder that's watched, as when a folder above it is moved, or if the path can't be looked up, the watcher says so and exits within about 5 seconds.
-- It does the same if the state folder is removed, moved or replaced.
+- If a FOLDER's path stops leading to the folder that's watched, as when a folder above it is moved, or if the path can't be looked up, the watcher says so and exits within about 5 seconds. But if it's denied a path that goes through a FOLDER, as plans/aft does beside plans, that one only counts as a FOLDER that can't be listed.
+- It exits in the same way if the state folder is removed, moved or replaced.
 - A file that can't be read is logged once, and tried again every 5 seconds.
 - While nothing changes, nothing is printed, no log line is repeated, and no readable plan is read again.
 - A folder that can't be listed is logged once, and its plans are found once it can be. That goes for a FOLDER too, after the start. When a FOLDER can be listed again, the log says that its watch lost events.

@@ -159,5 +159,5 @@ A status, given what's known to be wrong in each folder:
 - Size: 5,000 bays, with ten asking at once or resumed, a dispute between 5,000 files, and a bay of a million containers.
 
 ## What's checked as it runs
-- That each FOLDER's path still leads to the folder that's watched. It's proved that no batch of reports and scans is accepted without this check.
+- That each FOLDER's path still leads to the folder that's watched. It's proved that no batch of reports and scans is accepted without this check, unless the watcher is denied a path that goes through a FOLDER. That one is treated as a FOLDER that can't be listed, which is only tested.
 - That no other watcher is using the state folder, and that its path still leads to it. This is only tested.

@@ -16,6 +16,8 @@ import ./suspects { Suspect }
 pub type PlanFolder {
   top: Path,
   top_at_start: io.Stat,
+  // With links resolved, unless that couldn't be done.
+  full_path: Text,
   to_read: Set<Text> = Set(),
   // Those among them that the watch saw removed, and so haven't just been moved.
   removed: Set<Text> = Set(),
@@ -45,7 +47,8 @@ type Trouble = unreadable(system.FsError) | refused(plans.Problem)
 // Every plan file counts as changed at first.
 pub fn PlanFolder.open(top: Path) -> PlanFolder {
   top_at_start = io.stat(top) else fail io.error(top, :missing)
-  var folder = PlanFolder { top, top_at_start }
+  full_path = if Disk.real_path(top) is :ok(real) { copy real } else { top.display() }
+  var folder = PlanFolder { top, top_at_start, full_path }
   folder.note_scan(scans.scan(top))
   folder
 }
@@ -225,6 +228,12 @@ pub fn PlanFolder.confirm_top(self) {
   if not top.is_same_file(@top_at_start) {
     fail error.other("{@top.display()} is no longer the folder that was being watched")
   }
+}
+
+// Whether the top's path goes through one of the FOLDERs, so that its mode can cut this one off.
+pub fn PlanFolder.is_reached_through(self, watched: [PlanFolder]) -> Bool {
+  "/{@top.display().trim_suffix("/")}".ends_with("/.")
+    or watched.any(outer => @full_path.starts_with("{outer.full_path}/"))
 }
 
 // Marks the files that the watch names.

@@ -226,10 +226,20 @@ fn confirm_state(state: Path, locked: io.Stat) {
 
 fn note(edit watched: [PlanFolder], gathered: [Notice]) {
   claim if succeeds {
-    every folder in old watched { PlanFolder.confirm_top(folder) returned _ }
+    every folder in old watched {
+      PlanFolder.confirm_top(folder) returned _
+        or (PlanFolder.confirm_top(folder) failed io.Error { reason: :denied, .. }
+          and folder.is_reached_through(old watched))
+    }
   }
 
-  for folder in watched { folder.confirm_top() }
+  // One that's cut off by a FOLDER's mode is unchecked, like any other that can't be listed.
+  for folder in watched {
+    folder.confirm_top() catch io.Error(e) {
+      if e.reason is not :denied or not folder.is_reached_through(watched) { fail e }
+    }
+  }
+
   for notice in gathered {
     match notice {
       :changed(at, changes) => watched[at].note_changes(changes)
