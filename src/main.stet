@@ -40,6 +40,9 @@ claim never uses PlanFile.parse except [PlanFolder.read_file]
 claim never uses PlanFolder.read_file except [PlanFolder.read_marked_files]
 claim never uses lashing.check except [Checker.recheck_bay, Checker.leave_out_if_printed]
 
+// That call would wait for as long as a file is leased.
+claim never uses io.Folder.read
+
 // A run has one checker, and nothing else writes over what it has saved.
 claim before Checker.load(_, _) { not Checker.load called }
 claim never uses Revisions.save except [Checker.recheck]
