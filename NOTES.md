@@ -13,7 +13,7 @@
 10. With `--resume`, every new bay and every higher revision is still printed, however the last run ended.
 11. Without `--resume`, every bay is reported at the start.
 12. I'm never told OK or CLEAR because a comment swallowed a container after a CR, or because part of my command line was ignored.
-13. A FOLDER that can't be listed doesn't keep me from the other bays' results or from a status.
+13. A leased file, or a FOLDER that can't be listed, doesn't keep me from the other bays' results or from a status.
 
 ## Other rules
 - The file format is the program's own.
@@ -40,6 +40,7 @@
 - If a FOLDER's path stops leading to the folder that's watched, as when a folder above it is moved, or if the path can't be looked up, the watcher says so and exits within about 5 seconds. But if it's denied a path that goes through a FOLDER, as plans/aft does beside plans, that one only counts as a FOLDER that can't be listed.
 - It exits in the same way if the state folder is removed, moved or replaced.
 - A file that can't be read is logged once, and tried again every 5 seconds.
+- Files that are leased get up to 2 seconds, all together, to be given back, and other results wait that long. One that's still leased is unreadable, and isn't waited for again until it has been read.
 - While nothing changes, nothing is printed, no log line is repeated, and no readable plan is read again.
 - A folder that can't be listed is logged once, and its plans are found once it can be. That goes for a FOLDER too, after the start. When a FOLDER can be listed again, the log says that its watch lost events.
 - A partial file is logged once, and not at each write.

@@ -103,6 +103,8 @@ Linux reports most changes at once. It doesn't report another machine's saves on
 - It's late for as long as a network mount shows this machine the old details. NFS keeps them for up to a minute, unless it's mounted with an option such as `actimeo=1`.
 - It's late if scanning all the folders takes more than about 4 seconds. A mount that hangs holds up every folder.
 
+A file server may take a Linux lease on a plan that a planner has open. The watcher asks for it back, and waits up to 2 seconds. After that the file is unreadable like any other: it's logged once, is unchecked and keeps its last valid plan. It's read within 10 seconds of being free.
+
 ## What's proved
 Each group of rules is proved for one step of the work. That the steps are joined up rightly is only tested, as is the rest of the next section. "Printed" means written to standard output.
 
@@ -147,6 +149,7 @@ A status, given what's known to be wrong in each folder:
 ## What's only tested
 - That the watch reports each change, and which names count as plans.
 - That a scan finds every file, that one runs every 5 seconds, and that it logs each link and each folder that can't be listed just once. That the watcher outlasts a FOLDER that can't be listed, and catches up. Network mounts are only simulated.
+- That leased files hold up nothing for long, and are read once they're free. A script stands in for the file server.
 - Keeping track of a bay's files: which bays have changed, which plan each file holds, telling a renamed file from a new one, counting a file once, the order of the paths, and that they're safe to print.
 - That each new version of an invalid plan is logged, and so is a link that's skipped.
 - The loop that joins the proved parts: that it keeps waiting and reading, passes on every report and scan, hands every plan to the checker, and exits on a failure. The whole watcher is compared with a simple model, on generated saves, renames, removals and restarts, with any of the saves and removals hidden from the watch.

@@ -3,6 +3,7 @@ import error
 import io
 import logging
 import system
+import tasks
 import unix
 import ./holdings { Finding }
 import ./plan_files { PlanFile }
@@ -299,6 +300,48 @@ fn PlanFolder.note_all_files(edit self) {
   @to_read.extend(@seen.keys())
 }
 
+const lease_check_interval = 20ms
+
+// Gives whoever has leased a marked file until the deadline to let go, as a file server usually
+// does. They're all asked at once, so the waits don't add up. A file that has already been found
+// busy isn't waited for again.
+pub fn wait_for_leases(watched: [PlanFolder], deadline: MonotonicTime) {
+  var leased = watched.map(folder => folder.leased_among(folder.marked_and_not_busy()))
+  while leased.any(names => not names.is_empty()) and Clock.monotonic() < deadline {
+    if tasks.sleep(lease_check_interval) is not :woke { return }
+    for at, folder in watched { leased[at] = folder.leased_among(leased[at]) }
+  }
+}
+
+fn PlanFolder.marked_and_not_busy(self) -> List<Text> {
+  @to_read.keys().filter(name => @seen.get(name)?.trouble is not some(:unreadable(:busy)))
+}
+
+// Any other failure is left for the read to find.
+fn PlanFolder.leased_among(self, names: [Text]) -> List<Text> {
+  if names.is_empty() { return [] }
+  top = io.Folder.open_to_read(@top) catch _ { return [] }
+  names.filter(name => {
+    _ = open_at_once(top, name) catch e { return e.reason is :busy }
+    false
+  })
+}
+
+// Fails with :busy if the file is leased, and Linux then asks the holder to let go.
+pub fn open_at_once(top: io.Folder, name: Str) -> io.File {
+  tasks.limit_waits(0s, () => top.open(name))
+}
+
+// Only the opening is hurried, so a large file or a slow disk takes as long as it needs.
+fn read_at_once(top: io.Folder, name: Str) -> List<u8> {
+  claim io.Folder.open(_, name) called and io.Folder.open.calls.size == 1
+  claim if succeeds {
+    any io.File.read_all(_, _) returned contents { result == contents }
+  }
+
+  open_at_once(top, name).read_all()
+}
+
 // Returns what each marked file holds now, and logs the files that it has to skip.
 pub fn PlanFolder.read_marked_files(edit self) -> List<Finding> {
   // Just the files that are due are read, and then they're no longer due.
@@ -334,7 +377,7 @@ spec fn was_last_finished_as(file: SeenFile?, contents: [u8]) -> Bool {
 spec fn trouble_of(file: SeenFile?) -> Trouble? { (try file).trouble }
 
 spec fn was_found_gone() -> Bool {
-  io.Folder.read failed io.Error { reason: :missing | :not_folder | :is_folder, .. }
+  read_at_once failed io.Error { reason: :missing | :not_folder | :is_folder, .. }
     or scans.identify failed io.Error { reason: :missing | :not_folder | :is_folder, .. }
     or io.Folder.open_to_read failed io.Error { reason: :missing | :not_folder | :is_folder, .. }
 }
@@ -343,18 +386,18 @@ spec fn was_found_gone() -> Bool {
 fn PlanFolder.read_file(edit self, name: Str) -> Finding? {
   // The file is read afresh, whatever was wrong with it before.
   claim if succeeds {
-    io.Folder.read(_, name, _) called or io.Folder.open_to_read failed _ or scans.identify failed _
+    read_at_once(_, name) called or io.Folder.open_to_read failed _ or scans.identify failed _
   }
 
   // A plan is made from all that was read, and from nothing else.
   claim if succeeds and result is some(:changed(file, _) | :unchanged(file, _)) {
-    any io.Folder.read(_, from, _) returned contents { from == name and file.contents == contents }
+    any read_at_once(_, from) returned contents { from == name and file.contents == contents }
   }
 
   // A valid plan is passed on, as changed exactly if it has, and it's remembered for next time.
   spec earlier = (old @seen).get(name)
   claim if succeeds {
-    every io.Folder.read(_, _, _) returned contents {
+    every read_at_once(_, _) returned contents {
       every plan: Plan {
         if spells(contents, plan) {
           result is some(:changed(_, _) | :unchanged(_, _))
@@ -376,7 +419,7 @@ fn PlanFolder.read_file(edit self, name: Str) -> Finding? {
   claim if succeeds and result is not some(:changed(_, _)) {
     was_found_gone()
       or trouble_of(@seen.get(name)) is not none
-      or any io.Folder.read(_, from, _) returned contents {
+      or any read_at_once(_, from) returned contents {
         from == name and was_last_finished_as(earlier, contents)
       }
   }
@@ -395,28 +438,30 @@ fn PlanFolder.read_file(edit self, name: Str) -> Finding? {
     trouble_of(@seen.get(name)) is some(:refused(:invalid(_, _)))
   }
 
-  claim if succeeds and not io.Folder.read returned _ {
+  claim if succeeds and not read_at_once returned _ {
     was_found_gone() or is_unreadable(@seen.get(name))
   }
 
   // An invalid plan that's saved unchanged has been logged already.
   claim if trouble_of(@seen.get(name)) is some(trouble) and trouble_of(earlier) != trouble {
     log_trouble(_, trouble) called
-      or (trouble is :refused(:invalid(_, _)) and any io.Folder.read(_, _, _) returned contents {
-        was_last_finished_as(earlier, contents)
-      })
+      or (trouble is :refused(:invalid(_, _))
+        and any read_at_once(_, _) returned contents { was_last_finished_as(earlier, contents) })
   }
 
   // The stamp that's kept is never newer than the contents, or a scan could miss a change.
-  claim before scans.stamp_of(_, _) { not io.Folder.read called }
-  claim not io.Folder.read returned _ or has_current_stamp(name, @seen.get(name))
+  claim before scans.stamp_of(_, _) { not read_at_once called }
+  claim not read_at_once returned _ or has_current_stamp(name, @seen.get(name))
 
   // A Folder follows no link, which matters because a change to a link's target isn't reported.
   top = io.Folder.open_to_read(@top) catch e { return @note_failure(name, e) }
   identity = scans.identify(top, name) catch e { return @note_failure(name, e) }
   @seen.get_or_insert(name, SeenFile {}).stamp = identity.stamp
   path = @path_of(name)
-  contents = top.read(name) catch e { return @note_failure(name, e) else :no_plan(path, identity) }
+  contents = read_at_once(top, name) catch e {
+    return @note_failure(name, e) else :no_plan(path, identity)
+  }
+
   file = PlanFile.parse(path, contents) catch problem {
     // Each attempt to mend an invalid plan gets an answer, even if that's the same answer.
     if problem is not :invalid(_, _) or @note_finished(name, contents) {

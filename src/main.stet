@@ -40,8 +40,9 @@ claim never uses PlanFile.parse except [PlanFolder.read_file]
 claim never uses PlanFolder.read_file except [PlanFolder.read_marked_files]
 claim never uses lashing.check except [Checker.recheck_bay, Checker.leave_out_if_printed]
 
-// That call would wait for as long as a file is leased.
+// These calls would wait for as long as a file is leased.
 claim never uses io.Folder.read
+claim never uses io.Folder.open except [folders.open_at_once]
 
 // A run has one checker, and nothing else writes over what it has saved.
 claim before Checker.load(_, _) { not Checker.load called }
@@ -258,11 +259,16 @@ fn note(edit watched: [PlanFolder], gathered: [Notice]) {
 const max_second_looks = 8
 const max_looking_time = 1s
 
+// This is for all of a round's leased files together. A change that only a scan finds can take 5
+// seconds and then two rounds, and has to be dealt with in 10.
+const max_lease_wait = 2s
+
 // Reads the marked files, and returns the bays whose files changed. A bay's other files may have
 // changed too, with no notice yet. Going by what they once held could make a file dispute its old
 // self, or end a dispute over one that has only moved, so they get a second look.
 fn read_round(edit watched: [PlanFolder], edit held: Holdings) -> List<BayFiles> {
-  held.note(read_marked_files(edit watched))
+  lease_deadline = Clock.monotonic() + max_lease_wait
+  held.note(read_marked_files(edit watched, lease_deadline))
   began = Clock.monotonic()
   for _ in 0..max_second_looks {
     // One scan isn't enough, since the file may move again to where the scan has already been.
@@ -274,7 +280,7 @@ fn read_round(edit watched: [PlanFolder], edit held: Holdings) -> List<BayFiles>
       for edit folder in watched { folder.confirm_files(paths) }
     }
 
-    findings = read_marked_files(edit watched)
+    findings = read_marked_files(edit watched, lease_deadline)
     if findings.is_empty() and not is_searching { break }
     held.note(findings)
     if Clock.monotonic() - began > max_looking_time { break }
@@ -283,7 +289,8 @@ fn read_round(edit watched: [PlanFolder], edit held: Holdings) -> List<BayFiles>
   held.end_round()
 }
 
-fn read_marked_files(edit watched: [PlanFolder]) -> List<Finding> {
+fn read_marked_files(edit watched: [PlanFolder], lease_deadline: MonotonicTime) -> List<Finding> {
+  folders.wait_for_leases(watched, lease_deadline)
   var findings = List<Finding>()
   for edit folder in watched { findings.append(folder.read_marked_files()) }
   findings
