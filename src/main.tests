@@ -1666,3 +1666,53 @@ test "a FOLDER that can't be entered doesn't stop the watcher by cutting off ano
     }
   })
 }
+
+const missing_7 = "V bay 12 revision 7: MISSING\n"
+
+test "a renamed file leaves no plan behind for a new one at its old name" with scenarios {
+  with_plans([("12.bay", light(7))], watcher => {
+    rename("plans/12.bay", "plans/draft.bay")
+    save("plans/12.bay", "")
+    expect watcher.stdout() == ok(12, 7)
+    expect log_of(watcher)
+      .has(`warn: skipped a partial file: no closing marker file="plans/12.bay"`)
+
+    save("plans/draft.bay", heavy(7))
+    expect watcher.stdout() == ok(12, 7) + heavy_result(7)
+    expect log_of(watcher).last()
+      == `warn: the plan changed without a new revision file="plans/draft.bay" bay=12 revision=7`
+
+    remove_file("plans/draft.bay")
+    expect ask() == not_clear(missing_7 + "unchecked plans/12.bay: partial\n", "0 of 1", 1)
+    expect watcher.stdout() == ok(12, 7) + heavy_result(7)
+  })
+}
+
+test "an emptied file keeps its plan when it's renamed, and when a save replaces it"
+    with scenarios {
+  with_dispute(watcher => {
+    save("plans/12.bay", "")
+    expect watcher.stdout() == first_dispute
+    act(() => io.rename("plans/12.bay", "plans/13.bay"))
+    renamed = dispute(7, [("plans/13.bay", true), ("plans/old/12.bay", false)])
+    expect watcher.stdout() == first_dispute + renamed
+
+    write_file("plans/.new", "")
+    act(() => io.rename("plans/.new", "plans/13.bay"))
+    expect ask() == not_clear(renamed + "unchecked plans/13.bay: partial\n", "0 of 1", 1)
+    expect watcher.stdout() == first_dispute + renamed
+  })
+}
+
+test "a link that takes a plan file's place holds no plan" with scenarios {
+  with_dispute(watcher => {
+    act(() => {
+      file_details.make_symlink("../12.bay", "plans/old/.link")
+      io.rename("plans/old/.link", "plans/old/12.bay")
+    })
+
+    expect watcher.stdout() == first_dispute + heavy_result(7)
+    remove_file("plans/12.bay")
+    expect ask() == not_clear(missing_7 + "unchecked plans/old/12.bay: link\n", "0 of 1", 1)
+  })
+}
