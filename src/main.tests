@@ -1716,3 +1716,85 @@ test "a link that takes a plan file's place holds no plan" with scenarios {
     expect ask() == not_clear(missing_7 + "unchecked plans/old/12.bay: link\n", "0 of 1", 1)
   })
 }
+
+// The ways for ann/old/12.bay to leave its name free.
+table Exit          | to: Str {
+  renamed           | "ann/old/draft.bay"
+  to_another_folder | "bob/12.bay"
+  to_unwatched      | "bob/remote/12.bay"
+  to_backup_name    | "ann/old/12.bay~"
+  hidden            | "ann/old/.12.bay"
+  moved_out         | "elsewhere/12.bay"
+  with_its_folder   | "elsewhere/old"
+  removed           | ""
+}
+
+type Newcomer = empty | invalid | unreadable | saved_by_rename
+
+test "however and whenever a file leaves its name, a new file there is never shown with its plan"
+    with scenarios {
+  set_time_limit(120s)
+  with_folders(() => {
+    path = "ann/old/12.bay"
+    write_file("ann/12.bay", heavy(7))
+    write_file(path, light(7))
+    watcher = start_watcher()
+    Change.unreported.make("bob/remote/notes.txt", "")
+    first = watcher.stdout()
+
+    // The watcher may already be about to read, and so find the new file before it hears why.
+    if each(false, true) {
+      write_file("ann/12.bay", "# Saved again\n" + heavy(7))
+      wait(20ms)
+    }
+
+    exit = each(Exit.all)
+    match exit {
+      :removed => remove_file(path)
+      :with_its_folder => rename("ann/old", exit.to)
+      else => rename(path, exit.to)
+    }
+
+    wait(each(0ms, 20ms))
+    match each(Newcomer.all) {
+      :empty => write_file(path, "")
+      :invalid => write_file(path, bay_12(7, "31t"))
+      :unreadable => {
+        write_file(path, light(7))
+        act_at_once(() => file_details.chmod("ann/old/12.bay", 0))
+      }
+      :saved_by_rename => {
+        write_file("ann/old/.new", "")
+        rename("ann/old/.new", path)
+      }
+    }
+
+    wait(1s)
+    now = if exit is :renamed | :to_another_folder | :to_unwatched {
+      dispute(7, [("ann/12.bay", true), (exit.to, false)])
+    } else {
+      heavy_result(7)
+    }
+
+    expect watcher.stdout() == first + now
+    expect ask().stdout.starts_with("{now}unchecked {path}: ")
+  })
+}
+
+test "a rename that the watch misses leaves no plan behind either" with scenarios {
+  with_folders(() => {
+    write_file("ann/12.bay", heavy(7))
+    watcher = start_watcher()
+    Change.unreported.make("ann/remote/12.bay", light(7))
+    wait(10s)
+    first = watcher.stdout()
+    rename("ann/remote/12.bay", "ann/remote/draft.bay")
+    Change.unreported.make("ann/remote/12.bay", "")
+
+    // Then the new file is found by a second look, and not by a scan.
+    if each(false, true) { write_file("ann/12.bay", "# Saved again\n" + heavy(7)) }
+    wait(10s)
+    expect watcher.stdout()
+      == first + dispute(7, [("ann/12.bay", true), ("ann/remote/draft.bay", false)])
+  })
+}

@@ -1,5 +1,6 @@
 #!/usr/bin/env python3
 """Runs the built program, $PROGRAM, on new files that get an old one's name or inode number."""
+import itertools
 import os
 import time
 
@@ -29,4 +30,54 @@ def backup_is_moved_out_and_deleted():
         os.remove("plans/20.bay")
 
 
-run_cases(backup_is_moved_out_and_deleted)
+def move_out_and_delete(path):
+    os.rename(path, "trash")
+    os.remove("trash")
+
+
+def make_lookalike(path, old):
+    write(path, "#" * old.st_size)
+    os.utime(path, ns=(old.st_atime_ns, old.st_mtime_ns))
+
+
+def save_empty_by_rename(path, _):
+    write("plans/.new", "")
+    os.rename("plans/.new", path)
+
+
+def whatever_follows_a_deleted_file():
+    """Each bay's light backup is deleted in its own way, and a new file is made at once."""
+    ways = list(
+        itertools.product(
+            [os.remove, move_out_and_delete],
+            [
+                lambda path, _: write(path, ""),
+                lambda path, _: write(path, plan(1, -1)),
+                lambda path, _: os.close(os.open(path, os.O_CREAT, 0)),
+                save_empty_by_rename,
+                make_lookalike,
+            ],
+            ["old", "new"],  # the new file's name
+            [False, True],  # whether the watcher is already about to read
+        )
+    )
+    for bay in range(len(ways)):
+        write(f"plans/{bay}.bay", plan(7, 31000, bay))
+        write(f"plans/old{bay}.bay", plan(7, 29000, bay))
+    with watching():
+        within_10_seconds(lambda: read("out").count("DISPUTED") == len(ways))
+        expected = read("out")
+        for bay, (delete, make, name, is_busy) in enumerate(ways):
+            old = os.stat(f"plans/old{bay}.bay")
+            if is_busy:
+                with open(f"plans/{bay}.bay", "a") as file:
+                    file.write("\n")
+                time.sleep(0.02)
+            delete(f"plans/old{bay}.bay")
+            make(f"plans/{name}{bay}.bay", old)
+            assert ask()[1].endswith(f"unchecked: {bay + 1})\n")
+            expected += heavy_result(7, bay)
+            assert read("out") == expected, (ways[bay], read("out")[-300:])
+
+
+run_cases(backup_is_moved_out_and_deleted, whatever_follows_a_deleted_file)
