@@ -27,6 +27,7 @@
 - A file is finished once it ends in its marker. There's no checksum, and no waiting for it to be closed.
 - A plan file has no size limit.
 - A file holds the last valid plan read from it in this run, until it's gone. A rename takes that plan along. If a save replaces the file with one that's partial or invalid, the new one holds it.
+- A partial, invalid or unreadable file under a new name holds a plan only if it's surely the file that held it, as README.md describes.
 - A file is gone if it's removed, leaves the FOLDERs, gets a name that isn't a plan's, or ends up behind a link. A disputing, partial or invalid file that may have moved is searched for, up to eight times or for about a second. If it keeps moving so fast that every search misses it, it counts as gone until it's found.
 - A file that several paths lead to, through two FOLDERs or hard links, is one file. A dispute lists it once, by the first of those paths in byte order.
 - A dispute escapes a path as the log does, such as `\x0a` for a line break, and sorts it in that form. It leaves off the quotes, and never cuts a path short.

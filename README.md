@@ -79,6 +79,8 @@ It's printed again when those files or their plans change. Plans agree if they h
 
 To end a dispute, remove or correct the wrong files, or save a higher revision. The ordinary result is then printed once, unless no file is left. A file that turns partial, invalid or unreadable keeps its last valid plan for the rest of the run, so that ends no dispute.
 
+**A rename takes a file's plan along, within a limit.** A partial, invalid or unreadable file under a new name holds a plan only if the watcher is sure that it's the file that held it. It needs the same inode number, and the same creation time. If the disk doesn't record that time, or the file couldn't be opened, it needs the size and modification time that it was last seen with. So there, a file that's written and renamed before the watcher looks holds no plan until it's valid again, which can end a dispute. It's still logged and unchecked.
+
 ## Plan files
 A plan is a file whose name ends in `.bay`, at any depth below a FOLDER. It has the four header lines above, in that order, then a line for each container, and last the closing marker: `end`, one space and the revision again. Since the marker repeats the revision, a file that's half overwritten by the same bay's next revision doesn't pass as finished.
 

@@ -9,7 +9,7 @@ import ./holdings { Finding }
 import ./plan_files { PlanFile }
 import ./plan_format { spells }
 import ./plans { Plan }
-import ./scans { FileId, Obstacle, Place, Scan, Stamp, is_plan }
+import ./scans { FileId, Identity, Obstacle, Place, Scan, Stamp, is_plan }
 import ./status { Reason }
 import ./suspects { Suspect }
 
@@ -333,13 +333,15 @@ pub fn open_at_once(top: io.Folder, name: Str) -> io.File {
 }
 
 // Only the opening is hurried, so a large file or a slow disk takes as long as it needs.
-fn read_at_once(top: io.Folder, name: Str) -> List<u8> {
+fn read_at_once(top: io.Folder, name: Str, edit identity: Identity) -> List<u8> {
   claim io.Folder.open(_, name) called and io.Folder.open.calls.size == 1
   claim if succeeds {
     any io.File.read_all(_, _) returned contents { result == contents }
   }
 
-  open_at_once(top, name).read_all()
+  file = open_at_once(top, name)
+  identity.update_from(file)
+  file.read_all()
 }
 
 // Returns what each marked file holds now, and logs the files that it has to skip.
@@ -386,18 +388,18 @@ spec fn was_found_gone() -> Bool {
 fn PlanFolder.read_file(edit self, name: Str) -> Finding? {
   // The file is read afresh, whatever was wrong with it before.
   claim if succeeds {
-    read_at_once(_, name) called or io.Folder.open_to_read failed _ or scans.identify failed _
+    read_at_once(_, name, _) called or io.Folder.open_to_read failed _ or scans.identify failed _
   }
 
   // A plan is made from all that was read, and from nothing else.
   claim if succeeds and result is some(:changed(file, _) | :unchanged(file, _)) {
-    any read_at_once(_, from) returned contents { from == name and file.contents == contents }
+    any read_at_once(_, from, _) returned contents { from == name and file.contents == contents }
   }
 
   // A valid plan is passed on, as changed exactly if it has, and it's remembered for next time.
   spec earlier = (old @seen).get(name)
   claim if succeeds {
-    every read_at_once(_, _) returned contents {
+    every read_at_once(_, _, _) returned contents {
       every plan: Plan {
         if spells(contents, plan) {
           result is some(:changed(_, _) | :unchanged(_, _))
@@ -419,7 +421,7 @@ fn PlanFolder.read_file(edit self, name: Str) -> Finding? {
   claim if succeeds and result is not some(:changed(_, _)) {
     was_found_gone()
       or trouble_of(@seen.get(name)) is not none
-      or any read_at_once(_, from) returned contents {
+      or any read_at_once(_, from, _) returned contents {
         from == name and was_last_finished_as(earlier, contents)
       }
   }
@@ -446,7 +448,7 @@ fn PlanFolder.read_file(edit self, name: Str) -> Finding? {
   claim if trouble_of(@seen.get(name)) is some(trouble) and trouble_of(earlier) != trouble {
     log_trouble(_, trouble) called
       or (trouble is :refused(:invalid(_, _))
-        and any read_at_once(_, _) returned contents { was_last_finished_as(earlier, contents) })
+        and any read_at_once(_, _, _) returned contents { was_last_finished_as(earlier, contents) })
   }
 
   // The stamp that's kept is never newer than the contents, or a scan could miss a change.
@@ -455,10 +457,10 @@ fn PlanFolder.read_file(edit self, name: Str) -> Finding? {
 
   // A Folder follows no link, which matters because a change to a link's target isn't reported.
   top = io.Folder.open_to_read(@top) catch e { return @note_failure(name, e) }
-  identity = scans.identify(top, name) catch e { return @note_failure(name, e) }
+  var identity = scans.identify(top, name) catch e { return @note_failure(name, e) }
   @seen.get_or_insert(name, SeenFile {}).stamp = identity.stamp
   path = @path_of(name)
-  contents = read_at_once(top, name) catch e {
+  contents = read_at_once(top, name, edit identity) catch e {
     return @note_failure(name, e) else :no_plan(path, identity)
   }
 

@@ -2,7 +2,7 @@
 // until it's gone.
 import ./plan_files { PlanFile }
 import ./plans { Bay, Revision }
-import ./scans { FileId, Identity, Place, Stamp }
+import ./scans { FileId, Identity, Place }
 
 // What a read found at a path.
 pub type Finding =
@@ -22,8 +22,6 @@ pub data Holder { path: Text, file: PlanFile, is_new: Bool }
 // A round is all the findings from one call of `end_round` to the next.
 pub type Holdings {
   by_path: Map<Text, Holding> = Map(),
-  // The files that hold nothing. One may prove to be a file whose old path has yet to be missed.
-  planless: Map<Text, Identity> = Map(),
   read_count: Int = 0,
   // These last for a round.
   departures: List<Departure> = [],
@@ -52,7 +50,6 @@ pub fn Holdings.note(edit self, findings: [Finding]) {
   // These come first, so that a renamed file is known by the time that its new path is noted.
   for finding in findings {
     :gone(path, was_removed) = finding else continue
-    @planless.swap_remove(path)
     if @by_path.swap_remove(path) is some(holding) {
       @note_departure(holding, may_have_moved: not was_removed)
     }
@@ -62,17 +59,10 @@ pub fn Holdings.note(edit self, findings: [Finding]) {
     match finding {
       :changed(file, identity) => @note_plan(file, identity, is_changed: true)
       :unchanged(file, identity) => @note_plan(file, identity, is_changed: false)
-      :no_plan(path, identity) => match @earlier_holding(path, identity.stamp) {
-        some(earlier) => @hold(path, Holding { ..earlier, identity, is_outdated: true })
-        none => @planless[path] = identity
+      :no_plan(path, identity) => if @earlier_holding(path, identity) is some(earlier) {
+        @hold(path, Holding { ..earlier, identity, is_outdated: true })
       }
       :gone(_, _) => {}
-    }
-  }
-
-  for path, identity in copy @planless {
-    if @departed_holding(identity.stamp) is some(earlier) {
-      @hold(path, Holding { ..earlier, identity, is_outdated: true })
     }
   }
 }
@@ -99,35 +89,20 @@ fn Holdings.hold(edit self, path: Str, take holding: Holding) {
     if earlier is some(replaced) { @note_departure(replaced, may_have_moved: false) }
   }
 
-  @planless.swap_remove(path)
   @by_path[path] = holding
 }
 
 // What a file with no valid plan goes on holding: what it held here or under another name, or else
 // what was held by the file that it replaced.
-fn Holdings.earlier_holding(self, path: Str, stamp: Stamp) -> Holding? {
+fn Holdings.earlier_holding(self, path: Str, identity: Identity) -> Holding? {
   here = @by_path.get(path)
-  if here?.identity.stamp.file == stamp.file { return here }
-  if @departed_holding(stamp) is some(departed) { return departed }
+  if here is some(holding) and holding.identity.may_be(identity) { return here }
   for _, holding in @by_path {
-    if holding.is_now(stamp, may_have_moved: false) { return holding }
+    if holding.identity.is_surely(identity) { return holding }
   }
 
-  here
-}
-
-fn Holdings.departed_holding(self, stamp: Stamp) -> Holding? {
-  @departures.last_where(
-    departure => departure.holding.is_now(stamp, departure.may_have_moved)
-  )?.holding
-}
-
-// A new file is often given the inode number of one that has just been removed or replaced. So that
-// number isn't enough, unless the file may have moved. A rename leaves the size and the time alone.
-fn Holding.is_now(self, stamp: Stamp, may_have_moved: Bool) -> Bool {
-  last = @identity.stamp
-  last.file == stamp.file
-    and (may_have_moved or (last.size == stamp.size and last.modified == stamp.modified))
+  @departures.last_where(departure => departure.holding.identity.is_surely(identity))?.holding
+    else here
 }
 
 // Whether a file may have moved in this round, and has to be found before the round ends. That's so
@@ -196,16 +171,22 @@ fn Holdings.paths_of_changed_bays(self) -> Map<Bay, List<Text>> {
 
 // A file that has several paths goes by the first of them, and holds what was last read by any.
 fn Holdings.holders_at(self, paths: [Text]) -> List<Holder> {
-  var holders = List<Holder>(), read_numbers = List<Int>()
+  var holders = List<Holder>(), read_numbers = List<Int>(), identities = List<Identity>()
   var by_file = Map<FileId, Int>(), by_place = Map<Place, Int>()
   for (shown, path) in paths.map(path => (printable(path), path[..])).sorted() {
     Holding { file, identity, read_number, is_new, .. } = @by_path[path]
-    at = by_file.get(identity.stamp.file) else by_place.get(identity.place) else holders.size
+    at = if by_file.get(identity.stamp.file) is some(same) and identities[same].may_be(identity) {
+      same
+    } else {
+      by_place.get(identity.place) else holders.size
+    }
+
     by_file[identity.stamp.file] = at
     by_place[identity.place] = at
     if at == holders.size {
       holders.push(Holder { path: shown, file, is_new })
       read_numbers.push(read_number)
+      identities.push(identity)
     } else if read_number > read_numbers[at] {
       holders[at].file = file
       read_numbers[at] = read_number

@@ -1,11 +1,13 @@
 import system { FileTime }
+import ./scans { Stamp }
 
 // Each path is its own place, unless `place` says otherwise. `time` stands for its contents.
-fn identity(place: Str, inode: Int, time: Int = 0) -> Identity {
+fn identity(place: Str, inode: Int, time: Int = 0, created: Int? = 0) -> Identity {
   modified = FileTime.from_seconds(time)
   Identity {
     stamp: Stamp { file: FileId { device: 1, inode }, size: 1, modified, changed: modified },
     place: Place { folder: FileId { device: 1, inode: 0 }, name: place },
+    created,
   }
 }
 
@@ -15,8 +17,8 @@ fn read(path: Str, inode: Int, limit: Int, bay: Int = 1, place: Str? = none) -> 
   :changed(file, identity(place else path, inode))
 }
 
-fn partial(path: Str, inode: Int, time: Int) -> Finding {
-  :no_plan(path, identity(path, inode, time))
+fn partial(path: Str, inode: Int, time: Int, created: Int? = 0) -> Finding {
+  :no_plan(path, identity(path, inode, time, created))
 }
 
 // Returns a line for each bay that changed, with each file's path and weight limit.
@@ -54,14 +56,30 @@ test "a file with no valid plan keeps its last one, even if it's replaced or ren
 
 test "a partial file keeps its plan if its new name is read before its old one is missed" {
   var holdings = rivals()
-  expect holdings.round([partial("c", 1, 1)]) == []
+  expect holdings.round([partial("c", 1, 1)]) == ["a=10 b=20"]
   expect holdings.round([:gone("a", false)]) == ["b=20 c=10"]
 }
 
 test "a new file doesn't take a plan from the file that had its inode number" {
   var holdings = rivals()
-  expect holdings.round([read("z", 4, 31, bay: 2), partial("a", 3, 1)]) == ["a=10 b=20", "z=31"]
-  expect holdings.round([:gone("b", true), partial("c", 2, 1)]) == ["a=10"]
+  created = each<Int?>(none, 1)
+  expect holdings.round([read("z", 4, 31, bay: 2), partial("a", 3, 1, created)])
+    == ["a=10 b=20", "z=31"]
+  expect holdings.round([:gone("b", each(true, false)), partial("c", 2, 1, created)]) == ["a=10"]
+}
+
+test "a creation time tells files apart, and without one a rename has to leave the time alone" {
+  var holdings = rivals()
+  (time, created, is_sure) =
+    each<(Int, Int?, Bool)>((1, 0, true), (0, 1, false), (0, none, true), (1, none, false))
+  expect holdings.round([:gone("b", false), partial("c", 2, time, created)])
+    == [if is_sure { "a=10 c=20" } else { "a=10" }]
+}
+
+test "a file that's out of reach isn't merged with a later one that has its inode number" {
+  var holdings = rivals()
+  :changed(file, _) = read("c", 1, 11) else panic("it's a plan")
+  expect holdings.round([:changed(file, identity("c", 1, created: 1))]) == ["a=10 b=20 c=11"]
 }
 
 test "a file with two paths is listed once, with the plan that was last read" {

@@ -961,7 +961,7 @@ test "a file doesn't dispute itself when two FOLDERs reach it, or it's renamed" 
   })
 }
 
-test "a disputing file that's renamed is listed by its new name, and never left out"
+test "a disputing file that's renamed is listed by its new name, if it's surely that file"
     with scenarios {
   with_folders(() => {
     write_file("a/12.bay", heavy(7))
@@ -970,14 +970,20 @@ test "a disputing file that's renamed is listed by its new name, and never left 
 
     // Nothing that arrives in this folder is reported.
     Change.unreported.make("b/remote/notes.txt", "")
-    if each(false, true) { write_file("a/12.bay", "voyage V") }
-    wait(each(0ms, 20ms, 1s))
+    (is_partial, pause) = (each(false, true), each(0ms, 20ms, 1s))
+    if is_partial { write_file("a/12.bay", "voyage V") }
+    wait(pause)
     to = each("b/new.bay", "b/remote/new.bay")
     rename("a/12.bay", to)
     wait(10s)
+
+    // This disk has no creation times, so a partial file that's renamed before it's read can't be
+    // told from a new one. test/new_files.py tries that on a disk that has them.
+    is_sure = not is_partial or pause == 1s
     expect watcher.stdout()
       == dispute(7, [("a/12.bay", true), ("b/12.bay", false)])
-        + dispute(7, [("b/12.bay", false), (to, true)])
+        + if is_sure { dispute(7, [("b/12.bay", false), (to, true)]) } else { ok(12, 7) }
+    expect ask().stdout.contains("unchecked {to}: partial\n") == is_partial
   })
 }
 

@@ -38,7 +38,26 @@ pub data Place { folder: FileId, name: Text }
 
 // Two paths lead to one file if they share a FileId, as hard links do, or else a Place: a save by a
 // rename may have changed the FileId between the looks at the two.
-pub data Identity { stamp: Stamp, place: Place }
+pub data Identity { stamp: Stamp, place: Place, created: Int? = none }
+
+// A new file is often given the inode number of one that has just been removed.
+pub fn Identity.may_be(self, other: Identity) -> Bool {
+  @stamp.file == other.stamp.file
+    and (@created is none or other.created is none or @created == other.created)
+}
+
+// Without both creation times, this goes by the size and the time, which a rename leaves alone.
+pub fn Identity.is_surely(self, other: Identity) -> Bool {
+  @may_be(other)
+    and ((@created is not none and other.created is not none)
+      or (@stamp.size == other.stamp.size and @stamp.modified == other.stamp.modified))
+}
+
+// Only an open file tells when it was created. It may not be the file that was looked up.
+pub fn Identity.update_from(edit self, file: io.File) {
+  @stamp = Stamp.of(file_details.metadata_of(file))
+  @created = creation_time(file.handle)
+}
 
 pub fn identify(top: io.Folder, path: Str) -> Identity {
   stamp = stamp_of(top, path)

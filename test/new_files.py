@@ -80,4 +80,22 @@ def whatever_follows_a_deleted_file():
             assert read("out") == expected, (ways[bay], read("out")[-300:])
 
 
-run_cases(backup_is_moved_out_and_deleted, whatever_follows_a_deleted_file)
+def emptied_and_renamed_at_once():
+    """It's still the same file, even in a folder that's too new for the watch to see it arrive."""
+    path = "plans/12.bay"
+    write(path, plan(7, 31000))
+    write("plans/light.bay", plan(7, 29000))
+    with watching():
+        within_10_seconds(lambda: "DISPUTED" in read("out"))
+        for at, (pause, folder) in enumerate(itertools.product([0, 0.02], ["plans", "plans/new"])):
+            write(path, "#" * at)
+            time.sleep(pause)
+            os.renames(path, f"{folder}/{at}.bay")
+            path = f"{folder}/{at}.bay"
+            assert f"  {path}: EXCEEDED" in ask()[1]
+        assert "revision 7: OK" not in read("out"), read("out")
+
+
+run_cases(
+    backup_is_moved_out_and_deleted, whatever_follows_a_deleted_file, emptied_and_renamed_at_once
+)
