@@ -1,5 +1,9 @@
 # Notes
 
+## Open questions
+1. Is it a save if a tool removes a plan file, or renames it to a backup such as 12.bay~, and then makes a new one? It's taken not to be, since a renamed file leaves no plan behind. So the new file holds none until it's valid, and a dispute can end meanwhile. A status is NOT CLEAR.
+2. What if Linux doesn't report that a file was removed or moved out, and a partial one is then found under its name? That looks just like a save by a rename, so it's taken for one and holds the plan. Rule 14 can't be kept there without ending disputes at every such save.
+
 ## Rules that must always hold
 1. A stack's reported weight is the sum of its containers' declared weights, however many there are.
 2. I'm shown every stack that's over its bay's weight or height limit, and no other.
@@ -14,6 +18,7 @@
 11. Without `--resume`, every bay is reported at the start.
 12. I'm never told OK or CLEAR because a comment swallowed a container after a CR, or because part of my command line was ignored.
 13. A leased file, or a FOLDER that can't be listed, doesn't keep me from the other bays' results or from a status.
+14. I'm never shown a file with a plan that it never held, unless a save put it in the place of the file that did.
 
 ## Other rules
 - The file format is the program's own.
@@ -26,7 +31,7 @@
 - One file that changes and keeps its revision is checked and printed, with a warning. With `--resume`, so is one that changed while the watcher was off.
 - A file is finished once it ends in its marker. There's no checksum, and no waiting for it to be closed.
 - A plan file has no size limit.
-- A file holds the last valid plan read from it in this run, until it's gone. A rename takes that plan along. If a save replaces the file with one that's partial or invalid, the new one holds it.
+- A file holds the last valid plan read from it in this run, until it's gone. A rename takes that plan along, and leaves none behind. If a save renames a partial, invalid or unreadable file over it, that one holds it. A link or a pipe never does.
 - A partial, invalid or unreadable file under a new name holds a plan only if it's surely the file that held it, as README.md describes.
 - A file is gone if it's removed, leaves the FOLDERs, gets a name that isn't a plan's, or ends up behind a link. A disputing, partial or invalid file that may have moved is searched for, up to eight times or for about a second. If it keeps moving so fast that every search misses it, it counts as gone until it's found.
 - A file that several paths lead to, through two FOLDERs or hard links, is one file. A dispute lists it once, by the first of those paths in byte order.

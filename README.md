@@ -81,6 +81,8 @@ To end a dispute, remove or correct the wrong files, or save a higher revision. 
 
 **A rename takes a file's plan along, within a limit.** A partial, invalid or unreadable file under a new name holds a plan only if the watcher is sure that it's the file that held it. It needs the same inode number, and the same creation time. If the disk doesn't record that time, or the file couldn't be opened, it needs the size and modification time that it was last seen with. So there, a file that's written and renamed before the watcher looks holds no plan until it's valid again, which can end a dispute. It's still logged and unchecked.
 
+A new file that has never been finished holds no plan, unless a save renamed it over the file that did. One that's made after the old file was renamed or removed holds none. But if Linux didn't report that, and the old file isn't found under a new name, the watcher can't tell it from such a save.
+
 ## Plan files
 A plan is a file whose name ends in `.bay`, at any depth below a FOLDER. It has the four header lines above, in that order, then a line for each container, and last the closing marker: `end`, one space and the revision again. Since the marker repeats the revision, a file that's half overwritten by the same bay's next revision doesn't pass as finished.
 
@@ -111,7 +113,7 @@ A file server may take a Linux lease on a plan that a planner has open. The watc
 Each group of rules is proved for one step of the work. That the steps are joined up rightly is only tested, as is the rest of the next section. "Printed" means written to standard output.
 
 Checking a plan:
-- A file is accepted exactly if it follows the format above and ends with the closing marker of its own revision. The plan has that file's voyage, bay, revision and limits, and one container for each container line, with that line's numbers.
+- A file is accepted exactly if it follows the format above, including the rule about a CR in a comment, and ends with the closing marker of its own revision. The plan has that file's voyage, bay, revision and limits, and one container for each container line, with that line's numbers.
 - Every plan that's checked comes from one whole read of a file that was accepted. That read can still be a mix of two versions, as described above, and the file may have turned partial since.
 - A reported stack's weight and height are the exact sums of its containers', and adding them up can't overflow.
 - A result lists every stack that's over a limit, once and in order, and no other. Results and disputes are printed in the forms shown above.
@@ -127,7 +129,7 @@ Reading files, given what Linux reports and what a scan finds:
 - Otherwise a file is read again only if Linux reports a change to its folder, events were lost, it was unreadable, or a look at it can't show that it's unchanged.
 - A valid plan counts as changed exactly if its file's contents differ from when it was last finished.
 - A file that gives no plan is gone, partial, invalid or unreadable. It's logged when it becomes partial or unreadable, and so is a folder that Linux reports as unreadable.
-- A file that has held a plan goes on holding one until it's found to be gone, even if it turns partial, invalid or unreadable.
+- A path that has held a plan goes on holding one until its file is taken to be gone, or another file is found there. A read never calls a file gone for being partial, invalid or unreadable. Telling when a file has left its name to a new one is only tested.
 
 **Which plan each file holds is only tested, and the three groups below take it as given.** So it isn't proved that a result belongs to the file that it's shown for, or that every file with a plan for the bay is counted.
 
@@ -152,7 +154,7 @@ A status, given what's known to be wrong in each folder:
 - That the watch reports each change, and which names count as plans.
 - That a scan finds every file, that one runs every 5 seconds, and that it logs each link and each folder that can't be listed just once. That the watcher outlasts a FOLDER that can't be listed, and catches up. Network mounts are only simulated.
 - That leased files hold up nothing for long, and are read once they're free. A script stands in for the file server.
-- Keeping track of a bay's files: which bays have changed, which plan each file holds, telling a renamed file from a new one, counting a file once, the order of the paths, and that they're safe to print.
+- Keeping track of a bay's files: which bays have changed, which plan each file holds, telling a renamed file from a new one and a new one from a save, counting a file once, the order of the paths, and that they're safe to print.
 - That each new version of an invalid plan is logged, and so is a link that's skipped.
 - The loop that joins the proved parts: that it keeps waiting and reading, passes on every report and scan, hands every plan to the checker, and exits on a failure. The whole watcher is compared with a simple model, on generated saves, renames, removals and restarts, with any of the saves and removals hidden from the watch.
 - That a restart picks up the saved revisions, even after a crash or a power failure.
@@ -160,7 +162,7 @@ A status, given what's known to be wrong in each folder:
 - What the log's lines say, and which problem a refused file is said to have.
 - That a status is up to date: that a scan, the watch's reports and the printing come before it, that the last printed result is still that of the bay's files, and that it's made again if something moved. Statuses are compared with the same model, straight after each step.
 - The unchecked lines: their words, their order and listing each thing once, and that trouble stays recorded until it's over.
-- Reading `--resume`, `--status` and `--bays`, carrying the question and the answer, the 10 seconds, and askers that stall or are killed.
+- Reading `--resume`, `--status` and `--bays`, refusing a repeated option, carrying the question and the answer, the 10 seconds, and askers that stall or are killed.
 - Size: 5,000 bays, with ten asking at once or resumed, a dispute between 5,000 files, and a bay of a million containers.
 
 ## What's checked as it runs

@@ -20,7 +20,9 @@ pub type PlanFolder {
   // With links resolved, unless that couldn't be done.
   full_path: Text,
   to_read: Set<Text> = Set(),
-  // Those among them that the watch saw removed, and so haven't just been moved.
+  // Those among them that the watch saw removed or moved away. Any file there now is a new one.
+  vacated: Set<Text> = Set(),
+  // Those that it saw removed, and so haven't just been moved.
   removed: Set<Text> = Set(),
   seen: Map<Text, SeenFile> = Map(),
   // What the last scan found, and what the watch has found since.
@@ -283,9 +285,12 @@ fn PlanFolder.note_change(edit self, change: unix.Change) {
     :created | :written | :closed_after_write | :metadata_changed
       | :moved_here => if not change.is_folder { @to_read.add(name) }
     :removed | :moved_away => if change.is_folder {
-      @to_read.extend(@seen.keys().filter(file => file.starts_with("{name}/")))
+      inside = @seen.keys().filter(file => file.starts_with("{name}/"))
+      @to_read.extend(inside)
+      @vacated.extend(inside)
     } else {
       @to_read.add(name)
+      @vacated.add(name)
       if change.kind is :removed { @removed.add(name) }
     }
   }
@@ -365,11 +370,22 @@ pub fn PlanFolder.read_marked_files(edit self) -> List<Finding> {
 
   var findings = List<Finding>()
   for name in replace(edit @to_read, Set()).keys().sorted() {
-    if @read_file(name) is some(finding) { findings.push(finding) }
+    found = @read_file(name)
+    if found is none | some(:no_plan(_, _)) and @has_lost_its_file(name) {
+      findings.push(:gone(@path_of(name), @removed.has(name)))
+    }
+
+    if found is some(finding) { findings.push(finding) }
   }
 
+  @vacated.clear()
   @removed.clear()
   findings
+}
+
+// Whether what's at this name now can't have been put in a plan file's place by a save.
+fn PlanFolder.has_lost_its_file(self, name: Str) -> Bool {
+  @vacated.has(name) or @seen.get(name)?.trouble is some(:unreadable(:link | :not_file))
 }
 
 spec fn was_last_finished_as(file: SeenFile?, contents: [u8]) -> Bool {

@@ -8,8 +8,10 @@ import ./scans { FileId, Identity, Place }
 pub type Finding =
   | changed(PlanFile, Identity)
   | unchanged(PlanFile, Identity)
-  | no_plan(path: Text, Identity)        // It's partial, invalid or unreadable.
-  | gone(path: Text, was_removed: Bool)  // Unless the watch saw it removed, it may have been moved.
+  | no_plan(path: Text, Identity)  // It's partial, invalid or unreadable.
+  // The file that was there, that is. Another finding may be for a new one. Unless the watch saw it
+  // removed, it may have been moved.
+  | gone(path: Text, was_removed: Bool)
 
 // Every file that holds a plan for one bay, of any revision. Each is there once, however many paths
 // lead to it, and they're in byte order of their paths.
@@ -26,6 +28,11 @@ pub type Holdings {
   // These last for a round.
   departures: List<Departure> = [],
   changed_bays: Set<Bay> = Set(),
+  // The path at which each file has turned up, if it wasn't there before.
+  arrivals: Map<FileId, Text> = Map(),
+  // Files with no valid plan, each at the path of a holder that it isn't sure to be. Whether a save
+  // put it there is decided when the round ends.
+  successors: Map<Text, Identity> = Map(),
 }
 
 data Holding {
@@ -50,6 +57,7 @@ pub fn Holdings.note(edit self, findings: [Finding]) {
   // These come first, so that a renamed file is known by the time that its new path is noted.
   for finding in findings {
     :gone(path, was_removed) = finding else continue
+    @successors.swap_remove(path)
     if @by_path.swap_remove(path) is some(holding) {
       @note_departure(holding, may_have_moved: not was_removed)
     }
@@ -59,9 +67,7 @@ pub fn Holdings.note(edit self, findings: [Finding]) {
     match finding {
       :changed(file, identity) => @note_plan(file, identity, is_changed: true)
       :unchanged(file, identity) => @note_plan(file, identity, is_changed: false)
-      :no_plan(path, identity) => if @earlier_holding(path, identity) is some(earlier) {
-        @hold(path, Holding { ..earlier, identity, is_outdated: true })
-      }
+      :no_plan(path, identity) => @note_no_plan(path, identity)
       :gone(_, _) => {}
     }
   }
@@ -81,6 +87,15 @@ fn Holdings.note_plan(edit self, file: PlanFile, identity: Identity, is_changed:
   @hold(file.path, Holding { file, identity, read_number: @read_count, is_new })
 }
 
+fn Holdings.note_no_plan(edit self, path: Str, identity: Identity) {
+  if @earlier_holding(path, identity) is some(earlier) {
+    @hold(path, Holding { ..earlier, identity, is_outdated: true })
+  } else if edit @by_path.get(path) is some(here) {
+    here.is_outdated = true
+    @successors[path] = identity
+  }
+}
+
 fn Holdings.hold(edit self, path: Str, take holding: Holding) {
   earlier = @by_path.swap_remove(path)
   is_same_file = earlier?.identity.stamp.file == holding.identity.stamp.file
@@ -89,20 +104,51 @@ fn Holdings.hold(edit self, path: Str, take holding: Holding) {
     if earlier is some(replaced) { @note_departure(replaced, may_have_moved: false) }
   }
 
+  if not is_same_file { @arrivals[holding.identity.stamp.file] = path }
+  @successors.swap_remove(path)
   @by_path[path] = holding
 }
 
-// What a file with no valid plan goes on holding: what it held here or under another name, or else
-// what was held by the file that it replaced.
+// What this very file held, here or under another name.
 fn Holdings.earlier_holding(self, path: Str, identity: Identity) -> Holding? {
   here = @by_path.get(path)
-  if here is some(holding) and holding.identity.may_be(identity) { return here }
+  if here is some(holding) and holding.identity.is_surely(identity) { return here }
   for _, holding in @by_path {
     if holding.identity.is_surely(identity) { return holding }
   }
 
   @departures.last_where(departure => departure.holding.identity.is_surely(identity))?.holding
-    else here
+}
+
+pub fn Holdings.successor_paths(self) -> List<Text> { @successors.keys() }
+
+// Whether the path's successor is plainly another file, so that its holder may have been renamed.
+pub fn Holdings.is_replaced(self, path: Str) -> Bool {
+  not @by_path[path].identity.may_be(@successors[path])
+}
+
+// A successor takes over the plan, unless the holder has turned up under a new name.
+fn Holdings.settle_successors(edit self) {
+  settled = @successors.map((path, identity) => (copy path, copy identity, @was_renamed(path)))
+  for (path, identity, was_renamed) in settled {
+    if was_renamed {
+      @changed_bays.add(@by_path[path].file.plan.bay)
+      @by_path.swap_remove(path)
+    } else {
+      @hold(path, Holding { ..@by_path[path], identity })
+    }
+  }
+}
+
+// With no creation times, a plan for the same bay is what tells it from a reused inode number.
+fn Holdings.was_renamed(self, path: Str) -> Bool {
+  Holding { file, identity, .. } = @by_path[path]
+  if not @is_replaced(path) { return false }
+  new_path = @arrivals.get(identity.stamp.file) else return false
+  arrival = @by_path.get(new_path) else return false
+  new_path != path
+    and (arrival.identity.is_surely(identity)
+      or (arrival.identity.may_be(identity) and arrival.file.plan.bay == file.plan.bay))
 }
 
 // Whether a file may have moved in this round, and has to be found before the round ends. That's so
@@ -133,6 +179,12 @@ pub fn Holdings.paths_to_confirm(self) -> List<Text> {
 
 // Returns the bays whose files changed in this round, in order, unless they have none left.
 pub fn Holdings.end_round(edit self) -> List<BayFiles> {
+  // A path loses its plan here only if another file is there now.
+  claim every path, _ in old @by_path {
+    @by_path.has(path) or ((old @successors).has(path) and (old self).is_replaced(path))
+  }
+
+  @settle_successors()
   var bays = List<BayFiles>()
   for bay, paths in @paths_of_changed_bays() {
     bays.push(BayFiles { bay, holders: @holders_at(paths) })
@@ -141,6 +193,8 @@ pub fn Holdings.end_round(edit self) -> List<BayFiles> {
 
   @departures.clear()
   @changed_bays.clear()
+  @arrivals.clear()
+  @successors.clear()
   bays.sort_by(files => (files.bay.voyage[..], files.bay.number))
   bays
 }

@@ -76,6 +76,20 @@ test "a creation time tells files apart, and without one a rename has to leave t
     == [if is_sure { "a=10 c=20" } else { "a=10" }]
 }
 
+test "a save's successor takes the plan, unless the holder has turned up under a new name" {
+  var holdings = rivals()
+  (bay, created, is_renamed) = each<(Int, Int?, Bool)>(
+    (1, 0, true),
+    (3, 0, true),
+    (1, 1, false),
+    (1, none, true),
+    (3, none, false),
+  )
+  :changed(file, _) = read("c", 1, 11, bay) else panic("it's a plan")
+  bays = holdings.round([partial("a", 9, 1), :changed(file, identity("c", 1, 1, created))])
+  expect bays[0].starts_with(if is_renamed { "b=20" } else { "a=10 b=20" })
+}
+
 test "a file that's out of reach isn't merged with a later one that has its inode number" {
   var holdings = rivals()
   :changed(file, _) = read("c", 1, 11) else panic("it's a plan")

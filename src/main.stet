@@ -168,7 +168,12 @@ fn watch_folders(tops: [Path], state: Path, state_at_start: io.Stat, resume: Boo
         var questions = List<Asked>(), is_resuming = resume
         logging.info("watching for changes")
         loop {
-          bays = read_round(edit watched, edit held)
+          bays = read_round(edit watched, edit held, () => {
+            late = notices.catch_up(inbox)
+            questions.append(notices.questions_in(late))
+            late
+          })
+
           confirm_state(state, state_at_start)
           if is_resuming { checker.resume(bays) } else { checker.recheck(bays) }
           is_resuming = false
@@ -266,13 +271,23 @@ const max_lease_wait = 2s
 // Reads the marked files, and returns the bays whose files changed. A bay's other files may have
 // changed too, with no notice yet. Going by what they once held could make a file dispute its old
 // self, or end a dispute over one that has only moved, so they get a second look.
-fn read_round(edit watched: [PlanFolder], edit held: Holdings) -> List<BayFiles> {
+fn read_round(
+  edit watched: [PlanFolder],
+  edit held: Holdings,
+  catch_up: fn() -> List<Notice>,
+) -> List<BayFiles> {
   lease_deadline = Clock.monotonic() + max_lease_wait
   held.note(read_marked_files(edit watched, lease_deadline))
   began = Clock.monotonic()
+  var looked_into = Set<Text>()
   for _ in 0..max_second_looks {
+    // A read can be ahead of the watch, so a holder's leaving may have yet to be reported.
+    successors = held.successor_paths().filter(path => not looked_into.has(path))
+    if not successors.is_empty() { note(edit watched, catch_up()) }
+    looked_into.extend(successors)
+
     // One scan isn't enough, since the file may move again to where the scan has already been.
-    is_searching = held.is_missing_a_file()
+    is_searching = held.is_missing_a_file() or successors.any(path => held.is_replaced(path))
     if is_searching {
       for edit folder in watched { folder.scan_now() }
     } else {

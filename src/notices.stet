@@ -114,13 +114,18 @@ pub fn gather(from: fn(take queue.Request<Notice>) -> queue.Response<Notice>) ->
 
   // A scan can't see a second save within one tick of the disk's clock, so a question also waits
   // for the watches to fall quiet.
-  if not questions_in(notices).is_empty() {
-    tasks.limit_waits(max_catching_up_time, () => {
-      while tasks.limit_waits(gathering_time, () => queue.pop(from)) is :ok(notice) {
-        notices.push(notice)
-      }
-    })
-  }
+  if not questions_in(notices).is_empty() { notices.append(catch_up(from)) }
+  notices
+}
+
+// Returns the notices that come before the watches fall quiet.
+pub fn catch_up(from: fn(take queue.Request<Notice>) -> queue.Response<Notice>) -> List<Notice> {
+  var notices = List<Notice>()
+  tasks.limit_waits(max_catching_up_time, () => {
+    while tasks.limit_waits(gathering_time, () => queue.pop(from)) is :ok(notice) {
+      notices.push(notice)
+    }
+  })
 
   notices
 }
