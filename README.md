@@ -79,7 +79,7 @@ It's printed again when those files or their plans change. Plans agree if they h
 
 To end a dispute, remove or correct the wrong files, or save a higher revision. The ordinary result is then printed once, unless no file is left. A file that turns partial, invalid or unreadable keeps its last valid plan for the rest of the run, so that ends no dispute.
 
-**A rename takes a file's plan along, within a limit.** A partial, invalid or unreadable file under a new name holds a plan only if the watcher is sure that it's the file that held it. It needs the same inode number, and the same creation time. If the disk doesn't record that time, or the file couldn't be opened, it needs the size and modification time that it was last seen with. So there, a file that's written and renamed before the watcher looks holds no plan until it's valid again, which can end a dispute. It's still logged and unchecked.
+**A rename takes a file's plan along, within a limit.** A partial, invalid or unreadable file under a new name holds a plan only if the watcher is sure that it's the file that held it. It needs the same inode number, and the same creation time. If the disk doesn't record that time, or the file couldn't be opened, it needs the size and modification time that it was last seen with. So there, a file that's written and renamed before the watcher looks holds no plan until it's valid again, which can end a dispute. On any disk, that can happen to a file that's in no dispute, if it's emptied and renamed within about 50 ms. Such a file is still logged and unchecked.
 
 A new file that has never been finished holds no plan, unless a save renamed it over the file that did. One that's made after the old file was renamed or removed holds none. But if Linux didn't report that, and the old file isn't found under a new name, the watcher can't tell it from such a save.
 

@@ -9,7 +9,7 @@ pub type Finding =
   | changed(PlanFile, Identity)
   | unchanged(PlanFile, Identity)
   | no_plan(path: Text, Identity)  // It's partial, invalid or unreadable.
-  // The file that was there, that is. Another finding may be for a new one. Unless the watch saw it
+  // The path's last file has left it, though a new one may be there. Unless the watch saw it
   // removed, it may have been moved.
   | gone(path: Text, was_removed: Bool)
 
@@ -140,7 +140,8 @@ fn Holdings.settle_successors(edit self) {
   }
 }
 
-// With no creation times, a plan for the same bay is what tells it from a reused inode number.
+// Whether the path's holder has turned up under a new name. With no creation times, a plan for the
+// same bay is what tells an edited file from a new one that has its inode number.
 fn Holdings.was_renamed(self, path: Str) -> Bool {
   Holding { file, identity, .. } = @by_path[path]
   if not @is_replaced(path) { return false }
