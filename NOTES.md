@@ -3,6 +3,7 @@
 ## Open questions
 1. Is it a save if a tool removes a plan file, or renames it to a backup such as 12.bay~, and then makes a new one? It's taken not to be, since a renamed file leaves no plan behind. So the new file holds none until it's valid, and a dispute can end meanwhile. A status is NOT CLEAR.
 2. What if Linux doesn't report that a file was removed or moved out, and a partial one is then found under its name? That looks just like a save by a rename, so it's taken for one and holds the plan. Rule 14 can't be kept there without ending disputes at every such save.
+3. Does rule 13 cover the state folder's own files? It's taken to mean files in the FOLDERs that planners use. A lease on revisions.json still holds up the results, since rule 4 has each revision saved before it's printed.
 
 ## Rules that must always hold
 1. A stack's reported weight is the sum of its containers' declared weights, however many there are.

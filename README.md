@@ -107,7 +107,7 @@ Linux reports most changes at once. It doesn't report another machine's saves on
 - It's late for as long as a network mount shows this machine the old details. NFS keeps them for up to a minute, unless it's mounted with an option such as `actimeo=1`.
 - It's late if scanning all the folders takes more than about 4 seconds. A mount that hangs holds up every folder.
 
-A file server may take a Linux lease on a plan that a planner has open. The watcher asks for it back, and waits up to 2 seconds. After that the file is unreadable like any other: it's logged once, is unchecked and keeps its last valid plan. It's read within 10 seconds of being free.
+A file server may take a Linux lease on a plan that a planner has open. The watcher asks for it back, and waits up to 2 seconds. After that the file is unreadable like any other: it's logged once, is unchecked and keeps its last valid plan. It's read within 10 seconds of being free. **Don't let a file server share the state folder:** a lease on revisions.json holds up its save, and so every result, until Linux breaks it.
 
 ## What's proved
 Each group of rules is proved for one step of the work. That the steps are joined up rightly is only tested, as is the rest of the next section. "Printed" means written to standard output.
