@@ -10,26 +10,9 @@ import server/scenarios {
   CommandResult, HostProcess, main_host, power_loss, read_file, remove_file, run_command,
   set_disk_fault, start_command, wait, write_file,
 }
-
-fn plan(bay: Int, revision: Int, weight: Int = 1000) -> Text {
-  """
-    voyage V
-    bay {bay}
-    revision {revision}
-    limits 30000kg 5000mm
-    container A stack 1 {weight}kg 2591mm
-    end {revision}
-
-    """
-}
-
-fn ok(bay: Int, revision: Int) -> Text {
-  "V bay {bay} revision {revision}: OK, 1 stack within limits\n"
-}
-
-fn overweight(bay: Int, revision: Int, weight: Int) -> Text {
-  "V bay {bay} revision {revision}: EXCEEDED in 1 of 1 stack\n"
-    + "  stack 1: weight {weight} kg (over 30000 kg), height 2591 mm\n"
+import ./scenes/samples {
+  Load, clear, dispute, first_dispute, heavy, heavy_result, light, light_result, missing, not_clear,
+  plan, plan_with_weight, result_for, resumed, without_marker,
 }
 
 // Ann and Bob are planners, and each has a folder.
@@ -72,51 +55,58 @@ fn log_of(watcher: HostProcess) -> List<Text> {
 
 test "the plans in every folder are reported at the start" with scenarios {
   with_folders(() => {
-    write_file("ann/1.bay", plan(1, 1))
-    write_file("bob/1.bay", plan(1, 2, 30001))
-    write_file("bob/aft/2.BAY", plan(2, 1))
-    for name in [".3.bay", "3.bay~", ".trash/3.bay"] { write_file("ann/{name}", plan(3, 1)) }
+    write_file("ann/12.bay", light(1))
+    write_file("bob/12.bay", heavy(2))
+    write_file("bob/aft/14.BAY", light(1, bay: 14))
+    for name in [".16.bay", "16.bay~", ".trash/16.bay"] {
+      write_file("ann/{name}", light(1, bay: 16))
+    }
+
     watcher = start_watcher()
-    expect watcher.stdout() == overweight(1, 2, 30001) + ok(2, 1)
+    expect watcher.stdout() == heavy_result(2) + light_result(1, bay: 14)
     expect log_of(watcher)
-      == [`warn: refused a stale revision file="ann/1.bay" bay=1 revision=1 newest=2`]
+      == [`warn: refused a stale revision file="ann/12.bay" bay=12 revision=1 newest=2`]
   })
 }
 
 test "of plans that come together, each bay's newest is reported, in order of bay" with scenarios {
   with_folders(() => {
     for at, (bay, revision) in [(10, 1), (2, 1), (10, 3), (10, 2)] {
-      write_file("ann/{at}.bay", plan(bay, revision))
+      write_file("ann/{at}.bay", light(revision, bay))
     }
 
-    expect start_watcher().stdout() == ok(2, 1) + ok(10, 3)
+    expect start_watcher().stdout() == light_result(1, bay: 2) + light_result(3, bay: 10)
   })
 }
 
 test "partial and invalid files are logged, and don't hold up the others" with scenarios {
   with_folders(() => {
-    write_file("ann/1.bay", plan(1, 9).replace("end 9\n", ""))
-    write_file("ann/2.bay", plan(1, 9).replace("end 9", "end 8"))
-    write_file("ann/3.bay", plan(1, 9, -1))
-    write_file("ann/4.bay", plan(1, 1))
+    write_file("ann/1.bay", without_marker(light(9)))
+    write_file("ann/2.bay", light(9).replace("end 9", "end 8"))
+    write_file("ann/3.bay", plan_with_weight(9, "-1kg"))
+    write_file("ann/4.bay", light(1))
     watcher = start_watcher()
-    expect watcher.stdout() == ok(1, 1)
+    expect watcher.stdout() == light_result(1)
     expect log_of(watcher) == [
       `warn: skipped a partial file: no closing marker file="ann/1.bay"`,
       `warn: skipped a partial file: its marker is another revision's file="ann/2.bay"`,
-      `error: can't check an invalid plan file="ann/3.bay" line=5 expected="container ID stack NUMBER WEIGHTkg HEIGHTmm"`,
+      `error: can't check an invalid plan file="ann/3.bay" line=6 expected="container ID stack NUMBER WEIGHTkg HEIGHTmm"`,
     ]
   })
 }
 
 test "only the bay that changed is checked again" with scenarios {
   with_folders(() => {
-    for bay in [1, 2] { write_file("ann/{bay}.bay", plan(bay, 1)) }
+    for bay in [12, 14] { write_file("ann/{bay}.bay", light(1, bay)) }
     watcher = start_watcher()
-    save("ann/2.bay", plan(2, 2, 30001))
-    save("bob/3.bay", plan(3, 1))
-    save("bob/.4.bay", plan(4, 1))
-    expect watcher.stdout() == ok(1, 1) + ok(2, 1) + overweight(2, 2, 30001) + ok(3, 1)
+    save("ann/14.bay", heavy(2, bay: 14))
+    save("bob/16.bay", light(1, bay: 16))
+    save("bob/.18.bay", light(1, bay: 18))
+    expect watcher.stdout()
+      == light_result(1)
+        + light_result(1, bay: 14)
+        + heavy_result(2, bay: 14)
+        + light_result(1, bay: 16)
     expect log_of(watcher) == []
   })
 }
@@ -125,62 +115,57 @@ test "a file that's being written is logged once, and checked when its marker co
     with scenarios {
   with_folders(() => {
     watcher = start_watcher()
-    for size in [0, 10, 40, 70] { save("ann/1.bay", plan(1, 1).first_bytes(size)) }
+    for size in [0, 10, 40, 70] { save("ann/12.bay", light(1).first_bytes(size)) }
     expect watcher.stdout() == ""
-    save("ann/1.bay", plan(1, 1))
-    expect watcher.stdout() == ok(1, 1)
-    expect log_of(watcher) == [`warn: skipped a partial file: no closing marker file="ann/1.bay"`]
+    save("ann/12.bay", light(1))
+    expect watcher.stdout() == light_result(1)
+    expect log_of(watcher) == [`warn: skipped a partial file: no closing marker file="ann/12.bay"`]
   })
 }
 
 test "saving a file unchanged checks nothing, even if another file disagrees" with scenarios {
   with_folders(() => {
     watcher = start_watcher()
-    save("ann/1.bay", plan(1, 1))
-    save("bob/1.bay", plan(1, 1, 30001))
-    for contents in [plan(1, 1), "", plan(1, 1)] { save("ann/1.bay", contents) }
-    expect watcher.stdout() == ok(1, 1) + """
-      V bay 1 revision 1: DISPUTED between 2 files
-        ann/1.bay: OK, 1 stack within limits
-        bob/1.bay: EXCEEDED in 1 of 1 stack
-          stack 1: weight 30001 kg (over 30000 kg), height 2591 mm
-
-      """
+    save("ann/12.bay", light(1))
+    save("bob/12.bay", heavy(1))
+    for contents in [light(1), "", light(1)] { save("ann/12.bay", contents) }
+    expect watcher.stdout()
+      == light_result(1) + dispute(1, [("ann/12.bay", :light), ("bob/12.bay", :heavy)])
   })
 }
 
 test "moving a plan checks nothing, and removing it doesn't let an older one in" with scenarios {
   with_folders(() => {
     watcher = start_watcher()
-    save("ann/fore/1.bay", plan(1, 2))
+    save("ann/fore/12.bay", light(2))
     act(() => io.rename("ann/fore", "bob/aft"))
     act(() => io.remove_tree("bob/aft"))
-    save("ann/1.bay", plan(1, 1))
-    expect watcher.stdout() == ok(1, 2)
+    save("ann/12.bay", light(1))
+    expect watcher.stdout() == light_result(2)
     expect log_of(watcher) == [
-      `info: this plan is already reported file="bob/aft/1.bay" bay=1 revision=2`,
-      `warn: refused a stale revision file="ann/1.bay" bay=1 revision=1 newest=2`,
+      `info: this plan is already reported file="bob/aft/12.bay" bay=12 revision=2`,
+      `warn: refused a stale revision file="ann/12.bay" bay=12 revision=1 newest=2`,
     ]
   })
 }
 
 test "a folder that takes a plan's name isn't an unreadable plan" with scenarios {
   with_folders(() => {
-    write_file("ann/1.bay", plan(1, 1))
+    write_file("ann/12.bay", light(1))
     watcher = start_watcher()
     act(() => {
-      io.remove("ann/1.bay")
-      io.make_folders("ann/1.bay")
+      io.remove("ann/12.bay")
+      io.make_folders("ann/12.bay")
     })
 
-    save("ann/1.bay/new.bay", plan(1, 2))
-    expect watcher.stdout() == ok(1, 1) + ok(1, 2) and log_of(watcher) == []
+    save("ann/12.bay/new.bay", light(2))
+    expect watcher.stdout() == light_result(1) + light_result(2) and log_of(watcher) == []
   })
 }
 
 test "a link to a folder of plans is logged" with scenarios {
   with_folders(() => {
-    write_file("elsewhere/1.bay", plan(1, 1, 30001))
+    write_file("elsewhere/12.bay", heavy(1))
     act(() => file_details.make_symlink("../elsewhere", "ann/aft"))
     watcher = start_watcher()
     expect watcher.stdout() == ""
@@ -191,23 +176,26 @@ test "a link to a folder of plans is logged" with scenarios {
 test "each new version of an invalid plan is logged" with scenarios {
   with_folders(() => {
     watcher = start_watcher()
-    for weight in [-1, -1, -2, 1000] { save("ann/1.bay", plan(1, 1, weight)) }
+    for weight in ["-1kg", "-1kg", "-2kg", "29000kg"] {
+      save("ann/12.bay", plan_with_weight(1, weight))
+    }
+
     expect log_of(watcher).count(line => line.contains("invalid plan")) == 2
-    expect watcher.stdout() == ok(1, 1)
+    expect watcher.stdout() == light_result(1)
   })
 }
 
 test "a plan that can't be read is logged once, and tried until it can be" with scenarios {
   with_folders(() => {
-    write_file("ann/1.bay", plan(1, 1))
-    main_host().edit_disk(disk => disk.denied.push("ann/1.bay"))
+    write_file("ann/12.bay", light(1))
+    main_host().edit_disk(disk => disk.denied.push("ann/12.bay"))
     watcher = start_watcher()
     wait(1m)
     expect watcher.stdout() == ""
     main_host().edit_disk(disk => disk.denied.clear())
     wait(6s)
-    expect watcher.stdout() == ok(1, 1)
-    expect log_of(watcher) == [`error: can't read a plan file="ann/1.bay" reason=access is denied`]
+    expect watcher.stdout() == light_result(1)
+    expect log_of(watcher) == [`error: can't read a plan file="ann/12.bay" reason=access is denied`]
   })
 }
 
@@ -220,7 +208,7 @@ test "planners who save at the same time never take a bay back" (saves: List<(Bo
       planner => for (is_anns, revision, delay) in saves {
         if is_anns != (planner == 0) { continue }
         _ = tasks.sleep(1ms * delay)
-        write_file("{["ann", "bob"][planner]}/{revision}.bay", plan(1, revision))
+        write_file("{["ann", "bob"][planner]}/{revision}.bay", light(revision))
       },
     )
     wait(1s)
@@ -245,7 +233,7 @@ test "it stops, and says so, if a folder or its output goes away" with scenarios
   with_folders(() => {
     unread = start_watcher()
     unread.close_output()
-    save("ann/1.bay", plan(1, 1))
+    save("ann/12.bay", light(1))
     expect unread.exit_code() == 1
 
     watcher = start_watcher()
@@ -257,14 +245,14 @@ test "it stops, and says so, if a folder or its output goes away" with scenarios
 
 test "it stops, and says so, if a folder's path stops leading to it" with scenarios {
   with_folders(() => {
-    write_file("ship/ann/1.bay", plan(1, 1))
+    write_file("ship/ann/12.bay", light(1))
     watcher = start_command("--state state ship/ann")
     wait(1s)
     act(() => io.rename("ship", "sailed"))
     is_replaced = each(false, true)
-    if is_replaced { write_file("ship/ann/1.bay", plan(1, 2)) }
+    if is_replaced { write_file("ship/ann/12.bay", light(2)) }
     wait(5s)
-    expect watcher.exit_code() == 1 and watcher.stdout() == ok(1, 1)
+    expect watcher.exit_code() == 1 and watcher.stdout() == light_result(1)
     expect log_of(watcher)
       == if is_replaced {
         [`lashwatch: "ship/ann" is no longer the folder that was being watched`]
@@ -277,8 +265,8 @@ test "it stops, and says so, if a folder's path stops leading to it" with scenar
 test "it stops, and says so, if its folder is replaced by one that it may not enter"
     with scenarios {
   with_folders(() => {
-    write_file("ship/ann/1.bay", plan(1, 1))
-    write_file("next/ann/1.bay", plan(1, 2, 30001))
+    write_file("ship/ann/12.bay", light(1))
+    write_file("next/ann/12.bay", heavy(2))
     watcher = start_command("--state state ship/ann")
     wait(1s)
     act(() => {
@@ -288,52 +276,52 @@ test "it stops, and says so, if its folder is replaced by one that it may not en
     })
 
     wait(5s)
-    expect watcher.exit_code() == 1 and watcher.stdout() == ok(1, 1)
+    expect watcher.exit_code() == 1 and watcher.stdout() == light_result(1)
     expect log_of(watcher) == [`lashwatch: "ship/ann": access is denied`]
   })
 }
 
 test "a restart reports every bay again, but never an earlier revision" with scenarios {
   with_folders(() => {
-    for bay in [1, 2] { write_file("ann/{bay}.bay", plan(bay, 5)) }
+    for bay in [12, 14] { write_file("ann/{bay}.bay", light(5, bay)) }
     start_watcher().signal(each(:term, :kill))
-    save("ann/1.bay", plan(1, 4))
-    save("bob/1.bay", plan(1, 1).replace("voyage V", "voyage W"))
+    save("ann/12.bay", light(4))
+    save("bob/12.bay", light(1, voyage: "W"))
     watcher = start_watcher()
-    expect watcher.stdout() == ok(2, 5) + ok(1, 1).replace("V", "W")
+    expect watcher.stdout() == light_result(5, bay: 14) + light_result(1, voyage: "W")
     expect log_of(watcher)
-      == [`warn: refused a stale revision file="ann/1.bay" bay=1 revision=4 newest=5`]
+      == [`warn: refused a stale revision file="ann/12.bay" bay=12 revision=4 newest=5`]
   })
 }
 
 test "whatever fails, a printed revision is never forgotten, and no plan is lost" with scenarios {
   with_folders(() => {
-    write_file("ann/1.bay", plan(1, 5))
+    write_file("ann/12.bay", light(5))
     first = simulate(() => start_watcher())
     power_loss()
 
-    write_file("ann/1.bay", plan(1, 4))
+    write_file("ann/12.bay", light(4))
     second = start_watcher()
     if first.stdout() != "" { expect second.stdout() == "" }
-    save("ann/1.bay", plan(1, 5))
-    expect second.stdout().ends_with(ok(1, 5))
+    save("ann/12.bay", light(5))
+    expect second.stdout().ends_with(light_result(5))
   })
 }
 
 test "a revision that can't be saved isn't printed" with scenarios {
   with_folders(() => {
-    write_file("ann/1.bay", plan(1, 1))
+    write_file("ann/12.bay", light(1))
     watcher = start_watcher()
     set_disk_fault(:full)
-    save("ann/1.bay", plan(1, 2))
-    expect watcher.exit_code() == 1 and watcher.stdout() == ok(1, 1)
+    save("ann/12.bay", light(2))
+    expect watcher.exit_code() == 1 and watcher.stdout() == light_result(1)
     expect log_of(watcher) == [`lashwatch: "state/revisions.json": the disk is full`]
   })
 }
 
 test "it won't start on damaged state, or beside another watcher" with scenarios {
   with_folders(() => {
-    write_file("ann/1.bay", plan(1, 1))
+    write_file("ann/12.bay", light(1))
     _ = start_watcher()
     expect run_command("--state state ann")
       == CommandResult { exit_code: 1, stderr: "lashwatch: another watcher is using state\n" }
@@ -388,19 +376,19 @@ test "whatever is done to the state folder, one watcher keeps it, and forgets no
     act(() => meddle_with_state(meddling))
     second = start_command("--state state bob")
     wait(1s)
-    save("bob/2.bay", plan(2, 9))
-    save("ann/1.bay", plan(1, 9))
+    save("bob/14.bay", light(9, bay: 14))
+    save("ann/12.bay", light(9))
 
     // Whichever has stopped says why, and the other carries on.
     (stopped, running) = if first.exit_code() is none { (second, first) } else { (first, second) }
     expect stopped.exit_code() == 1 and stopped.stdout() == ""
     expect log_of(stopped).any(line => line.starts_with("lashwatch: ") and line.contains("state"))
-    bay = if running == first { 1 } else { 2 }
-    expect running.exit_code() is none and running.stdout() == ok(bay, 9)
+    bay = if running == first { 12 } else { 14 }
+    expect running.exit_code() is none and running.stdout() == light_result(9, bay)
 
     running.signal(:kill)
-    save("ann/1.bay", plan(bay, 8))
-    save("bob/2.bay", plan(bay, 8))
+    save("ann/12.bay", light(8, bay))
+    save("bob/14.bay", light(8, bay))
     expect start_watcher().stdout() == ""
   })
 }
@@ -421,9 +409,9 @@ test "it stops, and says so, if its state folder is replaced while no plan chang
 
 test "it won't start on state that it can't read" with scenarios {
   with_folders(() => {
-    write_file("ann/1.bay", plan(1, 5))
+    write_file("ann/12.bay", light(5))
     start_watcher().signal(:kill)
-    save("ann/1.bay", plan(1, 4))
+    save("ann/12.bay", light(4))
     main_host().edit_disk(disk => disk.denied.push("state/revisions.json"))
     expect run_command("--state state ann") == CommandResult {
       exit_code: 1,
@@ -443,8 +431,10 @@ type Few = Int where 0 <= it < 3
 
 data Draft { is_aft_bay: Bool, revision: Few, is_overweight: Bool }
 
-fn Draft.text(self) -> Text {
-  plan(Int(@is_aft_bay), @revision, if @is_overweight { 30001 } else { 30000 })
+fn Draft.text(self) -> Text { plan(@revision, @load(), Int(@is_aft_bay)) }
+
+fn Draft.load(self) -> Load {
+  if @is_overweight { :just_over } else { :at_limit }
 }
 
 type Step =
@@ -509,17 +499,10 @@ fn Model.show(edit self, is_aft_bay: Bool, is_resuming: Bool) {
   })
 
   (_, first) = files.first() else return
-  var text = if first.is_overweight { overweight(bay, revision, 30001) } else { ok(bay, revision) }
-  if files.any(((_, draft)) => draft != first) {
-    text = "V bay {bay} revision {revision}: DISPUTED between {files.size} files\n"
-    for (place, draft) in files {
-      text += if draft.is_overweight {
-        "  {place.path}: EXCEEDED in 1 of 1 stack\n"
-          + "    stack 1: weight 30001 kg (over 30000 kg), height 2591 mm\n"
-      } else {
-        "  {place.path}: OK, 1 stack within limits\n"
-      }
-    }
+  text = if files.all(((_, draft)) => draft == first) {
+    result_for(revision, first.load(), bay)
+  } else {
+    dispute(revision, files.map(((place, draft)) => (place.path, draft.load())), bay)
   }
 
   if is_resuming and @shown_in_any_run.get(is_aft_bay) == text and not text.contains("DISPUTED") {
@@ -580,13 +563,9 @@ fn Model.status(self, named: Int?) -> CommandResult {
     count += 1
     if newest is some(revision) {
       is_held = drafts.any(draft => draft.revision == revision)
-      lines += if is_held {
-        @shown[is_aft_bay]
-      } else {
-        "V bay {bay} revision {revision}: MISSING\n"
-      }
+      lines += if is_held { @shown[is_aft_bay] } else { missing(revision, bay) }
 
-      if is_held and @shown[is_aft_bay] == ok(bay, revision) { ok_count += 1 }
+      if is_held and @shown[is_aft_bay] == light_result(revision, bay) { ok_count += 1 }
     } else {
       lines += "V bay {bay}: MISSING\n"
     }
@@ -608,7 +587,7 @@ fn is_unsafe_to_sail() -> Bool {
     newest = [2, 1, 0].first_where(
       revision => files.any(text => text.contains("bay {bay}\nrevision {revision}\n"))
     ) else return false
-    files.has(plan(bay, newest, 30001))
+    files.has(plan(newest, :just_over, bay))
   })
 }
 
@@ -619,8 +598,8 @@ fn hides_overweight_plan(stdout: Str) -> Bool {
     last = stdout.split_text("V bay ").filter(result => result.starts_with("{bay} ")).last()
       else return false
     revision = last.cut(':').0.cut_last(' ').1?.to_int() else panic("no revision")
-    not last.contains("weight 30001 kg")
-      and Place.all.any(place => read_file(place.path) == plan(bay, revision, 30001))
+    not last.contains("weight 60001 kg")
+      and Place.all.any(place => read_file(place.path) == plan(revision, :just_over, bay))
   })
 }
 
@@ -638,7 +617,7 @@ fn compare_with_model(
       change = if is_missed[at] { Change.unreported } else { Change.reported }
       match step {
         :finish(place, draft) => change.make(place.path, draft.text())
-        :begin(place, draft) => change.make(place.path, draft.text().cut_text("end").0)
+        :begin(place, draft) => change.make(place.path, without_marker(draft.text()))
         :save_again(place) => if read_file(place.path) is some(text) {
           change.make(place.path, text)
         }
@@ -736,46 +715,25 @@ test "a partial file takes its plan along to a folder that the watch misses" wit
 test "an edit that's undone without a new revision is reported both times" with scenarios {
   with_folders(() => {
     watcher = start_watcher()
-    for weight in [30001, 1000, 30001] { save("ann/1.bay", plan(1, 1, weight)) }
-    expect watcher.stdout() == overweight(1, 1, 30001) + ok(1, 1) + overweight(1, 1, 30001)
+    for contents in [heavy(1), light(1), heavy(1)] { save("ann/12.bay", contents) }
+    expect watcher.stdout() == heavy_result(1) + light_result(1) + heavy_result(1)
   })
 }
 
 test "whichever disk call fails after a change, it's reported or the watcher stops" with scenarios {
   with_folders(() => {
-    write_file("ann/1.bay", plan(1, 1))
+    write_file("ann/12.bay", light(1))
     watcher = start_watcher()
-    write_file("ann/1.bay", plan(1, 2))
+    write_file("ann/12.bay", light(2))
     failing_call = each(0..20)
     main_host().edit_disk(disk => disk.failing_calls = [failing_call])
     wait(11s)
     if watcher.exit_code() is some(code) {
       expect code == 1 and log_of(watcher).any(line => line.starts_with("lashwatch: "))
     } else {
-      expect watcher.stdout() == ok(1, 1) + ok(1, 2)
+      expect watcher.stdout() == light_result(1) + light_result(2)
     }
   })
-}
-
-fn bay_12(revision: Int, second_weight: Str) -> Text {
-  """
-    voyage V
-    bay 12
-    revision {revision}
-    limits 60000kg 7800mm
-    container A stack 1 30000kg 2591mm
-    container B stack 1 {second_weight} 2591mm
-    end {revision}
-
-    """
-}
-
-fn heavy(revision: Int) -> Text { bay_12(revision, "31000kg") }
-fn light(revision: Int) -> Text { bay_12(revision, "29000kg") }
-
-fn heavy_result(revision: Int) -> Text {
-  "V bay 12 revision {revision}: EXCEEDED in 1 of 1 stack\n"
-    + "  stack 1: weight 61000 kg (over 60000 kg), height 5182 mm\n"
 }
 
 fn watch(folders: Str) -> HostProcess {
@@ -788,14 +746,14 @@ test "a save through a hard link from outside is seen, while another plan keeps 
     with scenarios {
   with_folders(() => {
     write_file("outside.bay", light(7))
-    write_file("plans/14.bay", plan(14, 0))
+    write_file("plans/14.bay", light(0, bay: 14))
     act(() => file_details.make_hard_link("outside.bay", "plans/12.bay"))
     watcher = watch("plans")
     for first, contents in [heavy(8), light(6)] {
       act(() => io.open_to_write("outside.bay").write_at(0, contents))
-      for second in 1..=9 { save("plans/14.bay", plan(14, 10 * first + second)) }
+      for second in 1..=9 { save("plans/14.bay", light(10 * first + second, bay: 14)) }
       expect watcher.stdout().lines().filter(line => not line.contains("bay 14"))
-        == (ok(12, 7) + heavy_result(8)).lines()
+        == (light_result(7) + heavy_result(8)).lines()
     }
 
     expect log_of(watcher)
@@ -805,10 +763,10 @@ test "a save through a hard link from outside is seen, while another plan keeps 
 
 test "while nothing changes, nothing is printed, logged or read again" with scenarios {
   with_folders(() => {
-    for bay in 0..20 { write_file("plans/{bay}.bay", plan(bay, 1)) }
+    for bay in 0..20 { write_file("plans/{bay}.bay", light(1, bay)) }
     write_file("plans/partial.bay", "voyage V")
-    write_file("plans/invalid.bay", plan(20, 1, -1))
-    write_file("plans/locked/21.bay", plan(21, 1))
+    write_file("plans/invalid.bay", plan_with_weight(1, "-1kg", bay: 20))
+    write_file("plans/locked/21.bay", light(1, bay: 21))
     act(() => {
       file_details.make_symlink("../ann", "plans/link")
       file_details.chmod("plans/locked", 0)
@@ -822,7 +780,8 @@ test "while nothing changes, nothing is printed, logged or read again" with scen
     main_host().edit_disk(
       disk => for name in ["1", "partial", "invalid"] {
         size = disk.files["plans/{name}.bay"].size
-        disk.files["plans/{name}.bay"] = plan(1, 2).first_bytes(size).pad_end(size).into_bytes()
+        disk.files["plans/{name}.bay"] =
+          light(2, bay: 1).first_bytes(size).pad_end(size).into_bytes()
       }
     )
 
@@ -836,37 +795,14 @@ test "a FOLDER that can't be listed for a while is logged once, and then caught 
   with_folders(() => {
     watcher = start_watcher()
     act(() => file_details.chmod("ann", 0o300))
-    Change.unreported.make("ann/1.bay", plan(1, 1))
+    Change.unreported.make("ann/12.bay", light(1))
     wait(30s)
     expect log_of(watcher) == [`error: can't read a folder folder="ann/" reason=access is denied`]
     act(() => file_details.chmod("ann", 0o755))
     wait(9s)
-    expect watcher.stdout() == ok(1, 1)
+    expect watcher.stdout() == light_result(1)
   })
 }
-
-// Each file is given as its path and whether it's heavy.
-fn dispute(revision: Int, files: [(Str, Bool)]) -> Text {
-  var text = "V bay 12 revision {revision}: DISPUTED between {files.size} files\n"
-  for (path, is_heavy) in files {
-    text += if is_heavy {
-      "  {path}: EXCEEDED in 1 of 1 stack\n"
-        + "    stack 1: weight 61000 kg (over 60000 kg), height 5182 mm\n"
-    } else {
-      "  {path}: OK, 1 stack within limits\n"
-    }
-  }
-
-  text
-}
-
-const first_dispute = """
-  V bay 12 revision 7: DISPUTED between 2 files
-    plans/12.bay: EXCEEDED in 1 of 1 stack
-      stack 1: weight 61000 kg (over 60000 kg), height 5182 mm
-    plans/old/12.bay: OK, 1 stack within limits
-
-  """
 
 fn with_dispute(scene: fn(HostProcess)) {
   with_folders(() => {
@@ -900,23 +836,23 @@ test "two planners dispute a revision, until there's a higher one" with scenario
     act(() => io.remove("a/12.bay"))
     wait(10s)
     expect watcher.stdout()
-      == ok(12, 7)
+      == light_result(7)
         + heavy_result(8)
-        + dispute(8, [("a/12.bay", true), ("b/12.bay", false)])
-        + ok(12, 9)
+        + dispute(8, [("a/12.bay", :heavy), ("b/12.bay", :light)])
+        + light_result(9)
   })
 }
 
 test "turning partial or invalid ends no dispute, but coming to agree does" with scenarios {
   with_dispute(watcher => {
-    save("plans/12.bay", heavy(7).replace("end 7\n", ""))
-    save("plans/12.bay", bay_12(7, "31t"))
+    save("plans/12.bay", without_marker(heavy(7)))
+    save("plans/12.bay", plan_with_weight(7, "31t"))
     save("plans/12.bay", heavy(7))
     expect watcher.stdout() == first_dispute
     expect log_of(watcher).count(line => line.contains("partial file")) == 1
     expect log_of(watcher).count(line => line.contains("invalid plan")) == 1
     save("plans/12.bay", light(7))
-    expect watcher.stdout() == first_dispute + ok(12, 7)
+    expect watcher.stdout() == first_dispute + light_result(7)
     expect log_of(watcher).last()
       == `warn: the plan changed without a new revision file="plans/12.bay" bay=12 revision=7`
   })
@@ -925,8 +861,11 @@ test "turning partial or invalid ends no dispute, but coming to agree does" with
 test "a dispute lists every file, and isn't printed again when they're touched" with scenarios {
   with_dispute(watcher => {
     save("plans/spare.bay", "# A spare\n" + light(7))
-    three =
-      dispute(7, [("plans/12.bay", true), ("plans/old/12.bay", false), ("plans/spare.bay", false)])
+    three = dispute(7, [
+      ("plans/12.bay", :heavy),
+      ("plans/old/12.bay", :light),
+      ("plans/spare.bay", :light),
+    ])
 
     expect watcher.stdout() == first_dispute + three
     paths: List<Path> = ["plans/12.bay", "plans/old/12.bay", "plans/spare.bay"]
@@ -940,7 +879,7 @@ test "a dispute lists every file, and isn't printed again when they're touched" 
     expect watcher.stdout() == first_dispute + three
     act(() => io.remove("plans/12.bay"))
     wait(10s)
-    expect watcher.stdout() == first_dispute + three + ok(12, 7)
+    expect watcher.stdout() == first_dispute + three + light_result(7)
   })
 }
 
@@ -957,7 +896,7 @@ test "a file doesn't dispute itself when two FOLDERs reach it, or it's renamed" 
 
     act(() => io.rename("plans/aft/12.bay", "plans/aft/twelve.bay"))
     wait(10s)
-    expect watcher.stdout() == ok(12, 7) + heavy_result(7)
+    expect watcher.stdout() == light_result(7) + heavy_result(7)
   })
 }
 
@@ -981,8 +920,8 @@ test "a disputing file that's renamed is listed by its new name, if it's surely 
     // told from a new one. test/new_files.py tries that on a disk that has them.
     is_sure = not is_partial or pause == 1s
     expect watcher.stdout()
-      == dispute(7, [("a/12.bay", true), ("b/12.bay", false)])
-        + if is_sure { dispute(7, [("b/12.bay", false), (to, true)]) } else { ok(12, 7) }
+      == dispute(7, [("a/12.bay", :heavy), ("b/12.bay", :light)])
+        + if is_sure { dispute(7, [("b/12.bay", :light), (to, :heavy)]) } else { light_result(7) }
     expect ask().stdout.contains("unchecked {to}: partial\n") == is_partial
   })
 }
@@ -1012,7 +951,7 @@ test "a file that's renamed and replaced doesn't dispute its old self" with scen
     rename("ann/far/12.bay", "bob/12.bay")
     act(() => io.save("bob/12.bay", heavy(7)))
     wait(10s)
-    expect watcher.stdout() == ok(12, 7) + heavy_result(7)
+    expect watcher.stdout() == light_result(7) + heavy_result(7)
   })
 }
 
@@ -1025,7 +964,7 @@ test "a file with two names doesn't dispute itself, or go back when one is remov
     name = each("a.bay", "b.bay")
     act(() => io.remove("plans/{name}"))
     wait(10s)
-    expect watcher.stdout() == ok(12, 7) + heavy_result(7)
+    expect watcher.stdout() == light_result(7) + heavy_result(7)
   })
 }
 
@@ -1062,18 +1001,7 @@ test "a name can't break a line of a dispute" with scenarios {
   })
 }
 
-fn light_bay(bay: Int, revision: Int) -> Text { light(revision).replace("bay 12", "bay {bay}") }
-
 fn ask(arguments: Str = "V") -> CommandResult { run_command("--state state --status {arguments}") }
-
-fn clear(bays: Str, count: Int = 1) -> CommandResult {
-  CommandResult { stdout: "{bays}V: CLEAR (bays OK: {count} of {count}, unchecked: 0)\n" }
-}
-
-fn not_clear(lines: Str, ok_count: Str, unchecked: Int = 0, voyage: Str = "V") -> CommandResult {
-  verdict = "{voyage}: NOT CLEAR (bays OK: {ok_count}, unchecked: {unchecked})\n"
-  CommandResult { exit_code: 3, stdout: "{lines}{verdict}" }
-}
 
 // Runs the scene with a watcher on plans/, which starts with these files.
 fn with_plans(files: [(Str, Text)], scene: fn(HostProcess)) {
@@ -1086,14 +1014,14 @@ fn with_plans(files: [(Str, Text)], scene: fn(HostProcess)) {
 test "each voyage has its own status, and asking prints and logs nothing" with scenarios {
   files: List<(Str, Text)> = [
     ("12.bay", light(7)),
-    ("2.bay", light_bay(2, 3)),
-    ("w.bay", heavy(1).replace("voyage V", "voyage W")),
+    ("2.bay", light(3, bay: 2)),
+    ("w.bay", heavy(1, voyage: "W")),
   ]
 
   with_plans(files, watcher => {
     before = (watcher.stdout(), watcher.stderr())
-    expect ask("v") == clear(ok(2, 3) + ok(12, 7), 2)
-    expect ask("W") == not_clear(heavy_result(1).replace("V", "W"), "0 of 1", voyage: "W")
+    expect ask("v") == clear(light_result(3, bay: 2) + light_result(7), 2)
+    expect ask("W") == not_clear(heavy_result(1, voyage: "W"), "0 of 1", voyage: "W")
     expect ask("X") == not_clear("", "0 of 0", voyage: "X")
     wait(10s)
     expect (watcher.stdout(), watcher.stderr()) == before
@@ -1126,7 +1054,7 @@ test "a malformed question is a wrong command line" with scenarios {
 
 test "with no watcher, nothing is printed, and the state folder isn't made" with scenarios {
   with_plans([("12.bay", light(7))], watcher => {
-    expect ask() == clear(ok(12, 7))
+    expect ask() == clear(light_result(7))
     watcher.signal(:kill)
     asker = start_command("--state {each("state", "nowhere")} --status V")
     expect asker.wait_for_exit(1s) == 1 and asker.stdout() == ""
@@ -1138,15 +1066,15 @@ test "with no watcher, nothing is printed, and the state folder isn't made" with
 test "a bay is listed if it's held, named, or remembered and --bays isn't given" with scenarios {
   files: List<(Str, Text)> = [
     ("12.bay", heavy(7)),
-    ("14.bay", light_bay(14, 3)),
-    ("16.bay", light_bay(16, 2)),
+    ("14.bay", light(3, bay: 14)),
+    ("16.bay", light(2, bay: 16)),
     ("20.bay", ""),
   ]
 
   with_plans(files, _ => {
     remove_file("plans/16.bay")
-    held = heavy_result(7) + ok(14, 3)
-    gone = "V bay 16 revision 2: MISSING\n"
+    held = heavy_result(7) + light_result(3, bay: 14)
+    gone = missing(2, bay: 16)
     partial = "unchecked plans/20.bay: partial\n"
     expect ask("V --bays " + each("18,012,16,14,18", "18 --bays 16"))
       == not_clear(held + gone + "V bay 18: MISSING\n" + partial, "1 of 4", 1)
@@ -1158,30 +1086,29 @@ test "a bay is listed if it's held, named, or remembered and --bays isn't given"
 test "a bay is MISSING while only an older revision is held, after a restart too" with scenarios {
   with_plans([("12.bay", heavy(7)), ("old/12.bay", light(6))], watcher => {
     remove_file("plans/12.bay")
-    missing = "V bay 12 revision 7: MISSING\n"
-    expect ask() == not_clear(missing, "0 of 1")
+    expect ask() == not_clear(missing(7), "0 of 1")
     watcher.signal(:kill)
     _ = watch("plans")
-    expect ask() == not_clear(missing, "0 of 1")
-    expect ask("V --bays 14") == not_clear(missing + "V bay 14: MISSING\n", "0 of 2")
+    expect ask() == not_clear(missing(7), "0 of 1")
+    expect ask("V --bays 14") == not_clear(missing(7) + "V bay 14: MISSING\n", "0 of 2")
     write_file("plans/12.bay", light(8))
-    expect ask() == clear(ok(12, 8))
+    expect ask() == clear(light_result(8))
   })
 }
 
 test "a disputed bay isn't OK, even if each of its files is" with scenarios {
-  with_plans([("12.bay", light(7)), ("old/12.bay", bay_12(7, "28000kg"))], _ => {
-    write_file("plans/old/12.bay", bay_12(7, "28000kg").replace("end 7\n", ""))
-    disputed = dispute(7, [("plans/12.bay", false), ("plans/old/12.bay", false)])
+  with_plans([("12.bay", light(7)), ("old/12.bay", plan(7, :lighter))], _ => {
+    write_file("plans/old/12.bay", without_marker(plan(7, :lighter)))
+    disputed = dispute(7, [("plans/12.bay", :light), ("plans/old/12.bay", :lighter)])
     expect ask() == not_clear(disputed + "unchecked plans/old/12.bay: partial\n", "0 of 1", 1)
     remove_file("plans/old/12.bay")
-    expect ask() == clear(ok(12, 7))
+    expect ask() == clear(light_result(7))
   })
 }
 
 test "what's unchecked counts against a vessel, until the moment that it's mended" with scenarios {
   with_plans([("12.bay", light(7))], _ => {
-    write_file("plans/12.bay", bay_12(8, "31t"))
+    write_file("plans/12.bay", plan_with_weight(8, "31t"))
     write_file("plans/.draft.bay", "")
     act_at_once(() => {
       file_details.make_symlink("../ann", "plans/aft")
@@ -1191,8 +1118,8 @@ test "what's unchecked counts against a vessel, until the moment that it's mende
     unchecked = "unchecked plans/12.bay: invalid\n"
       + "unchecked plans/aft: link\n"
       + "unchecked plans/fore: unreadable\n"
-    expect ask() == not_clear(ok(12, 7) + unchecked, "1 of 1", 3)
-    write_file("plans/12.bay", bay_12(8, "31t"))
+    expect ask() == not_clear(light_result(7) + unchecked, "1 of 1", 3)
+    write_file("plans/12.bay", plan_with_weight(8, "31t"))
     expect ask("W") == not_clear(unchecked, "0 of 0", 3, "W")
 
     write_file("plans/12.bay", light(8))
@@ -1201,7 +1128,7 @@ test "what's unchecked counts against a vessel, until the moment that it's mende
       io.remove("plans/fore")
     })
 
-    expect ask() == clear(ok(12, 8))
+    expect ask() == clear(light_result(8))
   })
 }
 
@@ -1210,7 +1137,7 @@ test "a FOLDER that can't be listed is unchecked" with scenarios {
     write_file("bob/12.bay", light(7))
     _ = start_watcher()
     act_at_once(() => file_details.chmod("ann", 0o300))
-    expect ask() == not_clear(ok(12, 7) + "unchecked ann/: unreadable\n", "1 of 1", 1)
+    expect ask() == not_clear(light_result(7) + "unchecked ann/: unreadable\n", "1 of 1", 1)
   })
 }
 
@@ -1220,12 +1147,12 @@ test "an answer takes in a save that the watch didn't report" with scenarios {
     write_file("plans/notes.txt", "")
     act(() => file_details.make_hard_link("outside.bay", "plans/12.bay"))
     watcher = watch("plans")
-    expect ask() == clear(ok(12, 7))
+    expect ask() == clear(light_result(7))
     act_at_once(() => io.open_to_write("outside.bay").write_at(0, heavy(8)))
     expect ask() == not_clear(heavy_result(8), "0 of 1")
-    expect watcher.stdout() == ok(12, 7) + heavy_result(8)
+    expect watcher.stdout() == light_result(7) + heavy_result(8)
     wait(10s)
-    expect watcher.stdout() == ok(12, 7) + heavy_result(8)
+    expect watcher.stdout() == light_result(7) + heavy_result(8)
   })
 }
 
@@ -1255,9 +1182,9 @@ test "several ask at once, beside some that stall, are killed or make no sense" 
       wait(each(0ms, 20ms))
       askers[0].signal(each(:stop, :kill))
       expect askers[1..].map(asker => asker.wait_for_exit(1s) else -1) == [0, 3, 0]
-      expect askers[1].stdout() == clear(ok(12, 7)).stdout
+      expect askers[1].stdout() == clear(light_result(7)).stdout
       save("plans/12.bay", heavy(8))
-      expect watcher.stdout() == ok(12, 7) + heavy_result(8) and log_of(watcher) == []
+      expect watcher.stdout() == light_result(7) + heavy_result(8) and log_of(watcher) == []
       wait(10s)
       expect stalled.all(connection => connection.next() is none)
     })
@@ -1266,7 +1193,7 @@ test "several ask at once, beside some that stall, are killed or make no sense" 
 
 test "an answer that's cut short isn't printed" with scenarios {
   with_folders(() => {
-    whole = json.encode(Answer { text: clear(ok(12, 7)).stdout, is_clear: true }) + "\n"
+    whole = json.encode(Answer { text: clear(light_result(7)).stdout, is_clear: true }) + "\n"
     write_file("state/revisions.json", "")
     size = each(0, 20, whole.size - 2, whole.size - 1, whole.size)
     act(() => {
@@ -1277,7 +1204,7 @@ test "an answer that's cut short isn't printed" with scenarios {
       _ = Net.write(connection, whole.first_bytes(size))
       Net.close(connection)
       expect (asker.wait_for_exit(1s), asker.stdout())
-        == if size == whole.size { (0, clear(ok(12, 7)).stdout) } else { (1, "") }
+        == if size == whole.size { (0, clear(light_result(7)).stdout) } else { (1, "") }
     })
   })
 }
@@ -1302,7 +1229,7 @@ test "an answer takes in a save that only the watch shows, however far behind th
 // Asks about bay 14 while another file is renamed, over and over, where the watch can't see it.
 fn ask_while_moving(contents: Text, moves: Int, pause: Duration) -> CommandResult {
   var result = CommandResult {}
-  with_plans([("0.bay", contents), ("14.bay", light_bay(14, 3))], _ => {
+  with_plans([("0.bay", contents), ("14.bay", light(3, bay: 14))], _ => {
     Change.unreported.make("plans/remote/notes.txt", "")
     rename("plans/0.bay", "plans/remote/0.bay")
     asker = start_command("--state state --status V --bays 14")
@@ -1322,7 +1249,7 @@ test "a file that moves while I ask is still in the answer" with scenarios {
   (moves, pause) = (each(1, 10), each(0ms, 10ms, 30ms, 50ms, 70ms))
   if each(false, true) {
     expect ask_while_moving(heavy(7), moves, pause)
-      == not_clear(heavy_result(7) + ok(14, 3), "1 of 2")
+      == not_clear(heavy_result(7) + light_result(3, bay: 14), "1 of 2")
   } else {
     expect ask_while_moving("", moves, pause).stdout.ends_with("OK: 1 of 1, unchecked: 1)\n")
   }
@@ -1337,7 +1264,7 @@ test "a socket that's removed is made again" with scenarios {
     act(() => io.remove("state/status.sock"))
     expect ask().exit_code == 1
     wait(5s)
-    expect ask() == clear(ok(12, 7)) and log_of(watcher) == []
+    expect ask() == clear(light_result(7)) and log_of(watcher) == []
   })
 }
 
@@ -1347,29 +1274,27 @@ test "a watcher that can't make its socket says so once, and carries on" with sc
     watcher = start_watcher()
     save("ann/12.bay", light(7))
     wait(20s)
-    expect watcher.stdout() == ok(12, 7) and ask().exit_code == 1
+    expect watcher.stdout() == light_result(7) and ask().exit_code == 1
     expect log_of(watcher).size == 1 and log_of(watcher)[0].contains("can't be asked for a status")
     remove_file("state/status.sock")
     wait(5s)
-    expect ask() == clear(ok(12, 7))
+    expect ask() == clear(light_result(7))
   })
 }
 
 test "a second watcher doesn't take the first one's socket" with scenarios {
   with_plans([("12.bay", light(7))], _ => {
     expect run_command("--state state ann").exit_code == 1
-    expect ask() == clear(ok(12, 7))
+    expect ask() == clear(light_result(7))
   })
 }
 
 fn resume() -> HostProcess { watch("--resume plans") }
-fn resumed(left_out: Int) -> Text { "info: resumed left_out={left_out}" }
-fn heavy_bay(bay: Int, revision: Int) -> Text { heavy(revision).replace("bay 12", "bay {bay}") }
 
 // Runs the scene once a watcher has reported bays 12 and 14, and been stopped.
 fn after_first_run(scene: fn()) {
-  with_plans([("12.bay", heavy(7)), ("14.bay", light_bay(14, 3))], first => {
-    expect first.stdout() == heavy_result(7) + ok(14, 3)
+  with_plans([("12.bay", heavy(7)), ("14.bay", light(3, bay: 14))], first => {
+    expect first.stdout() == heavy_result(7) + light_result(3, bay: 14)
     first.signal(:term)
     wait(1s)
     scene()
@@ -1386,18 +1311,18 @@ test "resuming leaves out what any earlier run printed, and a plain start doesn'
     }
 
     watcher = watch("plans")
-    expect watcher.stdout() == heavy_result(7) + ok(14, 3) and log_of(watcher) == []
+    expect watcher.stdout() == heavy_result(7) + light_result(3, bay: 14) and log_of(watcher) == []
   })
 }
 
 test "resuming prints new bays and higher revisions, in order, and just once" with scenarios {
   after_first_run(() => {
     write_file("plans/12.bay", light(8))
-    write_file("plans/2.bay", heavy_bay(2, 1))
-    write_file("plans/w.bay", light_bay(14, 3).replace("voyage V", "voyage W"))
+    write_file("plans/2.bay", heavy(1, bay: 2))
+    write_file("plans/w.bay", light(3, bay: 14, voyage: "W"))
     second = resume()
     expect second.stdout()
-      == heavy_result(1).replace("bay 12", "bay 2") + ok(12, 8) + ok(14, 3).replace("V", "W")
+      == heavy_result(1, bay: 2) + light_result(8) + light_result(3, bay: 14, voyage: "W")
     expect log_of(second) == [resumed(1)]
 
     second.signal(:kill)
@@ -1409,7 +1334,7 @@ test "resuming prints new bays and higher revisions, in order, and just once" wi
 test "a bay that was left out counts as printed, and is in a status" with scenarios {
   after_first_run(() => {
     watcher = resume()
-    expect ask() == not_clear(heavy_result(7) + ok(14, 3), "1 of 2")
+    expect ask() == not_clear(heavy_result(7) + light_result(3, bay: 14), "1 of 2")
     act(() => {
       now = system.FileTime.of(Clock.now())
       file_details.set_times("plans/12.bay", now, now)
@@ -1419,8 +1344,8 @@ test "a bay that was left out counts as printed, and is in a status" with scenar
     expect watcher.stdout() == ""
     revision = each(8, 7)
     save("plans/12.bay", light(revision))
-    expect watcher.stdout() == ok(12, revision)
-    expect ask() == clear(ok(12, revision) + ok(14, 3), 2)
+    expect watcher.stdout() == light_result(revision)
+    expect ask() == clear(light_result(revision) + light_result(3, bay: 14), 2)
   })
 }
 
@@ -1429,8 +1354,8 @@ test "a plan that was renamed while the watcher was off is left out" with scenar
     rename("plans/14.bay", "plans/fourteen.bay")
     watcher = resume()
     expect watcher.stdout() == "" and log_of(watcher) == [resumed(2)]
-    save("plans/fourteen.bay", heavy_bay(14, 4))
-    expect watcher.stdout() == heavy_result(4).replace("bay 12", "bay 14")
+    save("plans/fourteen.bay", heavy(4, bay: 14))
+    expect watcher.stdout() == heavy_result(4, bay: 14)
   })
 }
 
@@ -1447,7 +1372,7 @@ test "resuming logs stale and partial files, and doesn't count a bay that's MISS
       resumed(1),
     ]
 
-    lines = "V bay 12 revision 7: MISSING\n" + ok(14, 3) + "unchecked plans/20.bay: partial\n"
+    lines = missing(7) + light_result(3, bay: 14) + "unchecked plans/20.bay: partial\n"
     expect ask() == not_clear(lines, "1 of 2", 1)
 
     // Only the start leaves bays out.
@@ -1480,16 +1405,16 @@ test "a state folder with no receipts keeps its revisions, and counts none as pr
     ]
 
     save("plans/12.bay", light(8))
-    expect watcher.stdout() == (if is_held { heavy_result(7) } else { "" }) + ok(12, 8)
+    expect watcher.stdout() == (if is_held { heavy_result(7) } else { "" }) + light_result(8)
   })
 }
 
 test "resuming prints a plan that changed without a new revision" with scenarios {
   after_first_run(() => {
     write_file("plans/12.bay", "# Only a comment\n" + heavy(7))
-    write_file("plans/14.bay", heavy_bay(14, 3))
+    write_file("plans/14.bay", heavy(3, bay: 14))
     watcher = resume()
-    expect watcher.stdout() == heavy_result(3).replace("bay 12", "bay 14")
+    expect watcher.stdout() == heavy_result(3, bay: 14)
     expect log_of(watcher) == [
       `warn: the plan changed without a new revision file="plans/14.bay" bay=14 revision=3`,
       resumed(1),
@@ -1522,7 +1447,7 @@ test "a stale file is logged beside a plan that's left out, and a copy isn't" wi
 }
 
 test "resuming prints what a run saved but couldn't print" with scenarios {
-  with_plans([("12.bay", light(7)), ("14.bay", light_bay(14, 3))], first => {
+  with_plans([("12.bay", light(7)), ("14.bay", light(3, bay: 14))], first => {
     first.close_output()
     revision = each(8, 7)
     save("plans/12.bay", heavy(revision))
@@ -1534,7 +1459,7 @@ test "resuming prints what a run saved but couldn't print" with scenarios {
 
 test "what was printed a second before the power failed is left out" with scenarios {
   with_plans([("12.bay", light(7))], _ => {
-    save("plans/14.bay", light_bay(14, 3))
+    save("plans/14.bay", light(3, bay: 14))
     power_loss()
     watcher = resume()
     expect watcher.stdout() == "" and log_of(watcher) == [resumed(2)]
@@ -1552,8 +1477,8 @@ test "whatever fails in one run, resuming leaves each bay's current result as th
   after_first_run(() => {
     changed: List<(Str, Text)> = [
       ("12", light(7)),
-      ("14", heavy_bay(14, 4)),
-      ("16", light_bay(16, 1)),
+      ("14", heavy(4, bay: 14)),
+      ("16", light(1, bay: 16)),
     ]
     for (name, contents) in changed { act_at_once(() => io.save("plans/{name}.bay", contents)) }
     second = simulate(() => resume())
@@ -1561,10 +1486,10 @@ test "whatever fails in one run, resuming leaves each bay's current result as th
 
     is_undone = each(false, true)
     write_file("plans/12.bay", if is_undone { heavy(7) } else { light(7) })
-    seen = heavy_result(7) + ok(14, 3) + second.stdout() + resume().stdout()
-    expect last_result(seen, 12) == if is_undone { heavy_result(7) } else { ok(12, 7) }
-    expect last_result(seen, 14) == heavy_result(4).replace("bay 12", "bay 14")
-    expect last_result(seen, 16) == ok(16, 1)
+    seen = heavy_result(7) + light_result(3, bay: 14) + second.stdout() + resume().stdout()
+    expect last_result(seen, 12) == if is_undone { heavy_result(7) } else { light_result(7) }
+    expect last_result(seen, 14) == heavy_result(4, bay: 14)
+    expect last_result(seen, 16) == light_result(1, bay: 16)
   })
 }
 
@@ -1576,7 +1501,7 @@ test "a mistyped revision that's mended by hand is printed on resuming" with sce
     first.signal(:kill)
     write_file("state/revisions.json", `{"newest":[[{"voyage":"V","number":12},7]]}`)
     for name in ["12", "spare"] { write_file("plans/{name}.bay", light(7)) }
-    expect resume().stdout() == ok(12, 7)
+    expect resume().stdout() == light_result(7)
   })
 }
 
@@ -1599,7 +1524,7 @@ test "a comment that ends in a lone CR makes its plan invalid" with scenarios {
 }
 
 test "--status and --state can each be given only once" with scenarios {
-  with_plans([("12.bay", heavy(7)), ("w.bay", light(1).replace("voyage V", "voyage W"))], _ => {
+  with_plans([("12.bay", heavy(7)), ("w.bay", light(1, voyage: "W"))], _ => {
     (arguments, repeated) = each(
       ("--state state --status V --status W", "--status"),
       ("--state state --status V --status V", "--status"),
@@ -1635,14 +1560,14 @@ test "whatever a FOLDER's mode, and whatever goes on in it, the others are watch
     })
 
     wait(30s)
-    save("bob/14.bay", light_bay(14, 3))
-    expect watcher.stdout() == ok(12, 7) + ok(14, 3)
+    save("bob/14.bay", light(3, bay: 14))
+    expect watcher.stdout() == light_result(7) + light_result(3, bay: 14)
     expect ask().stdout.contains("unchecked ann/: unreadable\n")
 
     act(() => file_details.chmod("ann", 0o755))
     write_file("ann/12.bay", light(8))
     wait(9s)
-    expect ask() == clear(ok(12, 8) + ok(14, 3), 2)
+    expect ask() == clear(light_result(8) + light_result(3, bay: 14), 2)
     expect log_of(watcher).count(line => line.contains(`folder="ann/"`)) == 1
   })
 }
@@ -1654,8 +1579,8 @@ test "a FOLDER that can't be entered doesn't stop the watcher by cutting off ano
     watcher = watch(each("ann ann/aft bob", "/here/ann/aft bob ann", "ann/. bob"))
     act(() => file_details.chmod("ann", each(0o000, 0o600)))
     wait(30s)
-    save("bob/14.bay", light_bay(14, 3))
-    expect watcher.stdout() == ok(12, 7) + ok(14, 3) and ask().exit_code == 3
+    save("bob/14.bay", light(3, bay: 14))
+    expect watcher.stdout() == light_result(7) + light_result(3, bay: 14) and ask().exit_code == 3
 
     is_replaced = each(false, true)
     act_at_once(() => {
@@ -1668,29 +1593,27 @@ test "a FOLDER that can't be entered doesn't stop the watcher by cutting off ano
     if is_replaced {
       expect watcher.exit_code() == 1
     } else {
-      expect ask() == clear(ok(12, 8) + ok(14, 3), 2)
+      expect ask() == clear(light_result(8) + light_result(3, bay: 14), 2)
     }
   })
 }
-
-const missing_7 = "V bay 12 revision 7: MISSING\n"
 
 test "a renamed file leaves no plan behind for a new one at its old name" with scenarios {
   with_plans([("12.bay", light(7))], watcher => {
     rename("plans/12.bay", "plans/draft.bay")
     save("plans/12.bay", "")
-    expect watcher.stdout() == ok(12, 7)
+    expect watcher.stdout() == light_result(7)
     expect log_of(watcher)
       .has(`warn: skipped a partial file: no closing marker file="plans/12.bay"`)
 
     save("plans/draft.bay", heavy(7))
-    expect watcher.stdout() == ok(12, 7) + heavy_result(7)
+    expect watcher.stdout() == light_result(7) + heavy_result(7)
     expect log_of(watcher).last()
       == `warn: the plan changed without a new revision file="plans/draft.bay" bay=12 revision=7`
 
     remove_file("plans/draft.bay")
-    expect ask() == not_clear(missing_7 + "unchecked plans/12.bay: partial\n", "0 of 1", 1)
-    expect watcher.stdout() == ok(12, 7) + heavy_result(7)
+    expect ask() == not_clear(missing(7) + "unchecked plans/12.bay: partial\n", "0 of 1", 1)
+    expect watcher.stdout() == light_result(7) + heavy_result(7)
   })
 }
 
@@ -1700,7 +1623,7 @@ test "an emptied file keeps its plan when it's renamed, and when a save replaces
     save("plans/12.bay", "")
     expect watcher.stdout() == first_dispute
     act(() => io.rename("plans/12.bay", "plans/13.bay"))
-    renamed = dispute(7, [("plans/13.bay", true), ("plans/old/12.bay", false)])
+    renamed = dispute(7, [("plans/13.bay", :heavy), ("plans/old/12.bay", :light)])
     expect watcher.stdout() == first_dispute + renamed
 
     write_file("plans/.new", "")
@@ -1719,7 +1642,7 @@ test "a link that takes a plan file's place holds no plan" with scenarios {
 
     expect watcher.stdout() == first_dispute + heavy_result(7)
     remove_file("plans/12.bay")
-    expect ask() == not_clear(missing_7 + "unchecked plans/old/12.bay: link\n", "0 of 1", 1)
+    expect ask() == not_clear(missing(7) + "unchecked plans/old/12.bay: link\n", "0 of 1", 1)
   })
 }
 
@@ -1764,7 +1687,7 @@ test "however and whenever a file leaves its name, a new file there is never sho
     wait(each(0ms, 20ms))
     match each(Newcomer.all) {
       :empty => write_file(path, "")
-      :invalid => write_file(path, bay_12(7, "31t"))
+      :invalid => write_file(path, plan_with_weight(7, "31t"))
       :unreadable => {
         write_file(path, light(7))
         act_at_once(() => file_details.chmod("ann/old/12.bay", 0))
@@ -1777,7 +1700,7 @@ test "however and whenever a file leaves its name, a new file there is never sho
 
     wait(1s)
     now = if exit is :renamed | :to_another_folder | :to_unwatched {
-      dispute(7, [("ann/12.bay", true), (exit.to, false)])
+      dispute(7, [("ann/12.bay", :heavy), (exit.to, :light)])
     } else {
       heavy_result(7)
     }
@@ -1801,6 +1724,6 @@ test "a rename that the watch misses leaves no plan behind either" with scenario
     if each(false, true) { write_file("ann/12.bay", "# Saved again\n" + heavy(7)) }
     wait(10s)
     expect watcher.stdout()
-      == first + dispute(7, [("ann/12.bay", true), ("ann/remote/draft.bay", false)])
+      == first + dispute(7, [("ann/12.bay", :heavy), ("ann/remote/draft.bay", :light)])
   })
 }
