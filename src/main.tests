@@ -14,43 +14,9 @@ import ./scenes/samples {
   Load, clear, dispute, first_dispute, heavy, heavy_result, light, light_result, missing, not_clear,
   plan, plan_with_weight, result_for, resumed, without_marker,
 }
-
-// Ann and Bob are planners, and each has a folder.
-fn with_folders(scene: fn()) {
-  scenarios.run(
-    main,
-    autostart: false,
-    files: [("ann/notes.txt", ""), ("bob/notes.txt", "")],
-    scene,
-  )
-}
-
-fn start_watcher() -> HostProcess {
-  watcher = start_command("--state state ann bob")
-  wait(1s)
-  watcher
-}
-
-// Writes a file, and gives the watcher time to notice.
-fn save(path: Str, contents: Str) {
-  write_file(path, contents)
-  wait(1s)
-}
-
-fn act_at_once<E: Shown>(action: fn() fails E) {
-  main_host().run_function(() => action() catch e { panic("{e}") })
-}
-
-fn act<E: Shown>(action: fn() fails E) {
-  act_at_once(action)
-  wait(1s)
-}
-
-fn log_of(watcher: HostProcess) -> List<Text> {
-  watcher.stderr()
-    .lines()
-    .filter(line => line != "info: watching for changes")
-    .map(line => copy line)
+import ./scenes/stage {
+  Change, act, act_at_once, ask, last_result, log_of, rename, revision_of, save, touch, watch,
+  with_dispute, with_folders, with_plans,
 }
 
 test "the plans in every folder are reported at the start" with scenarios {
@@ -62,7 +28,7 @@ test "the plans in every folder are reported at the start" with scenarios {
       write_file("ann/{name}", light(1, bay: 16))
     }
 
-    watcher = start_watcher()
+    watcher = watch()
     expect watcher.stdout() == heavy_result(2) + light_result(1, bay: 14)
     expect log_of(watcher)
       == [`warn: refused a stale revision file="ann/12.bay" bay=12 revision=1 newest=2`]
@@ -75,7 +41,7 @@ test "of plans that come together, each bay's newest is reported, in order of ba
       write_file("ann/{at}.bay", light(revision, bay))
     }
 
-    expect start_watcher().stdout() == light_result(1, bay: 2) + light_result(3, bay: 10)
+    expect watch().stdout() == light_result(1, bay: 2) + light_result(3, bay: 10)
   })
 }
 
@@ -85,7 +51,7 @@ test "partial and invalid files are logged, and don't hold up the others" with s
     write_file("ann/2.bay", light(9).replace("end 9", "end 8"))
     write_file("ann/3.bay", plan_with_weight(9, "-1kg"))
     write_file("ann/4.bay", light(1))
-    watcher = start_watcher()
+    watcher = watch()
     expect watcher.stdout() == light_result(1)
     expect log_of(watcher) == [
       `warn: skipped a partial file: no closing marker file="ann/1.bay"`,
@@ -98,7 +64,7 @@ test "partial and invalid files are logged, and don't hold up the others" with s
 test "only the bay that changed is checked again" with scenarios {
   with_folders(() => {
     for bay in [12, 14] { write_file("ann/{bay}.bay", light(1, bay)) }
-    watcher = start_watcher()
+    watcher = watch()
     save("ann/14.bay", heavy(2, bay: 14))
     save("bob/16.bay", light(1, bay: 16))
     save("bob/.18.bay", light(1, bay: 18))
@@ -114,7 +80,7 @@ test "only the bay that changed is checked again" with scenarios {
 test "a file that's being written is logged once, and checked when its marker comes"
     with scenarios {
   with_folders(() => {
-    watcher = start_watcher()
+    watcher = watch()
     for size in [0, 10, 40, 70] { save("ann/12.bay", light(1).first_bytes(size)) }
     expect watcher.stdout() == ""
     save("ann/12.bay", light(1))
@@ -125,7 +91,7 @@ test "a file that's being written is logged once, and checked when its marker co
 
 test "saving a file unchanged checks nothing, even if another file disagrees" with scenarios {
   with_folders(() => {
-    watcher = start_watcher()
+    watcher = watch()
     save("ann/12.bay", light(1))
     save("bob/12.bay", heavy(1))
     for contents in [light(1), "", light(1)] { save("ann/12.bay", contents) }
@@ -136,7 +102,7 @@ test "saving a file unchanged checks nothing, even if another file disagrees" wi
 
 test "moving a plan checks nothing, and removing it doesn't let an older one in" with scenarios {
   with_folders(() => {
-    watcher = start_watcher()
+    watcher = watch()
     save("ann/fore/12.bay", light(2))
     act(() => io.rename("ann/fore", "bob/aft"))
     act(() => io.remove_tree("bob/aft"))
@@ -152,7 +118,7 @@ test "moving a plan checks nothing, and removing it doesn't let an older one in"
 test "a folder that takes a plan's name isn't an unreadable plan" with scenarios {
   with_folders(() => {
     write_file("ann/12.bay", light(1))
-    watcher = start_watcher()
+    watcher = watch()
     act(() => {
       io.remove("ann/12.bay")
       io.make_folders("ann/12.bay")
@@ -167,7 +133,7 @@ test "a link to a folder of plans is logged" with scenarios {
   with_folders(() => {
     write_file("elsewhere/12.bay", heavy(1))
     act(() => file_details.make_symlink("../elsewhere", "ann/aft"))
-    watcher = start_watcher()
+    watcher = watch()
     expect watcher.stdout() == ""
     expect log_of(watcher) == [`warn: skipped a link, and any plans behind it link="ann/aft"`]
   })
@@ -175,7 +141,7 @@ test "a link to a folder of plans is logged" with scenarios {
 
 test "each new version of an invalid plan is logged" with scenarios {
   with_folders(() => {
-    watcher = start_watcher()
+    watcher = watch()
     for weight in ["-1kg", "-1kg", "-2kg", "29000kg"] {
       save("ann/12.bay", plan_with_weight(1, weight))
     }
@@ -189,7 +155,7 @@ test "a plan that can't be read is logged once, and tried until it can be" with 
   with_folders(() => {
     write_file("ann/12.bay", light(1))
     main_host().edit_disk(disk => disk.denied.push("ann/12.bay"))
-    watcher = start_watcher()
+    watcher = watch()
     wait(1m)
     expect watcher.stdout() == ""
     main_host().edit_disk(disk => disk.denied.clear())
@@ -202,7 +168,7 @@ test "a plan that can't be read is logged once, and tried until it can be" with 
 test "planners who save at the same time never take a bay back" (saves: List<(Bool, u8, u8)>)
     with scenarios {
   with_folders(() => {
-    watcher = start_watcher()
+    watcher = watch()
     _ = tasks.map_index(
       2,
       planner => for (is_anns, revision, delay) in saves {
@@ -213,9 +179,7 @@ test "planners who save at the same time never take a bay back" (saves: List<(Bo
     )
     wait(1s)
 
-    shown = watcher.stdout()
-      .lines()
-      .map(line => line.cut(':').0.cut_last(' ').1?.to_int() else panic("no revision"))
+    shown = watcher.stdout().lines().map(line => revision_of(line))
     expect (every i in 1..shown.size { shown[i - 1] < shown[i] })
     expect shown.last() == saves.map(save => Int(save.1)).max()
   })
@@ -231,12 +195,12 @@ test "it won't start without its folders" with scenarios {
 
 test "it stops, and says so, if a folder or its output goes away" with scenarios {
   with_folders(() => {
-    unread = start_watcher()
+    unread = watch()
     unread.close_output()
     save("ann/12.bay", light(1))
     expect unread.exit_code() == 1
 
-    watcher = start_watcher()
+    watcher = watch()
     act(() => io.rename("bob", "robert"))
     expect watcher.exit_code() == 1
     expect log_of(watcher) == [`lashwatch: "bob": no such file or folder`]
@@ -246,8 +210,7 @@ test "it stops, and says so, if a folder or its output goes away" with scenarios
 test "it stops, and says so, if a folder's path stops leading to it" with scenarios {
   with_folders(() => {
     write_file("ship/ann/12.bay", light(1))
-    watcher = start_command("--state state ship/ann")
-    wait(1s)
+    watcher = watch("ship/ann")
     act(() => io.rename("ship", "sailed"))
     is_replaced = each(false, true)
     if is_replaced { write_file("ship/ann/12.bay", light(2)) }
@@ -267,8 +230,7 @@ test "it stops, and says so, if its folder is replaced by one that it may not en
   with_folders(() => {
     write_file("ship/ann/12.bay", light(1))
     write_file("next/ann/12.bay", heavy(2))
-    watcher = start_command("--state state ship/ann")
-    wait(1s)
+    watcher = watch("ship/ann")
     act(() => {
       file_details.chmod("next", 0o600)
       io.rename("ship", "sailed")
@@ -284,10 +246,10 @@ test "it stops, and says so, if its folder is replaced by one that it may not en
 test "a restart reports every bay again, but never an earlier revision" with scenarios {
   with_folders(() => {
     for bay in [12, 14] { write_file("ann/{bay}.bay", light(5, bay)) }
-    start_watcher().signal(each(:term, :kill))
+    watch().signal(each(:term, :kill))
     save("ann/12.bay", light(4))
     save("bob/12.bay", light(1, voyage: "W"))
-    watcher = start_watcher()
+    watcher = watch()
     expect watcher.stdout() == light_result(5, bay: 14) + light_result(1, voyage: "W")
     expect log_of(watcher)
       == [`warn: refused a stale revision file="ann/12.bay" bay=12 revision=4 newest=5`]
@@ -297,11 +259,11 @@ test "a restart reports every bay again, but never an earlier revision" with sce
 test "whatever fails, a printed revision is never forgotten, and no plan is lost" with scenarios {
   with_folders(() => {
     write_file("ann/12.bay", light(5))
-    first = simulate(() => start_watcher())
+    first = simulate(() => watch())
     power_loss()
 
     write_file("ann/12.bay", light(4))
-    second = start_watcher()
+    second = watch()
     if first.stdout() != "" { expect second.stdout() == "" }
     save("ann/12.bay", light(5))
     expect second.stdout().ends_with(light_result(5))
@@ -311,7 +273,7 @@ test "whatever fails, a printed revision is never forgotten, and no plan is lost
 test "a revision that can't be saved isn't printed" with scenarios {
   with_folders(() => {
     write_file("ann/12.bay", light(1))
-    watcher = start_watcher()
+    watcher = watch()
     set_disk_fault(:full)
     save("ann/12.bay", light(2))
     expect watcher.exit_code() == 1 and watcher.stdout() == light_result(1)
@@ -322,7 +284,7 @@ test "a revision that can't be saved isn't printed" with scenarios {
 test "it won't start on damaged state, or beside another watcher" with scenarios {
   with_folders(() => {
     write_file("ann/12.bay", light(1))
-    _ = start_watcher()
+    _ = watch()
     expect run_command("--state state ann")
       == CommandResult { exit_code: 1, stderr: "lashwatch: another watcher is using state\n" }
 
@@ -334,9 +296,9 @@ test "it won't start on damaged state, or beside another watcher" with scenarios
 
 test "removing a file named lock doesn't let a second watcher in" with scenarios {
   with_folders(() => {
-    _ = start_watcher()
+    _ = watch()
     act(() => io.remove("state/lock"))
-    second = start_watcher()
+    second = watch()
     expect second.exit_code() == 1
     expect log_of(second) == ["lashwatch: another watcher is using state"]
   })
@@ -370,12 +332,10 @@ test "whatever is done to the state folder, one watcher keeps it, and forgets no
       file_details.make_symlink("kept", "state")
     })
 
-    first = start_command("--state state ann")
-    wait(1s)
+    first = watch("ann")
     meddling = each(Meddling.all)
     act(() => meddle_with_state(meddling))
-    second = start_command("--state state bob")
-    wait(1s)
+    second = watch("bob")
     save("bob/14.bay", light(9, bay: 14))
     save("ann/12.bay", light(9))
 
@@ -389,13 +349,13 @@ test "whatever is done to the state folder, one watcher keeps it, and forgets no
     running.signal(:kill)
     save("ann/12.bay", light(8, bay))
     save("bob/14.bay", light(8, bay))
-    expect start_watcher().stdout() == ""
+    expect watch().stdout() == ""
   })
 }
 
 test "it stops, and says so, if its state folder is replaced while no plan changes" with scenarios {
   with_folders(() => {
-    watcher = start_watcher()
+    watcher = watch()
     act(() => {
       io.rename("state", "earlier")
       io.make_folders("state")
@@ -410,7 +370,7 @@ test "it stops, and says so, if its state folder is replaced while no plan chang
 test "it won't start on state that it can't read" with scenarios {
   with_folders(() => {
     write_file("ann/12.bay", light(5))
-    start_watcher().signal(:kill)
+    watch().signal(:kill)
     save("ann/12.bay", light(4))
     main_host().edit_disk(disk => disk.denied.push("state/revisions.json"))
     expect run_command("--state state ann") == CommandResult {
@@ -595,9 +555,8 @@ fn is_unsafe_to_sail() -> Bool {
 // last saw for its bay, and what they last saw doesn't say so.
 fn hides_overweight_plan(stdout: Str) -> Bool {
   [0, 1].any(bay => {
-    last = stdout.split_text("V bay ").filter(result => result.starts_with("{bay} ")).last()
-      else return false
-    revision = last.cut(':').0.cut_last(' ').1?.to_int() else panic("no revision")
+    last = last_result(stdout, bay) else return false
+    revision = revision_of(last)
     not last.contains("weight 60001 kg")
       and Place.all.any(place => read_file(place.path) == plan(revision, :just_over, bay))
   })
@@ -612,7 +571,7 @@ fn compare_with_model(
   questions: [Few?] = [],
 ) {
   with_folders(() => {
-    var watcher = start_watcher(), model = Model {}, earlier_stdout = ""
+    var watcher = watch(), model = Model {}, earlier_stdout = ""
     for at, step in steps {
       change = if is_missed[at] { Change.unreported } else { Change.reported }
       match step {
@@ -625,7 +584,7 @@ fn compare_with_model(
         :rename(from, to) => if read_file(from.path) is not none { rename(from.path, to.path) }
         :restart => {
           watcher.signal(:kill)
-          (watcher, earlier_stdout) = (start_watcher(), "")
+          (watcher, earlier_stdout) = (watch(), "")
         }
         :resume | :resume_after(_, _) => {
           watcher.signal(:kill)
@@ -652,32 +611,6 @@ fn compare_with_model(
         == if model.left_out is some(count) { [resumed(count)] } else { [] }
     }
   })
-}
-
-fn rename(from: Str, to: Str) {
-  main_host()
-    .run_function(
-      () => {
-        here = io.Folder.open_to_edit(".")
-        here.make_folders(to.cut_last('/').0)
-        here.rename(from, to)
-      } catch e {
-        panic("{e}")
-      }
-    )
-}
-
-// An unreported change is how another machine's change to a network mount looks.
-type Change = reported | unreported
-
-// Writes the file, or removes it if there are no contents.
-fn Change.make(self, path: Str, contents: Text?) {
-  match (self, contents) {
-    (:reported, some(text)) => write_file(path, text)
-    (:reported, none) => remove_file(path)
-    (:unreported, some(text)) => main_host().edit_disk(disk => disk.write_file(path, text))
-    (:unreported, none) => _ = main_host().edit_disk(disk => disk.files.swap_remove(path))
-  }
 }
 
 test "whatever the planners do, the output matches a simple model" (steps: Steps) with scenarios {
@@ -714,7 +647,7 @@ test "a partial file takes its plan along to a folder that the watch misses" wit
 
 test "an edit that's undone without a new revision is reported both times" with scenarios {
   with_folders(() => {
-    watcher = start_watcher()
+    watcher = watch()
     for contents in [heavy(1), light(1), heavy(1)] { save("ann/12.bay", contents) }
     expect watcher.stdout() == heavy_result(1) + light_result(1) + heavy_result(1)
   })
@@ -723,7 +656,7 @@ test "an edit that's undone without a new revision is reported both times" with 
 test "whichever disk call fails after a change, it's reported or the watcher stops" with scenarios {
   with_folders(() => {
     write_file("ann/12.bay", light(1))
-    watcher = start_watcher()
+    watcher = watch()
     write_file("ann/12.bay", light(2))
     failing_call = each(0..20)
     main_host().edit_disk(disk => disk.failing_calls = [failing_call])
@@ -734,12 +667,6 @@ test "whichever disk call fails after a change, it's reported or the watcher sto
       expect watcher.stdout() == light_result(1) + light_result(2)
     }
   })
-}
-
-fn watch(folders: Str) -> HostProcess {
-  watcher = start_command("--state state {folders}")
-  wait(1s)
-  watcher
 }
 
 test "a save through a hard link from outside is seen, while another plan keeps changing"
@@ -793,7 +720,7 @@ test "while nothing changes, nothing is printed, logged or read again" with scen
 test "a FOLDER that can't be listed for a while is logged once, and then caught up with"
     with scenarios {
   with_folders(() => {
-    watcher = start_watcher()
+    watcher = watch()
     act(() => file_details.chmod("ann", 0o300))
     Change.unreported.make("ann/12.bay", light(1))
     wait(30s)
@@ -801,16 +728,6 @@ test "a FOLDER that can't be listed for a while is logged once, and then caught 
     act(() => file_details.chmod("ann", 0o755))
     wait(9s)
     expect watcher.stdout() == light_result(1)
-  })
-}
-
-fn with_dispute(scene: fn(HostProcess)) {
-  with_folders(() => {
-    write_file("plans/12.bay", heavy(7))
-    write_file("plans/old/12.bay", light(7))
-    watcher = watch("plans")
-    expect watcher.stdout() == first_dispute
-    scene(watcher)
   })
 }
 
@@ -869,13 +786,7 @@ test "a dispute lists every file, and isn't printed again when they're touched" 
 
     expect watcher.stdout() == first_dispute + three
     paths: List<Path> = ["plans/12.bay", "plans/old/12.bay", "plans/spare.bay"]
-    act(
-      () => for path in paths {
-        now = system.FileTime.of(Clock.now())
-        file_details.set_times(path, now, now)
-      }
-    )
-
+    act(() => for path in paths { touch(path) })
     expect watcher.stdout() == first_dispute + three
     act(() => io.remove("plans/12.bay"))
     wait(10s)
@@ -944,7 +855,7 @@ test "a disputing file that moves again during a scan isn't taken for gone"
 test "a file that's renamed and replaced doesn't dispute its old self" with scenarios {
   with_folders(() => {
     Change.unreported.make("ann/remote/12.bay", light(7))
-    watcher = start_watcher()
+    watcher = watch()
     Change.unreported.make("ann/far/12.bay", light(7))
     Change.unreported.make("ann/remote/12.bay", none)
     wait(10s)
@@ -998,16 +909,6 @@ test "a name can't break a line of a dispute" with scenarios {
   with_dispute(watcher => {
     save("plans/z\n\u{1b}.bay", light(7))
     expect watcher.stdout().ends_with("\n  plans/z\\x0a\\x1b.bay: OK, 1 stack within limits\n")
-  })
-}
-
-fn ask(arguments: Str = "V") -> CommandResult { run_command("--state state --status {arguments}") }
-
-// Runs the scene with a watcher on plans/, which starts with these files.
-fn with_plans(files: [(Str, Text)], scene: fn(HostProcess)) {
-  with_folders(() => {
-    for (name, contents) in files { write_file("plans/{name}", contents) }
-    scene(watch("plans"))
   })
 }
 
@@ -1135,7 +1036,7 @@ test "what's unchecked counts against a vessel, until the moment that it's mende
 test "a FOLDER that can't be listed is unchecked" with scenarios {
   with_folders(() => {
     write_file("bob/12.bay", light(7))
-    _ = start_watcher()
+    _ = watch()
     act_at_once(() => file_details.chmod("ann", 0o300))
     expect ask() == not_clear(light_result(7) + "unchecked ann/: unreadable\n", "1 of 1", 1)
   })
@@ -1271,7 +1172,7 @@ test "a socket that's removed is made again" with scenarios {
 test "a watcher that can't make its socket says so once, and carries on" with scenarios {
   with_folders(() => {
     write_file("state/status.sock", "")
-    watcher = start_watcher()
+    watcher = watch()
     save("ann/12.bay", light(7))
     wait(20s)
     expect watcher.stdout() == light_result(7) and ask().exit_code == 1
@@ -1336,8 +1237,7 @@ test "a bay that was left out counts as printed, and is in a status" with scenar
     watcher = resume()
     expect ask() == not_clear(heavy_result(7) + light_result(3, bay: 14), "1 of 2")
     act(() => {
-      now = system.FileTime.of(Clock.now())
-      file_details.set_times("plans/12.bay", now, now)
+      touch("plans/12.bay")
       io.copy_file("plans/14.bay", "plans/spare.bay")
     })
 
@@ -1466,11 +1366,6 @@ test "what was printed a second before the power failed is left out" with scenar
   })
 }
 
-fn last_result(stdout: Str, bay: Int) -> Text? {
-  results = stdout.split_text("V bay ").filter(result => result.starts_with("{bay} "))
-  "V bay {try results.last()}"
-}
-
 test "whatever fails in one run, resuming leaves each bay's current result as the last one seen"
     with scenarios {
   set_time_limit(120s)
@@ -1552,7 +1447,7 @@ test "--bays and --resume may be repeated" with scenarios {
 test "whatever a FOLDER's mode, and whatever goes on in it, the others are watched" with scenarios {
   with_folders(() => {
     write_file("ann/12.bay", light(7))
-    watcher = start_watcher()
+    watcher = watch()
     mode = each(0o000, 0o100, 0o200, 0o300, 0o400, 0o600)
     act(() => {
       if each(false, true) { io.make_folders("ann/aft") }
@@ -1667,7 +1562,7 @@ test "however and whenever a file leaves its name, a new file there is never sho
     path = "ann/old/12.bay"
     write_file("ann/12.bay", heavy(7))
     write_file(path, light(7))
-    watcher = start_watcher()
+    watcher = watch()
     Change.unreported.make("bob/remote/notes.txt", "")
     first = watcher.stdout()
 
@@ -1713,7 +1608,7 @@ test "however and whenever a file leaves its name, a new file there is never sho
 test "a rename that the watch misses leaves no plan behind either" with scenarios {
   with_folders(() => {
     write_file("ann/12.bay", heavy(7))
-    watcher = start_watcher()
+    watcher = watch()
     Change.unreported.make("ann/remote/12.bay", light(7))
     wait(10s)
     first = watcher.stdout()
