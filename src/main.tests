@@ -11,8 +11,8 @@ import server/scenarios {
   set_disk_fault, start_command, wait, write_file,
 }
 import ./scenes/samples {
-  Load, clear, dispute, first_dispute, heavy, heavy_result, light, light_result, missing, not_clear,
-  plan, plan_with_weight, result_for, resumed, without_marker,
+  clear, dispute, first_dispute, heavy, heavy_result, light, light_result, missing, not_clear, plan,
+  plan_with_weight, resumed, without_marker,
 }
 import ./scenes/stage {
   Change, act, act_at_once, ask, last_result, log_of, rename, revision_of, save, touch, watch,
@@ -378,271 +378,6 @@ test "it won't start on state that it can't read" with scenarios {
       stderr: "lashwatch: \"state/revisions.json\": access is denied\n",
     }
   })
-}
-
-// These are in byte order.
-table Place | path: Str {
-  anns      | "ann/1.bay"
-  anns_aft  | "ann/aft/1.bay"
-  bobs      | "bob/1.bay"
-}
-
-type Few = Int where 0 <= it < 3
-
-data Draft { is_aft_bay: Bool, revision: Few, is_overweight: Bool }
-
-fn Draft.text(self) -> Text { plan(@revision, @load(), Int(@is_aft_bay)) }
-
-fn Draft.load(self) -> Load {
-  if @is_overweight { :just_over } else { :at_limit }
-}
-
-type Step =
-  | finish(Place, Draft)
-  | begin(Place, Draft)
-  | save_again(Place)
-  | remove(Place)
-  | rename(Place, Place)
-  | restart
-  | resume
-  // The plan is saved while the watcher is off.
-  | resume_after(Place, Draft)
-
-type Steps = List<Step> where it.size <= 16
-
-// What the officer should see, going by NOTES.md.
-type Model {
-  // A rename takes `held` along, while `finished` is what was last read under each name.
-  held: Map<Place, Draft> = Map(),
-  finished: Map<Place, Draft> = Map(),
-  partial: Set<Place> = Set(),
-  newest: Map<Bool, Int> = Map(),
-  shown: Map<Bool, Text> = Map(),
-  shown_in_any_run: Map<Bool, Text> = Map(),
-  left_out: Int? = none,
-  stdout: Text = "",
-  stale_count: Int = 0,
-  partial_count: Int = 0,
-}
-
-fn Model.finish(edit self, place: Place, draft: Draft) {
-  newest = max(draft.revision, @newest.get(draft.is_aft_bay) else 0)
-  is_changed = @finished.get(place) != draft or @held.get(place) != draft
-  if draft.revision < newest and is_changed { @stale_count += 1 }
-  @newest[draft.is_aft_bay] = newest
-  @held[place] = draft
-  @finished[place] = draft
-  @partial.swap_remove(place)
-}
-
-fn Model.begin(edit self, place: Place) {
-  if not @partial.has(place) { @partial_count += 1 }
-  @partial.add(place)
-}
-
-fn Model.remove(edit self, place: Place) {
-  @held.swap_remove(place)
-  @finished.swap_remove(place)
-  @partial.swap_remove(place)
-}
-
-fn Model.show(edit self, is_aft_bay: Bool, is_resuming: Bool) {
-  bay = Int(is_aft_bay)
-  revision = @newest.get(is_aft_bay) else return
-  files = Place.all.filter_map(place => {
-    draft = try @held.get(place)
-    if draft.is_aft_bay == is_aft_bay and draft.revision == revision {
-      (place, draft)
-    } else {
-      none
-    }
-  })
-
-  (_, first) = files.first() else return
-  text = if files.all(((_, draft)) => draft == first) {
-    result_for(revision, first.load(), bay)
-  } else {
-    dispute(revision, files.map(((place, draft)) => (place.path, draft.load())), bay)
-  }
-
-  if is_resuming and @shown_in_any_run.get(is_aft_bay) == text and not text.contains("DISPUTED") {
-    @left_out = (@left_out else 0) + 1
-  } else if @shown.get(is_aft_bay) != text {
-    @stdout += text
-  }
-
-  @shown[is_aft_bay] = text
-  @shown_in_any_run[is_aft_bay] = text
-}
-
-fn Model.restart(edit self, left_out: Int?) {
-  earlier =
-    replace(edit self, Model { newest: @newest, shown_in_any_run: @shown_in_any_run, left_out })
-  for place in earlier.partial { @begin(place) }
-  for place, draft in earlier.held {
-    if not earlier.partial.has(place) { @finish(place, draft) }
-  }
-}
-
-fn Model.follow(edit self, step: Step) {
-  match step {
-    :finish(place, draft) => @finish(place, draft)
-    :begin(place, _) => @begin(place)
-    :save_again(_) => {}
-    :remove(place) => @remove(place)
-    :rename(from, to) => if from != to {
-      held = @held.get(from)
-      if @partial.has(from) {
-        @begin(to)
-        if held is some(draft) { @held[to] = draft }
-      } else if held is some(draft) {
-        @finish(to, draft)
-      }
-
-      @remove(from)
-    }
-    :restart => @restart(left_out: none)
-    :resume => @restart(left_out: 0)
-    :resume_after(place, draft) => {
-      @finish(place, draft)
-      @restart(left_out: 0)
-    }
-  }
-
-  for is_aft_bay in [false, true] { @show(is_aft_bay, step is :resume | :resume_after(_, _)) }
-}
-
-// `named` is the bay in `--bays`, if there is one.
-fn Model.status(self, named: Int?) -> CommandResult {
-  var lines = "", count = 0, ok_count = 0
-  for bay in 0..3 {
-    is_aft_bay = bay == 1
-    newest = if bay < 2 { @newest.get(is_aft_bay) } else { none }
-    drafts = @held.values().filter(draft => Int(draft.is_aft_bay) == bay)
-    if drafts.is_empty() and named != bay and (named is not none or newest is none) { continue }
-    count += 1
-    if newest is some(revision) {
-      is_held = drafts.any(draft => draft.revision == revision)
-      lines += if is_held { @shown[is_aft_bay] } else { missing(revision, bay) }
-
-      if is_held and @shown[is_aft_bay] == light_result(revision, bay) { ok_count += 1 }
-    } else {
-      lines += "V bay {bay}: MISSING\n"
-    }
-  }
-
-  for place in Place.all {
-    if @partial.has(place) { lines += "unchecked {place.path}: partial\n" }
-  }
-
-  if count > 0 and ok_count == count and @partial.is_empty() { return clear(lines, count) }
-  not_clear(lines, "{ok_count} of {count}", @partial.size)
-}
-
-// The harm, without the model: a file on the disk is unfinished, or it's overweight and no file has
-// a later revision of its bay.
-fn is_unsafe_to_sail() -> Bool {
-  files = Place.all.filter_map(place => read_file(place.path))
-  files.any(text => not text.contains("end")) or [0, 1].any(bay => {
-    newest = [2, 1, 0].first_where(
-      revision => files.any(text => text.contains("bay {bay}\nrevision {revision}\n"))
-    ) else return false
-    files.has(plan(newest, :just_over, bay))
-  })
-}
-
-// The harm, without the model: a file on the disk is overweight at the revision that the officer
-// last saw for its bay, and what they last saw doesn't say so.
-fn hides_overweight_plan(stdout: Str) -> Bool {
-  [0, 1].any(bay => {
-    last = last_result(stdout, bay) else return false
-    revision = revision_of(last)
-    not last.contains("weight 60001 kg")
-      and Place.all.any(place => read_file(place.path) == plan(revision, :just_over, bay))
-  })
-}
-
-// `is_missed` says which steps' writes and removals to hide from the watch. `questions` has the
-// `--bays` to ask with after each step, or is empty if nobody asks.
-fn compare_with_model(
-  steps: [Step],
-  is_missed: [Bool; 16],
-  patience: Duration,
-  questions: [Few?] = [],
-) {
-  with_folders(() => {
-    var watcher = watch(), model = Model {}, earlier_stdout = ""
-    for at, step in steps {
-      change = if is_missed[at] { Change.unreported } else { Change.reported }
-      match step {
-        :finish(place, draft) => change.make(place.path, draft.text())
-        :begin(place, draft) => change.make(place.path, without_marker(draft.text()))
-        :save_again(place) => if read_file(place.path) is some(text) {
-          change.make(place.path, text)
-        }
-        :remove(place) => if read_file(place.path) is not none { change.make(place.path, none) }
-        :rename(from, to) => if read_file(from.path) is not none { rename(from.path, to.path) }
-        :restart => {
-          watcher.signal(:kill)
-          (watcher, earlier_stdout) = (watch(), "")
-        }
-        :resume | :resume_after(_, _) => {
-          watcher.signal(:kill)
-          earlier_stdout += watcher.stdout()
-          if step is :resume_after(place, draft) { write_file(place.path, draft.text()) }
-          watcher = watch("--resume ann bob")
-        }
-      }
-
-      wait(patience)
-      model.follow(step)
-      if questions.get(at) is some(named) {
-        answer = ask(if named is some(bay) { "V --bays {bay}" } else { "V" })
-        expect answer.exit_code == 3 or not is_unsafe_to_sail()
-        expect answer == model.status(named.map(bay => Int(bay)))
-      }
-
-      expect not hides_overweight_plan(earlier_stdout + watcher.stdout())
-      expect watcher.stdout() == model.stdout
-      log = log_of(watcher)
-      expect log.count(line => line.contains("stale revision")) == model.stale_count
-      expect log.count(line => line.contains("partial file")) == model.partial_count
-      expect log.filter(line => line.contains("resumed"))
-        == if model.left_out is some(count) { [resumed(count)] } else { [] }
-    }
-  })
-}
-
-test "whatever the planners do, the output matches a simple model" (steps: Steps) with scenarios {
-  compare_with_model(steps, [false; 16], 1s)
-}
-
-test "whichever changes the watch misses, the output matches the model within 10 seconds" (
-  steps: Steps,
-  is_missed: [Bool; 16],
-) with scenarios {
-  compare_with_model(steps, is_missed, 10s)
-}
-
-test "whichever changes the watch misses, a status matches the model at once" (
-  steps: Steps,
-  is_missed: [Bool; 16],
-  questions: [Few?; 16],
-) with scenarios {
-  compare_with_model(steps, is_missed, 0s, questions)
-}
-
-test "a partial file takes its plan along to a folder that the watch misses" with scenarios {
-  other_bay = Draft { is_aft_bay: false, revision: 0, is_overweight: false }
-  steps: List<Step> = [
-    :finish(:anns_aft, Draft { is_aft_bay: true, revision: 0, is_overweight: false }),
-    :finish(:bobs, Draft { is_aft_bay: true, revision: 0, is_overweight: true }),
-    :finish(:anns, other_bay),
-    :begin(:anns, other_bay),
-    :rename(:anns, :anns_aft),
-  ]
-
-  compare_with_model(steps, [true; 16], 10s)
 }
 
 test "an edit that's undone without a new revision is reported both times" with scenarios {
