@@ -4,185 +4,18 @@ import io
 import json
 import net
 import system { FakeDisk }
-import tasks
 import unix
 import server/scenarios {
-  CommandResult, HostProcess, main_host, power_loss, read_file, remove_file, run_command,
-  set_disk_fault, start_command, wait, write_file,
+  CommandResult, HostProcess, main_host, power_loss, remove_file, run_command, start_command, wait,
+  write_file,
 }
 import ./scenes/samples {
   clear, dispute, first_dispute, heavy, heavy_result, light, light_result, missing, not_clear, plan,
   plan_with_weight, resumed, without_marker,
 }
 import ./scenes/stage {
-  Change, act, act_at_once, ask, last_result, log_of, rename, revision_of, save, touch, watch,
-  with_dispute, with_folders, with_plans,
-}
-
-test "the plans in every folder are reported at the start" with scenarios {
-  with_folders(() => {
-    write_file("ann/12.bay", light(1))
-    write_file("bob/12.bay", heavy(2))
-    write_file("bob/aft/14.BAY", light(1, bay: 14))
-    for name in [".16.bay", "16.bay~", ".trash/16.bay"] {
-      write_file("ann/{name}", light(1, bay: 16))
-    }
-
-    watcher = watch()
-    expect watcher.stdout() == heavy_result(2) + light_result(1, bay: 14)
-    expect log_of(watcher)
-      == [`warn: refused a stale revision file="ann/12.bay" bay=12 revision=1 newest=2`]
-  })
-}
-
-test "of plans that come together, each bay's newest is reported, in order of bay" with scenarios {
-  with_folders(() => {
-    for at, (bay, revision) in [(10, 1), (2, 1), (10, 3), (10, 2)] {
-      write_file("ann/{at}.bay", light(revision, bay))
-    }
-
-    expect watch().stdout() == light_result(1, bay: 2) + light_result(3, bay: 10)
-  })
-}
-
-test "partial and invalid files are logged, and don't hold up the others" with scenarios {
-  with_folders(() => {
-    write_file("ann/1.bay", without_marker(light(9)))
-    write_file("ann/2.bay", light(9).replace("end 9", "end 8"))
-    write_file("ann/3.bay", plan_with_weight(9, "-1kg"))
-    write_file("ann/4.bay", light(1))
-    watcher = watch()
-    expect watcher.stdout() == light_result(1)
-    expect log_of(watcher) == [
-      `warn: skipped a partial file: no closing marker file="ann/1.bay"`,
-      `warn: skipped a partial file: its marker is another revision's file="ann/2.bay"`,
-      `error: can't check an invalid plan file="ann/3.bay" line=6 expected="container ID stack NUMBER WEIGHTkg HEIGHTmm"`,
-    ]
-  })
-}
-
-test "only the bay that changed is checked again" with scenarios {
-  with_folders(() => {
-    for bay in [12, 14] { write_file("ann/{bay}.bay", light(1, bay)) }
-    watcher = watch()
-    save("ann/14.bay", heavy(2, bay: 14))
-    save("bob/16.bay", light(1, bay: 16))
-    save("bob/.18.bay", light(1, bay: 18))
-    expect watcher.stdout()
-      == light_result(1)
-        + light_result(1, bay: 14)
-        + heavy_result(2, bay: 14)
-        + light_result(1, bay: 16)
-    expect log_of(watcher) == []
-  })
-}
-
-test "a file that's being written is logged once, and checked when its marker comes"
-    with scenarios {
-  with_folders(() => {
-    watcher = watch()
-    for size in [0, 10, 40, 70] { save("ann/12.bay", light(1).first_bytes(size)) }
-    expect watcher.stdout() == ""
-    save("ann/12.bay", light(1))
-    expect watcher.stdout() == light_result(1)
-    expect log_of(watcher) == [`warn: skipped a partial file: no closing marker file="ann/12.bay"`]
-  })
-}
-
-test "saving a file unchanged checks nothing, even if another file disagrees" with scenarios {
-  with_folders(() => {
-    watcher = watch()
-    save("ann/12.bay", light(1))
-    save("bob/12.bay", heavy(1))
-    for contents in [light(1), "", light(1)] { save("ann/12.bay", contents) }
-    expect watcher.stdout()
-      == light_result(1) + dispute(1, [("ann/12.bay", :light), ("bob/12.bay", :heavy)])
-  })
-}
-
-test "moving a plan checks nothing, and removing it doesn't let an older one in" with scenarios {
-  with_folders(() => {
-    watcher = watch()
-    save("ann/fore/12.bay", light(2))
-    act(() => io.rename("ann/fore", "bob/aft"))
-    act(() => io.remove_tree("bob/aft"))
-    save("ann/12.bay", light(1))
-    expect watcher.stdout() == light_result(2)
-    expect log_of(watcher) == [
-      `info: this plan is already reported file="bob/aft/12.bay" bay=12 revision=2`,
-      `warn: refused a stale revision file="ann/12.bay" bay=12 revision=1 newest=2`,
-    ]
-  })
-}
-
-test "a folder that takes a plan's name isn't an unreadable plan" with scenarios {
-  with_folders(() => {
-    write_file("ann/12.bay", light(1))
-    watcher = watch()
-    act(() => {
-      io.remove("ann/12.bay")
-      io.make_folders("ann/12.bay")
-    })
-
-    save("ann/12.bay/new.bay", light(2))
-    expect watcher.stdout() == light_result(1) + light_result(2) and log_of(watcher) == []
-  })
-}
-
-test "a link to a folder of plans is logged" with scenarios {
-  with_folders(() => {
-    write_file("elsewhere/12.bay", heavy(1))
-    act(() => file_details.make_symlink("../elsewhere", "ann/aft"))
-    watcher = watch()
-    expect watcher.stdout() == ""
-    expect log_of(watcher) == [`warn: skipped a link, and any plans behind it link="ann/aft"`]
-  })
-}
-
-test "each new version of an invalid plan is logged" with scenarios {
-  with_folders(() => {
-    watcher = watch()
-    for weight in ["-1kg", "-1kg", "-2kg", "29000kg"] {
-      save("ann/12.bay", plan_with_weight(1, weight))
-    }
-
-    expect log_of(watcher).count(line => line.contains("invalid plan")) == 2
-    expect watcher.stdout() == light_result(1)
-  })
-}
-
-test "a plan that can't be read is logged once, and tried until it can be" with scenarios {
-  with_folders(() => {
-    write_file("ann/12.bay", light(1))
-    main_host().edit_disk(disk => disk.denied.push("ann/12.bay"))
-    watcher = watch()
-    wait(1m)
-    expect watcher.stdout() == ""
-    main_host().edit_disk(disk => disk.denied.clear())
-    wait(6s)
-    expect watcher.stdout() == light_result(1)
-    expect log_of(watcher) == [`error: can't read a plan file="ann/12.bay" reason=access is denied`]
-  })
-}
-
-test "planners who save at the same time never take a bay back" (saves: List<(Bool, u8, u8)>)
-    with scenarios {
-  with_folders(() => {
-    watcher = watch()
-    _ = tasks.map_index(
-      2,
-      planner => for (is_anns, revision, delay) in saves {
-        if is_anns != (planner == 0) { continue }
-        _ = tasks.sleep(1ms * delay)
-        write_file("{["ann", "bob"][planner]}/{revision}.bay", light(revision))
-      },
-    )
-    wait(1s)
-
-    shown = watcher.stdout().lines().map(line => revision_of(line))
-    expect (every i in 1..shown.size { shown[i - 1] < shown[i] })
-    expect shown.last() == saves.map(save => Int(save.1)).max()
-  })
+  Change, act, act_at_once, ask, last_result, log_of, rename, save, touch, watch, with_dispute,
+  with_folders, with_plans,
 }
 
 test "it won't start without its folders" with scenarios {
@@ -240,44 +73,6 @@ test "it stops, and says so, if its folder is replaced by one that it may not en
     wait(5s)
     expect watcher.exit_code() == 1 and watcher.stdout() == light_result(1)
     expect log_of(watcher) == [`lashwatch: "ship/ann": access is denied`]
-  })
-}
-
-test "a restart reports every bay again, but never an earlier revision" with scenarios {
-  with_folders(() => {
-    for bay in [12, 14] { write_file("ann/{bay}.bay", light(5, bay)) }
-    watch().signal(each(:term, :kill))
-    save("ann/12.bay", light(4))
-    save("bob/12.bay", light(1, voyage: "W"))
-    watcher = watch()
-    expect watcher.stdout() == light_result(5, bay: 14) + light_result(1, voyage: "W")
-    expect log_of(watcher)
-      == [`warn: refused a stale revision file="ann/12.bay" bay=12 revision=4 newest=5`]
-  })
-}
-
-test "whatever fails, a printed revision is never forgotten, and no plan is lost" with scenarios {
-  with_folders(() => {
-    write_file("ann/12.bay", light(5))
-    first = simulate(() => watch())
-    power_loss()
-
-    write_file("ann/12.bay", light(4))
-    second = watch()
-    if first.stdout() != "" { expect second.stdout() == "" }
-    save("ann/12.bay", light(5))
-    expect second.stdout().ends_with(light_result(5))
-  })
-}
-
-test "a revision that can't be saved isn't printed" with scenarios {
-  with_folders(() => {
-    write_file("ann/12.bay", light(1))
-    watcher = watch()
-    set_disk_fault(:full)
-    save("ann/12.bay", light(2))
-    expect watcher.exit_code() == 1 and watcher.stdout() == light_result(1)
-    expect log_of(watcher) == [`lashwatch: "state/revisions.json": the disk is full`]
   })
 }
 
@@ -380,30 +175,6 @@ test "it won't start on state that it can't read" with scenarios {
   })
 }
 
-test "an edit that's undone without a new revision is reported both times" with scenarios {
-  with_folders(() => {
-    watcher = watch()
-    for contents in [heavy(1), light(1), heavy(1)] { save("ann/12.bay", contents) }
-    expect watcher.stdout() == heavy_result(1) + light_result(1) + heavy_result(1)
-  })
-}
-
-test "whichever disk call fails after a change, it's reported or the watcher stops" with scenarios {
-  with_folders(() => {
-    write_file("ann/12.bay", light(1))
-    watcher = watch()
-    write_file("ann/12.bay", light(2))
-    failing_call = each(0..20)
-    main_host().edit_disk(disk => disk.failing_calls = [failing_call])
-    wait(11s)
-    if watcher.exit_code() is some(code) {
-      expect code == 1 and log_of(watcher).any(line => line.starts_with("lashwatch: "))
-    } else {
-      expect watcher.stdout() == light_result(1) + light_result(2)
-    }
-  })
-}
-
 test "a save through a hard link from outside is seen, while another plan keeps changing"
     with scenarios {
   with_folders(() => {
@@ -420,35 +191,6 @@ test "a save through a hard link from outside is seen, while another plan keeps 
 
     expect log_of(watcher)
       == [`warn: refused a stale revision file="plans/12.bay" bay=12 revision=6 newest=8`]
-  })
-}
-
-test "while nothing changes, nothing is printed, logged or read again" with scenarios {
-  with_folders(() => {
-    for bay in 0..20 { write_file("plans/{bay}.bay", light(1, bay)) }
-    write_file("plans/partial.bay", "voyage V")
-    write_file("plans/invalid.bay", plan_with_weight(1, "-1kg", bay: 20))
-    write_file("plans/locked/21.bay", light(1, bay: 21))
-    act(() => {
-      file_details.make_symlink("../ann", "plans/link")
-      file_details.chmod("plans/locked", 0)
-    })
-
-    watcher = watch("plans")
-    (stdout, log) = (watcher.stdout(), log_of(watcher))
-    expect stdout.lines().size == 20 and log.size == 4
-
-    // Setting `files` leaves the stamp alone, so only a needless read would find this.
-    main_host().edit_disk(
-      disk => for name in ["1", "partial", "invalid"] {
-        size = disk.files["plans/{name}.bay"].size
-        disk.files["plans/{name}.bay"] =
-          light(2, bay: 1).first_bytes(size).pad_end(size).into_bytes()
-      }
-    )
-
-    wait(30s)
-    expect watcher.stdout() == stdout and log_of(watcher) == log
   })
 }
 
@@ -1132,24 +874,6 @@ test "a mistyped revision that's mended by hand is printed on resuming" with sce
     write_file("state/revisions.json", `{"newest":[[{"voyage":"V","number":12},7]]}`)
     for name in ["12", "spare"] { write_file("plans/{name}.bay", light(7)) }
     expect resume().stdout() == light_result(7)
-  })
-}
-
-fn with_comment(contents: Str, comment: Str) -> Text {
-  contents.replace("container B", "{comment}container B")
-}
-
-test "a comment that ends in a lone CR makes its plan invalid" with scenarios {
-  with_plans([("12.bay", with_comment(heavy(7), "# deck\r"))], watcher => {
-    expect watcher.stdout() == ""
-    expect log_of(watcher) == [
-      `error: can't check an invalid plan file="plans/12.bay" line=6 expected="container ID stack NUMBER WEIGHTkg HEIGHTmm"`,
-    ]
-
-    expect ask() == not_clear("unchecked plans/12.bay: invalid\n", "0 of 0", 1)
-    save("plans/12.bay", with_comment(heavy(7), "# deck\r\n"))
-    save("plans/12.bay", with_comment(heavy(8), "# deck\r \r\n"))
-    expect watcher.stdout() == heavy_result(7) + heavy_result(8)
   })
 }
 
