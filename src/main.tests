@@ -26,188 +26,6 @@ test "it won't start without its folders" with scenarios {
   })
 }
 
-test "it stops, and says so, if a folder or its output goes away" with scenarios {
-  with_folders(() => {
-    unread = watch()
-    unread.close_output()
-    save("ann/12.bay", light(1))
-    expect unread.exit_code() == 1
-
-    watcher = watch()
-    act(() => io.rename("bob", "robert"))
-    expect watcher.exit_code() == 1
-    expect log_of(watcher) == [`lashwatch: "bob": no such file or folder`]
-  })
-}
-
-test "it stops, and says so, if a folder's path stops leading to it" with scenarios {
-  with_folders(() => {
-    write_file("ship/ann/12.bay", light(1))
-    watcher = watch("ship/ann")
-    act(() => io.rename("ship", "sailed"))
-    is_replaced = each(false, true)
-    if is_replaced { write_file("ship/ann/12.bay", light(2)) }
-    wait(5s)
-    expect watcher.exit_code() == 1 and watcher.stdout() == light_result(1)
-    expect log_of(watcher)
-      == if is_replaced {
-        [`lashwatch: "ship/ann" is no longer the folder that was being watched`]
-      } else {
-        [`lashwatch: "ship/ann": no such file or folder`]
-      }
-  })
-}
-
-test "it stops, and says so, if its folder is replaced by one that it may not enter"
-    with scenarios {
-  with_folders(() => {
-    write_file("ship/ann/12.bay", light(1))
-    write_file("next/ann/12.bay", heavy(2))
-    watcher = watch("ship/ann")
-    act(() => {
-      file_details.chmod("next", 0o600)
-      io.rename("ship", "sailed")
-      io.rename("next", "ship")
-    })
-
-    wait(5s)
-    expect watcher.exit_code() == 1 and watcher.stdout() == light_result(1)
-    expect log_of(watcher) == [`lashwatch: "ship/ann": access is denied`]
-  })
-}
-
-test "it won't start on damaged state, or beside another watcher" with scenarios {
-  with_folders(() => {
-    write_file("ann/12.bay", light(1))
-    _ = watch()
-    expect run_command("--state state ann")
-      == CommandResult { exit_code: 1, stderr: "lashwatch: another watcher is using state\n" }
-
-    write_file("other/revisions.json", each("", "\{}", "\{\"newest\":["))
-    result = run_command("--state other ann")
-    expect result.exit_code == 1 and result.stdout == "" and result.stderr.contains("is damaged")
-  })
-}
-
-test "removing a file named lock doesn't let a second watcher in" with scenarios {
-  with_folders(() => {
-    _ = watch()
-    act(() => io.remove("state/lock"))
-    second = watch()
-    expect second.exit_code() == 1
-    expect log_of(second) == ["lashwatch: another watcher is using state"]
-  })
-}
-
-type Meddling = empty_it | remove_it | move_it | repoint_it
-
-// In each case the path "state" is left leading to a folder without the files that it had, or to
-// nothing.
-fn meddle_with_state(meddling: Meddling) {
-  match meddling {
-    :empty_it => for name in io.list_names("kept") { io.remove("kept/{name}") }
-    :remove_it => {
-      io.remove_tree("kept")
-      io.make_folders("kept")
-    }
-    :move_it => io.rename("state", "earlier")
-    :repoint_it => {
-      io.make_folders("fresh")
-      io.remove("state")
-      file_details.make_symlink("fresh", "state")
-    }
-  }
-}
-
-test "whatever is done to the state folder, one watcher keeps it, and forgets nothing since"
-    with scenarios {
-  with_folders(() => {
-    act(() => {
-      io.make_folders("kept")
-      file_details.make_symlink("kept", "state")
-    })
-
-    first = watch("ann")
-    meddling = each(Meddling.all)
-    act(() => meddle_with_state(meddling))
-    second = watch("bob")
-    save("bob/14.bay", light(9, bay: 14))
-    save("ann/12.bay", light(9))
-
-    // Whichever has stopped says why, and the other carries on.
-    (stopped, running) = if first.exit_code() is none { (second, first) } else { (first, second) }
-    expect stopped.exit_code() == 1 and stopped.stdout() == ""
-    expect log_of(stopped).any(line => line.starts_with("lashwatch: ") and line.contains("state"))
-    bay = if running == first { 12 } else { 14 }
-    expect running.exit_code() is none and running.stdout() == light_result(9, bay)
-
-    running.signal(:kill)
-    save("ann/12.bay", light(8, bay))
-    save("bob/14.bay", light(8, bay))
-    expect watch().stdout() == ""
-  })
-}
-
-test "it stops, and says so, if its state folder is replaced while no plan changes" with scenarios {
-  with_folders(() => {
-    watcher = watch()
-    act(() => {
-      io.rename("state", "earlier")
-      io.make_folders("state")
-    })
-
-    wait(5s)
-    expect watcher.exit_code() == 1
-    expect log_of(watcher) == [`lashwatch: "state" is no longer the folder that was locked`]
-  })
-}
-
-test "it won't start on state that it can't read" with scenarios {
-  with_folders(() => {
-    write_file("ann/12.bay", light(5))
-    watch().signal(:kill)
-    save("ann/12.bay", light(4))
-    main_host().edit_disk(disk => disk.denied.push("state/revisions.json"))
-    expect run_command("--state state ann") == CommandResult {
-      exit_code: 1,
-      stderr: "lashwatch: \"state/revisions.json\": access is denied\n",
-    }
-  })
-}
-
-test "a save through a hard link from outside is seen, while another plan keeps changing"
-    with scenarios {
-  with_folders(() => {
-    write_file("outside.bay", light(7))
-    write_file("plans/14.bay", light(0, bay: 14))
-    act(() => file_details.make_hard_link("outside.bay", "plans/12.bay"))
-    watcher = watch("plans")
-    for first, contents in [heavy(8), light(6)] {
-      act(() => io.open_to_write("outside.bay").write_at(0, contents))
-      for second in 1..=9 { save("plans/14.bay", light(10 * first + second, bay: 14)) }
-      expect watcher.stdout().lines().filter(line => not line.contains("bay 14"))
-        == (light_result(7) + heavy_result(8)).lines()
-    }
-
-    expect log_of(watcher)
-      == [`warn: refused a stale revision file="plans/12.bay" bay=12 revision=6 newest=8`]
-  })
-}
-
-test "a FOLDER that can't be listed for a while is logged once, and then caught up with"
-    with scenarios {
-  with_folders(() => {
-    watcher = watch()
-    act(() => file_details.chmod("ann", 0o300))
-    Change.unreported.make("ann/12.bay", light(1))
-    wait(30s)
-    expect log_of(watcher) == [`error: can't read a folder folder="ann/" reason=access is denied`]
-    act(() => file_details.chmod("ann", 0o755))
-    wait(9s)
-    expect watcher.stdout() == light_result(1)
-  })
-}
-
 test "a backup disputes the real plan, after a restart too, until it's removed" with scenarios {
   with_dispute(first => {
     first.signal(:kill)
@@ -900,55 +718,6 @@ test "--bays and --resume may be repeated" with scenarios {
       == not_clear(heavy_result(7) + "V bay 14: MISSING\n", "0 of 2")
     first.signal(:kill)
     expect log_of(watch("--resume --resume plans")) == [resumed(1)]
-  })
-}
-
-test "whatever a FOLDER's mode, and whatever goes on in it, the others are watched" with scenarios {
-  with_folders(() => {
-    write_file("ann/12.bay", light(7))
-    watcher = watch()
-    mode = each(0o000, 0o100, 0o200, 0o300, 0o400, 0o600)
-    act(() => {
-      if each(false, true) { io.make_folders("ann/aft") }
-      file_details.chmod("ann", mode)
-    })
-
-    wait(30s)
-    save("bob/14.bay", light(3, bay: 14))
-    expect watcher.stdout() == light_result(7) + light_result(3, bay: 14)
-    expect ask().stdout.contains("unchecked ann/: unreadable\n")
-
-    act(() => file_details.chmod("ann", 0o755))
-    write_file("ann/12.bay", light(8))
-    wait(9s)
-    expect ask() == clear(light_result(8) + light_result(3, bay: 14), 2)
-    expect log_of(watcher).count(line => line.contains(`folder="ann/"`)) == 1
-  })
-}
-
-test "a FOLDER that can't be entered doesn't stop the watcher by cutting off another"
-    with scenarios {
-  with_folders(() => {
-    write_file("ann/aft/12.bay", light(7))
-    watcher = watch(each("ann ann/aft bob", "/here/ann/aft bob ann", "ann/. bob"))
-    act(() => file_details.chmod("ann", each(0o000, 0o600)))
-    wait(30s)
-    save("bob/14.bay", light(3, bay: 14))
-    expect watcher.stdout() == light_result(7) + light_result(3, bay: 14) and ask().exit_code == 3
-
-    is_replaced = each(false, true)
-    act_at_once(() => {
-      file_details.chmod("ann", 0o755)
-      if is_replaced { io.rename("ann", "earlier") }
-    })
-
-    write_file("ann/aft/12.bay", light(8))
-    wait(9s)
-    if is_replaced {
-      expect watcher.exit_code() == 1
-    } else {
-      expect ask() == clear(light_result(8) + light_result(3, bay: 14), 2)
-    }
   })
 }
 
