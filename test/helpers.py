@@ -24,6 +24,10 @@ def heavy_result(revision, bay=12):
     )
 
 
+def clear(lines, count=1):
+    return 0, f"{lines}V: CLEAR (bays OK: {count} of {count}, unchecked: 0)\n"
+
+
 def not_clear(lines, ok_count, unchecked):
     return 3, f"{lines}V: NOT CLEAR (bays OK: {ok_count}, unchecked: {unchecked})\n"
 
@@ -38,12 +42,19 @@ def read(path):
         return file.read()
 
 
-def within_10_seconds(is_done, each_second=lambda: None):
-    deadline = time.monotonic() + 10
+def wait_until(is_done, seconds, pause=lambda: time.sleep(0.05)):
+    deadline = time.monotonic() + seconds
     while not is_done():
         assert time.monotonic() < deadline, (read("out")[-1000:], read("log")[-1000:])
+        pause()
+
+
+def within_10_seconds(is_done, each_second=lambda: None):
+    def pause():
         each_second()
         time.sleep(1)
+
+    wait_until(is_done, 10, pause)
 
 
 def start_watching(folders=("plans",), state="state"):

@@ -3,35 +3,24 @@
 import os
 import random
 import re
-import subprocess
 import threading
 import time
 
-from helpers import ask
+from helpers import ask, read, run_cases, wait_until, watching, write
 
 HEAVIEST = 2**63 - 1
 
 
-def plan(bay, revision, containers):
+def plan_of(bay, revision, containers):
+    """Each container is given as its stack and its weight."""
     lines = ["voyage V", f"bay {bay}", f"revision {revision}", "limits 1kg 5000mm"]
     lines += [f"container A stack {stack} {weight}kg 0mm" for stack, weight in containers]
     return "\n".join(lines + [f"end {revision}\n"])
 
 
-def write(path, text):
-    with open(path, "w") as file:
-        file.write(text)
-
-
 def output_once_it_has(text):
-    deadline = time.monotonic() + 60
-    while time.monotonic() < deadline and watcher.poll() is None:
-        with open("out") as file:
-            output = file.read()
-        if text in output:
-            return output
-        time.sleep(0.05)
-    raise SystemExit(f"never saw {text!r}")
+    wait_until(lambda: text in read("out"), seconds=60)
+    return read("out")
 
 
 def edit_bay_zero(folder, revisions):
@@ -39,7 +28,7 @@ def edit_bay_zero(folder, revisions):
     rng = random.Random(folder)
     write(f"{folder}/0.bay", "")
     for revision in revisions:
-        text = plan(0, revision, [(1, revision)] * 100).encode()
+        text = plan_of(0, revision, [(1, revision)] * 100).encode()
         with open(f"{folder}/0.bay", rng.choice(["wb", "r+b"]), buffering=0) as file:
             for at in range(0, len(text), 1000):
                 file.write(text[at : at + 1000])
@@ -47,43 +36,40 @@ def edit_bay_zero(folder, revisions):
         time.sleep(rng.random() / 30)
 
 
-os.mkdir("ann")
-os.mkdir("bob")
-for bay in range(1, 5001):
-    write(f"ann/{bay}.bay", plan(bay, 1, [(1, 1)]))
+def large_bays_and_busy_planners():
+    os.mkdir("ann")
+    os.mkdir("bob")
+    for bay in range(1, 5001):
+        write(f"ann/{bay}.bay", plan_of(bay, 1, [(1, 1)]))
 
-watcher = subprocess.Popen(
-    [os.environ["PROGRAM"], "--state", "state", "ann", "bob"],
-    stdout=open("out", "w"),
-    stderr=open("log", "w"),
-)
-try:
-    output_once_it_has("bay 5000 revision 1: OK")
+    with watching(["ann", "bob"]):
+        output_once_it_has("bay 5000 revision 1: OK")
 
-    write("ann/1.bay", plan(1, 2, [(7, HEAVIEST)] * 1_000_000))
-    output_once_it_has(f"stack 7: weight {HEAVIEST * 1_000_000} kg")
-    write("ann/2.bay", plan(2, 2, [(stack, 2) for stack in range(200_000)]))
-    output_once_it_has("stack 199999: weight 2 kg")
+        write("ann/1.bay", plan_of(1, 2, [(7, HEAVIEST)] * 1_000_000))
+        output_once_it_has(f"stack 7: weight {HEAVIEST * 1_000_000} kg")
+        write("ann/2.bay", plan_of(2, 2, [(stack, 2) for stack in range(200_000)]))
+        output_once_it_has("stack 199999: weight 2 kg")
 
-    planners = [
-        threading.Thread(target=edit_bay_zero, args=("ann", range(100, 300, 2))),
-        threading.Thread(target=edit_bay_zero, args=("bob", range(101, 300, 2))),
-    ]
-    for planner in planners:
-        planner.start()
-    for planner in planners:
-        planner.join()
-    output = output_once_it_has("stack 1: weight 29900 kg")
+        planners = [
+            threading.Thread(target=edit_bay_zero, args=("ann", range(100, 300, 2))),
+            threading.Thread(target=edit_bay_zero, args=("bob", range(101, 300, 2))),
+        ]
+        for planner in planners:
+            planner.start()
+        for planner in planners:
+            planner.join()
+        output = output_once_it_has("stack 1: weight 29900 kg")
 
-    results = re.findall(r"bay 0 revision (\d+):.*\n  stack 1: weight (\d+) kg", output)
-    revisions = [int(revision) for revision, _ in results]
-    assert revisions == sorted(set(revisions)), revisions
-    assert all(int(weight) == 100 * int(revision) for revision, weight in results), results
-    assert output.count("V bay ") == 5000 + 2 + len(results)
+        results = re.findall(r"bay 0 revision (\d+):.*\n  stack 1: weight (\d+) kg", output)
+        revisions = [int(revision) for revision, _ in results]
+        assert revisions == sorted(set(revisions)), revisions
+        assert all(int(weight) == 100 * int(revision) for revision, weight in results), results
+        assert output.count("V bay ") == 5000 + 2 + len(results)
 
-    code, status = ask()
-    assert code == 3 and status.endswith("V: NOT CLEAR (bays OK: 4998 of 5001, unchecked: 0)\n")
-    assert status.count("\n") == 5001 + 200_002 + 1
-finally:
-    watcher.kill()
-    watcher.wait()
+        code, status = ask()
+        assert code == 3
+        assert status.endswith("V: NOT CLEAR (bays OK: 4998 of 5001, unchecked: 0)\n")
+        assert status.count("\n") == 5001 + 200_002 + 1
+
+
+run_cases(large_bays_and_busy_planners)

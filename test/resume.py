@@ -5,10 +5,11 @@ import signal
 import subprocess
 import time
 
-from helpers import ask, plan, read, run_cases, watching, within_10_seconds, write
+from helpers import ask, heavy_result, light_result, not_clear, plan, read, run_cases, watching
+from helpers import within_10_seconds, write
 
 RESUME = ("--resume", "plans")
-ALL_OK = "".join(f"V bay {bay} revision 1: OK, 1 stack within limits\n" for bay in range(1, 5001))
+ALL_OK = "".join(light_result(1, bay) for bay in range(1, 5001))
 
 
 def write_plans():
@@ -29,16 +30,11 @@ def one_revised_bay():
         time.sleep(1)
     write("plans/12.bay", plan(2, 31000))
     with watching(RESUME):
-        expect_resumed(
-            "V bay 12 revision 2: EXCEEDED in 1 of 1 stack\n"
-            "  stack 1: weight 61000 kg (over 60000 kg), height 5182 mm\n",
-            left_out=4999,
-        )
-        code, text = ask()
-        assert code == 3 and text.count("\n") == 5002
-        assert text.endswith("V: NOT CLEAR (bays OK: 4999 of 5000, unchecked: 0)\n")
+        expect_resumed(heavy_result(2), left_out=4999)
+        status = not_clear(ALL_OK.replace(light_result(1), heavy_result(2)), "4999 of 5000", 0)
+        assert ask() == status
     with watching():
-        assert ask() == (code, text)
+        assert ask() == status
 
 
 def stopped_while_its_output_is_full():

@@ -6,17 +6,17 @@ import signal
 import socket
 import time
 
-from helpers import answer_of, ask, bytes_read, plan, read, run_cases, start_asking
-from helpers import watching, within_10_seconds, write
+from helpers import answer_of, ask, bytes_read, clear, heavy_result, light_result, not_clear, plan
+from helpers import read, run_cases, start_asking, watching, within_10_seconds, write
 
-CLEAR = "V bay 12 revision 7: OK, 1 stack within limits\nV: CLEAR (bays OK: 1 of 1, unchecked: 0)\n"
+CLEAR = clear(light_result(7))
 
 
 def any_state_folder():
     write("plans/12.bay", plan(7, 29000))
     for state in ["s" * 91, "s" * 92, "s" * 250, os.path.abspath("a" * 250), "@state", "plans/s"]:
         with watching(state=state):
-            assert ask(state=state) == (0, CLEAR), state
+            assert ask(state=state) == CLEAR, state
             assert read("log") == "info: watching for changes\n", read("log")
 
 
@@ -25,14 +25,14 @@ def removed_socket():
     state = "s" * 250
     with watching(state=state):
         os.remove(f"{state}/status.sock")
-        within_10_seconds(lambda: ask(state) == (0, CLEAR))
+        within_10_seconds(lambda: ask(state) == CLEAR)
         assert read("log") == "info: watching for changes\n", read("log")
 
 
 def stopped_or_killed_watcher():
     write("plans/12.bay", plan(7, 29000))
     with watching() as watcher:
-        assert ask() == (0, CLEAR)
+        assert ask() == CLEAR
         watcher.send_signal(signal.SIGSTOP)
         began = time.monotonic()
         assert ask() == (1, "") and 10 <= time.monotonic() - began < 15
@@ -40,7 +40,7 @@ def stopped_or_killed_watcher():
     assert ask() == ask(state="nowhere") == (1, "") and time.monotonic() - began < 5
     assert not os.path.exists("nowhere")
     with watching():
-        assert ask() == (0, CLEAR)
+        assert ask() == CLEAR
 
 
 def save_and_ask_at_once():
@@ -51,10 +51,9 @@ def save_and_ask_at_once():
             is_heavy = revision % 2 == 1
             path = "outside.bay" if revision % 4 < 2 else "plans/12.bay"
             write(path, plan(revision, 31000 if is_heavy else 29000))
-            code, text = ask()
-            assert code == (3 if is_heavy else 0), text
-            assert text.startswith(f"V bay 12 revision {revision}:"), text
-            assert read("out").endswith(text[: text.rindex("V: ")])
+            result = heavy_result(revision) if is_heavy else light_result(revision)
+            assert ask() == (not_clear(result, "0 of 1", 0) if is_heavy else clear(result))
+            assert read("out").endswith(result)
 
 
 def many_askers_and_many_bays():
@@ -63,9 +62,9 @@ def many_askers_and_many_bays():
     with watching() as watcher:
         within_10_seconds(lambda: read("out").count("\n") == 5000)
         out, log, before = read("out"), read("log"), bytes_read(watcher)
-        clear = out + "V: CLEAR (bays OK: 5000 of 5000, unchecked: 0)\n"
+        all_clear = clear(out, 5000)
         for asker in [start_asking() for _ in range(10)]:
-            assert answer_of(asker) == (0, clear)
+            assert answer_of(asker) == all_clear
         assert (read("out"), read("log")) == (out, log)
         # The plans come to 650,000 bytes.
         assert bytes_read(watcher) - before < 5000
@@ -77,10 +76,10 @@ def many_askers_and_many_bays():
             time.sleep(1)
             write("plans/12.bay", plan(2, 31000))
             time.sleep(1)
-            assert "V bay 12 revision 2: EXCEEDED" in read("out")
-            code, text = ask()
-            assert code == 3 and text.endswith("V: NOT CLEAR (bays OK: 4999 of 5000, unchecked: 0)\n")
-            assert answer_of(unread) == (0, clear)
+            assert read("out") == out + heavy_result(2)
+            results = out.replace(light_result(1), heavy_result(2))
+            assert ask() == not_clear(results, "4999 of 5000", 0)
+            assert answer_of(unread) == all_clear
 
 
 run_cases(
