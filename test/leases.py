@@ -48,6 +48,22 @@ def never_given_back():
         assert read("log").count("can't read") == 1, read("log")
 
 
+def waited_for_only_once():
+    write("plans/12.bay", plan(7, 29000))
+    with watching():
+        within_10_seconds(lambda: read("out") == light_result(7))
+        with leased("plans/12.bay") as file:
+            file.write(plan(8, 31000).encode())
+            within_10_seconds(lambda: 'can\'t read a plan file="plans/12.bay"' in read("log"))
+            lines = light_result(7) + "unchecked plans/12.bay: unreadable\n"
+            for _ in range(3):
+                began = time.monotonic()
+                assert ask() == not_clear(lines, "1 of 1", 1)
+                assert time.monotonic() - began < 2
+
+        within_10_seconds(lambda: read("out") == light_result(7) + heavy_result(8))
+
+
 def many_at_the_start_and_later():
     """However many there are, and in however many FOLDERs, the waits don't add up."""
     folders = ["plans"] + [f"ship{at}" for at in range(19)]
@@ -101,4 +117,4 @@ def given_back_when_asked():
             assert read("log").count("can't read") == 1, read("log")
 
 
-run_cases(never_given_back, many_at_the_start_and_later, given_back_when_asked)
+run_cases(never_given_back, waited_for_only_once, many_at_the_start_and_later, given_back_when_asked)

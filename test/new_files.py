@@ -96,6 +96,27 @@ def emptied_and_renamed_at_once():
         assert "revision 7: OK" not in read("out"), read("out")
 
 
+def a_pipe_holds_no_plan():
+    os.mkdir("plans/old")
+    write("plans/12.bay", plan(7, 31000))
+    write("plans/old/12.bay", plan(7, 29000))
+    with watching():
+        within_10_seconds(lambda: "DISPUTED" in read("out"))
+        expected = read("out") + heavy_result(7)
+        os.mkfifo("plans/old/.pipe")
+        os.rename("plans/old/.pipe", "plans/old/12.bay")
+        within_10_seconds(lambda: read("out") == expected)
+        assert 'can\'t read a plan file="plans/old/12.bay"' in read("log"), read("log")
+
+        os.remove("plans/12.bay")
+        lines = "V bay 12 revision 7: MISSING\nunchecked plans/old/12.bay: unreadable\n"
+        assert ask() == not_clear(lines, "0 of 1", 1)
+        assert read("out") == expected
+
+
 run_cases(
-    backup_is_moved_out_and_deleted, whatever_follows_a_deleted_file, emptied_and_renamed_at_once
+    backup_is_moved_out_and_deleted,
+    whatever_follows_a_deleted_file,
+    emptied_and_renamed_at_once,
+    a_pipe_holds_no_plan,
 )

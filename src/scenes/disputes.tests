@@ -56,6 +56,37 @@ test "a dispute lists every file, and isn't printed again when they're touched" 
   })
 }
 
+test "a dispute is printed again if a plan changes, even in the same words, but not for a new ID"
+    with scenarios {
+  with_dispute(watcher => {
+    about_file = `file="plans/old/12.bay" bay=12 revision=7`
+    warning = "warn: the plan changed without a new revision {about_file}"
+    save("plans/old/12.bay", plan(7, :lighter))
+    expect watcher.stdout() == first_dispute + first_dispute and log_of(watcher) == [warning]
+
+    save("plans/old/12.bay", plan(7, :lighter).replace("container B", "container C"))
+    expect watcher.stdout() == first_dispute + first_dispute
+    expect log_of(watcher) == [warning, "info: this plan is already reported {about_file}"]
+
+    act(() => io.remove("plans/12.bay"))
+    expect watcher.stdout() == first_dispute + first_dispute + light_result(7)
+  })
+}
+
+test "the order of the containers counts, and their IDs don't" with scenarios {
+  same_ids = light(7).replace("container B", "container A")
+  with_plans([("12.bay", light(7)), ("old/12.bay", same_ids)], watcher => {
+    expect watcher.stdout() == light_result(7) and ask() == clear(light_result(7))
+
+    var lines = light(7).lines().map(line => "{line}\n")
+    lines.swap(4, 5)
+    save("plans/old/12.bay", lines.join(""))
+    disputed = dispute(7, [("plans/12.bay", :light), ("plans/old/12.bay", :light)])
+    expect watcher.stdout() == light_result(7) + disputed
+    expect ask() == not_clear(disputed, "0 of 1")
+  })
+}
+
 test "a name can't break a line of a dispute" with scenarios {
   with_dispute(watcher => {
     save("plans/z\n\u{1b}.bay", light(7))

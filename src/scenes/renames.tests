@@ -140,6 +140,25 @@ test "a renamed file leaves no plan behind for a new one at its old name" with s
   })
 }
 
+test "a slow save by way of a backup ends a dispute, until it's finished" with scenarios {
+  with_folders(() => {
+    write_file("plans/12.bay", heavy(7))
+    write_file("plans/old/12.bay", light(7))
+    watcher = watch("plans/")
+    expect watcher.stdout() == first_dispute
+
+    rename("plans/12.bay", "plans/12.bay~")
+    save("plans/12.bay", "")
+    expect watcher.stdout() == first_dispute + light_result(7)
+    expect log_of(watcher)
+      == [`warn: skipped a partial file: no closing marker file="plans/12.bay"`]
+    expect ask() == not_clear(light_result(7) + "unchecked plans/12.bay: partial\n", "1 of 1", 1)
+
+    save("plans/12.bay", heavy(7))
+    expect watcher.stdout() == first_dispute + light_result(7) + first_dispute
+  })
+}
+
 // The ways for ann/old/12.bay to leave its name free.
 table Exit          | to: Str {
   renamed           | "ann/old/draft.bay"

@@ -128,6 +128,23 @@ test "a state folder with no receipts keeps its revisions, and counts none as pr
   })
 }
 
+// If this fails, a change to the fingerprint would have every bay printed again.
+test "the state that an earlier version saved still resumes" with scenarios {
+  with_folders(() => {
+    write_file("plans/12.bay", heavy(7))
+    write_file("state/revisions.json", `{"newest":[[{"voyage":"V","number":12},7]]}`)
+    write_file(
+      "state/reported.jsonl",
+      `{"bay":{"voyage":"V","number":12},"revision":7,"fingerprint":"15c597ee9f95d63e6758334f2dde7740d0bc3b6478c1d5cbcd05ae6fc0c60bb9"}`
+        + "\n",
+    )
+
+    watcher = resume()
+    expect watcher.stdout() == "" and log_of(watcher) == [resumed(1)]
+    expect ask() == not_clear(heavy_result(7), "0 of 1")
+  })
+}
+
 test "resuming prints a plan that changed without a new revision" with scenarios {
   after_first_run(() => {
     write_file("plans/12.bay", "# Only a comment\n" + heavy(7))

@@ -3,9 +3,9 @@ import file_details
 import io
 import server/scenarios { main_host, wait, write_file }
 import ./samples {
-  heavy, heavy_result, light, light_result, not_clear, plan_with_weight, without_marker,
+  clear, heavy, heavy_result, light, light_result, not_clear, plan_with_weight, without_marker,
 }
-import ./stage { act, ask, log_of, save, watch, with_folders, with_plans }
+import ./stage { act, act_at_once, ask, log_of, save, watch, with_folders, with_plans }
 
 test "partial and invalid files are logged, and don't hold up the others" with scenarios {
   with_folders(() => {
@@ -100,5 +100,22 @@ test "a link to a folder of plans is logged" with scenarios {
     watcher = watch()
     expect watcher.stdout() == ""
     expect log_of(watcher) == [`warn: skipped a link, and any plans behind it link="ann/aft"`]
+  })
+}
+
+test "a link is logged once each time that it's made" with scenarios {
+  with_plans([("12.bay", light(7))], watcher => {
+    line = `warn: skipped a link, and any plans behind it link="plans/aft"`
+    act_at_once(() => file_details.make_symlink("..", "plans/aft"))
+    wait(11s)
+    expect log_of(watcher) == [line]
+    expect ask() == not_clear(light_result(7) + "unchecked plans/aft: link\n", "1 of 1", 1)
+
+    act(() => io.remove("plans/aft"))
+    expect ask() == clear(light_result(7))
+
+    act_at_once(() => file_details.make_symlink("..", "plans/aft"))
+    wait(11s)
+    expect log_of(watcher) == [line, line]
   })
 }
