@@ -6,6 +6,7 @@ import system
 import tasks
 import unix
 import ./holdings { Finding }
+import ./obstacles { Obstacles, log_obstacle }
 import ./plan_files { PlanFile }
 import ./plan_format { spells }
 import ./plans { Plan }
@@ -25,12 +26,7 @@ pub type PlanFolder {
   // Those that it saw removed, and so haven't just been moved.
   removed: Set<Text> = Set(),
   seen: Map<Text, SeenFile> = Map(),
-  // What the last scan found, and what the watch has found since.
-  obstacles: Map<Text, Obstacle> = Map(),
-  // The obstacles that have been logged, so that a scan doesn't log them again. Those that the
-  // watch found are kept apart at first, since the next scan may have begun before they came.
-  scanned_obstacles: Map<Text, Obstacle> = Map(),
-  recent_obstacles: Map<Text, Obstacle> = Map(),
+  obstacles: Obstacles = Obstacles.new(),
   // When a file or an obstacle was last found to be gone, and may only have moved.
   last_loss: MonotonicTime? = none,
 }
@@ -188,15 +184,11 @@ fn PlanFolder.note_failed_lookups(edit self, scan: Scan) {
 
 fn PlanFolder.note_obstacles(edit self, found: Map<Text, Obstacle>) {
   for name, obstacle in found {
-    if @scanned_obstacles.get(name) != obstacle and @recent_obstacles.get(name) != obstacle {
-      log_obstacle(@path_of(name), obstacle)
-    }
+    if not @obstacles.is_logged(name, obstacle) { log_obstacle(@path_of(name), obstacle) }
   }
 
-  if @obstacles.any((name, _) => not found.has(name)) { @last_loss = Clock.monotonic() }
-  @obstacles = found
-  @scanned_obstacles = replace(edit @recent_obstacles, Map())
-  for name, obstacle in found { @scanned_obstacles[name] = obstacle }
+  has_lost_one = @obstacles.note_scan(found)
+  if has_lost_one { @last_loss = Clock.monotonic() }
 }
 
 // Nothing changes about a file when a failing disk recovers.
@@ -537,8 +529,7 @@ fn PlanFolder.note_if_link(edit self, name: Str) {
 }
 
 fn PlanFolder.note_obstacle(edit self, name: Str, obstacle: Obstacle) {
-  @obstacles[name] = obstacle
-  @recent_obstacles[name] = obstacle
+  @obstacles.note_report(name, obstacle)
   log_obstacle(@path_of(name), obstacle)
 }
 
@@ -556,7 +547,7 @@ pub fn PlanFolder.suspects(self) -> List<Suspect> {
     if file.trouble is some(trouble) { found.push(@suspect(name, reason_for(trouble))) }
   }
 
-  for name, obstacle in @obstacles {
+  for (name, obstacle) in @obstacles.list() {
     found.push(@suspect(name, if obstacle is :link { :link } else { :unreadable }))
   }
 
@@ -578,15 +569,6 @@ fn PlanFolder.suspect(self, name: Str, reason: Reason) -> Suspect {
   top = FileId { device: @top_at_start.device, inode: @top_at_start.inode }
   place = scans.nearest_place(@top, name) else Place { folder: top, name }
   Suspect { path: @path_of(name), reason, place }
-}
-
-fn log_obstacle(path: Str, obstacle: Obstacle) {
-  match obstacle {
-    // Its target may be outside what the program may read, so there's no telling if it's a folder.
-    :link => logging.warn("skipped a link, and any plans behind it", [("link", "{path}")])
-    :unreadable_folder(reason) =>
-      logging.error("can't read a folder", [("folder", "{path}"), ("reason", "{reason}")])
-  }
 }
 
 fn log_trouble(path: Str, trouble: Trouble) {
