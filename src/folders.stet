@@ -1,5 +1,4 @@
 // Keeps track of the plan files in a planner's folder, and reads those that change.
-import error
 import io
 import logging
 import system
@@ -7,6 +6,7 @@ import tasks
 import unix
 import ./holdings { Finding }
 import ./obstacles { Obstacles, log_obstacle }
+import ./pinned_folders { PinnedFolder }
 import ./plan_files { PlanFile }
 import ./plan_format { spells }
 import ./plans { Plan }
@@ -16,8 +16,7 @@ import ./suspects { Suspect }
 
 // Files go by their names below `top`, such as aft/12.bay.
 pub type PlanFolder {
-  top: Path,
-  top_at_start: io.Stat,
+  pub readonly top: PinnedFolder,
   // With links resolved, unless that couldn't be done.
   full_path: Text,
   to_read: Set<Text> = Set(),
@@ -30,7 +29,7 @@ pub type PlanFolder {
   // When a file or an obstacle was last found to be gone, and may only have moved.
   last_loss: MonotonicTime? = none,
 }
-  claim every method { @top == old @top and @top_at_start == old @top_at_start }
+  claim every method { @top == old @top }
 
 type SeenFile {
   // From just before it was last read, so a write during that read shows at the next scan.
@@ -44,11 +43,11 @@ type SeenFile {
 type Trouble = unreadable(system.FsError) | refused(plans.Problem)
 
 // Every plan file counts as changed at first.
-pub fn PlanFolder.open(top: Path) -> PlanFolder {
-  top_at_start = io.stat(top) else fail io.error(top, :missing)
-  full_path = if Disk.real_path(top) is :ok(real) { copy real } else { top.display() }
-  var folder = PlanFolder { top, top_at_start, full_path }
-  folder.note_scan(scans.scan(top))
+pub fn PlanFolder.open(path: Path) -> PlanFolder {
+  top = PinnedFolder.at(path, :watched)
+  full_path = if Disk.real_path(path) is :ok(real) { copy real } else { path.display() }
+  var folder = PlanFolder { top, full_path }
+  folder.note_scan(scans.scan(path))
   folder
 }
 
@@ -133,11 +132,11 @@ fn PlanFolder.differences_from(self, scan: Scan) -> List<Text> {
   names
 }
 
-pub fn PlanFolder.scan_now(edit self) { @note_scan(scans.scan_again(@top)) }
+pub fn PlanFolder.scan_now(edit self) { @note_scan(scans.scan_again(@top.path)) }
 
 // Marks any of these files that are in this folder, and have changed since they were read.
 pub fn PlanFolder.confirm_files(edit self, paths: [Text]) {
-  prefix = @path_of("")
+  prefix = @top.path_of("")
   names = paths.filter_map(path => copy (try path.strip_prefix(prefix)))
   @note_if_changed(names.filter(name => @seen.has(name)))
 }
@@ -166,7 +165,7 @@ fn PlanFolder.is_unchanged(self, name: Str) -> Bool {
   claim result == has_current_stamp(name, @seen.get(name))
 
   last = @seen.get(name)?.stamp else return false
-  now = scans.stamp_of(io.Folder.open_to_read(@top), name) catch _ { return false }
+  now = scans.stamp_of(io.Folder.open_to_read(@top.path), name) catch _ { return false }
   now == last
 }
 
@@ -184,7 +183,7 @@ fn PlanFolder.note_failed_lookups(edit self, scan: Scan) {
 
 fn PlanFolder.note_obstacles(edit self, found: Map<Text, Obstacle>) {
   for name, obstacle in found {
-    if not @obstacles.is_logged(name, obstacle) { log_obstacle(@path_of(name), obstacle) }
+    if not @obstacles.is_logged(name, obstacle) { log_obstacle(@top.path_of(name), obstacle) }
   }
 
   has_lost_one = @obstacles.note_scan(found)
@@ -212,23 +211,29 @@ fn PlanFolder.unreadable_files(self) -> List<Text> {
   })
 }
 
-// The watch follows a folder, while reads follow its path. Once the two part, plans would go
-// unseen. So a path that can't be looked up is a failure too, since it may lead anywhere.
-pub fn PlanFolder.confirm_top(self) {
+// Fails unless each FOLDER's path still leads to it, with one exception. A FOLDER's mode mustn't
+// stop the watcher, so a path that's denied on its way through a FOLDER is let off. The scans then
+// find it unreadable, like any other folder that can't be listed.
+pub fn confirm_tops(watched: [PlanFolder]) {
   claim if succeeds {
-    any io.stat(path) returned some(found) { path == @top and found.is_same_file(@top_at_start) }
+    every folder in watched {
+      PinnedFolder.confirm(folder.top) returned _
+        or (PinnedFolder.confirm(folder.top) failed io.Error { reason: :denied, .. }
+          and folder.is_reached_through(watched))
+    }
   }
 
-  top = io.stat(@top) else fail io.error(@top, :missing)
-  if not top.is_same_file(@top_at_start) {
-    fail error.other("{@top.display()} is no longer the folder that was being watched")
+  for folder in watched {
+    folder.top.confirm() catch io.Error(e) {
+      if e.reason is not :denied or not folder.is_reached_through(watched) { fail e }
+    }
   }
 }
 
-// Whether the top's path goes through one of the FOLDERs, so that its mode can cut this one off.
-pub fn PlanFolder.is_reached_through(self, watched: [PlanFolder]) -> Bool {
-  "/{@top.display().trim_suffix("/")}".ends_with("/.")
-    or watched.any(outer => @full_path.starts_with("{outer.full_path}/"))
+fn PlanFolder.is_reached_through(self, watched: [PlanFolder]) -> Bool {
+  // To look up a path such as "plans/." or ".", Linux has to enter the very folder that it names.
+  goes_through_itself = "/{@top.path.display().trim_suffix("/")}".ends_with("/.")
+  goes_through_itself or watched.any(outer => @full_path.starts_with("{outer.full_path}/"))
 }
 
 // Marks the files that the watch names.
@@ -265,10 +270,10 @@ fn PlanFolder.note_change(edit self, change: unix.Change) {
   is_other_file = not change.is_folder and not is_plan(change.name)
   match change.kind {
     :events_lost => {
-      logging.warn("the watch lost events", [("folder", "{@top.display()}")])
+      logging.warn("the watch lost events", [("folder", "{@top.path.display()}")])
       @note_all_files()
     }
-    :watch_ended => fail io.error(@top, :missing)
+    :watch_ended => fail io.error(@top.path, :missing)
     :unreadable => @note_obstacle(name, :unreadable_folder(:denied))
     :created | :moved_here if is_other_file => @note_if_link(name)
     _ if is_other_file => {}
@@ -317,7 +322,7 @@ fn PlanFolder.marked_and_not_busy(self) -> List<Text> {
 // Any other failure is left for the read to find.
 fn PlanFolder.leased_among(self, names: [Text]) -> List<Text> {
   if names.is_empty() { return [] }
-  top = io.Folder.open_to_read(@top) catch _ { return [] }
+  top = io.Folder.open_to_read(@top.path) catch _ { return [] }
   names.filter(name => {
     _ = open_at_once(top, name) catch e { return e.reason is :busy }
     false
@@ -364,7 +369,7 @@ pub fn PlanFolder.read_marked_files(edit self) -> List<Finding> {
   for name in replace(edit @to_read, Set()).keys().sorted() {
     found = @read_file(name)
     if found is none | some(:no_plan(_, _)) and @has_lost_its_file(name) {
-      findings.push(:gone(@path_of(name), @removed.has(name)))
+      findings.push(:gone(@top.path_of(name), @removed.has(name)))
     }
 
     if found is some(finding) { findings.push(finding) }
@@ -464,10 +469,10 @@ fn PlanFolder.read_file(edit self, name: Str) -> Finding? {
   claim not read_at_once returned _ or has_current_stamp(name, @seen.get(name))
 
   // A Folder follows no link, which matters because a change to a link's target isn't reported.
-  top = io.Folder.open_to_read(@top) catch e { return @note_failure(name, e) }
+  top = io.Folder.open_to_read(@top.path) catch e { return @note_failure(name, e) }
   var identity = scans.identify(top, name) catch e { return @note_failure(name, e) }
   @seen.get_or_insert(name, SeenFile {}).stamp = identity.stamp
-  path = @path_of(name)
+  path = @top.path_of(name)
   contents = read_at_once(top, name, edit identity) catch e {
     return @note_failure(name, e) else :no_plan(path, identity)
   }
@@ -492,7 +497,7 @@ fn PlanFolder.note_failure(edit self, name: Str, failure: io.Error) -> Finding? 
     :missing | :not_folder | :is_folder => {
       @seen.swap_remove(name)
       if not @removed.has(name) { @last_loss = Clock.monotonic() }
-      :gone(@path_of(name), @removed.has(name))
+      :gone(@top.path_of(name), @removed.has(name))
     }
     :canceled => fail failure
     else => {
@@ -515,13 +520,11 @@ fn PlanFolder.note_trouble(edit self, name: Str, trouble: Trouble) {
   edit file = @seen.get_or_insert(name, SeenFile {})
   if file.trouble == trouble { return }
   file.trouble = trouble
-  log_trouble(@path_of(name), trouble)
+  log_trouble(@top.path_of(name), trouble)
 }
 
-fn PlanFolder.path_of(self, name: Str) -> Text { "{@top.display().trim_suffix("/")}/{name}" }
-
 fn PlanFolder.note_if_link(edit self, name: Str) {
-  stat = io.Folder.open_to_read(@top).stat(name) catch e {
+  stat = io.Folder.open_to_read(@top.path).stat(name) catch e {
     return @note_obstacle(name, :unreadable_folder(e.reason))
   }
 
@@ -530,7 +533,7 @@ fn PlanFolder.note_if_link(edit self, name: Str) {
 
 fn PlanFolder.note_obstacle(edit self, name: Str, obstacle: Obstacle) {
   @obstacles.note_report(name, obstacle)
-  log_obstacle(@path_of(name), obstacle)
+  log_obstacle(@top.path_of(name), obstacle)
 }
 
 // If so, the scans since then may have missed it at its new place.
@@ -566,9 +569,9 @@ table reason_for(trouble: Trouble) -> Reason {
 }
 
 fn PlanFolder.suspect(self, name: Str, reason: Reason) -> Suspect {
-  top = FileId { device: @top_at_start.device, inode: @top_at_start.inode }
-  place = scans.nearest_place(@top, name) else Place { folder: top, name }
-  Suspect { path: @path_of(name), reason, place }
+  top = FileId { device: @top.at_start.device, inode: @top.at_start.inode }
+  place = scans.nearest_place(@top.path, name) else Place { folder: top, name }
+  Suspect { path: @top.path_of(name), reason, place }
 }
 
 fn log_trouble(path: Str, trouble: Trouble) {

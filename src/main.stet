@@ -13,6 +13,7 @@ import ./folders { PlanFolder }
 import ./holdings { BayFiles, Finding, Holdings }
 import ./lashing
 import ./notices { FolderWatch, Notice }
+import ./pinned_folders { PinnedFolder }
 import ./plan_files { PlanFile }
 import ./plans { Number }
 import ./receipts { Receipts }
@@ -123,34 +124,28 @@ fn print_status(state: Path, question: Question) -> u8 {
 fn run(options: Options) {
   claim never uses print_status
 
-  state = options.state.path()
-  io.make_folders(state)
-  state_at_start = io.stat(state) else fail io.error(state, :missing)
+  io.make_folders(options.state.path())
+  state = PinnedFolder.at(options.state.path(), :locked)
 
   // Two watchers would overwrite each other's revisions. The lock is on the folder, since a lock
   // file could be removed while it's held.
-  _lock = io.lock("{state}/", 0s) catch io.Error { reason: :busy, .. } {
-    fail error.other("another watcher is using {state.display()}")
+  _lock = io.lock("{state.path}/", 0s) catch io.Error { reason: :busy, .. } {
+    fail error.other("another watcher is using {state.path.display()}")
   }
 
   // The socket is made first, so that a question waits for a watcher that's starting.
   with Questions = mailbox.new() {
     tasks.cancel_when(
-      () => watch_folders(
-        options.folders.map(top => top.path()),
-        state,
-        state_at_start,
-        options.resume,
-      ),
-      () => asking.keep_listening(state, () => {
-        confirm_state(state, state_at_start) catch _ { return false }
+      () => watch_folders(options.folders.map(top => top.path()), state, options.resume),
+      () => asking.keep_listening(state.path, () => {
+        state.confirm() catch _ { return false }
         true
       }),
     )
   }
 }
 
-fn watch_folders(tops: [Path], state: Path, state_at_start: io.Stat, resume: Bool) {
+fn watch_folders(tops: [Path], state: PinnedFolder, resume: Bool) {
   claim if not resume { Checker.resume never called }
 
   // The watches begin before the first scan, so that no change can fall between the two.
@@ -160,7 +155,7 @@ fn watch_folders(tops: [Path], state: Path, state_at_start: io.Stat, resume: Boo
       () => notices.keep_watching(edit watches, notice => queue.put(inbox, notice)),
       () => notices.keep_scanning(tops, notice => queue.put(inbox, notice)),
       () => {
-        var checker = Checker.load("{state}/revisions.json", "{state}/reported.jsonl")
+        var checker = Checker.load("{state.path}/revisions.json", "{state.path}/reported.jsonl")
 
         // The folders are read together, so that an old copy in one isn't reported ahead of the
         // current plan in another.
@@ -174,12 +169,12 @@ fn watch_folders(tops: [Path], state: Path, state_at_start: io.Stat, resume: Boo
             late
           })
 
-          confirm_state(state, state_at_start)
+          state.confirm()
           if is_resuming { checker.resume(bays) } else { checker.recheck(bays) }
           is_resuming = false
           answer_all(questions, checker, held, watched)
           gathered = notices.gather(inbox) else return
-          note(edit watched, gathered)
+          confirm_tops_and_mark(edit watched, gathered)
           questions = notices.questions_in(gathered)
         }
       },
@@ -224,31 +219,11 @@ fn unchecked_in(watched: [PlanFolder]) -> List<Unchecked> {
   suspects.list(found)
 }
 
-// The lock stays with a folder, while saves follow its path. Once the two part, a save could
-// overwrite another watcher's revisions.
-fn confirm_state(state: Path, locked: io.Stat) {
-  found = io.stat(state) else fail io.error(state, :missing)
-  if not found.is_same_file(locked) {
-    fail error.other("{state.display()} is no longer the folder that was locked")
-  }
-}
+// Marks the files that the notices are about, once it's sure that they're from the right folders.
+fn confirm_tops_and_mark(edit watched: [PlanFolder], gathered: [Notice]) {
+  claim if succeeds { folders.confirm_tops(old watched) returned _ }
 
-fn note(edit watched: [PlanFolder], gathered: [Notice]) {
-  claim if succeeds {
-    every folder in old watched {
-      PlanFolder.confirm_top(folder) returned _
-        or (PlanFolder.confirm_top(folder) failed io.Error { reason: :denied, .. }
-          and folder.is_reached_through(old watched))
-    }
-  }
-
-  // One that's cut off by a FOLDER's mode is unchecked, like any other that can't be listed.
-  for folder in watched {
-    folder.confirm_top() catch io.Error(e) {
-      if e.reason is not :denied or not folder.is_reached_through(watched) { fail e }
-    }
-  }
-
+  folders.confirm_tops(watched)
   for notice in gathered {
     match notice {
       :changed(at, changes) => watched[at].note_changes(changes)
@@ -283,7 +258,7 @@ fn read_round(
   for _ in 0..max_second_looks {
     // A read can be ahead of the watch, so a holder's leaving may have yet to be reported.
     successors = held.successor_paths().filter(path => not looked_into.has(path))
-    if not successors.is_empty() { note(edit watched, catch_up()) }
+    if not successors.is_empty() { confirm_tops_and_mark(edit watched, catch_up()) }
     looked_into.extend(successors)
 
     // One scan isn't enough, since the file may move again to where the scan has already been.
