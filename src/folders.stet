@@ -2,9 +2,9 @@
 import io
 import logging
 import system
-import tasks
 import unix
 import ./holdings { Finding }
+import ./leases
 import ./obstacles { Obstacles, log_obstacle }
 import ./pinned_folders { PinnedFolder }
 import ./plan_files { PlanFile }
@@ -302,36 +302,10 @@ fn PlanFolder.note_all_files(edit self) {
   @to_read.extend(@seen.keys())
 }
 
-const lease_check_interval = 20ms
-
-// Gives whoever has leased a marked file until the deadline to let go, as a file server usually
-// does. They're all asked at once, so the waits don't add up. A file that has already been found
-// busy isn't waited for again.
-pub fn wait_for_leases(watched: [PlanFolder], deadline: MonotonicTime) {
-  var leased = watched.map(folder => folder.leased_among(folder.marked_and_not_busy()))
-  while leased.any(names => not names.is_empty()) and Clock.monotonic() < deadline {
-    if tasks.sleep(lease_check_interval) is not :woke { return }
-    for at, folder in watched { leased[at] = folder.leased_among(leased[at]) }
-  }
-}
-
-fn PlanFolder.marked_and_not_busy(self) -> List<Text> {
-  @to_read.keys().filter(name => @seen.get(name)?.trouble is not some(:unreadable(:busy)))
-}
-
-// Any other failure is left for the read to find.
-fn PlanFolder.leased_among(self, names: [Text]) -> List<Text> {
-  if names.is_empty() { return [] }
-  top = io.Folder.open_to_read(@top.path) catch _ { return [] }
-  names.filter(name => {
-    _ = open_at_once(top, name) catch e { return e.reason is :busy }
-    false
-  })
-}
-
-// Fails with :busy if the file is leased, and Linux then asks the holder to let go.
-pub fn open_at_once(top: io.Folder, name: Str) -> io.File {
-  tasks.limit_waits(0s, () => top.open(name))
+// The files whose leases are worth waiting for. One that was found busy isn't waited for again.
+pub fn PlanFolder.marked_and_not_busy(self) -> leases.Files {
+  names = @to_read.keys().filter(name => @seen.get(name)?.trouble is not some(:unreadable(:busy)))
+  leases.Files { top: @top.path, names }
 }
 
 // Only the opening is hurried, so a large file or a slow disk takes as long as it needs.
@@ -341,7 +315,7 @@ fn read_at_once(top: io.Folder, name: Str, edit identity: Identity) -> List<u8> 
     any io.File.read_all(_, _) returned contents { result == contents }
   }
 
-  file = open_at_once(top, name)
+  file = leases.open_at_once(top, name)
   identity.update_from(file)
   file.read_all()
 }

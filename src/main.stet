@@ -12,6 +12,7 @@ import ./checker { Checker }
 import ./folders { PlanFolder }
 import ./holdings { BayFiles, Finding, Holdings }
 import ./lashing
+import ./leases
 import ./notices { FolderWatch, Notice }
 import ./pinned_folders { PinnedFolder }
 import ./plan_files { PlanFile }
@@ -43,7 +44,7 @@ claim never uses lashing.check except [Checker.recheck_bay, Checker.leave_out_if
 
 // These calls would wait for as long as a file is leased.
 claim never uses io.Folder.read
-claim never uses io.Folder.open except [folders.open_at_once]
+claim never uses io.Folder.open except [leases.open_at_once]
 
 // A run has one checker, and nothing else writes over what it has saved.
 claim before Checker.load(_, _) { not Checker.load called }
@@ -239,10 +240,6 @@ fn confirm_tops_and_mark(edit watched: [PlanFolder], gathered: [Notice]) {
 const max_second_looks = 8
 const max_looking_time = 1s
 
-// This is for all of a round's leased files together. A change that only a scan finds can take 5
-// seconds and then two rounds, and has to be dealt with in 10.
-const max_lease_wait = 2s
-
 // Reads the marked files, and returns the bays whose files changed. A bay's other files may have
 // changed too, with no notice yet. Going by what they once held could make a file dispute its old
 // self, or end a dispute over one that has only moved, so they get a second look.
@@ -251,7 +248,7 @@ fn read_round(
   edit held: Holdings,
   catch_up: fn() -> List<Notice>,
 ) -> List<BayFiles> {
-  lease_deadline = Clock.monotonic() + max_lease_wait
+  lease_deadline = Clock.monotonic() + leases.max_wait
   held.note(read_marked_files(edit watched, lease_deadline))
   began = Clock.monotonic()
   var looked_into = Set<Text>()
@@ -280,7 +277,7 @@ fn read_round(
 }
 
 fn read_marked_files(edit watched: [PlanFolder], lease_deadline: MonotonicTime) -> List<Finding> {
-  folders.wait_for_leases(watched, lease_deadline)
+  leases.wait_until_free(watched.map(folder => folder.marked_and_not_busy()), lease_deadline)
   var findings = List<Finding>()
   for edit folder in watched { findings.append(folder.read_marked_files()) }
   findings
