@@ -3,7 +3,7 @@ import io
 import logging
 import system
 import unix
-import ./holdings { Finding }
+import ./findings { Exit, Finding, Reading }
 import ./leases
 import ./obstacles { Obstacles, log_obstacle }
 import ./pinned_folders { PinnedFolder }
@@ -20,10 +20,8 @@ pub type PlanFolder {
   // With links resolved, unless that couldn't be done.
   full_path: Text,
   to_read: Set<Text> = Set(),
-  // Those among them that the watch saw removed or moved away. Any file there now is a new one.
-  vacated: Set<Text> = Set(),
-  // Those that it saw removed, and so haven't just been moved.
-  removed: Set<Text> = Set(),
+  // Those among them that the watch saw leave, and how. Any file there now is a new one.
+  exits: Map<Text, Exit> = Map(),
   seen: Map<Text, SeenFile> = Map(),
   obstacles: Obstacles = Obstacles.new(),
   // When a file or an obstacle was last found to be gone, and may only have moved.
@@ -284,13 +282,17 @@ fn PlanFolder.note_change(edit self, change: unix.Change) {
     :removed | :moved_away => if change.is_folder {
       inside = @seen.keys().filter(file => file.starts_with("{name}/"))
       @to_read.extend(inside)
-      @vacated.extend(inside)
+      for file in inside { @note_exit(file, :maybe_moved) }
     } else {
       @to_read.add(name)
-      @vacated.add(name)
-      if change.kind is :removed { @removed.add(name) }
+      @note_exit(name, if change.kind is :removed { :removed } else { :maybe_moved })
     }
   }
+}
+
+// A removal stands, even if a later file of that name is moved away.
+fn PlanFolder.note_exit(edit self, name: Str, exit: Exit) {
+  if @exits.get(name) is not some(:removed) { @exits[name] = exit }
 }
 
 // A lost write may have left the stamp as it was, so every file is read.
@@ -333,30 +335,42 @@ pub fn PlanFolder.read_marked_files(edit self) -> List<Finding> {
     every name in old @to_read { PlanFolder.read_file(_, name) returned _ }
   }
 
+  // Whatever a read learns is passed on, and a file that's absent is passed on as having left.
   claim if succeeds {
-    every PlanFolder.read_file(_, _) returned found {
-      if found is some(finding) { result.has(finding) }
+    every PlanFolder.read_file(_, name) returned reading {
+      reading is :out_of_reach or any finding in result {
+        finding.reading == reading
+          and finding.path == (old @top).path_of(name)
+          and (reading is not :absent or finding.exit is not none)
+      }
     }
   }
 
   var findings = List<Finding>()
   for name in replace(edit @to_read, Set()).keys().sorted() {
-    found = @read_file(name)
-    if found is none | some(:no_plan(_, _)) and @has_lost_its_file(name) {
-      findings.push(:gone(@top.path_of(name), @removed.has(name)))
+    reading = @read_file(name)
+    exit = @exit_from(name, reading)
+    if reading is :absent and exit is some(:maybe_moved) { @last_loss = Clock.monotonic() }
+    if reading is not :out_of_reach or exit is not none {
+      findings.push(Finding { path: @top.path_of(name), exit, reading })
     }
-
-    if found is some(finding) { findings.push(finding) }
   }
 
-  @vacated.clear()
-  @removed.clear()
+  @exits.clear()
   findings
 }
 
-// Whether what's at this name now can't have been put in a plan file's place by a save.
-fn PlanFolder.has_lost_its_file(self, name: Str) -> Bool {
-  @vacated.has(name) or @seen.get(name)?.trouble is some(:unreadable(:link | :not_file))
+// How the name's last file left it. Returns none if it's still there, or if what's there now may
+// have been saved over it. A valid plan takes the old one's place however it came.
+fn PlanFolder.exit_from(self, name: Str, reading: Reading) -> Exit? {
+  has_lost_its_file = match reading {
+    :changed(_, _) | :unchanged(_, _) => false
+    :no_plan(_) | :out_of_reach =>
+      @exits.has(name) or @seen.get(name)?.trouble is some(:unreadable(:link | :not_file))
+    :absent => true
+  }
+
+  if has_lost_its_file { @exits.get(name) else Exit.maybe_moved } else { none }
 }
 
 spec fn was_last_finished_as(file: SeenFile?, contents: [u8]) -> Bool {
@@ -371,15 +385,14 @@ spec fn was_found_gone() -> Bool {
     or io.Folder.open_to_read failed io.Error { reason: :missing | :not_folder | :is_folder, .. }
 }
 
-// Returns none if the file can't even be looked up.
-fn PlanFolder.read_file(edit self, name: Str) -> Finding? {
+fn PlanFolder.read_file(edit self, name: Str) -> Reading {
   // The file is read afresh, whatever was wrong with it before.
   claim if succeeds {
     read_at_once(_, name, _) called or io.Folder.open_to_read failed _ or scans.identify failed _
   }
 
   // A plan is made from all that was read, and from nothing else.
-  claim if succeeds and result is some(:changed(file, _) | :unchanged(file, _)) {
+  claim if succeeds and result is :changed(file, _) | :unchanged(file, _) {
     any read_at_once(_, from, _) returned contents { from == name and file.contents == contents }
   }
 
@@ -389,8 +402,8 @@ fn PlanFolder.read_file(edit self, name: Str) -> Finding? {
     every read_at_once(_, _, _) returned contents {
       every plan: Plan {
         if spells(contents, plan) {
-          result is some(:changed(_, _) | :unchanged(_, _))
-            and (result is some(:unchanged(_, _))) == was_last_finished_as(earlier, contents)
+          result is :changed(_, _) | :unchanged(_, _)
+            and (result is :unchanged(_, _)) == was_last_finished_as(earlier, contents)
             and was_last_finished_as(@seen.get(name), contents)
         }
       }
@@ -405,7 +418,7 @@ fn PlanFolder.read_file(edit self, name: Str) -> Finding? {
   claim every other: Text { other == name or @seen.get(other) == (old @seen).get(other) }
 
   // A file is skipped only if it's gone, unchanged or in trouble, and new trouble is logged.
-  claim if succeeds and result is not some(:changed(_, _)) {
+  claim if succeeds and result is not :changed(_, _) {
     was_found_gone()
       or trouble_of(@seen.get(name)) is not none
       or any read_at_once(_, from, _) returned contents {
@@ -413,9 +426,9 @@ fn PlanFolder.read_file(edit self, name: Str) -> Finding? {
       }
   }
 
-  // A file is said to be gone exactly if it is, so being partial, invalid or unreadable ends no
+  // A file is said to be absent exactly if it is, so being partial, invalid or unreadable ends no
   // dispute.
-  claim if succeeds { (result is some(:gone(_, _))) == was_found_gone() }
+  claim if succeeds { (result is :absent) == was_found_gone() }
 
   // Its trouble is what this read found. Trouble that's over would keep the next out of the log.
   claim if PlanFile.parse returned _ { trouble_of(@seen.get(name)) is none }
@@ -443,48 +456,59 @@ fn PlanFolder.read_file(edit self, name: Str) -> Finding? {
   claim not read_at_once returned _ or has_current_stamp(name, @seen.get(name))
 
   // A Folder follows no link, which matters because a change to a link's target isn't reported.
-  top = io.Folder.open_to_read(@top.path) catch e { return @note_failure(name, e) }
-  var identity = scans.identify(top, name) catch e { return @note_failure(name, e) }
+  folder = io.Folder.open_to_read(@top.path) catch e { return @note_failure(name, e, none) }
+  var identity = scans.identify(folder, name) catch e { return @note_failure(name, e, none) }
   @seen.get_or_insert(name, SeenFile {}).stamp = identity.stamp
-  path = @top.path_of(name)
-  contents = read_at_once(top, name, edit identity) catch e {
-    return @note_failure(name, e) else :no_plan(path, identity)
+  contents = read_at_once(folder, name, edit identity) catch e {
+    return @note_failure(name, e, identity)
   }
 
-  file = PlanFile.parse(path, contents) catch problem {
-    // Each attempt to mend an invalid plan gets an answer, even if that's the same answer.
-    if problem is not :invalid(_, _) or @note_finished(name, contents) {
-      @note_trouble(name, :refused(problem))
+  file = PlanFile.parse(@top.path_of(name), contents) catch problem {
+    trouble = Trouble.refused(problem)
+    if problem is :invalid(_, _) {
+      // Each attempt to mend an invalid plan gets an answer, even if that's the same answer.
+      is_changed = @note_finished(name, contents, trouble)
+      if is_changed { log_trouble(@top.path_of(name), trouble) }
     } else {
-      @seen[name].trouble = :refused(problem)
+      @note_trouble(name, trouble)
     }
 
-    return :no_plan(path, identity)
+    return :no_plan(identity)
   }
 
-  if @note_finished(name, contents) { :changed(file, identity) } else { :unchanged(file, identity) }
+  is_changed = @note_finished(name, contents, trouble: none)
+  if is_changed { :changed(file, identity) } else { :unchanged(file, identity) }
 }
 
-// Returns a finding if the failure means that the file is gone.
-fn PlanFolder.note_failure(edit self, name: Str, failure: io.Error) -> Finding? {
+// There's an identity if the file was looked up before the failure.
+fn PlanFolder.note_failure(
+  edit self,
+  name: Str,
+  failure: io.Error,
+  identity: Identity?,
+) -> Reading {
   match failure.reason {
     :missing | :not_folder | :is_folder => {
       @seen.swap_remove(name)
-      if not @removed.has(name) { @last_loss = Clock.monotonic() }
-      :gone(@top.path_of(name), @removed.has(name))
+      :absent
     }
     :canceled => fail failure
     else => {
       @note_trouble(name, :unreadable(failure.reason))
-      none
+      if identity is some(known) { :no_plan(known) } else { :out_of_reach }
     }
   }
 }
 
 // Returns whether the file has changed since it was last finished.
-fn PlanFolder.note_finished(edit self, name: Str, take contents: List<u8>) -> Bool {
+fn PlanFolder.note_finished(
+  edit self,
+  name: Str,
+  take contents: List<u8>,
+  trouble: Trouble?,
+) -> Bool {
   edit file = @seen.get_or_insert(name, SeenFile {})
-  file.trouble = none
+  file.trouble = trouble
   if file.finished_contents == contents { return false }
   file.finished_contents = contents
   true

@@ -15,7 +15,7 @@ fn save(path: Path, bay: Int, revision: Int = 1) {
 
 fn changed_paths(edit folder: PlanFolder) -> List<Text> {
   folder.read_marked_files()
-    .filter_map(finding => if finding is :changed(file, _) { copy file.path } else { none })
+    .filter_map(finding => if finding.reading is :changed(file, _) { copy file.path } else { none })
 }
 
 fn note_next_changes(edit watch: FolderWatch, edit folder: PlanFolder) {
@@ -125,7 +125,7 @@ test "lost events aren't fatal while the top can't be listed" {
   var folder = folder_with_plans()
   file_details.chmod("ann", each(0o000, 0o100, 0o300))
   folder.note_change(unix.Change { id: -1, kind: :events_lost })
-  expect folder.read_marked_files().all(finding => finding is not :gone(_, _))
+  expect folder.read_marked_files().all(finding => finding.exit is none)
   expect Log.lines.has(denied_folder("ann/"))
 }
 

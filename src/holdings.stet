@@ -1,17 +1,9 @@
 // Knows which plan each file holds, in all the FOLDERs: the last valid one that was read from it,
 // until it's gone.
+import ./findings { Exit, Finding }
 import ./plan_files { PlanFile }
 import ./plans { Bay, Revision }
 import ./scans { FileId, Identity, Place }
-
-// What a read found at a path.
-pub type Finding =
-  | changed(PlanFile, Identity)
-  | unchanged(PlanFile, Identity)
-  | no_plan(path: Text, Identity)  // It's partial, invalid or unreadable.
-  // The path's last file has left it, though a new one may be there. Unless the watch saw it
-  // removed, it may have been moved.
-  | gone(path: Text, was_removed: Bool)
 
 // Every file that holds a plan for one bay, of any revision. Each is there once, however many paths
 // lead to it, and they're in byte order of their paths.
@@ -44,38 +36,37 @@ data Holding {
 }
 
 // A file that's no longer at its path, and may turn up at another.
-data Departure { holding: Holding, may_have_moved: Bool }
+data Departure { holding: Holding, exit: Exit }
 
 pub fn Holdings.new() -> Holdings { Holdings {} }
 
 pub fn Holdings.note(edit self, findings: [Finding]) {
   // A path goes on holding a plan until it's found to be gone.
   claim every path, _ in old @by_path {
-    @by_path.has(path) or any finding in findings { finding is :gone(from, _) and from == path }
+    @by_path.has(path)
+      or any finding in findings { finding.path == path and finding.exit is not none }
   }
 
   // These come first, so that a renamed file is known by the time that its new path is noted.
   for finding in findings {
-    :gone(path, was_removed) = finding else continue
-    @successors.swap_remove(path)
-    if @by_path.swap_remove(path) is some(holding) {
-      @note_departure(holding, may_have_moved: not was_removed)
-    }
+    exit = finding.exit else continue
+    @successors.swap_remove(finding.path)
+    if @by_path.swap_remove(finding.path) is some(holding) { @note_departure(holding, exit) }
   }
 
   for finding in findings {
-    match finding {
+    match finding.reading {
       :changed(file, identity) => @note_plan(file, identity, is_changed: true)
       :unchanged(file, identity) => @note_plan(file, identity, is_changed: false)
-      :no_plan(path, identity) => @note_no_plan(path, identity)
-      :gone(_, _) => {}
+      :no_plan(identity) => @note_no_plan(finding.path, identity)
+      :out_of_reach | :absent => {}
     }
   }
 }
 
-fn Holdings.note_departure(edit self, take holding: Holding, may_have_moved: Bool) {
+fn Holdings.note_departure(edit self, take holding: Holding, exit: Exit) {
   @changed_bays.add(holding.file.plan.bay)
-  @departures.push(Departure { holding, may_have_moved })
+  @departures.push(Departure { holding, exit })
 }
 
 fn Holdings.note_plan(edit self, file: PlanFile, identity: Identity, is_changed: Bool) {
@@ -101,7 +92,7 @@ fn Holdings.hold(edit self, path: Str, take holding: Holding) {
   is_same_file = earlier?.identity.stamp.file == holding.identity.stamp.file
   if holding.is_new or not is_same_file {
     @changed_bays.add(holding.file.plan.bay)
-    if earlier is some(replaced) { @note_departure(replaced, may_have_moved: false) }
+    if earlier is some(replaced) { @note_departure(replaced, :removed) }
   }
 
   if not is_same_file { @arrivals[holding.identity.stamp.file] = path }
@@ -158,7 +149,7 @@ pub fn Holdings.is_missing_a_file(self) -> Bool {
   paths = @paths_of_changed_bays()
   @departures.any(departure => {
     Holding { file, identity, is_outdated, .. } = departure.holding
-    if not departure.may_have_moved { return false }
+    if departure.exit is :removed { return false }
     others = paths.get(file.plan.bay) else return is_outdated
     is_rival = others.any(path => {
       other = @by_path[path].file.plan

@@ -9,8 +9,9 @@ import tasks
 import server/mailbox
 import ./asking { Answer, Asked, Attempt, Questions }
 import ./checker { Checker }
+import ./findings { Finding }
 import ./folders { PlanFolder }
-import ./holdings { BayFiles, Finding, Holdings }
+import ./holdings { BayFiles, Holdings }
 import ./lashing
 import ./leases
 import ./notices { FolderWatch, Notice }
