@@ -96,7 +96,7 @@ test "a change leads to a read of that file alone, and a quiet spell to none" {
   io.rename("ann/aft", "elsewhere")
   expect next_to_read(edit watch, edit folder) == ["aft/1.bay"]
   expect changed_paths(edit folder) == []
-  expect folder.seen.keys().sorted() == ["1.bay", "aft.bay"]
+  expect folder.seen.by_name.keys().sorted() == ["1.bay", "aft.bay"]
 }
 
 test "a file that isn't a plan is neither read nor logged" {
@@ -117,7 +117,7 @@ test "after the watch loses events, just the plans that changed are passed on" {
   io.remove("ann/1.bay")
   folder.note_change(unix.Change { id: -1, kind: :events_lost })
   expect changed_paths(edit folder) == ["ann/aft/1.bay", "ann/aft/new.bay"]
-  expect not folder.seen.has("1.bay")
+  expect not folder.seen.by_name.has("1.bay")
   expect Log.lines == [`warn: the watch lost events folder="ann"`]
 }
 
@@ -251,7 +251,7 @@ test "an invalid plan that's saved unchanged is still in trouble, and isn't logg
     expect next_paths(edit watch, edit folder) == []
   }
 
-  expect folder.seen["1.bay"].trouble is some(:refused(:invalid(_, _)))
+  expect folder.seen.trouble_at("1.bay") is some(:refused(:invalid(_, _)))
   expect Log.lines.count(line => line.contains("invalid plan")) == 1
 }
 

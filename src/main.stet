@@ -20,6 +20,7 @@ import ./plan_files { PlanFile }
 import ./plans { Number }
 import ./receipts { Receipts }
 import ./revisions { Revisions }
+import ./seen_files { SeenFiles }
 import ./status { Question, Status, Unchecked }
 import ./suspects { Suspect }
 
@@ -39,8 +40,8 @@ claim never uses Receipts.add except [Checker.recheck_bay]
 claim never uses Checker.leave_out_if_printed except [Checker.resume]
 
 // Every plan comes from the function that's proved to parse a file's whole contents.
-claim never uses PlanFile.parse except [PlanFolder.read_file]
-claim never uses PlanFolder.read_file except [PlanFolder.read_marked_files]
+claim never uses PlanFile.parse except [SeenFiles.read]
+claim never uses SeenFiles.read except [PlanFolder.read_marked_files]
 claim never uses lashing.check except [Checker.recheck_bay, Checker.leave_out_if_printed]
 
 // These calls would wait for as long as a file is leased.
