@@ -8,12 +8,8 @@ import ./findings { Exit, Finding, Reading }
 import ./leases
 import ./obstacles { Obstacles, log_obstacle }
 import ./pinned_folders { PinnedFolder }
-import ./scans { FileId, Obstacle, Place, Scan, is_plan }
-import ./seen_files {
-  SeenFiles, Trouble, agrees_with, has_current_stamp, has_same_contents, is_unreadable,
-}
-import ./status { Reason }
-import ./suspects { Suspect }
+import ./scans { Obstacle, Scan, is_plan }
+import ./seen_files { SeenFiles, agrees_with, has_current_stamp, has_same_contents, is_unreadable }
 
 // Files go by their names below `top`, such as aft/12.bay.
 pub type PlanFolder {
@@ -23,8 +19,8 @@ pub type PlanFolder {
   to_read: Set<Text> = Set(),
   // Those among them that the watch saw leave, and how. Any file there now is a new one.
   exits: Map<Text, Exit> = Map(),
-  seen: SeenFiles = SeenFiles.new(),
-  obstacles: Obstacles = Obstacles.new(),
+  pub readonly seen: SeenFiles = SeenFiles.new(),
+  pub readonly obstacles: Obstacles = Obstacles.new(),
   // When a file or an obstacle was last found to be gone, and may only have moved.
   last_loss: MonotonicTime? = none,
 }
@@ -296,37 +292,4 @@ fn PlanFolder.note_obstacle(edit self, name: Str, obstacle: Obstacle) {
 // If so, the scans since then may have missed it at its new place.
 pub fn PlanFolder.has_lost_something_since(self, time: MonotonicTime) -> Bool {
   @last_loss is some(loss) and loss >= time
-}
-
-// Returns everything here that may hide a plan.
-pub fn PlanFolder.suspects(self) -> List<Suspect> {
-  claim result.is_empty() == @hides_nothing()
-
-  var found = List<Suspect>()
-  for name, file in @seen.by_name {
-    if file.trouble is some(trouble) { found.push(@suspect(name, reason_for(trouble))) }
-  }
-
-  for (name, obstacle) in @obstacles.list() {
-    found.push(@suspect(name, if obstacle is :link { :link } else { :unreadable }))
-  }
-
-  found
-}
-
-pub spec fn PlanFolder.hides_nothing(self) -> Bool {
-  @obstacles.is_empty() and every _, file in @seen.by_name { file.trouble is none }
-}
-
-table reason_for(trouble: Trouble) -> Reason {
-  :refused(:no_marker) or :refused(:marker_of_other_revision) => :partial
-  :refused(:invalid(_, _)) => :invalid
-  :unreadable(:link)       => :link
-  :unreadable(_)           => :unreadable
-}
-
-fn PlanFolder.suspect(self, name: Str, reason: Reason) -> Suspect {
-  top = FileId { device: @top.at_start.device, inode: @top.at_start.inode }
-  place = scans.nearest_place(@top.path, name) else Place { folder: top, name }
-  Suspect { path: @top.path_of(name), reason, place }
 }

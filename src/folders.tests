@@ -4,6 +4,7 @@ import system { Disks, FakeDisk, FakeLog }
 import tasks
 import unix { FakeWatch }
 import ./notices { FolderWatch }
+import ./suspects
 
 with Log = FakeLog.new(),
   Fs, Disk, FileInfo, FileControl, Disks = FakeDisk.new(),
@@ -261,8 +262,7 @@ fn unchecked_in(edit watched: [PlanFolder]) -> List<Text> {
     _ = folder.read_marked_files()
   }
 
-  suspects.list(watched.flat_map(folder => folder.suspects()))
-    .map(entry => "{entry.path}: {entry.reason.name}")
+  suspects.unchecked_in(watched).map(entry => "{entry.path}: {entry.reason.name}")
 }
 
 test "whatever may hide a plan is unchecked, once, however many paths lead to it" {
@@ -298,7 +298,7 @@ test "a link that the watch reported is no longer unchecked once a scan has miss
   var watched = [folder_with_plans()], watch = FolderWatch.start("ann")
   file_details.make_symlink("aft", "ann/link")
   note_next_changes(edit watch, edit watched[0])
-  expect watched[0].suspects().size == 1
+  expect suspects.unchecked_in(watched).size == 1
   asked_at = Clock.monotonic()
   expect not watched[0].has_lost_something_since(asked_at)
   io.remove("ann/link")

@@ -21,8 +21,8 @@ import ./plans { Number }
 import ./receipts { Receipts }
 import ./revisions { Revisions }
 import ./seen_files { SeenFiles }
-import ./status { Question, Status, Unchecked }
-import ./suspects { Suspect }
+import ./status { Question, Status }
+import ./suspects
 
 // Every result goes through the functions that the checker's claims are about.
 claim never uses Stdout except [
@@ -188,7 +188,7 @@ fn watch_folders(tops: [Path], state: PinnedFolder, resume: Bool) {
 fn answer_all(questions: [Asked], checker: Checker, held: Holdings, watched: [PlanFolder]) {
   claim never uses Stdout
   claim before Answer.of(given) {
-    given.unchecked.is_empty() == every folder in watched { folder.hides_nothing() }
+    given.unchecked.is_empty() == every folder in watched { suspects.hides_nothing(folder) }
   }
 
   claim before Answer.of(given) {
@@ -200,26 +200,13 @@ fn answer_all(questions: [Asked], checker: Checker, held: Holdings, watched: [Pl
 
   if questions.is_empty() { return }
   held_revisions = held.held_revisions()
-  unchecked = unchecked_in(watched)
+  unchecked = suspects.unchecked_in(watched)
   for asked in questions {
     bays = checker.bay_statuses(asked.question, held_revisions)
     status = Status { voyage: asked.question.voyage, bays, unchecked: copy unchecked }
     is_settled = not watched.any(folder => folder.has_lost_something_since(asked.time))
     Questions.reply(asked.ticket, Attempt { answer: Answer.of(status), is_settled })
   }
-}
-
-fn unchecked_in(watched: [PlanFolder]) -> List<Unchecked> {
-  claim result.is_empty() == every folder in watched { folder.hides_nothing() }
-
-  var found = List<Suspect>()
-  for at, folder in watched {
-    invariant found.is_empty() == every done in watched[..at] { done.hides_nothing() }
-
-    found.append(folder.suspects())
-  }
-
-  suspects.list(found)
 }
 
 // Marks the files that the notices are about, once it's sure that they're from the right folders.

@@ -74,22 +74,6 @@ pub fn identify(top: io.Folder, path: Str) -> Identity {
   }
 }
 
-// Like a Place from `identify`, for a path that may be impossible to look up. It's the last thing
-// on the way there that can be, and the rest of the path. Returns none if that's the top.
-pub fn nearest_place(top: Path, path: Str) -> Place? {
-  folder = io.Folder.open_to_read(top) catch _ { return none }
-  var reached = path
-  loop {
-    if (look_up(folder, reached) catch _ { none }) is some(found) {
-      rest = path[reached.size..].trim_prefix("/")
-      return Place { folder: Stamp.of(found).file, name: rest }
-    }
-
-    (above, some(_)) = reached.cut_last('/') else return none
-    reached = above
-  }
-}
-
 // Links aren't followed, so whatever is behind one is missing.
 fn look_up(top: io.Folder, name: Str) -> unix.Metadata {
   found = file_details.metadata_in(top, name) catch io.Error { reason: :link, .. } { none }
