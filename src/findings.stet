@@ -1,6 +1,6 @@
 // What a PlanFolder tells the holdings about each file that it reads.
+import ./identities { Identity }
 import ./plan_files { PlanFile }
-import ./scans { Identity }
 
 // `exit` says how the path's last file left it, if it has. `reading` is of whatever is there now.
 pub data Finding { path: Text, exit: Exit?, reading: Reading }

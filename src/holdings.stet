@@ -1,9 +1,10 @@
 // Knows which plan each file holds, in all the FOLDERs: the last valid one that was read from it,
 // until it's gone.
+import ./escaping { printable }
 import ./findings { Exit, Finding }
+import ./identities { FileId, Identity, Place }
 import ./plan_files { PlanFile }
 import ./plans { Bay, Revision }
-import ./scans { FileId, Identity, Place }
 
 // Every file that holds a plan for one bay, of any revision. Each is there once, however many paths
 // lead to it, and they're in byte order of their paths.
@@ -89,13 +90,16 @@ fn Holdings.note_no_plan(edit self, path: Str, identity: Identity) {
 
 fn Holdings.hold(edit self, path: Str, take holding: Holding) {
   earlier = @by_path.swap_remove(path)
-  is_same_file = earlier?.identity.stamp.file == holding.identity.stamp.file
-  if holding.is_new or not is_same_file {
+
+  // The inode number is enough here, since the plan is already decided. If a new file has both the
+  // old one's path and its number, then nothing has moved, and the bay has the files that it had.
+  has_stayed = earlier is some(last) and last.identity.has_inode_of(holding.identity)
+  if holding.is_new or not has_stayed {
     @changed_bays.add(holding.file.plan.bay)
     if earlier is some(replaced) { @note_departure(replaced, :removed) }
   }
 
-  if not is_same_file { @arrivals[holding.identity.stamp.file] = path }
+  if not has_stayed { @arrivals[holding.identity.stamp.file] = path }
   @successors.swap_remove(path)
   @by_path[path] = holding
 }
@@ -156,8 +160,10 @@ pub fn Holdings.is_missing_a_file(self) -> Bool {
       other.revision == file.plan.revision and other != file.plan
     })
 
-    (is_rival or is_outdated)
-      and others.all(path => @by_path[path].identity.stamp.file != identity.stamp.file)
+    // The inode number is enough here. If a new file has it, this one has been removed, so either
+    // way there's nothing left to search for.
+    is_accounted_for = others.any(path => @by_path[path].identity.has_inode_of(identity))
+    (is_rival or is_outdated) and not is_accounted_for
   })
 }
 
@@ -242,19 +248,4 @@ fn Holdings.holders_at(self, paths: [Text]) -> List<Holder> {
   }
 
   holders
-}
-
-// The path as the log gives it, but whole and without quotes around it. The log cuts a long text
-// short, so each character is escaped by itself.
-pub fn printable(path: Str) -> Text {
-  var shown = ""
-  for char in path.chars {
-    if char.is_unsafe_to_print() or char is '"' | '\\' {
-      shown.add(quoted_line("{char}").trim_chars("\""))
-    } else {
-      shown.push_char(char)
-    }
-  }
-
-  shown
 }

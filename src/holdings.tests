@@ -1,6 +1,6 @@
 import system { FileTime }
 import ./findings { Reading }
-import ./scans { Stamp }
+import ./identities { Stamp }
 
 // Each path is its own place, unless `place` says otherwise. `time` stands for its contents.
 fn identity(place: Str, inode: Int, time: Int = 0, created: Int? = 0) -> Identity {
@@ -107,11 +107,4 @@ test "a file with two paths is listed once, with the plan that was last read" {
   var holdings = rivals()
   other_path = each(read("c", 1, 11), read("c", 9, 11, place: "a"))
   expect holdings.round([other_path]) == ["a=11 b=20"]
-}
-
-test "a path is shown as the log gives it, with no control character" (name: Text) {
-  path = name.first_bytes(100) + "\t\n\u{1b}\u{85}\u{2028}é" + system.decode_file_name([0xff])
-  shown = printable(path)
-  expect shown.chars.all(char => not char.is_unsafe_to_print())
-  expect "\"{shown}\"" == quoted_line(path)[..]
 }

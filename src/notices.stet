@@ -6,6 +6,7 @@ import queue
 import tasks
 import unix
 import ./asking { Asked }
+import ./identities
 import ./scans { Scan }
 
 // Linux reports nothing for a network mount, a hard link from outside or a very long path, nor when
@@ -37,7 +38,7 @@ pub fn FolderWatch.start(top: Path) -> FolderWatch {
 }
 
 fn creation_time_at(top: Path) -> Int? {
-  scans.creation_time(io.Folder.open_to_read(top).handle) catch _ { none }
+  identities.creation_time(io.Folder.open_to_read(top).handle) catch _ { none }
 }
 
 // A name that isn't a plan's is watched too, since it may be a link to a folder of plans.

@@ -5,59 +5,13 @@ import io
 import system
 import tasks
 import unix
+import ./identities { FileId, Identity, Place, Stamp }
 
 // Tools keep their drafts and backups under hidden names, or add to the extension.
 pub fn is_hidden(path: [u8]) -> Bool { path.split('/').any(name => name.starts_with(".")) }
 pub fn is_plan(path: [u8]) -> Bool { path.lower_ascii().ends_with(".bay") }
 
-pub data FileId { device: Int, inode: Int }
-
-// A file whose stamp is the same is taken to be unchanged. `changed` is the time that Linux sets at
-// every change, even one that puts `modified` back.
-pub data Stamp { file: FileId, size: Int, modified: system.FileTime, changed: system.FileTime }
-
-fn Stamp.of(metadata: unix.Metadata) -> Stamp {
-  Stamp {
-    file: FileId { device: metadata.device, inode: metadata.inode },
-    size: metadata.size,
-    modified: metadata.modified,
-    changed: metadata.changed,
-  }
-}
-
 pub fn stamp_of(top: io.Folder, name: Str) -> Stamp { Stamp.of(look_up(top, name)) }
-
-// In nanoseconds. Returns none if the disk doesn't record it.
-pub fn creation_time(file: system.OpenFile) -> Int? {
-  :ok(details) = FileInfo.id_of(file) else return none
-  details.created
-}
-
-// A name in a folder. It's the same however the path to that folder is spelled.
-pub data Place { folder: FileId, name: Text }
-
-// Two paths lead to one file if they share a FileId, as hard links do, or else a Place: a save by a
-// rename may have changed the FileId between the looks at the two.
-pub data Identity { stamp: Stamp, place: Place, created: Int? = none }
-
-// A new file is often given the inode number of one that has just been removed.
-pub fn Identity.may_be(self, other: Identity) -> Bool {
-  @stamp.file == other.stamp.file
-    and (@created is none or other.created is none or @created == other.created)
-}
-
-// Without both creation times, this goes by the size and the time, which a rename leaves alone.
-pub fn Identity.is_surely(self, other: Identity) -> Bool {
-  @may_be(other)
-    and ((@created is not none and other.created is not none)
-      or (@stamp.size == other.stamp.size and @stamp.modified == other.stamp.modified))
-}
-
-// Only an open file tells when it was created. It may not be the file that was looked up.
-pub fn Identity.update_from(edit self, file: io.File) {
-  @stamp = Stamp.of(file_details.metadata_of(file))
-  @created = creation_time(file.handle)
-}
 
 pub fn identify(top: io.Folder, path: Str) -> Identity {
   stamp = stamp_of(top, path)
@@ -68,10 +22,7 @@ pub fn identify(top: io.Folder, path: Str) -> Identity {
   }
 
   folder = top.stat(parent) else fail top.error(path, :missing)
-  Identity {
-    stamp,
-    place: Place { folder: FileId { device: folder.device, inode: folder.inode }, name },
-  }
+  Identity { stamp, place: Place { folder: FileId.of(folder), name } }
 }
 
 // Links aren't followed, so whatever is behind one is missing.

@@ -3,12 +3,13 @@ import io
 import logging
 import system
 import ./findings { Reading }
+import ./identities { Identity, Stamp }
 import ./leases
 import ./pinned_folders { PinnedFolder }
 import ./plan_files { PlanFile }
 import ./plan_format { spells }
 import ./plans { Plan }
-import ./scans { Identity, Scan, Stamp }
+import ./scans { Scan }
 
 // They go by their names below the FOLDER, which is given to each method as `top`.
 pub type SeenFiles { pub readonly by_name: Map<Text, SeenFile> = Map() }

@@ -1,9 +1,10 @@
 // Lists what may hide a plan, in all the FOLDERs.
 import io
+import ./escaping { printable }
 import ./folders { PlanFolder }
-import ./holdings { printable }
+import ./identities { FileId }
 import ./pinned_folders { PinnedFolder }
-import ./scans { FileId }
+import ./scans
 import ./seen_files { Trouble }
 import ./status { Reason, Unchecked }
 
@@ -59,11 +60,7 @@ fn Suspect.at(top: PinnedFolder, name: Str, reason: Reason) -> Suspect {
 }
 
 fn locate(top: PinnedFolder, name: Str) -> Location {
-  from_top = Location {
-    nearest: FileId { device: top.at_start.device, inode: top.at_start.inode },
-    rest: name,
-  }
-
+  from_top = Location { nearest: FileId.of(top.at_start), rest: name }
   folder = io.Folder.open_to_read(top.path) catch _ { return from_top }
   var reached = name
   loop {
