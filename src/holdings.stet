@@ -1,8 +1,9 @@
 // Knows which plan each file holds, in all the FOLDERs: the last valid one that was read from it,
-// until it's gone.
+// until it's gone. moves.stet has the rule for a file that's renamed or replaced meanwhile.
 import ./escaping { printable }
 import ./findings { Exit, Finding }
 import ./identities { FileId, Identity, Place }
+import ./moves { Moves }
 import ./plan_files { PlanFile }
 import ./plans { Bay, Revision }
 
@@ -19,25 +20,17 @@ pub type Holdings {
   by_path: Map<Text, Holding> = Map(),
   read_count: Int = 0,
   // These last for a round.
-  departures: List<Departure> = [],
   changed_bays: Set<Bay> = Set(),
-  // The path at which each file has turned up, if it wasn't there before.
-  arrivals: Map<FileId, Text> = Map(),
-  // Files with no valid plan, each at the path of a holder that it isn't sure to be. Whether a save
-  // put it there is decided when the round ends.
-  successors: Map<Text, Identity> = Map(),
+  moves: Moves = Moves.new(),
 }
 
-data Holding {
+pub data Holding {
   file: PlanFile,
   identity: Identity,
   read_number: Int,
   is_new: Bool,
   is_outdated: Bool = false,  // The file has since turned partial, invalid or unreadable.
 }
-
-// A file that's no longer at its path, and may turn up at another.
-data Departure { holding: Holding, exit: Exit }
 
 pub fn Holdings.new() -> Holdings { Holdings {} }
 
@@ -51,7 +44,7 @@ pub fn Holdings.note(edit self, findings: [Finding]) {
   // These come first, so that a renamed file is known by the time that its new path is noted.
   for finding in findings {
     exit = finding.exit else continue
-    @successors.swap_remove(finding.path)
+    @moves.forget_successor(finding.path)
     if @by_path.swap_remove(finding.path) is some(holding) { @note_departure(holding, exit) }
   }
 
@@ -67,7 +60,7 @@ pub fn Holdings.note(edit self, findings: [Finding]) {
 
 fn Holdings.note_departure(edit self, take holding: Holding, exit: Exit) {
   @changed_bays.add(holding.file.plan.bay)
-  @departures.push(Departure { holding, exit })
+  @moves.note_departure(holding, exit)
 }
 
 fn Holdings.note_plan(edit self, file: PlanFile, identity: Identity, is_changed: Bool) {
@@ -80,11 +73,13 @@ fn Holdings.note_plan(edit self, file: PlanFile, identity: Identity, is_changed:
 }
 
 fn Holdings.note_no_plan(edit self, path: Str, identity: Identity) {
-  if @earlier_holding(path, identity) is some(earlier) {
-    @hold(path, Holding { ..earlier, identity, is_outdated: true })
-  } else if edit @by_path.get(path) is some(here) {
-    here.is_outdated = true
-    @successors[path] = identity
+  match @moves.inheritance(@by_path, path, identity) {
+    :own_plan(earlier) => @hold(path, Holding { ..earlier, identity, is_outdated: true })
+    :successor => {
+      @by_path[path].is_outdated = true
+      @moves.note_successor(path, identity)
+    }
+    :nothing => {}
   }
 }
 
@@ -99,72 +94,17 @@ fn Holdings.hold(edit self, path: Str, take holding: Holding) {
     if earlier is some(replaced) { @note_departure(replaced, :removed) }
   }
 
-  if not has_stayed { @arrivals[holding.identity.stamp.file] = path }
-  @successors.swap_remove(path)
+  if not has_stayed { @moves.note_arrival(path, holding.identity) }
+  @moves.forget_successor(path)
   @by_path[path] = holding
 }
 
-// What this very file held, here or under another name.
-fn Holdings.earlier_holding(self, path: Str, identity: Identity) -> Holding? {
-  here = @by_path.get(path)
-  if here is some(holding) and holding.identity.is_surely(identity) { return here }
-  for _, holding in @by_path {
-    if holding.identity.is_surely(identity) { return holding }
-  }
+pub fn Holdings.successor_paths(self) -> List<Text> { @moves.successors.keys() }
 
-  @departures.last_where(departure => departure.holding.identity.is_surely(identity))?.holding
-}
+pub fn Holdings.is_replaced(self, path: Str) -> Bool { @moves.is_replaced(@by_path, path) }
 
-pub fn Holdings.successor_paths(self) -> List<Text> { @successors.keys() }
-
-// Whether the path's successor is plainly another file, so that its holder may have been renamed.
-pub fn Holdings.is_replaced(self, path: Str) -> Bool {
-  not @by_path[path].identity.may_be(@successors[path])
-}
-
-// A successor takes over the plan, unless the holder has turned up under a new name.
-fn Holdings.settle_successors(edit self) {
-  settled = @successors.map((path, identity) => (copy path, copy identity, @was_renamed(path)))
-  for (path, identity, was_renamed) in settled {
-    if was_renamed {
-      @changed_bays.add(@by_path[path].file.plan.bay)
-      @by_path.swap_remove(path)
-    } else {
-      @hold(path, Holding { ..@by_path[path], identity })
-    }
-  }
-}
-
-// Whether the path's holder has turned up under a new name. With no creation times, a plan for the
-// same bay is what tells an edited file from a new one that has its inode number.
-fn Holdings.was_renamed(self, path: Str) -> Bool {
-  Holding { file, identity, .. } = @by_path[path]
-  if not @is_replaced(path) { return false }
-  new_path = @arrivals.get(identity.stamp.file) else return false
-  arrival = @by_path.get(new_path) else return false
-  new_path != path
-    and (arrival.identity.is_surely(identity)
-      or (arrival.identity.may_be(identity) and arrival.file.plan.bay == file.plan.bay))
-}
-
-// Whether a file may have moved in this round, and has to be found before the round ends. That's so
-// if it disagrees with another, or if its plan couldn't be read from it again.
 pub fn Holdings.is_missing_a_file(self) -> Bool {
-  paths = @paths_of_changed_bays()
-  @departures.any(departure => {
-    Holding { file, identity, is_outdated, .. } = departure.holding
-    if departure.exit is :removed { return false }
-    others = paths.get(file.plan.bay) else return is_outdated
-    is_rival = others.any(path => {
-      other = @by_path[path].file.plan
-      other.revision == file.plan.revision and other != file.plan
-    })
-
-    // The inode number is enough here. If a new file has it, this one has been removed, so either
-    // way there's nothing left to search for.
-    is_accounted_for = others.any(path => @by_path[path].identity.has_inode_of(identity))
-    (is_rival or is_outdated) and not is_accounted_for
-  })
+  @moves.is_missing_a_file(@by_path, @paths_of_changed_bays())
 }
 
 // The paths that this round's results rest on, apart from a bay's only file if it was just read.
@@ -179,7 +119,7 @@ pub fn Holdings.paths_to_confirm(self) -> List<Text> {
 pub fn Holdings.end_round(edit self) -> List<BayFiles> {
   // A path loses its plan here only if another file is there now.
   claim every path, _ in old @by_path {
-    @by_path.has(path) or ((old @successors).has(path) and (old self).is_replaced(path))
+    @by_path.has(path) or ((old @moves).successors.has(path) and (old self).is_replaced(path))
   }
 
   @settle_successors()
@@ -189,12 +129,22 @@ pub fn Holdings.end_round(edit self) -> List<BayFiles> {
     for path in paths { @by_path[path].is_new = false }
   }
 
-  @departures.clear()
   @changed_bays.clear()
-  @arrivals.clear()
-  @successors.clear()
+  @moves = Moves.new()
   bays.sort_by(files => (files.bay.voyage[..], files.bay.number))
   bays
+}
+
+fn Holdings.settle_successors(edit self) {
+  for (path, succession) in @moves.settled_successors(@by_path) {
+    match succession {
+      :takes_over(identity) => @hold(path, Holding { ..@by_path[path], identity })
+      :holder_was_renamed => {
+        @changed_bays.add(@by_path[path].file.plan.bay)
+        @by_path.swap_remove(path)
+      }
+    }
+  }
 }
 
 pub fn Holdings.held_revisions(self) -> Set<(Bay, Revision)> {
@@ -221,31 +171,39 @@ fn Holdings.paths_of_changed_bays(self) -> Map<Bay, List<Text>> {
   paths
 }
 
+// One file, as its paths are gathered. `identity` is from the first of them.
+data Gathered { holder: Holder, identity: Identity, read_number: Int }
+
 // A file that has several paths goes by the first of them, and holds what was last read by any.
 fn Holdings.holders_at(self, paths: [Text]) -> List<Holder> {
-  var holders = List<Holder>(), read_numbers = List<Int>(), identities = List<Identity>()
-  var by_file = Map<FileId, Int>(), by_place = Map<Place, Int>()
+  var files = List<Gathered>(), by_file = Map<FileId, Int>(), by_place = Map<Place, Int>()
   for (shown, path) in paths.map(path => (printable(path), path[..])).sorted() {
     Holding { file, identity, read_number, is_new, .. } = @by_path[path]
-    at = if by_file.get(identity.stamp.file) is some(same) and identities[same].may_be(identity) {
+    at = if by_file.get(identity.stamp.file) is some(same)
+        and files[same].identity.may_be(identity) {
       same
     } else {
-      by_place.get(identity.place) else holders.size
+      by_place.get(identity.place) else files.size
     }
 
     by_file[identity.stamp.file] = at
     by_place[identity.place] = at
-    if at == holders.size {
-      holders.push(Holder { path: shown, file, is_new })
-      read_numbers.push(read_number)
-      identities.push(identity)
-    } else if read_number > read_numbers[at] {
-      holders[at].file = file
-      read_numbers[at] = read_number
+    if at == files.size {
+      files.push(Gathered { holder: Holder { path: shown, file, is_new }, identity, read_number })
+    } else {
+      files[at].add_path(@by_path[path])
     }
-
-    if is_new { holders[at].is_new = true }
   }
 
+  var holders = List<Holder>()
+  for gathered in take files { holders.push(take gathered.holder) }
   holders
+}
+
+fn Gathered.add_path(edit self, holding: Holding) {
+  if holding.is_new { @holder.is_new = true }
+  if holding.read_number > @read_number {
+    @holder.file = holding.file
+    @read_number = holding.read_number
+  }
 }
