@@ -9,9 +9,8 @@ import tasks
 import server/mailbox
 import ./asking { Answer, Asked, Attempt, Questions }
 import ./checker { Checker }
-import ./findings { Finding }
 import ./folders { PlanFolder }
-import ./holdings { BayFiles, Holdings }
+import ./holdings { Holdings }
 import ./lashing
 import ./leases
 import ./notices { FolderWatch, Notice }
@@ -20,6 +19,7 @@ import ./plan_files { PlanFile }
 import ./plans { Number }
 import ./receipts { Receipts }
 import ./revisions { Revisions }
+import ./rounds
 import ./seen_files { SeenFiles }
 import ./status { Question, Status }
 import ./suspects
@@ -159,14 +159,11 @@ fn watch_folders(tops: [Path], state: PinnedFolder, resume: Bool) {
       () => notices.keep_scanning(tops, notice => queue.put(inbox, notice)),
       () => {
         var checker = Checker.load("{state.path}/revisions.json", "{state.path}/reported.jsonl")
-
-        // The folders are read together, so that an old copy in one isn't reported ahead of the
-        // current plan in another.
         var watched = tops.map(top => PlanFolder.open(top)), held = Holdings.new()
         var questions = List<Asked>(), is_resuming = resume
         logging.info("watching for changes")
         loop {
-          bays = read_round(edit watched, edit held, () => {
+          bays = rounds.read_round(edit watched, edit held, () => {
             late = notices.catch_up(inbox)
             questions.append(notices.questions_in(late))
             late
@@ -177,7 +174,7 @@ fn watch_folders(tops: [Path], state: PinnedFolder, resume: Bool) {
           is_resuming = false
           answer_all(questions, checker, held, watched)
           gathered = notices.gather(inbox) else return
-          confirm_tops_and_mark(edit watched, gathered)
+          rounds.confirm_tops_and_mark(edit watched, gathered)
           questions = notices.questions_in(gathered)
         }
       },
@@ -207,69 +204,6 @@ fn answer_all(questions: [Asked], checker: Checker, held: Holdings, watched: [Pl
     is_settled = not watched.any(folder => folder.has_lost_something_since(asked.time))
     Questions.reply(asked.ticket, Attempt { answer: Answer.of(status), is_settled })
   }
-}
-
-// Marks the files that the notices are about, once it's sure that they're from the right folders.
-fn confirm_tops_and_mark(edit watched: [PlanFolder], gathered: [Notice]) {
-  claim if succeeds { folders.confirm_tops(old watched) returned _ }
-
-  folders.confirm_tops(watched)
-  for notice in gathered {
-    match notice {
-      :changed(at, changes) => watched[at].note_changes(changes)
-      :scanned(found, _) => for at, scan in found {
-        watched[at].note_scan(scan)
-        watched[at].retry_unreadable_files()
-      }
-    }
-  }
-}
-
-// Files that are gone for good, or never stop changing, mustn't hold up the results.
-const max_second_looks = 8
-const max_looking_time = 1s
-
-// Reads the marked files, and returns the bays whose files changed. A bay's other files may have
-// changed too, with no notice yet. Going by what they once held could make a file dispute its old
-// self, or end a dispute over one that has only moved, so they get a second look.
-fn read_round(
-  edit watched: [PlanFolder],
-  edit held: Holdings,
-  catch_up: fn() -> List<Notice>,
-) -> List<BayFiles> {
-  lease_deadline = Clock.monotonic() + leases.max_wait
-  held.note(read_marked_files(edit watched, lease_deadline))
-  began = Clock.monotonic()
-  var looked_into = Set<Text>()
-  for _ in 0..max_second_looks {
-    // A read can be ahead of the watch, so a holder's leaving may have yet to be reported.
-    successors = held.successor_paths().filter(path => not looked_into.has(path))
-    if not successors.is_empty() { confirm_tops_and_mark(edit watched, catch_up()) }
-    looked_into.extend(successors)
-
-    // One scan isn't enough, since the file may move again to where the scan has already been.
-    is_searching = held.is_missing_a_file() or successors.any(path => held.is_replaced(path))
-    if is_searching {
-      for edit folder in watched { folder.scan_now() }
-    } else {
-      paths = held.paths_to_confirm()
-      for edit folder in watched { folder.confirm_files(paths) }
-    }
-
-    findings = read_marked_files(edit watched, lease_deadline)
-    if findings.is_empty() and not is_searching { break }
-    held.note(findings)
-    if Clock.monotonic() - began > max_looking_time { break }
-  }
-
-  held.end_round()
-}
-
-fn read_marked_files(edit watched: [PlanFolder], lease_deadline: MonotonicTime) -> List<Finding> {
-  leases.wait_until_free(watched.map(folder => folder.marked_and_not_busy()), lease_deadline)
-  var findings = List<Finding>()
-  for edit folder in watched { findings.append(folder.read_marked_files()) }
-  findings
 }
 
 fn main() -> u8 {

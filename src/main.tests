@@ -1,7 +1,5 @@
 // The command line. The other tests that run the whole program are in scenes/, with a file for each
 // group of rules. scenes/stage.tests and scenes/samples.tests have the helpers that they share.
-import io
-import system { FakeDisk }
 import server/scenarios { CommandResult, run_command, start_command }
 import ./scenes/samples { heavy, heavy_result, light, not_clear, resumed }
 import ./scenes/stage { ask, log_of, watch, with_folders, with_plans }
@@ -12,21 +10,6 @@ test "it won't start without its folders" with scenarios {
     expect run_command("--state state ann cy")
       == CommandResult { exit_code: 1, stderr: "lashwatch: \"cy\": no such file or folder\n" }
   })
-}
-
-test "a disputing file that moves again during a scan isn't taken for gone"
-    with Fs, Disk, FileInfo, FileControl = FakeDisk.new() {
-  Fs.write_file("plans/12.bay", heavy(7))
-  Fs.write_file("plans/old.bay", light(7))
-  var watched = [PlanFolder.open("plans")], held = Holdings.new()
-  _ = read_round(edit watched, edit held, () => [])
-  io.rename("plans/12.bay", "plans/new.bay")
-  watched[0].confirm_files(["plans/12.bay"])
-
-  // A scan that it dodges finds it nowhere.
-  for _ in 0..each(1..4) { Fs.list.answer_next(:ok(["old.bay"])) }
-  [files] = read_round(edit watched, edit held, () => []) else panic("there's one bay")
-  expect files.holders.map(holder => holder.path[..]) == ["plans/new.bay", "plans/old.bay"]
 }
 
 test "a malformed question is a wrong command line" with scenarios {
