@@ -1,28 +1,19 @@
 // lashwatch --state STATE [--resume] FOLDER...
 // lashwatch --state STATE --status VOYAGE [--bays NUMBERS]
 import cli
-import error
 import io
-import logging
-import queue
-import tasks
-import server/mailbox
-import ./asking { Answer, Asked, Attempt, Questions }
+import ./asking
 import ./checker { Checker }
 import ./folders { PlanFolder }
-import ./holdings { Holdings }
 import ./lashing
 import ./leases
-import ./notices { FolderWatch, Notice }
-import ./pinned_folders { PinnedFolder }
 import ./plan_files { PlanFile }
 import ./plans { Number }
 import ./receipts { Receipts }
 import ./revisions { Revisions }
-import ./rounds
 import ./seen_files { SeenFiles }
-import ./status { Question, Status }
-import ./suspects
+import ./status { Question }
+import ./watcher
 
 // Every result goes through the functions that the checker's claims are about.
 claim never uses Stdout except [
@@ -127,83 +118,7 @@ fn print_status(state: Path, question: Question) -> u8 {
 fn run(options: Options) {
   claim never uses print_status
 
-  io.make_folders(options.state.path())
-  state = PinnedFolder.at(options.state.path(), :locked)
-
-  // Two watchers would overwrite each other's revisions. The lock is on the folder, since a lock
-  // file could be removed while it's held.
-  _lock = io.lock("{state.path}/", 0s) catch io.Error { reason: :busy, .. } {
-    fail error.other("another watcher is using {state.path.display()}")
-  }
-
-  // The socket is made first, so that a question waits for a watcher that's starting.
-  with Questions = mailbox.new() {
-    tasks.cancel_when(
-      () => watch_folders(options.folders.map(top => top.path()), state, options.resume),
-      () => asking.keep_listening(state.path, () => {
-        state.confirm() catch _ { return false }
-        true
-      }),
-    )
-  }
-}
-
-fn watch_folders(tops: [Path], state: PinnedFolder, resume: Bool) {
-  claim if not resume { Checker.resume never called }
-
-  // The watches begin before the first scan, so that no change can fall between the two.
-  var watches = tops.map(top => FolderWatch.start(top))
-  queue.Queue<Notice>.new(tops.size + 1).with_handle(inbox => {
-    _ = tasks.all(
-      () => notices.keep_watching(edit watches, notice => queue.put(inbox, notice)),
-      () => notices.keep_scanning(tops, notice => queue.put(inbox, notice)),
-      () => {
-        var checker = Checker.load("{state.path}/revisions.json", "{state.path}/reported.jsonl")
-        var watched = tops.map(top => PlanFolder.open(top)), held = Holdings.new()
-        var questions = List<Asked>(), is_resuming = resume
-        logging.info("watching for changes")
-        loop {
-          bays = rounds.read_round(edit watched, edit held, () => {
-            late = notices.catch_up(inbox)
-            questions.append(notices.questions_in(late))
-            late
-          })
-
-          state.confirm()
-          if is_resuming { checker.resume(bays) } else { checker.recheck(bays) }
-          is_resuming = false
-          answer_all(questions, checker, held, watched)
-          gathered = notices.gather(inbox) else return
-          rounds.confirm_tops_and_mark(edit watched, gathered)
-          questions = notices.questions_in(gathered)
-        }
-      },
-    )
-  })
-}
-
-fn answer_all(questions: [Asked], checker: Checker, held: Holdings, watched: [PlanFolder]) {
-  claim never uses Stdout
-  claim before Answer.of(given) {
-    given.unchecked.is_empty() == every folder in watched { suspects.hides_nothing(folder) }
-  }
-
-  claim before Answer.of(given) {
-    any asked in questions {
-      given.voyage == asked.question.voyage
-        and given.bays == checker.bay_statuses(asked.question, held.held_revisions())
-    }
-  }
-
-  if questions.is_empty() { return }
-  held_revisions = held.held_revisions()
-  unchecked = suspects.unchecked_in(watched)
-  for asked in questions {
-    bays = checker.bay_statuses(asked.question, held_revisions)
-    status = Status { voyage: asked.question.voyage, bays, unchecked: copy unchecked }
-    is_settled = not watched.any(folder => folder.has_lost_something_since(asked.time))
-    Questions.reply(asked.ticket, Attempt { answer: Answer.of(status), is_settled })
-  }
+  watcher.run(options.folders.map(top => top.path()), options.state.path(), options.resume)
 }
 
 fn main() -> u8 {
