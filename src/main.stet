@@ -80,7 +80,7 @@ Options is cli.Cli {
 // Returns none if there's no --status.
 fn Options.question(self) -> Question? {
   name = try @status
-  voyage = plans.parse_voyage(["voyage", name.text()])
+  voyage = plans.parse_voyage_name(name.text())
     else fail cli.invalid("lashwatch", "--status has to be one word of ASCII")
   if voyage.is_empty() { fail cli.invalid("lashwatch", "--status can't be empty") }
   if @bays.is_empty() { return Question { voyage } }

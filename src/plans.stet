@@ -106,15 +106,19 @@ fn parse_containers(take lines: Lines) -> List<Container> {
 
 fn parse_marker(line: [u8]) -> Revision? { parse_number(try line.strip_prefix("end ")) }
 
-// The name is printed, so it can't have control characters. Its case is ignored, or a planner who
-// typed it differently would start the bay's revisions afresh.
-pub fn parse_voyage(words: [[u8]]) -> Text? {
+fn parse_voyage(words: [[u8]]) -> Text? {
   claim if result is some(voyage) { spells_voyage(words, voyage) }
   claim every voyage: Text {
     if spells_voyage(words, voyage) { result is not none }
   }
 
   ["voyage", name] = words else return none
+  parse_voyage_name(name)
+}
+
+// The name is printed, so it can't have control characters. Its case is ignored, or a planner who
+// typed it differently would start the bay's revisions afresh.
+pub fn parse_voyage_name(name: [u8]) -> Text? {
   if not name.all(byte => byte is '!'..='~') { return none }
   (try name.utf8()).upper_ascii()
 }
