@@ -3,7 +3,7 @@ import io
 import logging
 import ./disputes { Dispute, Side }
 import ./holdings { BayFiles, Holder }
-import ./lashing { Report }
+import ./lashing
 import ./plan_files { PlanFile }
 import ./plan_format { ends_with_marker, spells }
 import ./plans { Bay, Plan, Revision }
@@ -19,26 +19,20 @@ pub type Checker {
   last_checked: Map<Bay, Standing> = Map(),
   last_printed: Map<Bay, Result> = Map(),
   // This and `last_printed` take in the earlier runs' results that `resume` leaves out.
-  printed: ProofOnly<List<Printed>> = proof_only([]),
+  printed: ProofOnly<List<Result>> = proof_only([]),
 }
   // Once a revision of a bay has been printed, no earlier one is.
   claim every later in 0..@printed.size {
     every earlier in 0..later {
-      @printed[earlier].bay != @printed[later].bay
-        or @printed[earlier].revision <= @printed[later].revision
+      @printed[earlier].bay() != @printed[later].bay()
+        or @printed[earlier].revision() <= @printed[later].revision()
     }
   }
-  claim every shown in @printed { @revisions.has_reached(shown.bay, shown.revision) }
-  claim every bay, shown in @last_printed { @printed.has(Printed.of(bay, shown)) }
+  claim every shown in @printed { @revisions.has_reached(shown.bay(), shown.revision()) }
+  claim every bay, shown in @last_printed { shown.bay() == bay and @printed.has(shown) }
   claim every method {
     keeps_up_with(@revisions, old @revisions) and @saved_at == old @saved_at
   }
-
-data Printed { bay: Bay, revision: Revision, shown: Result }
-
-fn Printed.of(bay: Bay, shown: Result) -> Printed {
-  Printed { bay, revision: shown.revision(), shown }
-}
 
 // What the files that hold a bay's newest revision say. Its result is printed when this changes.
 type Standing = agreed(Frozen<Plan>) | disputed(List<Rival>)
@@ -142,9 +136,7 @@ fn Checker.leave_out_if_printed(edit self, edit files: BayFiles) -> Bool {
     return false
   }
 
-  shown = Result.agreed(lashing.check(plan))
-  @printed = proof_only(@printed + [Printed.of(files.bay, shown)])
-  @last_printed[files.bay] = shown
+  @count_as_printed(:agreed(lashing.check(plan)))
   @last_checked[files.bay] = :agreed(plan)
 
   // Only its stale files are still news.
@@ -158,12 +150,8 @@ fn Checker.leave_out_if_printed(edit self, edit files: BayFiles) -> Bool {
 // Takes all of a bay's files together, so that an outdated copy is refused even if it was read
 // before the current one.
 pub fn Checker.recheck(edit self, bays: [BayFiles]) {
-  claim before Checker.print(_, report) {
-    last Revisions.save(saved, _) returned _ and saved.has_reached(report.bay, report.revision)
-  }
-
-  claim before Checker.print_dispute(_, dispute) {
-    last Revisions.save(saved, _) returned _ and saved.has_reached(dispute.bay, dispute.revision)
+  claim before Checker.print(_, shown) {
+    last Revisions.save(saved, _) returned _ and saved.has_reached(shown.bay(), shown.revision())
   }
 
   // A save goes where the next run will look, and forgets nothing that was loaded or saved before.
@@ -254,15 +242,14 @@ fn Checker.recheck_bay(edit self, files: BayFiles) {
     and (old @last_checked).get(files.bay) != standing_of(files, newest_revision)
   claim before lashing.check(_) { is_due }
   claim if succeeds and is_due {
-    (Checker.print returned _ or Checker.print_dispute returned _)
-      and @last_checked.get(files.bay) == standing_of(files, newest_revision)
+    Checker.print returned _ and @last_checked.get(files.bay) == standing_of(files, newest_revision)
   }
 
   // No file with the newest revision is left out of what was last checked and printed.
   claim if succeeds and has_revision(files, newest_revision) { @has_checked(files) }
   claim @last_checked.get(files.bay) == (old @last_checked).get(files.bay) or @has_checked(files)
 
-  claim Checker.print.calls.size + Checker.print_dispute.calls.size <= if is_due { 1 } else { 0 }
+  claim Checker.print.calls.size <= if is_due { 1 } else { 0 }
 
   // Otherwise the log says why not. Nothing else is forgotten, or it would be checked again.
   claim if succeeds and not is_due and files.holders.any(holder => holder.is_new) {
@@ -284,33 +271,37 @@ fn Checker.recheck_bay(edit self, files: BayFiles) {
   }
 
   // An ordinary result is that of every file with the newest revision, so it hides none of them.
-  claim before Checker.print(_, report) {
-    last lashing.check(checked) returned found
-      and report == found
-      and every holder in files.holders {
-        holder.file.plan.revision != newest_revision or holder.file.plan == checked
-      }
+  claim before Checker.print(_, shown) {
+    if shown is :agreed(report) {
+      last lashing.check(checked) returned found
+        and report == found
+        and every holder in files.holders {
+          holder.file.plan.revision != newest_revision or holder.file.plan == checked
+        }
+    }
   }
 
   // A receipt is for the plan whose result has just been printed, and each such plan gets one.
   claim before Receipts.add(_, receipt) {
-    Checker.print returned _
+    (any Checker.print(_, shown) returned _ { shown is :agreed(_) })
       and last lashing.check(checked) returned _
       and receipt == Receipt.of(checked)
   }
 
   claim if succeeds {
-    after Checker.print(_, _) returned _ { Receipts.add returned _ }
+    after Checker.print(_, shown) returned _ { shown is :disputed(_) or Receipts.add returned _ }
   }
 
   // A dispute is a real one, and shows each of those files with its own result.
-  claim before Checker.print_dispute(_, dispute) {
-    dispute.bay == files.bay
-      and is_disputed_at(files, newest_revision)
-      and lists(
-        dispute,
-        files.holders.filter(holder => holder.file.plan.revision == newest_revision),
-      )
+  claim before Checker.print(_, shown) {
+    if shown is :disputed(dispute) {
+      dispute.bay == files.bay
+        and is_disputed_at(files, newest_revision)
+        and lists(
+          dispute,
+          files.holders.filter(holder => holder.file.plan.revision == newest_revision),
+        )
+    }
   }
 
   proved require has_noted(@revisions, files)
@@ -328,14 +319,13 @@ fn Checker.recheck_bay(edit self, files: BayFiles) {
     match due {
       :agreed(plan) => {
         // The receipt comes last, or a crash could make the next run leave out an unseen result.
-        @print(lashing.check(plan))
+        @print(:agreed(lashing.check(plan)))
         @receipts.add(Receipt.of(plan))
       }
-      :disputed(rivals) => @print_dispute(Dispute {
-        bay: files.bay,
-        revision: newest,
-        sides: rivals.map(rival => Side { path: rival.path, report: lashing.check(rival.plan) }),
-      })
+      :disputed(rivals) => {
+        sides = rivals.map(rival => Side { path: rival.path, report: lashing.check(rival.plan) })
+        @print(:disputed(Dispute { bay: files.bay, revision: newest, sides }))
+      }
     }
 
     @last_checked[files.bay] = due
@@ -421,42 +411,36 @@ fn Standing.is_revised_by(self, holder: Holder) -> Bool {
   }
 }
 
-fn Checker.print(edit self, report: Report) {
-  proved require @revisions.newest.get(report.bay) == report.revision
+fn Checker.print(edit self, shown: Result) {
+  proved require @revisions.newest.get(shown.bay()) == shown.revision()
   claim before io.write_stdout(bytes) {
-    bytes == lashing.printed_form(report) and not io.write_stdout called
+    bytes == results.printed_form(shown) and not io.write_stdout called
+  }
+
+  // Even a write that fails partway shows no earlier revision.
+  claim before io.write_stdout(_) {
+    every earlier in old @printed {
+      earlier.bay() != shown.bay() or earlier.revision() <= shown.revision()
+    }
   }
 
   claim if succeeds { io.write_stdout returned _ }
   claim never uses Stdout except [io.write_stdout]
 
-  claim if succeeds { @last_printed.get(report.bay) == Result.agreed(report) }
+  claim if succeeds { @last_printed.get(shown.bay()) == shown }
   claim every bay: Bay {
-    (succeeds and bay == report.bay) or @last_printed.get(bay) == (old @last_printed).get(bay)
+    (succeeds and bay == shown.bay()) or @last_printed.get(bay) == (old @last_printed).get(bay)
   }
 
-  @printed = proof_only(@printed + [Printed.of(report.bay, :agreed(report))])
-  io.write_stdout(report.text())
-  @last_printed[report.bay] = :agreed(report)
+  io.write_stdout(shown.text())
+  @count_as_printed(shown)
 }
 
-fn Checker.print_dispute(edit self, dispute: Dispute) {
-  proved require @revisions.newest.get(dispute.bay) == dispute.revision
-  claim before io.write_stdout(bytes) {
-    bytes == disputes.printed_form(dispute) and not io.write_stdout called
-  }
+fn Checker.count_as_printed(edit self, take shown: Result) {
+  proved require @revisions.newest.get(shown.bay()) == shown.revision()
 
-  claim if succeeds { io.write_stdout returned _ }
-  claim never uses Stdout except [io.write_stdout]
-
-  claim if succeeds { @last_printed.get(dispute.bay) == Result.disputed(dispute) }
-  claim every bay: Bay {
-    (succeeds and bay == dispute.bay) or @last_printed.get(bay) == (old @last_printed).get(bay)
-  }
-
-  @printed = proof_only(@printed + [Printed.of(dispute.bay, :disputed(dispute))])
-  io.write_stdout(dispute.text())
-  @last_printed[dispute.bay] = :disputed(dispute)
+  @printed = proof_only(@printed + [shown])
+  @last_printed.put(shown.bay(), shown)
 }
 
 // `held` has each revision that some file holds.
@@ -488,7 +472,8 @@ fn Checker.bay_status(self, bay: Bay, held: Set<(Bay, Revision)>) -> BayStatus {
 
   // A result is one that was printed for this bay, and some file still holds its revision.
   claim if result.shown is some(shown) {
-    @printed.has(Printed.of(bay, shown))
+    shown.bay() == bay
+      and @printed.has(shown)
       and @last_printed.get(bay) == shown
       and result.newest == shown.revision()
       and held.has((bay, shown.revision()))
@@ -496,7 +481,7 @@ fn Checker.bay_status(self, bay: Bay, held: Set<(Bay, Revision)>) -> BayStatus {
 
   // No revision that was printed is later than the one that's given.
   claim every earlier in @printed {
-    if earlier.bay == bay { result.newest is some(given) and earlier.revision <= given }
+    if earlier.bay() == bay { result.newest is some(given) and earlier.revision() <= given }
   }
 
   // A bay isn't called MISSING while its newest revision is held and has been printed.

@@ -16,17 +16,11 @@ import ./status { Question }
 import ./watcher
 
 // Every result goes through the functions that the checker's claims are about.
-claim never uses Stdout except [
-  Checker.print,
-  Checker.print_dispute,
-  print_status,
-  cli.read,
-  cli.report,
-]
+claim never uses Stdout except [Checker.print, print_status, cli.read, cli.report]
 
 claim never uses Checker.print except [Checker.recheck_bay]
-claim never uses Checker.print_dispute except [Checker.recheck_bay]
 claim never uses Checker.recheck_bay except [Checker.recheck]
+claim never uses Checker.count_as_printed except [Checker.print, Checker.leave_out_if_printed]
 claim never uses Receipts.add except [Checker.recheck_bay]
 claim never uses Checker.leave_out_if_printed except [Checker.resume]
 

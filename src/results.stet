@@ -1,7 +1,7 @@
 // What the watcher prints for a bay.
 import ./disputes { Dispute }
 import ./lashing { Report }
-import ./plans { Revision }
+import ./plans { Bay, Revision }
 
 pub type Result = agreed(Report) | disputed(Dispute)
 
@@ -18,6 +18,13 @@ pub fn Result.text(self) -> Text {
   match self {
     :agreed(report) => report.text()
     :disputed(dispute) => dispute.text()
+  }
+}
+
+pub fn Result.bay(self) -> Bay {
+  match self {
+    :agreed(report) => report.bay
+    :disputed(dispute) => dispute.bay
   }
 }
 
