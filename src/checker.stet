@@ -64,9 +64,26 @@ pub fn Checker.resume(edit self, bays: [BayFiles]) {
       }
   }
 
+  // Just the plans that were printed are left out.
+  claim before Checker.leave_out(_, plan) {
+    last Checker.compare_with_receipt(_, _) returned :printed(printed) and plan == printed
+  }
+
+  claim after Checker.compare_with_receipt(_, _) returned :printed(plan) {
+    Checker.leave_out(_, plan) called
+  }
+
   var due = copy bays, left_out = 0
   for edit files in due {
-    if @leave_out_if_printed(edit files) { left_out += 1 }
+    match @compare_with_receipt(files) {
+      :printed(plan) => {
+        @leave_out(plan)
+        mark_as_known(edit files, plan.revision)
+        left_out += 1
+      }
+      :changed_under_its_revision(file) => warn_of_unrevised_change(file)
+      :other => {}
+    }
   }
 
   @recheck(due)
@@ -93,58 +110,72 @@ spec fn was_printed(files: BayFiles, known: Revisions, receipts: Map<Bay, Receip
     }
 }
 
-// Returns whether the bay is left out. If so, its plan counts as printed from now on.
-fn Checker.leave_out_if_printed(edit self, edit files: BayFiles) -> Bool {
-  spec newest_revision = (old @revisions).newest.get((old files).bay)
-  claim result == was_printed(old files, old @revisions, old @receipts.by_bay)
-  claim has_same_plans(files, old files)
-  claim identical(@revisions, old @revisions) and identical(@receipts.by_bay, old @receipts.by_bay)
-  claim every bay: Bay {
-    (result and bay == files.bay)
-      or (@last_checked.get(bay) == (old @last_checked).get(bay)
-        and @last_printed.get(bay) == (old @last_printed).get(bay))
-  }
+// How the plan that a bay's files agree on compares with the bay's receipt.
+type Comparison =
+  | printed(Frozen<Plan>)
+  | changed_under_its_revision(PlanFile)
+  // There's no such plan or no receipt, or they're of different revisions.
+  | other
+
+fn Checker.compare_with_receipt(self, files: BayFiles) -> Comparison {
+  claim (result is :printed(_)) == was_printed(files, @revisions, @receipts.by_bay)
 
   // A bay is never left out while one of its files has news: a higher revision, or another plan.
-  claim every holder in (old files).holders {
-    if result {
-      (old @receipts.by_bay).get(files.bay) is some(receipt)
+  claim every holder in files.holders {
+    if result is :printed(_) {
+      @receipts.by_bay.get(files.bay) is some(receipt)
         and (holder.file.plan.revision < receipt.revision
           or Receipt.of(holder.file.plan) == receipt)
     }
   }
 
-  // It won't be printed until its files say something else, and a status gives its plan's result.
-  claim if result {
-    @last_checked.get(files.bay) == standing_of(old files, newest_revision)
+  // The plan is that of every file with the bay's newest revision.
+  spec newest_revision = @revisions.newest.get(files.bay)
+  claim if result is :printed(plan) {
+    plan.bay == files.bay
+      and plan.revision == newest_revision
+      and standing_of(files, newest_revision) == Standing.agreed(plan)
+      and every holder in files.holders {
+        holder.file.plan.revision != newest_revision or holder.file.plan == plan
+      }
   }
 
-  claim every holder in (old files).holders {
-    if result and holder.file.plan.revision == newest_revision {
-      @last_printed.get(files.bay) == Result.agreed(lashing.check(holder.file.plan))
-    }
-  }
+  newest = @revisions.newest.get(files.bay) else return :other
+  receipt = @receipts.by_bay.get(files.bay) else return :other
+  if files.holders.any(holder => holder.file.plan.revision > newest) { return :other }
+  some(:agreed(plan)) = standing_of(files, newest) else return :other
+  if receipt == Receipt.of(plan) { return :printed(plan) }
+  if receipt.revision != newest { return :other }
+  changed = files.holders.first_where(holder => holder.file.plan == plan)
+    else panic("an agreed plan comes from one of the files")
+  :changed_under_its_revision(changed.file)
+}
 
-  newest = @revisions.newest.get(files.bay) else return false
-  receipt = @receipts.by_bay.get(files.bay) else return false
-  if files.holders.any(holder => holder.file.plan.revision > newest) { return false }
-  some(:agreed(plan)) = standing_of(files, newest) else return false
-  if receipt != Receipt.of(plan) {
-    changed = files.holders.first_where(holder => holder.file.plan == plan)
-      else panic("an agreed plan comes from one of the files")
-    if receipt.revision == newest { warn_of_unrevised_change(changed.file) }
-    return false
+fn Checker.leave_out(edit self, plan: Frozen<Plan>) {
+  proved require @revisions.newest.get(plan.bay) == plan.revision
+
+  // It won't be printed until its files say something else, and a status gives its result.
+  claim @last_checked.get(plan.bay) == Standing.agreed(plan)
+  claim @last_printed.get(plan.bay) == Result.agreed(lashing.check(plan))
+
+  claim identical(@revisions, old @revisions) and identical(@receipts.by_bay, old @receipts.by_bay)
+  claim every bay: Bay {
+    bay == plan.bay
+      or (@last_checked.get(bay) == (old @last_checked).get(bay)
+        and @last_printed.get(bay) == (old @last_printed).get(bay))
   }
 
   @count_as_printed(:agreed(lashing.check(plan)))
-  @last_checked[files.bay] = :agreed(plan)
+  @last_checked[plan.bay] = :agreed(plan)
+}
 
-  // Only its stale files are still news.
+// The files of a plan that's left out get no log line, though the bay's stale files still do.
+fn mark_as_known(edit files: BayFiles, revision: Revision) {
+  claim has_same_plans(files, old files)
+
   for edit holder in files.holders {
-    if holder.file.plan.revision == newest { holder.is_new = false }
+    if holder.file.plan.revision == revision { holder.is_new = false }
   }
-
-  true
 }
 
 // Takes all of a bay's files together, so that an outdated copy is refused even if it was read
@@ -374,9 +405,11 @@ fn log_new_plans(files: BayFiles, newest: Revision, standing: Standing?, last: S
     }
   }
 
-  var is_reported = standing == last
+  was_printed_earlier = standing == last
+
+  // Of the new files that agree, the first brings the plan that's about to be printed.
+  first = files.holders.find_where(holder => holder.is_new and holder.file.plan.revision >= newest)
   for at, holder in files.holders {
-    invariant standing != last or is_reported
     invariant every done in files.holders[..at] {
       if done.is_new and (standing == last or done.file.plan.revision < newest) {
         logging.warn called or logging.info called
@@ -385,17 +418,13 @@ fn log_new_plans(files: BayFiles, newest: Revision, standing: Standing?, last: S
 
     if not holder.is_new { continue }
     fields = log_fields(holder.file)
+    is_copy = standing is some(:agreed(_)) and first != at
     if holder.file.plan.revision < newest {
       logging.warn("refused a stale revision", fields + [("newest", "{newest}")])
-    } else if is_reported {
+    } else if was_printed_earlier or is_copy {
       logging.info("this plan is already reported", fields)
-    } else {
-      if last is some(earlier) and earlier.is_revised_by(holder) {
-        warn_of_unrevised_change(holder.file)
-      }
-
-      // Any others are copies of this one, unless they dispute it.
-      is_reported = standing is some(:agreed(_))
+    } else if last is some(earlier) and earlier.is_revised_by(holder) {
+      warn_of_unrevised_change(holder.file)
     }
   }
 }

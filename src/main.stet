@@ -20,14 +20,14 @@ claim never uses Stdout except [Checker.print, print_status, cli.read, cli.repor
 
 claim never uses Checker.print except [Checker.recheck_bay]
 claim never uses Checker.recheck_bay except [Checker.recheck]
-claim never uses Checker.count_as_printed except [Checker.print, Checker.leave_out_if_printed]
+claim never uses Checker.count_as_printed except [Checker.print, Checker.leave_out]
 claim never uses Receipts.add except [Checker.recheck_bay]
-claim never uses Checker.leave_out_if_printed except [Checker.resume]
+claim never uses Checker.leave_out except [Checker.resume]
 
 // Every plan comes from the function that's proved to parse a file's whole contents.
 claim never uses PlanFile.parse except [SeenFiles.read]
 claim never uses SeenFiles.read except [PlanFolder.read_marked_files]
-claim never uses lashing.check except [Checker.recheck_bay, Checker.leave_out_if_printed]
+claim never uses lashing.check except [Checker.recheck_bay, Checker.leave_out]
 
 // These calls would wait for as long as a file is leased.
 claim never uses io.Folder.read
