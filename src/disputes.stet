@@ -1,6 +1,6 @@
 // What's printed when files hold different plans for one revision of a bay.
-import ./lashing { Report, printed_outcome, printed_title }
 import ./plans { Bay, Revision }
+import ./reports { Report, printed_outcome, printed_title }
 
 pub data Dispute { bay: Bay, revision: Revision, sides: List<Side> }
 
@@ -23,7 +23,7 @@ spec fn printed_side(side: Side) -> [u8] {
 pub fn Dispute.text(self) -> Text {
   claim result == printed_form(self)
 
-  var text = "{lashing.title(@bay, @revision)}: DISPUTED between {@sides.size} files\n"
+  var text = "{reports.title(@bay, @revision)}: DISPUTED between {@sides.size} files\n"
   spec heading = text
   for at, side in @sides {
     invariant text == heading + @sides[..at].flat_map(listed => printed_side(listed))

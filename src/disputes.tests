@@ -1,3 +1,4 @@
+import ./lashing
 import ./plans { Container, Limits, Plan }
 
 test "each side has its own result, with every stack that's over its own limits" {

@@ -1,3 +1,5 @@
+import ./plans { Bay, Limits }
+
 fn plan_of(containers: [Container], limits: Limits = Limits { weight: 100, height: 50 }) -> Plan {
   Plan { bay: Bay { voyage: "V", number: 12 }, revision: 3, limits, containers }
 }

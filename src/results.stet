@@ -1,13 +1,13 @@
 // What the watcher prints for a bay.
 import ./disputes { Dispute }
-import ./lashing { Report }
 import ./plans { Bay, Revision }
+import ./reports { Report }
 
 pub type Result = agreed(Report) | disputed(Dispute)
 
 pub spec fn printed_form(shown: Result) -> [u8] {
   match shown {
-    :agreed(report) => lashing.printed_form(report)
+    :agreed(report) => reports.printed_form(report)
     :disputed(dispute) => disputes.printed_form(dispute)
   }
 }

@@ -1,7 +1,7 @@
 // Says whether a vessel is clear to sail.
 import json { Json }
-import ./lashing { printed_title }
 import ./plans { Bay, Number, Revision }
+import ./reports { printed_title }
 import ./results { Result }
 
 // `bays` is what `--bays` gave, if anything.
@@ -123,7 +123,7 @@ fn BayStatus.text(self) -> Text {
   claim result == printed_bay(self)
 
   if @shown is some(shown) { return shown.text() }
-  if @newest is some(newest) { return "{lashing.title(@bay, newest)}: MISSING\n" }
+  if @newest is some(newest) { return "{reports.title(@bay, newest)}: MISSING\n" }
   "{@bay.voyage} bay {@bay.number}: MISSING\n"
 }
 

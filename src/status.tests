@@ -1,6 +1,7 @@
 import ./disputes { Dispute, Side }
-import ./lashing { Report }
+import ./lashing
 import ./plans { Container, Limits, Number, Plan }
+import ./reports { Report }
 
 fn bay(number: Number) -> Bay { Bay { voyage: "V", number } }
 
