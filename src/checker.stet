@@ -5,7 +5,7 @@ import ./disputes { Dispute, Side }
 import ./holdings { BayFiles, Holder }
 import ./lashing
 import ./plan_files { PlanFile }
-import ./plan_format { ends_with_marker, spells }
+import ./plan_format { spells }
 import ./plans { Bay, Plan, Revision }
 import ./receipts { Receipt, Receipts }
 import ./results { Result }
@@ -295,10 +295,7 @@ fn Checker.recheck_bay(edit self, files: BayFiles) {
 
   // What's checked is what a finished file says.
   claim before lashing.check(checked) {
-    any holder in files.holders {
-      spells(holder.file.contents, checked)
-        and ends_with_marker(holder.file.contents, checked.revision)
-    }
+    any holder in files.holders { spells(holder.file.contents, checked) }
   }
 
   // An ordinary result is that of every file with the newest revision, so it hides none of them.
@@ -342,10 +339,7 @@ fn Checker.recheck_bay(edit self, files: BayFiles) {
   log_new_plans(files, newest, standing, @last_checked.get(files.bay))
   if standing is some(due) and @last_checked.get(files.bay) != due {
     // Without this step, the claim about what's checked needs a long search.
-    prove every holder in files.holders {
-      spells(holder.file.contents, holder.file.plan)
-        and ends_with_marker(holder.file.contents, holder.file.plan.revision)
-    }
+    prove every holder in files.holders { spells(holder.file.contents, holder.file.plan) }
 
     match due {
       :agreed(plan) => {

@@ -15,7 +15,7 @@ pub spec fn spells(contents: [u8], plan: Plan) -> Bool {
     and spells_containers(lines[4..], plan.containers)
 }
 
-pub spec fn ends_with_marker(contents: [u8], revision: Int) -> Bool {
+spec fn ends_with_marker(contents: [u8], revision: Int) -> Bool {
   text = contents.trim_end_chars(blank_space)
   text.find_last('\n') is some(last_break)
     and text[last_break + 1..].strip_prefix("end ") is some(digits)

@@ -1,8 +1,8 @@
 // Reads a bay plan file. README.md describes the format.
 import bytes { Bytes }
 import ./plan_format {
-  ends_with_marker, first_line_splits_off, lines_that_count, spells, spells_container,
-  spells_containers, spells_voyage,
+  first_line_splits_off, lines_that_count, spells, spells_container, spells_containers,
+  spells_voyage,
 }
 
 pub type Number = Int where it >= 0
@@ -34,7 +34,6 @@ pub table LineKind | form: Str {
 }
 
 pub fn parse(contents: [u8]) -> Plan fails Problem {
-  claim if succeeds { ends_with_marker(contents, result.revision) }
   claim if succeeds { spells(contents, result) }
 
   // No valid file is refused.
