@@ -65,6 +65,10 @@ pub type Succession = takes_over(Identity) | holder_was_renamed
 
 // What becomes of the successor at each path.
 pub fn Moves.settled_successors(self, held: Map<Text, Holding>) -> List<(Text, Succession)> {
+  claim every (path, succession) in result {
+    @successors.has(path) and (succession is :takes_over(_) or @is_replaced(held, path))
+  }
+
   @successors.map((path, identity) => if @was_renamed(held, path) {
     (copy path, Succession.holder_was_renamed)
   } else {
