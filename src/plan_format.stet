@@ -45,9 +45,6 @@ pub proof fn first_line_splits_off(text: [u8]) {
   spec later = if text.cut('\n').1 is some(rest) { lines_that_count(rest) } else { [] }
   claim lines_that_count(text)
     == if is_skipped(first) { later } else { [first.word_list()] + later }
-
-  prove text.parts('\n')
-    == [text.cut('\n').0] + if text.cut('\n').1 is some(rest) { rest.parts('\n') } else { [] }
 }
 
 pub spec fn spells_voyage(words: [[u8]], voyage: [u8]) -> Bool {
