@@ -22,6 +22,9 @@ pub fn Result.text(self) -> Text {
 }
 
 pub fn Result.bay(self) -> Bay {
+  claim if self is :agreed(report) { result == report.bay }
+  claim if self is :disputed(dispute) { result == dispute.bay }
+
   match self {
     :agreed(report) => report.bay
     :disputed(dispute) => dispute.bay
@@ -29,6 +32,9 @@ pub fn Result.bay(self) -> Bay {
 }
 
 pub fn Result.revision(self) -> Revision {
+  claim if self is :agreed(report) { result == report.revision }
+  claim if self is :disputed(dispute) { result == dispute.revision }
+
   match self {
     :agreed(report) => report.revision
     :disputed(dispute) => dispute.revision
