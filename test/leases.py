@@ -117,4 +117,6 @@ def given_back_when_asked():
             assert read("log").count("can't read") == 1, read("log")
 
 
-run_cases(never_given_back, waited_for_only_once, many_at_the_start_and_later, given_back_when_asked)
+run_cases(
+    never_given_back, waited_for_only_once, many_at_the_start_and_later, given_back_when_asked
+)

@@ -54,7 +54,7 @@ def nothing_changes():
     with watching() as watcher:
         within_10_seconds(lambda: read("out").count("\n") == 5000)
         out, log, before = read("out"), read("log"), bytes_read(watcher)
-        time.sleep(11)  # That's two scans. src/main.tests waits longer.
+        time.sleep(11)  # That's two scans. src/scenes/results.tests waits longer.
         assert (read("out"), read("log")) == (out, log)
         # The runtime reads a few bytes whenever one of its threads wakes another.
         assert bytes_read(watcher) - before < 5000
