@@ -1,8 +1,10 @@
 # Lashing Check Watcher
-Watches the planners' folders while a vessel loads. When a bay's plan changes, it adds up that bay's stacks and prints those that exceed the bay's weight or height limit. You can also ask it whether a vessel is clear to sail. It runs on Linux.
+While a vessel loads, stowage planners keep editing its bay plans. A lashing officer leaves this program running on their folders. Whenever a bay's plan changes, it adds up that bay's stacks and prints those that exceed the bay's weight or height limit. It skips half-written files, and never goes back to an older revision of a bay. You can also ask it whether a vessel is clear to sail. It runs on Linux.
 
-Build it with `stet release -o out/lashwatch`, and give it a folder for its state and any number to watch:
+## Running it
+These commands build it, write a plan and watch that plan's folder:
 
+    stet release -o out/lashwatch
     mkdir -p plans
     cat > plans/12.bay <<'END'
     voyage AURORA-041E
@@ -22,53 +24,24 @@ It reports each bay once at the start, and then each bay that changes, until you
     AURORA-041E bay 12 revision 7: EXCEEDED in 1 of 2 stacks
       stack 1: weight 60580 kg (over 60000 kg), height 5487 mm
 
-A bay with no such stack gets one line that says OK. **Keep standard error in view too:** partial files, stale revisions and plans that are invalid or unreadable are logged there.
+A bay with no such stack gets one line that says OK. **Keep standard error in view too,** since that's where it logs partial files, stale revisions and plans that are invalid or unreadable.
 
-It exits with 2 for a wrong command line, such as one that repeats `--state` or `--status`. It exits with 1 if a FOLDER is missing, if a FOLDER or the state folder goes away, is replaced or can't be reached, if its output or state can't be written, or if the state is damaged or in use by another watcher. A FOLDER that can't be listed stops it only at the start. Later, it's logged once and counts as unchecked, and is caught up with within 10 seconds of being listable again.
+`--state` names the folder in which it remembers each bay's newest revision. After that come the folders to watch, which this page calls the FOLDERs. Most changes are reported at once. The watcher also scans every 5 seconds, so one that Linux doesn't announce, as on a network mount, is dealt with within 10. Read [Limits](#limits) before you rely on it.
 
-## Resuming
-To restart without repeating what you've already seen, add `--resume`:
+It exits with 2 for a wrong command line, such as one that repeats `--state` or `--status`. It exits with 1, and says why, in these cases:
+- A FOLDER is missing or can't be listed at the start. If one can't be listed later, that's only logged, and it's caught up with within 10 seconds of being listable again.
+- A FOLDER or the state folder goes away, is replaced or can't be reached.
+- The output or the state can't be written, or the state is damaged or in use by another watcher.
 
-    out/lashwatch --state state --resume plans
+## Plan files
+A plan is a file whose name ends in `.bay`, at any depth below a FOLDER. It has the four header lines shown above, in that order, and then a line for each container. Its last line is the closing marker, which is `end`, one space and the revision again. The voyage and bay lines say which bay it's for, whatever its name or folder. **A planner's tool should empty a file before it writes, or save by a rename.**
 
-At the start, it leaves out each bay whose newest plan has already been reported, as OK or as EXCEEDED. Any earlier run on that state folder counts, with or without `--resume`, however it was stopped. It prints the other bays as usual, and then logs how many it left out:
+The voyage is one word of ASCII, and numbers are whole, from 0 to 2^63 − 1. A line ends in LF or CR LF. Above the marker, blank lines are skipped, and so are comments, which begin with `#`. A comment in which anything but blank space follows a CR is invalid, since some editors show that as another line.
 
-    info: resumed left_out=478
-
-A bay whose newest revision no file holds isn't counted. From then on it works as usual, and a bay that was left out counts as printed. `--status` gives the same answer as after a plain start, and doesn't take `--resume` itself.
-
-Besides new bays and higher revisions, you still get:
-- A plan that has changed without a new revision, with a warning.
-- Every dispute, and the ordinary result of a bay whose dispute has ended.
-- A result that the last run didn't get as far as printing.
-
-Just after it prints a result, the watcher adds a receipt for that plan to reported.jsonl in the state folder. Only a plan with a receipt is left out. So a kill can make it repeat the one result that was being printed, and a power failure the last batch. **A state folder from before `--resume` existed has no receipts, so its bays are printed once more.** A result counts as printed once it's written to standard output, even if nobody read it. To see everything again, start without `--resume`.
-
-## Clear to sail
-Ask the watcher that's running on a state folder about one voyage, by hand or from a script:
-
-    out/lashwatch --state state --status V --bays 12,14,16,18
-
-    V bay 12 revision 7: EXCEEDED in 1 of 1 stack
-      stack 1: weight 61000 kg (over 60000 kg), height 5182 mm
-    V bay 14 revision 3: OK, 1 stack within limits
-    V bay 16 revision 2: MISSING
-    V bay 18: MISSING
-    unchecked plans/20.bay: partial
-    V: NOT CLEAR (bays OK: 1 of 4, unchecked: 1)
-
-- **The bays** are those that some file holds a plan for, and those in `--bays`. Without `--bays`, every bay that's remembered for the voyage is listed too. **A bay that nobody has planned shows only if you name it.** If a file holds a bay's newest revision, you get its result or dispute as the watcher last printed it. Otherwise it's MISSING.
-- **What's unchecked** is anything in the FOLDERs that may hide a plan: a plan file that's `partial` or `invalid`, a plan file or folder that's `unreadable`, and any `link`. **These count against every voyage,** since there's no sure telling whose they are. Such a file still holds its last valid plan.
-- **The verdict** is CLEAR if there's at least one bay, every bay is OK and nothing is unchecked. A disputed bay isn't OK.
-
-It exits with 0 for CLEAR, 3 for NOT CLEAR, and 2 for a wrong command line. If no watcher is running there, or no whole answer comes within 10 seconds, it prints nothing, says so on standard error, and exits with 1.
-
-The watcher scans the folders before it answers, and prints and logs what it finds as usual. So the answer takes in every change made before you asked, within the limit under "Which changes are seen". If it finds that something has moved meanwhile, it scans again before it says CLEAR. Only something that keeps moving, so that one scan after another misses it, can be left out.
-
-Questions go through the Unix socket status.sock in the state folder, so ask on the watcher's machine, as a user who may write to that socket. No network port is opened. If the watcher can't make the socket, it logs that and goes on watching, but can't be asked. That happens on a disk that can't hold sockets, or if the state folder's path begins with `..` and is over 91 bytes long. For that, give its absolute path.
+If a planner types revision 700 for 7, later revisions are refused as stale. Either carry on from 701, or stop the watcher and mend the number in the plan and in the state folder's revisions.json. There, revision 7 of voyage V's bay 12 is written `[{"voyage":"V","number":12},7]`.
 
 ## Disputes
-A bay is disputed while two or more files, in any FOLDERs, hold different plans for its newest revision. In place of its result, you get each of those files with its own:
+A bay is disputed while two or more files hold different plans for its newest revision. In place of its result, you get each of those files with its own:
 
     V bay 12 revision 7: DISPUTED between 2 files
       plans/12.bay: EXCEEDED in 1 of 1 stack
@@ -79,92 +52,115 @@ It's printed again when those files or their plans change. Plans agree if they h
 
 To end a dispute, remove or correct the wrong files, or save a higher revision. The ordinary result is then printed once, unless no file is left. A file that turns partial, invalid or unreadable keeps its last valid plan for the rest of the run, so that ends no dispute.
 
-**A rename takes a file's plan along, within a limit.** A partial, invalid or unreadable file under a new name holds a plan only if the watcher is sure that it's the file that held it. It needs the same inode number, and the same creation time. If the disk doesn't record that time, or the file couldn't be opened, it needs the size and modification time that it was last seen with. So there, a file that's written and renamed before the watcher looks holds no plan until it's valid again, which can end a dispute. On any disk, that can happen to a file that's in no dispute, if it's emptied and renamed within about 50 ms. Such a file is still logged and unchecked.
+## Clear to sail
+While the watcher runs, you can ask it about one voyage from another terminal or a script:
 
-A new file that has never been finished holds no plan, unless a save renamed it over the file that did. One that's made after the old file was renamed or removed holds none. But if Linux didn't report that, and the old file isn't found under a new name, the watcher can't tell it from such a save.
+    out/lashwatch --state state --status AURORA-041E --bays 12,14
 
-## Plan files
-A plan is a file whose name ends in `.bay`, at any depth below a FOLDER. It has the four header lines above, in that order, then a line for each container, and last the closing marker: `end`, one space and the revision again. Since the marker repeats the revision, a file that's half overwritten by the same bay's next revision doesn't pass as finished.
+It scans the folders first, so the answer takes in the changes made before you asked:
 
-**A planner's tool should empty a file before it writes, or save by a rename.** If it writes over the old text, the old marker stays until the end. So until the revision line changes, a mix of the two versions passes as finished, and is checked. That can do two kinds of harm:
-- **A false OK that passes.** An overweight bay can show as OK until the write ends.
-- **A wrong revision that stays.** If the file is being reused for another voyage or bay, that one can be given the old revision number. Its real plans are then refused as stale, with the number in the log as `newest`. To recover, let the tool finish, stop the watcher, set that voyage and bay's number in revisions.json to its real revision, and start the watcher again. Or have the planner carry on from a number above `newest`.
+    AURORA-041E bay 12 revision 7: EXCEEDED in 1 of 2 stacks
+      stack 1: weight 60580 kg (over 60000 kg), height 5487 mm
+    AURORA-041E bay 14: MISSING
+    AURORA-041E: NOT CLEAR (bays OK: 0 of 2, unchecked: 0)
 
-A plan file has no size limit. Each is read whole into memory, and stays there once it's finished.
+- **It lists the bays** that some file holds a plan for, and those in `--bays`. Without `--bays`, it also lists every bay that it remembers for the voyage. A bay is MISSING unless some file holds its newest revision, and the line gives that revision if there is one, as in `V bay 16 revision 2: MISSING`.
+- **It lists anything that may hide a plan,** in a line such as `unchecked plans/20.bay: partial`. That's a plan file that's `partial` or `invalid`, a plan file or folder that's `unreadable`, or any `link`. These count against every voyage, since there's no sure telling whose they are.
+- **The verdict is CLEAR** if there's at least one bay, every bay is OK and nothing is unchecked. A disputed bay isn't OK.
 
-A line ends in LF or CR LF. **A CR by itself doesn't end a line,** though some editors show it as if it did. Above the marker, blank lines are skipped, and so are comments, which are lines that begin with `#`. But a comment in which anything but blank space follows a CR is an invalid line, since it may hide a container.
+It exits with 0 for CLEAR and 3 for NOT CLEAR. If no watcher is running there, or no whole answer comes within 10 seconds, it says so on standard error, prints nothing and exits with 1. Questions go through the Unix socket status.sock in the state folder, so ask on the watcher's machine, as a user who may write to that socket.
 
-Numbers are whole, from 0 to 2^63 − 1. The voyage is one word of ASCII that names the vessel's call. The voyage and bay lines say which bay a file is for, whatever its name or folder.
+## Resuming
+To restart without repeating what you've already seen, add `--resume`:
 
-The newest revision of each bay is kept in revisions.json in the state folder, in entries such as `[{"voyage":"V","number":12},7]` for revision 7 of bay 12. If a planner types 700 for 7, either carry on from 701, or stop the watcher and mend the number in that file and in the plan.
+    out/lashwatch --state state --resume plans
 
-## Which changes are seen
-Linux reports most changes at once. It doesn't report another machine's saves on a network mount, a save through a hard link from outside the folders, or one at a very long path. So the watcher also scans the folders every 5 seconds, without reading the files. A plan file that appears, goes, is replaced, or changes its size or modification time is dealt with within 10 seconds.
+At the start, it leaves out each bay whose newest plan was printed by an earlier run on that state folder, whether as OK or as EXCEEDED. It logs how many, as in `info: resumed left_out=1`, and a status still includes them. You still get new bays, higher revisions, plans that changed without a new revision, every dispute, and the result of a dispute that has ended.
 
-**That's the limit.** If Linux doesn't report a change:
-- It's missed if it leaves the file's size, inode number, modification time and change time all as they were. That can happen to a second save of the same size within one tick of the disk's clock (up to 2 seconds on some disks), or to a write through a memory mapping. Touch the file to have it read.
+It goes by reported.jsonl in the state folder, to which every run adds a receipt just after it prints a result. To see everything again, start without `--resume`.
+
+## Limits
+### An OK can mislead
+- If a tool writes over a plan's old text, the old marker stays until the end. Until the revision line changes, a mix of the two versions passes as finished, so an overweight bay can be OK, and its vessel CLEAR, until the write ends.
+- If such a tool reuses the file for another voyage or bay, that one can be given the old revision number. Its real plans are then refused as stale, with that number in the log as `newest`. Let the tool finish, and mend it as you would a mistyped revision.
+- A dispute can end in an OK if the overweight file is partial at a restart or moves into an unreadable folder. That OK can be the last valid plan of a file that's now empty. A status is NOT CLEAR. The same can happen during a save that first removes the file, or renames it to a backup.
+- A disputing file that's renamed without a pause can escape every search, which ends the dispute for a moment. Something that keeps moving can be left out of a status in the same way.
+- A partial, invalid or unreadable file keeps its plan through a rename only if the watcher is sure that it's the same file. That takes the same inode number and creation time. If the disk doesn't record that time, or the file couldn't be opened, it takes the size and modification time that the file was last seen with. Otherwise it holds no plan until it's valid again, which can end a dispute. On any disk, a file that's in no dispute can lose its plan if it's emptied and renamed within about 50 ms. Either way it's logged and unchecked.
+- If Linux doesn't report that a file was removed or moved out, an unfinished file that's made under its name looks like a save, and is given its plan.
+- A status shows a bay that nobody has planned only if `--bays` names it. With `--bays`, it drops a bay whose files are gone unless that's named too, even if it was overweight.
+
+### A change can be late or missed
+Linux doesn't report another machine's saves on a network mount, a save through a hard link from outside the FOLDERs, or one at a very long path. Only a scan finds those, and a scan doesn't read the files.
+- Such a change is missed if it leaves the file's size, inode number, modification time and change time as they were. That can happen to a second save within one tick of the disk's clock (up to 2 seconds), or to a write through a memory mapping, and a status can then be a false CLEAR. Touch the file to have it read.
 - A version that's overwritten or removed before the next scan is never seen.
-- It's late for as long as a network mount shows this machine the old details. NFS keeps them for up to a minute, unless it's mounted with an option such as `actimeo=1`.
-- It's late if scanning all the folders takes more than about 4 seconds. A mount that hangs holds up every folder.
+- A change is late for as long as a network mount shows the old details. NFS keeps them for up to a minute, unless it's mounted with an option such as `actimeo=1`.
+- Changes are late if a scan takes more than about 4 seconds, or if tens of thousands of files change beside as many partial ones. A mount that hangs holds up every folder.
+- A folder that's made inside one that can't be entered is only scanned from then on, so its results come up to 5 seconds late.
+- If the watcher may enter a FOLDER but neither list nor write it, the plans there count as unreadable too.
+- If a file server holds a Linux lease on a plan, the watcher asks for it back and waits up to 2 seconds. The file then counts as unreadable, and is read within 10 seconds of being free. Don't let a file server share the state folder, since a lease on revisions.json holds up every result until Linux breaks it.
 
-A file server may take a Linux lease on a plan that a planner has open. The watcher asks for it back, and waits up to 2 seconds. After that the file is unreadable like any other: it's logged once, is unchecked and keeps its last valid plan. It's read within 10 seconds of being free. **Don't let a file server share the state folder:** a lease on revisions.json holds up its save, and so every result, until Linux breaks it.
+### Output can go unseen, or be repeated
+- If the log can't be written, refusals go unseen.
+- A result counts as printed once it's written to standard output, so `--resume` leaves it out even if nobody read it.
+- After a kill, `--resume` can repeat the result that was being printed, and after a power failure the last batch. A state folder from before `--resume` existed has no receipts, so its bays are printed once more.
+
+### The machine sets some limits
+- A plan file has no size limit, but it's read whole into memory, and stays there once it's finished. One that's too large for memory stops the watcher with exit code 102, without naming the file.
+- Each FOLDER takes one of the user's inotify instances, and the watcher won't start if there are too few. Linux's default for fs.inotify.max_user_instances is 128.
+- Someone who may write to the socket can use up the watcher's memory with an endless question. Enough stalled askers can use up its open files, so that others get no answer.
+- The socket can't be made on some disks, or if the state folder's path begins with `..` and is over 91 bytes long. The watcher then logs that and goes on watching, but can't be asked. For a long path, give the absolute one.
 
 ## What's proved
-Each group of rules is proved for one step of the work. That the steps are joined up rightly is only tested, as is the rest of the next section. "Printed" means written to standard output.
+The compiler proves each group of rules below for one step of the work. That the steps are joined up rightly is only tested.
 
 Checking a plan:
-- A file is accepted exactly if it follows the format above, including the rule about a CR in a comment, and ends with the closing marker of its own revision. The plan has that file's voyage, bay, revision and limits, and one container for each container line, with that line's numbers.
-- Every plan that's checked comes from one whole read of a file that was accepted. That read can still be a mix of two versions, as described above, and the file may have turned partial since.
+- A file is accepted exactly if it follows the format above and ends with the marker of its own revision. The plan has that file's voyage, bay, revision, limits and containers.
+- Every plan that's checked comes from one whole read of a file that was accepted.
 - A reported stack's weight and height are the exact sums of its containers', and adding them up can't overflow.
 - A result lists every stack that's over a limit, once and in order, and no other. Results and disputes are printed in the forms shown above.
 
 Revisions:
 - In a run, once a revision of a bay has been printed, no earlier one is.
-- Each revision is saved before it's printed, to the file that the run loaded, and a save forgets none.
-- A run starts from the revisions in that file, and starts afresh only if it's missing. That the file survives a crash, and that the next run looks in the same place, is only tested.
+- A run starts from the saved revisions, and starts afresh only if their file is missing. Each revision is saved to that file before it's printed, and a save forgets none.
 - A bay's newest revision is always one that was loaded, or that one of its plans had.
 
 Reading files, given what Linux reports and what a scan finds:
-- A plan file is read afresh if Linux reports a change to it, or if a scan shows that it has come or gone, or has a new size, time or inode number. One that can't be looked up counts as gone or unreadable.
-- Otherwise a file is read again only if Linux reports a change to its folder, events were lost, it was unreadable, or a look at it can't show that it's unchanged.
-- A valid plan counts as changed exactly if its file's contents differ from when it was last finished.
-- A file that gives no plan is gone, partial, invalid or unreadable. It's logged when it becomes partial or unreadable, and so is a folder that Linux reports as unreadable.
-- A path that has held a plan goes on holding one until its file is taken to be gone, or another file is found there. A read never calls a file gone for being partial, invalid or unreadable. Telling when a file has left its name to a new one is only tested.
+- A plan file is read afresh if Linux reports a change to it, or if a scan shows that it has come, gone or changed. Otherwise it's read again only if its folder changed, events were lost, it was unreadable, or a look at it can't show that it's unchanged.
+- A valid plan counts as changed exactly if its file differs from when it was last finished.
+- A file that gives no plan is gone, partial, invalid or unreadable, and a read never calls it gone for being one of the others. It's logged when it becomes partial or unreadable, and so is a folder that Linux reports as unreadable.
+- A path goes on holding a plan until its file is taken to have left, or another file is found there.
 
-**Which plan each file holds is only tested, and the three groups below take it as given.** So it isn't proved that a result belongs to the file that it's shown for, or that every file with a plan for the bay is counted.
+Results, given which plan each file holds:
+- An ordinary result is printed only if every file with the bay's newest revision holds that plan. A dispute is printed only if two of those files differ, and it lists each of them with its own result.
+- A bay whose files are known to have changed is printed, once, exactly if some file holds its newest revision, and the plan or the dispute differs from the bay's last one. Otherwise a line is logged, if any of its files is new or changed. A failure to save or print cuts this short.
 
-Results:
-- An ordinary result is printed only if every file with the bay's newest revision holds that plan.
-- A dispute is printed only if two of those files differ. It lists every one of them, with the result of the plan that it holds.
-- A bay whose files are known to have changed is checked and printed, once, exactly if some file holds its newest revision, and the plan or the dispute differs from the bay's last one. Otherwise a line is logged, if any of its files is new or changed. A failure to save or print cuts this short.
-
-Resuming, given the receipts:
-- A bay is left out only if some file holds its remembered revision, none holds a higher one, and those that hold it agree on a plan whose fingerprint is on the bay's receipt. That every such bay is left out is only tested.
-- A bay that's left out counts as printed with that plan, and a status gives that plan's result. The other bays are dealt with as under "Results".
+Resuming, given the receipts and which plan each file holds:
+- A bay is left out only with `--resume`, and only if some file holds its remembered revision, none holds a higher one, and those that hold it agree on the plan whose fingerprint is on its receipt. It then counts as printed with that plan.
 - A receipt is added only for a plan whose result has just been printed.
-- Without `--resume`, no bay is left out.
 
-A status, given what's known to be wrong in each folder:
-- It lists just the bays described above, once each and in order.
-- Each result in it is one that this run printed for that bay, or left out on resuming. It's for the bay's newest revision, which some file still holds. No revision in a status is earlier than one that was printed.
+A status, given which plan each file holds and what's known to be wrong in each folder:
+- It lists just the bays described above, once each and in order, in the form shown above.
+- Each result in it is one that this run printed or left out, for the bay's newest revision, which some file still holds. No revision in it is earlier than one that was printed.
 - It says CLEAR exactly if it has a bay, each bay has an ordinary result with no stack over, and nothing is known to be unchecked. A file that a read finds partial, invalid or unreadable becomes unchecked.
-- Its text has the form shown above. `--status` prints the watcher's answer and nothing else, and exits with 0 only if that answer is marked CLEAR.
+- `--status` prints the watcher's answer and nothing else, and exits with 0 only if that answer is marked CLEAR.
+
+The watcher also checks as it runs that each FOLDER's path, and the state folder's, still leads to the same folder, and that no other watcher has that state. It's proved that no batch of reports and scans is accepted without the check of the FOLDERs, except for a path that's denied on its way through a FOLDER.
 
 ## What's only tested
-- That the watch reports each change, and which names count as plans.
-- That a scan finds every file, that one runs every 5 seconds, and that it logs each link and each folder that can't be listed just once. That the watcher outlasts a FOLDER that can't be listed, and catches up. Network mounts are only simulated.
-- That leased files hold up nothing for long, and are read once they're free. A script stands in for the file server.
-- Keeping track of a bay's files: which bays have changed, which plan each file holds, telling a renamed file from a new one and a new one from a save, counting a file once, the order of the paths, and that they're safe to print.
-- That each new version of an invalid plan is logged, and so is a link that's skipped.
-- The loop that joins the proved parts: that it keeps waiting and reading, passes on every report and scan, hands every plan to the checker, and exits on a failure. The whole watcher is compared with a simple model, on generated saves, renames, removals and restarts, with any of the saves and removals hidden from the watch.
-- That a restart picks up the saved revisions, even after a crash or a power failure.
-- That receipts are written and read back, survive a kill or a power failure, and are withdrawn before a dispute or another plan of their revision is printed. That a fingerprint covers the whole plan, that only the start leaves bays out, and the count in `left_out`. Resuming is compared with the same model.
-- What the log's lines say, and which problem a refused file is said to have.
-- That a status is up to date: that a scan, the watch's reports and the printing come before it, that the last printed result is still that of the bay's files, and that it's made again if something moved. Statuses are compared with the same model, straight after each step.
-- The unchecked lines: their words, their order and listing each thing once, and that trouble stays recorded until it's over.
-- Reading `--resume`, `--status` and `--bays`, refusing a repeated option, carrying the question and the answer, the 10 seconds, and askers that stall or are killed.
-- Size: 5,000 bays, with ten asking at once or resumed, a dispute between 5,000 files, and a bay of a million containers.
+The tests run the whole watcher on a simulated machine, and compare it with a simple model on generated saves, renames, removals and restarts. Scripts also run it on a real disk. Network mounts, file servers and power failures are only simulated.
 
-## What's checked as it runs
-- That each FOLDER's path still leads to the folder that's watched. It's proved that no batch of reports and scans is accepted without this check, unless the watcher is denied a path that goes through a FOLDER. That one is treated as a FOLDER that can't be listed, which is only tested.
-- That no other watcher is using the state folder, and that its path still leads to it. This is only tested.
+**Which plan each file holds is only tested.** That includes telling a renamed file from a new one or a save, counting a file once, and finding which bays have changed. So it isn't proved that a result belongs to the file that it's shown for, or that every file is counted.
+
+These rules are only tested too:
+- The watch and the scans find every change to a plan in time, and the watcher outlasts a lease or a FOLDER that can't be listed.
+- The main loop passes every change on to be checked. The watcher exits on a failure, or if another has its state.
+- The state survives a kill or a power failure, and the next run finds it.
+- Receipts are written, withdrawn and read back when they should be, and a fingerprint covers the whole plan. `--resume` leaves out every bay that it can, and only at the start.
+- A status is up to date, even while files move, and trouble stays unchecked until it's over.
+- Each link, unlistable folder and new version of an invalid plan is logged once. The log and the unchecked lines have the right words, and paths are in order and safe to print.
+- The command line is read rightly, and the socket carries each question and its answer.
+
+The largest tests have 5,000 bays, a dispute between 5,000 files, and a bay of a million containers.
+
+## Working on it
+`stet prove --thorough` proves the claims, and `stet test --thorough --scripts` runs the tests. Start reading at src/watcher.stet, which joins the parts. The tests of the whole program are in src/scenes, with a file for each group of rules, and the scripts are in test/. NOTES.md has the rules that must always hold, and the finer ones that this page leaves out.
